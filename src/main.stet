@@ -1,4 +1,4 @@
-// catchup --listen HOST:PORT
+// PUBLISHERS=NAME:TOKEN,… catchup --listen HOST:PORT
 //
 // Paces late viewers through a match's recorded segments until they are live. README.md describes
 // the protocol.
@@ -7,6 +7,7 @@ import cli
 import net
 import system
 import tasks
+import server/config
 import server/listener
 import server/saved_state
 import ./state { database }
@@ -16,13 +17,13 @@ data Options is cli.Cli {
   listen: net.Address,  // where publishers and viewers connect
 }
 
-fn serve(address: net.Address) {
+fn serve(address: net.Address, publishers: config.Tokens) {
   has_listened = listener.serve(
     address.host,
     address.port,
     talk.options,
     port => Console.line("listening on {address.line_with_port(port)}"),
-    connection => talk.handle_connection(edit connection),
+    connection => talk.handle_connection(edit connection, publishers),
     talk.send_goodbye,
   )
   if not has_listened { tasks.quit(1) }
@@ -33,5 +34,8 @@ fn serve(address: net.Address) {
 fn main() {
   system.private_file_modes()  // so that this machine's other users can't read what it saves
   options = cli.read<Options>("catchup")
-  with saved_state.Store = database.open() { database.upkeep().run(() => serve(options.listen)) }
+  publishers = config.tokens_from_env("PUBLISHERS")
+  with saved_state.Store = database.open() {
+    database.upkeep().run(() => serve(options.listen, publishers))
+  }
 }

@@ -3,8 +3,14 @@ import server/scenarios { checkpoint, send_sigterm, write_bytes }
 
 with scenarios
 
+const token = "0123456789abcdef0123456789abcdef"
+
 fn with_server(scenario: fn()) {
-  scenarios.run(main, settings: ["--listen", "127.0.0.1:8090"], scenario)
+  scenarios.run(
+    main,
+    settings: ["PUBLISHERS=studio:{token}", "--listen", "127.0.0.1:8090"],
+    scenario,
+  )
 }
 
 // Sends text on the named connection, which stays open, and returns what arrives within a second.
@@ -12,8 +18,20 @@ fn send(connection: Str, text: Str) -> Text {
   write_bytes(connection, text, 1s).bytes().utf8_lossy()
 }
 
+fn sign_in(connection: Str) { expect send(connection, "AUTH {token}\n") == "OK\n" }
+
+test "only a client that has sent the token may publish" {
+  with_server(() => {
+    sign_in("camera")
+    reply = write_bytes("stranger", each("OPEN final\n", "AUTH guess\nOPEN final\n"), 1s)
+    expect reply.bytes() == "ERR denied\n"
+    expect reply.is_closed()
+  })
+}
+
 test "opening a match twice is harmless" {
   with_server(() => {
+    sign_in("camera")
     expect send("camera", "OPEN final\nOPEN final\n") == "OK 0\nOK 0\n"
   })
 }
@@ -28,7 +46,7 @@ test "a bad line closes the connection, and the lines after it aren't run" {
 
 test "a shutdown doesn't wait for an idle client" {
   with_server(() => {
-    expect send("camera", "OPEN final\n") == "OK 0\n"
+    sign_in("camera")
     since = checkpoint()
     send_sigterm()
     expect since.exit_codes() == [0]

@@ -1,4 +1,6 @@
 // Why a request was refused. The client gets "ERR" and the case's name.
 pub type Refusal =
-  | bad   // The line isn't a request, or an argument is malformed or out of range.
-  | full  // There's no room for another match.
+  | bad     // The line isn't a request, or an argument is malformed or out of range.
+  | denied  // The token is wrong, or the request needs one.
+  | busy    // The server has no room for the client now, or it has tried too many tokens.
+  | full    // There's no room for another match.

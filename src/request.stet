@@ -3,14 +3,18 @@ import ./state { MatchName }
 
 pub const max_line_size = 1_024
 
-pub type Request = open(MatchName)
+pub type Request = auth(token: Text) | publish(Command)
+
+// What only a publisher may ask for.
+pub type Command = open(MatchName)
 
 pub fn parse(line: [u8]) -> Request? {
   match (try line.utf8()).words().list() {
-    ["OPEN", name] => :open(try MatchName.of(name))
+    ["AUTH", token] => :auth(token)
+    ["OPEN", name] => :publish(:open(try MatchName.of(name)))
     else => none
   }
 }
 
-expect parse("OPEN cup-final") == :open("cup-final")
+expect parse("OPEN cup-final") == :publish(:open("cup-final"))
 expect parse(each("", "OPEN", "OPEN a b", "OPEN Final", "OPEN ../a", "open a")) is none

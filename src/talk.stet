@@ -1,21 +1,23 @@
-// Handles one connection. A write gets its reply only once it's safely on disk.
+// Handles one connection: it reads each request, and decides whether the client may make it.
 import error
 import net
+import server/auth_throttle
+import server/config
 import server/listener
-import server/rules
+import ./publishing
 import ./refusal { Refusal }
 import ./request { max_line_size }
-import ./state { database }
+
+const publisher_idle_timeout = 1h  // A publisher may be silent through half-time.
 
 pub const options: listener.Options = listener.Options {
-  idle_timeout: 30m,  // A publisher may be silent through half-time.
   request_read_timeout: 60s,
   shutdown_timeout: 4s,
 }
 
 // Any refusal closes the connection, so that what the client sent after it is never run.
-pub fn handle_connection(edit connection: listener.Connection) {
-  serve_requests(edit connection) catch e {
+pub fn handle_connection(edit connection: listener.Connection, publishers: config.Tokens) {
+  serve_requests(edit connection, publishers) catch e {
     match e {
       listener.EndReason(reason) => fail reason
       Refusal(reason) => connection.send("ERR {reason.name}\n")
@@ -27,15 +29,30 @@ pub fn handle_connection(edit connection: listener.Connection) {
   }
 }
 
-fn serve_requests(edit connection: listener.Connection) {
+fn serve_requests(edit connection: listener.Connection, publishers: config.Tokens) {
+  var is_publisher = false
   loop {
     connection.mark_idle()  // A shutdown doesn't wait for a connection that is between requests.
     match request.parse(connection.read_line(max_line_size)) else fail Refusal.bad {
-      :open(name) => {
-        next_index = database.change(rules.no_caller(), (state, _) => state.open(name))
-        connection.send("OK {next_index}\n")
+      :auth(token) => {
+        check_token(connection.socket, token, publishers)
+        is_publisher = true
+        connection.idle_timeout = publisher_idle_timeout
+        connection.send("OK\n")
+      }
+      :publish(command) => {
+        if not is_publisher { fail Refusal.denied }
+        publishing.run(edit connection, command)
       }
     }
+  }
+}
+
+fn check_token(socket: net.Conn, token: Str, publishers: config.Tokens) {
+  match auth_throttle.verify_token_text(socket, token, publishers) {
+    :valid(_) => {}
+    :invalid => fail Refusal.denied
+    :try_later => fail Refusal.busy
   }
 }
 

@@ -1,0 +1,14 @@
+// Carries out a publisher's commands. Each gets its reply only once it's safely on disk.
+import server/listener
+import server/rules
+import ./request { Command }
+import ./state { database }
+
+pub fn run(edit connection: listener.Connection, command: Command) {
+  match command {
+    :open(name) => {
+      next_index = database.change(rules.no_caller(), (state, _) => state.open(name))
+      connection.send("OK {next_index}\n")
+    }
+  }
+}
