@@ -1,5 +1,7 @@
 // These tests run the real main on a simulated network, disk and clock.
-import server/scenarios { checkpoint, send_sigterm, write_bytes }
+import tasks
+import server/scenarios { checkpoint, power_loss, send_sigterm, set_disk_fault, start, write_bytes }
+import ./samples { upload }
 
 with scenarios
 
@@ -20,6 +22,20 @@ fn send(connection: Str, text: Str) -> Text {
 
 fn sign_in(connection: Str) { expect send(connection, "AUTH {token}\n") == "OK\n" }
 
+// Opens the match "final" on the connection "camera", and publishes a segment for each of `tags`.
+fn open_match(tags: [Str]) {
+  sign_in("camera")
+  var requests = "OPEN final\n"
+  for index, each_tags in tags { requests.add(upload(index, each_tags)) }
+  expect send("camera", requests) == "OK 0\n" + "OK\n".repeat(tags.size)
+}
+
+// Asks on a new connection how many segments "final" has.
+fn reopen_match() -> Text {
+  sign_in("editor")
+  send("editor", "OPEN final\n")
+}
+
 test "only a client that has sent the token may publish" {
   with_server(() => {
     sign_in("camera")
@@ -29,10 +45,51 @@ test "only a client that has sent the token may publish" {
   })
 }
 
-test "opening a match twice is harmless" {
+test "opening a match or sending a segment twice is harmless" {
   with_server(() => {
-    sign_in("camera")
-    expect send("camera", "OPEN final\nOPEN final\n") == "OK 0\nOK 0\n"
+    open_match(["2000 1 - -", "2000 1 0 1-0"])
+    expect send("camera", upload(0, "2000 1 - -")) == "OK\n"
+    expect reopen_match() == "OK 2\n"
+  })
+}
+
+test "a segment that fails a check isn't published" {
+  (request, reason) = each(
+    (upload(1, "2000 1 - -").replace("<video", "<vidEo"), "checksum"),
+    (upload(1, "2000 1 1 -"), "needs"),
+    (upload(1, "2000 1 0,2 -"), "needs"),
+    (upload(2, "2000 1 - -"), "gap"),
+    (upload(0, "2000 2 - -"), "conflict"),
+    (upload(1, "2000 1 - -").replace("final", "friendly"), "missing"),
+  )
+  with_server(() => {
+    open_match(["2000 1 - -"])
+    expect send("camera", request) == "ERR {reason}\n"
+    expect reopen_match() == "OK 1\n"
+  })
+}
+
+test "when two publishers send different segments for one index, only one succeeds" {
+  with_server(() => {
+    open_match([])
+    for i in 0..2 { sign_in("camera-{i}") }
+    replies = simulate(only: [], () => {
+      tasks.map_index(2, i => send("camera-{i}", upload(0, "2000 {i} - -")))
+    })
+
+    expect replies.sorted() == ["ERR conflict\n", "OK\n"]
+  })
+}
+
+test "a confirmed segment survives a power failure, and one that can't be saved isn't confirmed" {
+  with_server(() => {
+    open_match(["2000 1 - -"])
+    set_disk_fault(:full)
+    expect send("camera", upload(1, "2000 1 - -")) == "ERR down\n"
+    set_disk_fault(:ok)
+    power_loss()
+    start([])
+    expect reopen_match() == "OK 1\n"
   })
 }
 

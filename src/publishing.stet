@@ -1,6 +1,7 @@
 // Carries out a publisher's commands. Each gets its reply only once it's safely on disk.
 import server/listener
 import server/rules
+import ./footage
 import ./request { Command }
 import ./state { database }
 
@@ -9,6 +10,11 @@ pub fn run(edit connection: listener.Connection, command: Command) {
     :open(name) => {
       next_index = database.change(rules.no_caller(), (state, _) => state.open(name))
       connection.send("OK {next_index}\n")
+    }
+    :segment(name, index, tags) => {
+      upload = footage.verify(tags, connection.read_exact(tags.size))
+      database.change(rules.no_caller(), (state, _) => state.publish(name, index, upload))
+      connection.send("OK\n")
     }
   }
 }

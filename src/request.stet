@@ -1,20 +1,60 @@
 // The lines that a client may send.
+import codec
+import ./segment { DurationMs, FootageSize, Importance, Index, Needs, Score, Segment }
 import ./state { MatchName }
 
 pub const max_line_size = 1_024
 
 pub type Request = auth(token: Text) | publish(Command)
 
-// What only a publisher may ask for.
-pub type Command = open(MatchName)
+// What only a publisher may ask for. The footage follows a `segment` line.
+pub type Command = open(MatchName) | segment(MatchName, Index, Segment)
 
 pub fn parse(line: [u8]) -> Request? {
   match (try line.utf8()).words().list() {
     ["AUTH", token] => :auth(token)
     ["OPEN", name] => :publish(:open(try MatchName.of(name)))
+    ["SEGMENT", name, index, duration_ms, importance, needs, score, size, sha256] => {
+      tags = Segment {
+        duration_ms: try DurationMs.of(try duration_ms.parse_digits(10)),
+        importance: try Importance.of(try importance.parse_digits(10)),
+        needs: try parse_needs(needs),
+        score: if score == "-" { none } else { try parse_score(score) },
+        size: try FootageSize.of(try size.parse_digits(10)),
+        sha256: try parse_sha256(sha256),
+      }
+
+      :publish(:segment(try MatchName.of(name), try parse_index(index), tags))
+    }
     else => none
   }
 }
 
-expect parse("OPEN cup-final") == :publish(:open("cup-final"))
-expect parse(each("", "OPEN", "OPEN a b", "OPEN Final", "OPEN ../a", "open a")) is none
+fn parse_index(text: Str) -> Index? { Index.of(try text.parse_digits(10)) }
+
+// Reads a list such as "3,7", or "-" for an empty one.
+fn parse_needs(text: Str) -> Needs? {
+  var needs = List<Index>()
+  if text != "-" {
+    for part in text.split(',') { needs.push(try parse_index(part)) }
+  }
+
+  Needs.of(needs)
+}
+
+// Reads a score such as "2-1".
+fn parse_score(text: Str) -> Score? {
+  (home, away) = text.cut('-')
+  Score {
+    home: try u16.of(try home.parse_digits(10)),
+    away: try u16.of(try (try away).parse_digits(10)),
+  }
+}
+
+fn parse_sha256(text: Str) -> [u8; 32]? {
+  bytes = try codec.from_hex(text)
+  if bytes.size != 32 { return none }
+  var digest: [u8; 32] = [0; 32]
+  for at, byte in bytes { digest[at] = byte }
+  digest
+}

@@ -1,29 +1,66 @@
 // The saved matches, and the rules that every change to them has to follow.
 import server/saved_state
 import server/store
+import ./footage
 import ./refusal { Refusal }
+import ./segment { Index, Segment }
 
 const max_matches = 10_000
 const name_bytes = ascii_set("abcdefghijklmnopqrstuvwxyz0123456789-_")
 
+// Footage is saved in chunks, so that a slow viewer holds one chunk in memory and not a segment.
+const chunk_size = 64 << 10
+
 pub type MatchName = Text where 1 <= it.size <= 64 and it.bytes.all(byte => name_bytes.has(byte))
 
-pub data Match { segment_count: Size = 0 }
+// Each match gets a higher id than the last, which keeps new footage at the end of its table.
+pub type MatchId = Int
 
-pub type State { matches: store.Table<MatchName, Match> = store.Table(max_rows: max_matches) }
+pub data Match { id: MatchId, segment_count: Size = 0 }
+data Chunk { bytes: List<u8> }
+
+pub type State {
+  last_match_id: MatchId = 0,
+  matches: store.Table<MatchName, Match> = store.Table(max_rows: max_matches),
+  segments: store.Table<(MatchId, Int), Segment> = store.Table(),
+  chunks: store.Table<(MatchId, Int, Int), Chunk, store.OnDisk> = store.Table(),
+}
 
 pub State is store.Tables
 
 pub const database = saved_state.Database<State>.new()
 
 pub State is saved_state.Stored {
-  fn rules(_before: State, _after: State, edit _tx: saved_state.Tx) {}
+  // This runs after every change, and nothing is saved if a rule is broken.
+  fn rules(before: State, after: State, edit tx: saved_state.Tx) {
+    segments_are_fixed = after.segments.all_old_rows(before.segments, _ => false)
+    tx.guard_rule("a published segment is never changed or removed", segments_are_fixed)
+  }
 }
 
 // Starts a match unless it has begun already, and returns the index of its next segment.
 pub fn State.open(edit self, name: MatchName) -> Size {
   if @matches.get(name) is some(found) { return found.segment_count }
   if @matches.size() >= max_matches { fail Refusal.full }
-  @matches.insert(name, Match {})
+  @last_match_id += 1
+  @matches.insert(name, Match { id: @last_match_id })
   0
+}
+
+// Adds a match's next segment. Sending one again does nothing, so a publisher can safely retry.
+pub fn State.publish(edit self, name: MatchName, index: Index, upload: footage.Checked) {
+  edit found = @matches.get_to_edit(name) else fail Refusal.missing
+  if @segments.get((found.id, index)) is some(published) {
+    if published != upload.segment { fail Refusal.conflict }
+    return
+  }
+
+  if index != found.segment_count { fail Refusal.gap }
+  if upload.segment.needs.any(need => need >= index) { fail Refusal.needs }
+
+  found.segment_count += 1
+  @segments.insert((found.id, index), upload.segment)
+  for number, bytes in upload.bytes.chunks(chunk_size) {
+    @chunks.put((found.id, index, number), Chunk { bytes: copy bytes })
+  }
 }

@@ -1,0 +1,43 @@
+expect parse("OPEN cup-final") == :publish(:open("cup-final"))
+expect parse(each("", "OPEN", "OPEN a b", "OPEN Final", "OPEN ../a", "open a")) is none
+
+fn parse_segment(fields: Str) -> Request? { parse("SEGMENT final {fields} {"ab".repeat(32)}") }
+
+test "a segment's line is read field by field" {
+  tags = Segment {
+    duration_ms: 2_000,
+    importance: 5,
+    needs: [3, 6],
+    score: Score { home: 2, away: 1 },
+    size: 900,
+    sha256: [0xab; 32],
+  }
+
+  expect parse_segment("7 2000 5 3,6 2-1 900") == :publish(:segment("final", 7, tags))
+  expect parse_segment("7 2000 5 - - 900")
+    == :publish(:segment("final", 7, Segment { ..tags, needs: [], score: none }))
+}
+
+test "a field may reach its limit, but not pass it or be malformed" {
+  most_needs = List.filled(32, "49998").join(",")
+  expect parse_segment("49999 60000 9 {most_needs} 65535-0 16777216") is not none
+
+  fields = each(
+    "50000 1 0 - - 1",
+    "-1 1 0 - - 1",
+    "1 0 0 - - 1",
+    "1 60001 0 - - 1",
+    "1 1 10 - - 1",
+    "1 1 0 0, - 1",
+    "1 1 0 {most_needs},0 - 1",
+    "1 1 0 - 2 1",
+    "1 1 0 - 2-1-0 1",
+    "1 1 0 - 65536-0 1",
+    "1 1 0 - - 0",
+    "1 1 0 - - 16777217",
+    "1 1 0 - - 99999999999999999999",
+  )
+  expect parse_segment(fields) is none
+}
+
+expect parse("SEGMENT final 0 1 0 - - 1 {each("abcd", "zz".repeat(32), "ab".repeat(33))}") is none

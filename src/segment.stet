@@ -1,0 +1,27 @@
+// What the server knows about one segment of a match.
+
+// The spec gives no limits. These allow a day of 4K video in segments of two seconds.
+pub const max_segments = 50_000
+pub const max_footage_size = 16 << 20
+pub const max_duration_ms = 60_000
+pub const max_needs = 32
+
+pub const top_importance = 9
+
+// A segment's position in its match, from 0.
+pub type Index = Int where 0 <= it < max_segments
+pub type DurationMs = Int where 1 <= it <= max_duration_ms
+pub type Importance = Int where 0 <= it <= top_importance
+pub type FootageSize = Int where 1 <= it <= max_footage_size
+pub type Needs = List<Index> where it.size <= max_needs
+
+pub data Score { home: u16, away: u16 }
+
+pub data Segment {
+  duration_ms: DurationMs,
+  importance: Importance,
+  needs: Needs,   // the earlier segments that a viewer has to see first, which are its lead-up
+  score: Score?,  // the new score, if it changes in this segment
+  size: FootageSize,
+  sha256: [u8; 32],
+}
