@@ -39,7 +39,8 @@ fn reopen_match() -> Text {
 test "only a client that has sent the token may publish" {
   with_server(() => {
     sign_in("camera")
-    reply = write_bytes("stranger", each("OPEN final\n", "AUTH guess\nOPEN final\n"), 1s)
+    request = each("OPEN final\n", "END final\n", upload(0, "1 1 - -"), "AUTH guess\nOPEN final\n")
+    reply = write_bytes("stranger", request, 1s)
     expect reply.bytes() == "ERR denied\n"
     expect reply.is_closed()
   })
@@ -66,6 +67,23 @@ test "a segment that fails a check isn't published" {
     open_match(["2000 1 - -"])
     expect send("camera", request) == "ERR {reason}\n"
     expect reopen_match() == "OK 1\n"
+  })
+}
+
+test "a match that has ended takes no new segments" {
+  with_server(() => {
+    open_match(["2000 1 - -"])
+    expect send("camera", "END final\nEND final\n") == "OK\nOK\n"
+    expect send("camera", each("OPEN final\n", upload(1, "2000 1 - -"))) == "ERR ended\n"
+  })
+}
+
+test "anyone can list the matches, which shows no scores" {
+  with_server(() => {
+    expect send("fan", "MATCHES\n") == "OK 0\n"
+    open_match(["2000 1 - -", "1500 1 - 1-0"])
+    expect send("camera", "OPEN derby\nEND derby\n") == "OK 0\nOK\n"
+    expect send("fan", "MATCHES\n") == "OK 2\nderby ended 0 0\nfinal live 2 3500\n"
   })
 }
 

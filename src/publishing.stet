@@ -16,5 +16,9 @@ pub fn run(edit connection: listener.Connection, command: Command) {
       database.change(rules.no_caller(), (state, _) => state.publish(name, index, upload))
       connection.send("OK\n")
     }
+    :end(name) => {
+      database.change(rules.no_caller(), (state, _) => state.end(name))
+      connection.send("OK\n")
+    }
   }
 }

@@ -5,6 +5,7 @@ pub type Refusal =
   | busy      // The server has no room for the client now, or it has tried too many tokens.
   | full      // There's no room for another match.
   | missing   // There's no such match.
+  | ended     // The match has ended.
   | checksum  // The footage doesn't have the SHA-256 that was given for it.
   | needs     // The segment needs itself, or a later one.
   | gap       // The segment before this one hasn't been published.

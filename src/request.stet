@@ -5,14 +5,16 @@ import ./state { MatchName }
 
 pub const max_line_size = 1_024
 
-pub type Request = auth(token: Text) | publish(Command)
+pub type Request = auth(token: Text) | matches | publish(Command)
 
 // What only a publisher may ask for. The footage follows a `segment` line.
-pub type Command = open(MatchName) | segment(MatchName, Index, Segment)
+pub type Command = open(MatchName) | segment(MatchName, Index, Segment) | end(MatchName)
 
 pub fn parse(line: [u8]) -> Request? {
   match (try line.utf8()).words().list() {
     ["AUTH", token] => :auth(token)
+    ["MATCHES"] => :matches
+    ["END", name] => :publish(:end(try MatchName.of(name)))
     ["OPEN", name] => :publish(:open(try MatchName.of(name)))
     ["SEGMENT", name, index, duration_ms, importance, needs, score, size, sha256] => {
       tags = Segment {

@@ -1,6 +1,7 @@
 // Segments for the tests of other modules.
 import codec
 import sha256
+import ./segment { Importance, Needs, Score, Segment, Timeline }
 
 // Each segment's footage is a line that names it.
 pub fn footage_of(index: Int) -> Text { "<video {index}>\n" }
@@ -12,4 +13,25 @@ pub fn checksum(footage: Str) -> Text { codec.hex(sha256.sha256(footage)) }
 pub fn upload(index: Int, tags: Str) -> Text {
   footage = footage_of(index)
   "SEGMENT final {index} {tags} {footage.size} {checksum(footage)}\n{footage}"
+}
+
+// A segment of ten seconds.
+pub fn clip(importance: Importance, needs: Needs = []) -> Segment {
+  Segment { duration_ms: 10_000, importance, needs, score: none, size: 1, sha256: [0; 32] }
+}
+
+// A segment of ten seconds that is required only because the score changes.
+pub fn goal(needs: Needs = []) -> Segment {
+  Segment { ..clip(0, needs), score: Score { home: 1, away: 0 } }
+}
+
+pub fn timeline_of(segments: [Segment]) -> Timeline {
+  var timeline = Timeline.new()
+  for each_segment in segments { timeline.push(each_segment) }
+  timeline
+}
+
+// Draws a selection with "x" for each segment that's in it, and "." for the others.
+pub fn draw(selection: [Bool]) -> Text {
+  selection.map(is_in => if is_in { "x" } else { "." }).join("")
 }

@@ -25,3 +25,22 @@ pub data Segment {
   size: FootageSize,
   sha256: [u8; 32],
 }
+
+// Whether every viewer has to see this segment, even if that makes them late.
+pub fn Segment.is_required(self) -> Bool { @importance == top_importance or @score is not none }
+
+// A match's segments so far.
+pub type Timeline { pub readonly segments: List<Segment> = [] }
+  // A segment's lead-up comes before it.
+  claim every index, segment in @segments {
+    every need in segment.needs { need < index }
+  }
+
+pub fn Timeline.new() -> Timeline { Timeline {} }
+
+pub fn Timeline.push(edit self, take segment: Segment) {
+  require segment.needs.all(need => need < @segments.size)
+  claim @segments == old @segments + [segment]
+
+  @segments.push(segment)
+}

@@ -16,7 +16,8 @@ pub type MatchName = Text where 1 <= it.size <= 64 and it.bytes.all(byte => name
 // Each match gets a higher id than the last, which keeps new footage at the end of its table.
 pub type MatchId = Int
 
-pub data Match { id: MatchId, segment_count: Size = 0 }
+pub type Status = live | ended
+pub data Match { id: MatchId, status: Status = :live, segment_count: Size = 0, length_ms: Int = 0 }
 data Chunk { bytes: List<u8> }
 
 pub type State {
@@ -38,9 +39,15 @@ pub State is saved_state.Stored {
   }
 }
 
+pub fn State.all_matches(self) -> List<(MatchName, Match)> { @matches.all().to_list() }
+
 // Starts a match unless it has begun already, and returns the index of its next segment.
 pub fn State.open(edit self, name: MatchName) -> Size {
-  if @matches.get(name) is some(found) { return found.segment_count }
+  if @matches.get(name) is some(found) {
+    if found.status is not :live { fail Refusal.ended }
+    return found.segment_count
+  }
+
   if @matches.size() >= max_matches { fail Refusal.full }
   @last_match_id += 1
   @matches.insert(name, Match { id: @last_match_id })
@@ -55,12 +62,19 @@ pub fn State.publish(edit self, name: MatchName, index: Index, upload: footage.C
     return
   }
 
+  if found.status is not :live { fail Refusal.ended }
   if index != found.segment_count { fail Refusal.gap }
   if upload.segment.needs.any(need => need >= index) { fail Refusal.needs }
 
   found.segment_count += 1
+  found.length_ms += upload.segment.duration_ms
   @segments.insert((found.id, index), upload.segment)
   for number, bytes in upload.bytes.chunks(chunk_size) {
     @chunks.put((found.id, index, number), Chunk { bytes: copy bytes })
   }
+}
+
+pub fn State.end(edit self, name: MatchName) {
+  edit found = @matches.get_to_edit(name) else fail Refusal.missing
+  found.status = :ended
 }

@@ -7,6 +7,7 @@ import server/listener
 import ./publishing
 import ./refusal { Refusal }
 import ./request { max_line_size }
+import ./state { database }
 
 const publisher_idle_timeout = 1h  // A publisher may be silent through half-time.
 
@@ -40,6 +41,7 @@ fn serve_requests(edit connection: listener.Connection, publishers: config.Token
         connection.idle_timeout = publisher_idle_timeout
         connection.send("OK\n")
       }
+      :matches => connection.send(list_matches())
       :publish(command) => {
         if not is_publisher { fail Refusal.denied }
         publishing.run(edit connection, command)
@@ -54,6 +56,16 @@ fn check_token(socket: net.Conn, token: Str, publishers: config.Tokens) {
     :invalid => fail Refusal.denied
     :try_later => fail Refusal.busy
   }
+}
+
+fn list_matches() -> Text {
+  matches = database.state().all_matches()
+  var reply = "OK {matches.size}\n"
+  for (name, found) in matches {
+    reply.add("{name} {found.status.name} {found.segment_count} {found.length_ms}\n")
+  }
+
+  reply
 }
 
 // The listener calls this whenever a connection ends, unless handle_connection returned normally.
