@@ -1,7 +1,7 @@
 // Segments for the tests of other modules.
 import codec
 import sha256
-import ./segment { Importance, Needs, Score, Segment, Timeline }
+import ./segment { Importance, Index, Needs, Score, Segment, Timeline }
 
 // Each segment's footage is a line that names it.
 pub fn footage_of(index: Int) -> Text { "<video {index}>\n" }
@@ -34,4 +34,24 @@ pub fn timeline_of(segments: [Segment]) -> Timeline {
 // Draws a selection with "x" for each segment that's in it, and "." for the others.
 pub fn draw(selection: [Bool]) -> Text {
   selection.map(is_in => if is_in { "x" } else { "." }).join("")
+}
+
+pub type Seconds = Int where 1 <= it <= 12
+pub type Distance = Int where 1 <= it <= 6
+
+// A segment for generated tests, which says how far back its lead-up is.
+pub data Sketch {
+  seconds: Seconds,
+  importance: Importance,
+  near: Distance?,
+  far: Distance?,
+  luck: u8,
+}
+
+pub fn Sketch.segment_at(self, index: Int) -> Segment {
+  var needs = List<Index>()
+  if @near is some(back) and back <= index { needs.push(index - back) }
+  if @far is some(back) and back * 3 <= index { needs.push(index - back * 3) }
+  score = if @luck % 8 == 7 { some(Score { home: u16(index), away: 0 }) } else { none }
+  Segment { ..clip(@importance, needs), duration_ms: @seconds * 1_000, score }
 }

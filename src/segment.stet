@@ -44,3 +44,8 @@ pub fn Timeline.push(edit self, take segment: Segment) {
 
   @segments.push(segment)
 }
+
+// How much footage there is from `first` up to the newest segment.
+pub fn Timeline.backlog_ms(self, first: Size) -> Int {
+  @segments[first..max(first, @segments.size - 1)].sum(segment => Int(segment.duration_ms))
+}
