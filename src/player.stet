@@ -1,0 +1,106 @@
+// The server's picture of a viewer's video player, which sets the pace and holds back scores.
+//
+// A player plays each segment once it has all of it and the one before has ended. It downloads the
+// next segment meanwhile. Times are in milliseconds since the viewer began to watch.
+import ./segment { Score, Segment }
+
+// How long footage takes to get through, as a percentage of its duration.
+pub type Slowdown = Int where it >= 100
+
+// What the planner should expect of a player.
+pub data Pace {
+  start_ms: Int,  // when a segment that is sent now would begin to play
+  slowdown: Slowdown,
+}
+
+pub data ScoreUpdate { index: Size, score: Score, due_ms: Int }
+data Download { index: Size, segment: Segment, began_ms: Int }
+pub data Receipt { index: Size, segment: Segment, at_ms: Int }
+
+pub type Player {
+  download: Download? = none,
+  last_start_ms: Int = 0,  // when the last segment that arrived begins to play
+  last_end_ms: Int = 0,
+  download_percents: [Int; 3] = [0; 3],  // the last three downloads' times, against their durations
+  updates: List<ScoreUpdate> = [],
+  pub readonly receipts: ProofOnly<List<Receipt>> = proof_only([]),
+}
+  claim every update in @updates { has_watched(@receipts, update, update.due_ms) }
+
+// The footage with this score arrived long enough before `now_ms` to have been played through.
+pub spec fn has_watched(receipts: [Receipt], update: ScoreUpdate, now_ms: Int) -> Bool {
+  any receipt in receipts {
+    receipt.index == update.index
+      and receipt.segment.score == update.score
+      and receipt.at_ms + receipt.segment.duration_ms <= now_ms
+  }
+}
+
+pub fn Player.new() -> Player { Player {} }
+
+pub fn Player.is_downloading(self) -> Bool { @download is not none }
+
+// A player gets a segment when the one before begins to play. Any sooner would fix the plan further
+// ahead than it has to be.
+pub fn Player.wants_segment(self, now_ms: Int) -> Bool {
+  not @is_downloading() and now_ms >= @last_start_ms
+}
+
+pub fn Player.has_played_everything(self, now_ms: Int) -> Bool {
+  not @is_downloading() and now_ms >= @last_end_ms
+}
+
+// The next time after `now_ms` at which the player begins or ends a segment.
+pub fn Player.next_change_ms(self, now_ms: Int) -> Int? {
+  [@last_start_ms, @last_end_ms].first_where(at_ms => at_ms > now_ms)
+}
+
+// This goes by the best of the last three downloads, since a skip can't be taken back, and one
+// stall doesn't mean that the connection is slow.
+pub fn Player.pace(self, now_ms: Int) -> Pace {
+  percent = @download_percents.min() else panic("there are three")
+  download_ms = (@last_end_ms - @last_start_ms) * percent / 100
+  Pace { start_ms: max(@last_end_ms, now_ms + download_ms), slowdown: max(percent, 100) }
+}
+
+pub fn Player.begin_download(edit self, index: Size, take segment: Segment, now_ms: Int) {
+  require @wants_segment(now_ms)
+
+  @download = Download { index, segment, began_ms: now_ms }
+}
+
+// Records that the viewer has all of a segment. Returns false if it isn't the one being downloaded.
+pub fn Player.finish_download(edit self, index: Size, now_ms: Int) -> Bool {
+  claim result == (old @download is some(begun) and begun.index == index)
+  claim if not result { identical(self, old self) }
+
+  download = @download else return false
+  if download.index != index { return false }
+  duration_ms = download.segment.duration_ms
+
+  @last_start_ms = max(@last_end_ms, now_ms)
+  @last_end_ms = @last_start_ms + duration_ms
+  percent = (now_ms - download.began_ms) * 100 / duration_ms
+  @download_percents = [@download_percents[1], @download_percents[2], percent]
+
+  @receipts = proof_only(@receipts + [Receipt { index, segment: download.segment, at_ms: now_ms }])
+  if download.segment.score is some(score) {
+    @updates.push(ScoreUpdate { index, score, due_ms: @last_end_ms })
+  }
+
+  @download = none
+  true
+}
+
+// Removes and returns the scores whose footage has finished playing.
+pub fn Player.take_scores(edit self, now_ms: Int) -> List<ScoreUpdate> {
+  claim every update in result { has_watched(@receipts, update, now_ms) }
+
+  // None is dropped, or kept once it's due.
+  claim result == (old @updates).filter(update => update.due_ms <= now_ms)
+  claim @updates == (old @updates).filter(update => update.due_ms > now_ms)
+
+  due = @updates.filter(update => update.due_ms <= now_ms)
+  @updates.retain(update => update.due_ms > now_ms)
+  due
+}
