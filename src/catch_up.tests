@@ -1,0 +1,82 @@
+import ./samples { clip, draw, goal }
+
+fn joining(segments: [Segment], deadline_ms: Int) -> CatchUp {
+  var catch_up = CatchUp.new(deadline_ms)
+  for segment in segments { catch_up.add_segment(segment) }
+  catch_up
+}
+
+// Takes a turn for a player that would begin the next segment at `start_ms`.
+fn CatchUp.turn_at(edit self, start_ms: Int) -> Turn {
+  @take_turn(Pace { start_ms, slowdown: 100 }, is_growing: true)
+}
+
+fn run(first: Size, last: Size) -> Run { Run { first, last } }
+
+test "a viewer sees the goal and its lead-up, and then joins with a list of the rest" {
+  var viewer = joining([clip(1), clip(1), clip(1), goal([1]), clip(1), clip(1), clip(1)], 20_000)
+  expect viewer.turn_at(0) == Turn { join_ms: 20_000, plan: [run(1, 1), run(3, 3)], play: 1 }
+  expect viewer.turn_at(10_000) == Turn { play: 3 }
+  expect viewer.turn_at(20_000)
+    == Turn { skipped: [run(0, 0), run(2, 2), run(4, 5)], live_from: 6, play: 6 }
+  expect not viewer.has_turn()
+
+  viewer.add_segment(clip(0))
+  expect viewer.turn_at(30_000) == Turn { play: 7 }
+}
+
+test "a viewer who comes before the first segment is live at once" {
+  var viewer = joining([], 5_000)
+  expect viewer.turn_at(0) == Turn { join_ms: 5_000, live_from: 0 }
+  expect not viewer.has_turn()
+}
+
+test "a viewer is told the later time when the required moments don't fit" {
+  var viewer = joining([clip(8), clip(0), goal([1]), clip(9), clip(1)], 5_000)
+  expect viewer.turn_at(0) == Turn { join_ms: 30_000, plan: [run(1, 3)], play: 1 }
+  expect viewer.turn_at(10_000) == Turn { play: 2 }
+
+  // A stall of three seconds makes it later still.
+  expect viewer.turn_at(23_000) == Turn { join_ms: 33_000, play: 3 }
+  expect viewer.turn_at(33_000).live_from == 4
+}
+
+test "a new goal takes the place of highlights" {
+  var viewer = joining([clip(5), clip(4), clip(3), clip(0), clip(0), clip(0), clip(0)], 40_000)
+  expect viewer.turn_at(0).plan == [run(0, 2)]
+
+  viewer.add_segment(goal([5, 6]))
+  viewer.add_segment(clip(0))
+  expect viewer.turn_at(10_000) == Turn { plan: [run(5, 7)], play: 5 }
+}
+
+test "a stall costs the least important highlight, and the viewer is still on time" {
+  var viewer = joining([clip(5), clip(2), clip(4), clip(0), clip(0), clip(0), clip(0)], 35_000)
+  expect viewer.turn_at(0).plan == [run(0, 2)]
+  expect viewer.turn_at(20_000) == Turn { plan: [run(2, 2)], play: 2 }
+}
+
+test "a slow connection makes the same footage take longer" {
+  var viewer = joining([clip(8), goal(), goal(), clip(1)], 35_000)
+  turn = viewer.take_turn(Pace { start_ms: 0, slowdown: 200 }, is_growing: true)
+  expect turn == Turn { join_ms: 40_000, plan: [run(1, 2)], play: 1 }
+}
+
+test "a viewer stays in a passage of play for as long as the newest segment needs it" {
+  var viewer = joining([clip(0), clip(0), clip(0, [1])], 0)
+  expect viewer.turn_at(0) == Turn { join_ms: 10_000, plan: [run(1, 1)], play: 1 }
+  viewer.add_segment(goal([2]))
+  expect viewer.turn_at(10_000) == Turn { join_ms: 20_000, plan: [run(2, 2)], play: 2 }
+  viewer.add_segment(clip(0))
+  expect viewer.turn_at(20_000).play == 3
+}
+
+test "a live segment whose lead-up was skipped is skipped too, and listed" {
+  var viewer = joining([clip(1), clip(1)], 0)
+  expect viewer.turn_at(0).skipped == [run(0, 0)]
+  viewer.add_segment(goal([0]))
+  expect viewer.turn_at(10_000) == Turn { skipped: [run(2, 2)] }
+  viewer.add_segment(clip(1, [1]))
+  expect viewer.turn_at(20_000) == Turn { play: 3 }
+  expect draw(viewer.shown) == ".x.x"
+}

@@ -1,0 +1,37 @@
+// Turns a selection into runs of neighboring segments, as a viewer is told them.
+
+pub data Run { first: Size, last: Size }
+
+pub spec fn covers(runs: [Run], index: Int) -> Bool {
+  any run in runs { run.first <= index <= run.last }
+}
+
+// Returns the runs, from `start` on, in which the selection's entries equal `wanted`.
+pub fn find(selection: [Bool], start: Size, wanted: Bool) -> List<Run> {
+  claim every run in result { start <= run.first <= run.last < selection.size }
+  claim every index in start..selection.size {
+    covers(result, index) == (selection[index] == wanted)
+  }
+
+  var runs = List<Run>(), first = start
+  for index in start..selection.size {
+    invariant start <= first <= index
+    invariant every run in runs { start <= run.first <= run.last < first }
+    invariant every at in start..first { covers(runs, at) == (selection[at] == wanted) }
+    invariant every at in first..index { selection[at] == wanted }
+
+    if selection[index] != wanted {
+      if first < index { runs.push(Run { first, last: index - 1 }) }
+      first = index + 1
+    }
+  }
+
+  if first < selection.size { runs.push(Run { first, last: selection.size - 1 }) }
+  runs
+}
+
+expect find([true, true, false, true], 0, true)
+  == [Run { first: 0, last: 1 }, Run { first: 3, last: 3 }]
+
+expect find([false, false, false, true], 1, false) == [Run { first: 1, last: 2 }]
+expect find([true], each(0, 1, 2), false).is_empty()
