@@ -1,7 +1,9 @@
 // These tests run the real main on a simulated network, disk and clock.
 import tasks
-import server/scenarios { checkpoint, power_loss, send_sigterm, set_disk_fault, start, write_bytes }
-import ./samples { upload }
+import server/scenarios {
+  checkpoint, power_loss, send_sigterm, set_disk_fault, start, wait, write_bytes,
+}
+import ./samples { delivery, upload }
 
 with scenarios
 
@@ -126,5 +128,77 @@ test "a shutdown doesn't wait for an idle client" {
     send_sigterm()
     expect since.exit_codes() == [0]
     expect checkpoint().at - since.at < 1000
+  })
+}
+
+// ## Watching
+
+// Sends text as the fan, and returns what arrives next, however long that takes.
+fn fan_sends(text: Str) -> Text { write_bytes("fan", text, 10m).bytes().utf8_lossy() }
+
+fn seconds_since(moment: MonotonicTime) -> Int { (Clock.monotonic() - moment).seconds() }
+
+test "a late viewer sees the foul and the goal, then the score, and follows live to the end" {
+  with_server(() => {
+    open_match(["10000 0 - -", "10000 0 - -", "10000 0 0 1-0", "10000 0 - -", "10000 0 - -"])
+    began = Clock.monotonic()
+    expect fan_sends("WATCH final 25000\n") == "JOIN 25000\nPLAN 0,2\n{delivery(0)}"
+    expect fan_sends("GOT 0\n") == delivery(2)
+    expect fan_sends("GOT 2\n")
+      == "SKIPPED 1 1 10000 20000\nSKIPPED 3 3 30000 40000\nLIVE 4\n{delivery(4)}"
+    expect seconds_since(began) == 10
+    expect fan_sends("GOT 4\n") == "SCORE 2 1-0\n"
+    expect seconds_since(began) == 20
+
+    expect send("camera", upload(5, "10000 0 - 1-1") + "END final\n") == "OK\nOK\n"
+    expect fan_sends("") == delivery(5)
+    expect fan_sends("GOT 5\n") == "SCORE 5 1-1\nEND\n"
+    expect seconds_since(began) == 40
+  })
+}
+
+test "a stalled download holds back its score, and the viewer is told the later time" {
+  with_server(() => {
+    open_match(["10000 0 - 1-0", "10000 9 - -", "10000 0 - -"])
+    expect fan_sends("WATCH final 21000\n") == "JOIN 21000\nPLAN 0-1\n{delivery(0)}"
+    wait(30s)
+    expect send("fan", "") == ""
+
+    (late, rest) = fan_sends("GOT 0\n").cut('\n')
+    expect late.strip_prefix("LATE ")?.to_int() is some(join_ms) and 51_000 <= join_ms < 51_500
+    expect rest == delivery(1)
+    expect fan_sends("GOT 1\n") == "SCORE 0 1-0\nLIVE 2\n{delivery(2)}"
+  })
+}
+
+test "a goal whose lead-up was already skipped is reported as missed, without its score" {
+  with_server(() => {
+    open_match(["10000 1 - -", "10000 1 - -"])
+    expect fan_sends("WATCH final 0\n") == "JOIN 0\nSKIPPED 0 0 0 10000\nLIVE 1\n{delivery(1)}"
+    expect send("camera", upload(2, "10000 1 0 1-0") + "END final\n") == "OK\nOK\n"
+    expect fan_sends("GOT 1\n") == "SKIPPED 2 2 20000 30000\nMISSED 2\n"
+    expect fan_sends("") == "END\n"
+  })
+}
+
+test "a viewer waits through half-time, but is dropped after five minutes of a stall" {
+  with_server(() => {
+    open_match([])
+    expect fan_sends("WATCH final 1000\n") == "JOIN 1000\nLIVE 0\n"
+    wait(20m)
+    began = Clock.monotonic()
+    expect send("camera", upload(0, "10000 1 - -")) == "OK\n"
+    expect fan_sends("") == delivery(0)
+    expect fan_sends("") == "ERR stalled\n"
+    expect seconds_since(began) == 300
+  })
+}
+
+test "a viewer can only watch a match that exists, and confirm what was sent" {
+  with_server(() => {
+    open_match(["10000 1 - 1-0"])
+    expect send("lost", "WATCH derby 0\n") == "ERR missing\n"
+    expect fan_sends("WATCH final 0\n") == "JOIN 0\nLIVE 0\n{delivery(0)}"
+    expect fan_sends(each("GOT 1\n", "GOT 0\nGOT 0\n", "END final\n")) == "ERR bad\n"
   })
 }

@@ -10,3 +10,4 @@ pub type Refusal =
   | needs     // The segment needs itself, or a later one.
   | gap       // The segment before this one hasn't been published.
   | conflict  // A different segment has been published with this index.
+  | stalled   // The viewer took too long to confirm a segment.

@@ -5,7 +5,11 @@ import ./state { MatchName }
 
 pub const max_line_size = 1_024
 
-pub type Request = auth(token: Text) | matches | publish(Command)
+pub type Request =
+  | auth(token: Text)
+  | matches
+  | watch(name: MatchName, deadline_ms: u32)
+  | publish(Command)
 
 // What only a publisher may ask for. The footage follows a `segment` line.
 pub type Command = open(MatchName) | segment(MatchName, Index, Segment) | end(MatchName)
@@ -14,6 +18,8 @@ pub fn parse(line: [u8]) -> Request? {
   match (try line.utf8()).words().list() {
     ["AUTH", token] => :auth(token)
     ["MATCHES"] => :matches
+    ["WATCH", name, deadline_ms] =>
+      :watch(try MatchName.of(name), try u32.of(try deadline_ms.parse_digits(10)))
     ["END", name] => :publish(:end(try MatchName.of(name)))
     ["OPEN", name] => :publish(:open(try MatchName.of(name)))
     ["SEGMENT", name, index, duration_ms, importance, needs, score, size, sha256] => {
@@ -30,6 +36,12 @@ pub fn parse(line: [u8]) -> Request? {
     }
     else => none
   }
+}
+
+// Reads the only line that a viewer may send after WATCH.
+pub fn parse_receipt(line: [u8]) -> Index? {
+  ["GOT", index] = (try line.utf8()).words().list() else return none
+  parse_index(index)
 }
 
 fn parse_index(text: Str) -> Index? { Index.of(try text.parse_digits(10)) }

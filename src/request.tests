@@ -41,3 +41,8 @@ test "a field may reach its limit, but not pass it or be malformed" {
 }
 
 expect parse("SEGMENT final 0 1 0 - - 1 {each("abcd", "zz".repeat(32), "ab".repeat(33))}") is none
+
+expect parse("WATCH final 600000") == :watch("final", 600_000)
+expect parse(each("WATCH final", "WATCH final -1", "WATCH final 4294967296", "GOT 1")) is none
+expect parse_receipt("GOT 12") == 12
+expect parse_receipt(each("GOT", "GOT x", "GOT 1 2", "MATCHES")) is none

@@ -55,3 +55,9 @@ pub fn Sketch.segment_at(self, index: Int) -> Segment {
   score = if @luck % 8 == 7 { some(Score { home: u16(index), away: 0 }) } else { none }
   Segment { ..clip(@importance, needs), duration_ms: @seconds * 1_000, score }
 }
+
+// What a viewer is sent for a segment of ten seconds, in a match of such segments.
+pub fn delivery(index: Int) -> Text {
+  footage = footage_of(index)
+  "SEGMENT {index} {index * 10_000} 10000 {footage.size} {checksum(footage)}\n{footage}"
+}

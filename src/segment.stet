@@ -30,7 +30,10 @@ pub data Segment {
 pub fn Segment.is_required(self) -> Bool { @importance == top_importance or @score is not none }
 
 // A match's segments so far.
-pub type Timeline { pub readonly segments: List<Segment> = [] }
+pub type Timeline {
+  pub readonly segments: List<Segment> = [],
+  starts_ms: List<Int> = [0],  // when each segment begins, and then when the last one ends
+}
   // A segment's lead-up comes before it.
   claim every index, segment in @segments {
     every need in segment.needs { need < index }
@@ -42,10 +45,14 @@ pub fn Timeline.push(edit self, take segment: Segment) {
   require segment.needs.all(need => need < @segments.size)
   claim @segments == old @segments + [segment]
 
+  @starts_ms.push(@start_ms(@segments.size) + segment.duration_ms)
   @segments.push(segment)
 }
 
+// How far into the match a segment begins.
+pub fn Timeline.start_ms(self, index: Size) -> Int { @starts_ms[index] }
+
 // How much footage there is from `first` up to the newest segment.
 pub fn Timeline.backlog_ms(self, first: Size) -> Int {
-  @segments[first..max(first, @segments.size - 1)].sum(segment => Int(segment.duration_ms))
+  @start_ms(max(first, @segments.size - 1)) - @start_ms(first)
 }

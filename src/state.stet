@@ -41,6 +41,18 @@ pub State is saved_state.Stored {
 
 pub fn State.all_matches(self) -> List<(MatchName, Match)> { @matches.all().to_list() }
 
+pub fn State.find(self, name: MatchName) -> Match? { @matches.get(name) }
+
+pub fn State.segments_from(self, id: MatchId, first: Size) -> List<Segment> {
+  @segments.all().under(id).from((id, first)).values()
+}
+
+pub fn chunk_count(published: Segment) -> Size { published.size.ceil_div(chunk_size) }
+
+pub fn State.chunk(self, id: MatchId, index: Size, number: Size) -> List<u8>? {
+  @chunks.get((id, index, number))?.bytes
+}
+
 // Starts a match unless it has begun already, and returns the index of its next segment.
 pub fn State.open(edit self, name: MatchName) -> Size {
   if @matches.get(name) is some(found) {

@@ -8,12 +8,14 @@ import ./publishing
 import ./refusal { Refusal }
 import ./request { max_line_size }
 import ./state { database }
+import ./watching
 
 const publisher_idle_timeout = 1h  // A publisher may be silent through half-time.
 
 pub const options: listener.Options = listener.Options {
   request_read_timeout: 60s,
   shutdown_timeout: 4s,
+  memory_per_connection: 512 << 10,  // a chunk of footage, and the tags of a two-hour match
 }
 
 // Any refusal closes the connection, so that what the client sent after it is never run.
@@ -42,6 +44,7 @@ fn serve_requests(edit connection: listener.Connection, publishers: config.Token
         connection.send("OK\n")
       }
       :matches => connection.send(list_matches())
+      :watch(name, deadline_ms) => return watching.run(edit connection, name, deadline_ms)
       :publish(command) => {
         if not is_publisher { fail Refusal.denied }
         publishing.run(edit connection, command)

@@ -1,0 +1,106 @@
+// Streams a match to one viewer. catch_up.stet decides what to send, and player.stet when.
+import server/listener
+import server/store
+import ./catch_up { CatchUp }
+import ./notices
+import ./player { Player }
+import ./refusal { Refusal }
+import ./request { max_line_size }
+import ./segment { Segment }
+import ./state { database, Match, MatchId, MatchName }
+
+// How long a download may make no progress, or go unconfirmed, before the viewer is dropped.
+const stall_timeout = 5m
+
+type Viewer {
+  name: MatchName,
+  followed: Match,  // the match as it was last read
+  began: MonotonicTime,
+  catch_up: CatchUp,
+  player: Player = Player.new(),
+  give_up_ms: Int = 0,  // when the download in progress has to be confirmed by
+}
+
+// Returns once the viewer has played the match to its end.
+pub fn run(edit connection: listener.Connection, name: MatchName, deadline_ms: Int) {
+  followed = database.state().find(name) else fail Refusal.missing
+  var viewer = Viewer {
+    name,
+    followed,
+    began: Clock.monotonic(),
+    catch_up: CatchUp.new(deadline_ms),
+  }
+
+  // A viewer is silent at half-time. TCP keepalive drops a dead one.
+  connection.idle_timeout = forever
+  connection.write_timeout = stall_timeout
+
+  loop {
+    viewer.refresh()
+    now_ms = viewer.now_ms()
+    for update in viewer.player.take_scores(now_ms) { connection.send(notices.for_score(update)) }
+
+    if viewer.catch_up.has_turn() and viewer.player.wants_segment(now_ms) {
+      viewer.send_turn(edit connection, now_ms)
+    } else if viewer.is_finished(now_ms) {
+      return connection.send("END\n")
+    } else {
+      viewer.wait(edit connection, now_ms)
+    }
+  }
+}
+
+fn Viewer.now_ms(self) -> Int { (Clock.monotonic() - @began).ms() }
+
+fn Viewer.is_finished(self, now_ms: Int) -> Bool {
+  @followed.status is :ended and not @catch_up.has_turn() and @player.has_played_everything(now_ms)
+}
+
+// Reads what has been published since the last call.
+fn Viewer.refresh(edit self) {
+  saved = database.state()
+  @followed = saved.find(@name) else fail Refusal.missing
+  for published in saved.segments_from(@followed.id, @catch_up.timeline.segments.size) {
+    @catch_up.add_segment(published)
+  }
+}
+
+fn Viewer.send_turn(edit self, edit connection: listener.Connection, now_ms: Int) {
+  turn = @catch_up.take_turn(@player.pace(now_ms), is_growing: @followed.status is :live)
+  connection.send(notices.for_turn(@catch_up, turn))
+
+  index = turn.play else return
+  playing = @catch_up.timeline.segments[index]
+  @player.begin_download(index, playing, now_ms)
+  send_footage(edit connection, @followed.id, index, playing)
+  @give_up_ms = @now_ms() + stall_timeout.ms()
+}
+
+// A failure here ends the connection with no ERR line, which the viewer would take for video.
+fn send_footage(edit connection: listener.Connection, id: MatchId, index: Size, playing: Segment) {
+  for number in 0..state.chunk_count(playing) {
+    chunk = store.read_state(database.state(), saved => saved.chunk(id, index, number)) catch e {
+      Log.line("can't read the footage of segment {index}: {e}")
+      fail listener.EndReason.aborted
+    }
+
+    connection.send(chunk else panic("a segment is saved together with its footage"))
+  }
+}
+
+// Waits until the viewer confirms a download, their player moves on, or the match changes.
+fn Viewer.wait(edit self, edit connection: listener.Connection, now_ms: Int) {
+  var until_ms = @player.next_change_ms(now_ms)
+  if @player.is_downloading() {
+    if now_ms >= @give_up_ms { fail Refusal.stalled }
+    until_ms = min(until_ms else @give_up_ms, @give_up_ms)
+  }
+
+  news = database.watch(saved => saved.find(@name) != @followed)
+  timeout = until_ms.map(at_ms => Duration.from_ms(at_ms - @now_ms())) else forever
+  connection.mark_idle()
+  if connection.wait_for_input_or(news.key, timeout, () => news.is_due()) is :input {
+    index = request.parse_receipt(connection.read_line(max_line_size)) else fail Refusal.bad
+    if not @player.finish_download(index, @now_ms()) { fail Refusal.bad }
+  }
+}
