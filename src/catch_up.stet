@@ -8,6 +8,10 @@ import ./player { Pace }
 import ./runs { Run }
 import ./segment { Segment, Timeline }
 
+// A live viewer with more than this still to play before the newest segment has to catch up again.
+// A smaller backlog is played in full, so that a publisher's uneven timing costs no footage.
+const max_live_backlog_ms = 10_000
+
 pub type CatchUp {
   pub readonly timeline: Timeline = Timeline.new(),
   pub readonly shown: List<Bool> = [],  // for each segment passed, whether it was played
@@ -38,6 +42,13 @@ pub fn CatchUp.has_turn(self) -> Bool { not @is_live or @shown.size < @timeline.
 
 // Decides what comes next, for a player that is ready for another segment.
 pub fn CatchUp.take_turn(edit self, pace: Pace, is_growing: Bool) -> Turn {
+  if @is_live and @timeline.backlog_ms(@shown.size) > max_live_backlog_ms {
+    @is_live = false
+    @deadline_ms = max(@deadline_ms, pace.start_ms)
+    @told_join_ms = none
+    @told_selection = []
+  }
+
   var turn = if @is_live {
     Turn { play: @advance(playable(@timeline, @shown)) }
   } else {

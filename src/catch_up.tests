@@ -80,3 +80,28 @@ test "a live segment whose lead-up was skipped is skipped too, and listed" {
   expect viewer.turn_at(20_000) == Turn { play: 3 }
   expect draw(viewer.shown) == ".x.x"
 }
+
+// A viewer who joined live on segment 0, and for whom these have been published since.
+fn fallen_behind(segments: [Segment], deadline_ms: Int) -> CatchUp {
+  var viewer = joining([clip(1)], deadline_ms)
+  expect viewer.turn_at(0).live_from == 0
+  for segment in segments { viewer.add_segment(segment) }
+  viewer
+}
+
+test "a live viewer who is ten seconds behind skips nothing" {
+  var viewer = fallen_behind([clip(0), clip(0)], 0)
+  expect viewer.turn_at(30_000) == Turn { play: 1 }
+  expect viewer.turn_at(40_000) == Turn { play: 2 }
+}
+
+test "a live viewer who is further behind sees the required moments, and joins again" {
+  var viewer = fallen_behind([clip(8), goal(), clip(1)], 0)
+  expect viewer.turn_at(40_000) == Turn { join_ms: 50_000, plan: [run(2, 2)], play: 2 }
+  expect viewer.turn_at(50_000) == Turn { skipped: [run(1, 1)], live_from: 3, play: 3 }
+}
+
+test "a viewer who joined early and fell behind still has the time that they asked for" {
+  var viewer = fallen_behind([clip(8), goal(), clip(1)], 600_000)
+  expect viewer.turn_at(40_000) == Turn { join_ms: 600_000, plan: [run(1, 2)], play: 1 }
+}
