@@ -3,7 +3,9 @@ import tasks
 import server/scenarios {
   checkpoint, power_loss, send_sigterm, set_disk_fault, start, wait, write_bytes,
 }
-import ./samples { delivery, upload }
+import ./audience
+import ./samples { checksum, clip, delivery, goal, tags_of, upload }
+import ./segment { Segment }
 
 with scenarios
 
@@ -29,7 +31,8 @@ fn open_match(tags: [Str]) {
   sign_in("camera")
   var requests = "OPEN final\n"
   for index, each_tags in tags { requests.add(upload(index, each_tags)) }
-  expect send("camera", requests) == "OK 0\n" + "OK\n".repeat(tags.size)
+  expect write_bytes("camera", requests, 1m).bytes().utf8_lossy()
+    == "OK 0\n" + "OK\n".repeat(tags.size)
 }
 
 // Asks on a new connection how many segments "final" has.
@@ -200,5 +203,90 @@ test "a viewer can only watch a match that exists, and confirm what was sent" {
     expect send("lost", "WATCH derby 0\n") == "ERR missing\n"
     expect fan_sends("WATCH final 0\n") == "JOIN 0\nLIVE 0\n{delivery(0)}"
     expect fan_sends(each("GOT 1\n", "GOT 0\nGOT 0\n", "END final\n")) == "ERR bad\n"
+  })
+}
+
+// ## Whole matches
+
+data Ticket { deadline_ms: Int, delays: List<Duration> = [] }
+
+// Publishes the first `recorded` segments at once, and the rest as they happen. Meanwhile a fan
+// watches for each ticket.
+fn play_match(segments: [Segment], recorded: Size, tickets: [Ticket]) -> List<audience.Fan> {
+  tags = segments.map(tags_of)
+  open_match(tags[..recorded].map(text => text[..]))
+  (_, fans) = tasks.all(
+    () => {
+      var due = Clock.monotonic()
+      for index in recorded..segments.size {
+        due += Duration.from_ms(segments[index].duration_ms)
+        wait(due - Clock.monotonic())
+        expect send("camera", upload(index, tags[index])) == "OK\n"
+      }
+
+      expect send("camera", "END final\n") == "OK\n"
+    },
+    () => tasks.map_index(tickets.size, i => {
+      audience.watch("fan-{i}", segments, tickets[i].deadline_ms, tickets[i].delays)
+    }),
+  )
+  fans
+}
+
+test "three fans open a match forty minutes late, and want to be live in ten" {
+  set_time_limit(120s)
+  var segments = List.filled_by(320, index => clip(index * 7 % 5))
+  goals = [30, 140, 228, 275]  // The last is scored while they are catching up.
+  for index in goals {
+    segments[index - 2] = clip(0, [index - 5])
+    segments[index] = goal([index - 2])
+  }
+
+  with_server(() => {
+    stalling = Ticket { deadline_ms: 600_000, delays: [1s, 1s, 2m, 1s, 45s] }
+    slow = Ticket { deadline_ms: 600_000, delays: List.filled(24, 15s) }
+    fans = play_match(segments, 240, [Ticket { deadline_ms: 600_000 }, stalling, slow])
+    for fan in fans {
+      expect fan.joined_ms is some(joined_ms) and 540_000 <= joined_ms <= 600_000
+      expect not fan.was_told_late
+      expect fan.scores == goals
+    }
+  })
+}
+
+test "whatever the match and the stalls, fans who watch together get what the rules promise" (
+  recorded: [samples.Sketch],
+  coming: [samples.Sketch],
+  deadline_seconds: u8,
+  stalls: [u8],
+) {
+  set_time_limit(120s)
+  sketches = recorded + coming
+  segments = List.filled_by(sketches.size, index => sketches[index].segment_at(index))
+  deadline_ms = Int(deadline_seconds) * 1_000
+  delays = stalls.map(quarters => 250ms * Int(quarters))
+  with_server(() => {
+    fans =
+      play_match(segments, recorded.size, [Ticket { deadline_ms }, Ticket { deadline_ms, delays }])
+
+    // Only a goal that hadn't been published yet can lose its lead-up.
+    for fan in fans { expect fan.missed.all(index => index >= recorded.size) }
+  })
+}
+
+// This runs many times, each with a different fault inside `simulate`: a crash, a power loss, a
+// full disk or a failed sync, at each write and sync in turn.
+test "whatever fails, a segment is saved whole or not at all, and a confirmed one is kept" {
+  set_time_limit(120s)
+  video = List.filled_by(14_000, i => "{i.zero_pad(5)}").join("")  // This takes two chunks.
+  details = "{video.size} {checksum(video)}\n{video}"
+  with_server(() => {
+    open_match([])
+    reply = simulate(() => send("camera", "SEGMENT final 0 10000 1 - - {details}"))
+
+    seen = fan_sends("WATCH final 0\n")
+    was_saved = seen == "JOIN 0\nLIVE 0\nSEGMENT 0 0 10000 {details}"
+    was_dropped = seen == "JOIN 0\nLIVE 0\n"
+    expect was_saved or (was_dropped and reply != "OK\n")
   })
 }

@@ -61,3 +61,10 @@ pub fn delivery(index: Int) -> Text {
   footage = footage_of(index)
   "SEGMENT {index} {index * 10_000} 10000 {footage.size} {checksum(footage)}\n{footage}"
 }
+
+// A segment's tags, as `upload` takes them.
+pub fn tags_of(tagged: Segment) -> Text {
+  needs = if tagged.needs.is_empty() { "-" } else { tagged.needs.map(need => "{need}").join(",") }
+  score = tagged.score.map(goals => "{goals.home}-{goals.away}") else "-"
+  "{tagged.duration_ms} {tagged.importance} {needs} {score}"
+}

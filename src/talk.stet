@@ -48,6 +48,7 @@ fn serve_requests(edit connection: listener.Connection, publishers: config.Token
       :publish(command) => {
         if not is_publisher { fail Refusal.denied }
         publishing.run(edit connection, command)
+        connection.flush()  // or the reply would wait for every upload that is queued behind it
       }
     }
   }
