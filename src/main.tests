@@ -44,7 +44,13 @@ fn reopen_match() -> Text {
 test "only a client that has sent the token may publish" {
   with_server(() => {
     sign_in("camera")
-    request = each("OPEN final\n", "END final\n", upload(0, "1 1 - -"), "AUTH guess\nOPEN final\n")
+    request = each(
+      "OPEN final\n",
+      "END final\n",
+      "DELETE final\n",
+      upload(0, "1 1 - -"),
+      "AUTH guess\nOPEN final\n",
+    )
     reply = write_bytes("stranger", request, 1s)
     expect reply.bytes() == "ERR denied\n"
     expect reply.is_closed()
@@ -203,6 +209,37 @@ test "a viewer can only watch a match that exists, and confirm what was sent" {
     expect send("lost", "WATCH derby 0\n") == "ERR missing\n"
     expect fan_sends("WATCH final 0\n") == "JOIN 0\nLIVE 0\n{delivery(0)}"
     expect fan_sends(each("GOT 1\n", "GOT 0\nGOT 0\n", "END final\n")) == "ERR bad\n"
+  })
+}
+
+test "deleting a match sends its viewers away, even if a new match takes its name" {
+  with_server(() => {
+    open_match(["10000 1 - 1-0"])
+    expect fan_sends("WATCH final 0\n") == "JOIN 0\nLIVE 0\n{delivery(0)}"
+    expect send("camera", "DELETE final\nDELETE final\nOPEN final\n") == "OK\nOK\nOK 0\n"
+    expect fan_sends("") == "ERR missing\n"
+  })
+}
+
+test "a viewer who is held up in a deleted match gets nothing of the one that takes its name" {
+  video = "x".repeat(each(65_536, 1_000_000))  // They are held up in its last chunk, or its first.
+  details = "{video.size} {checksum(video)}\n{video}"
+  with_server(() => {
+    open_match([])
+    expect fan_sends("WATCH final 0\n") == "JOIN 0\nLIVE 0\n"
+    expect send("camera", "SEGMENT final 0 10000 1 - - {details}") == "OK\n"
+    expect send("camera", "DELETE final\nOPEN final\n{upload(0, "10000 1 - -")}")
+      == "OK\nOK 0\nOK\n"
+
+    // They get all of the footage and the reason, or else just the start of the footage.
+    reply = write_bytes("fan", "", 1s)
+    whole = "SEGMENT 0 0 10000 {details}"
+    expect reply.is_closed()
+    if video.size == 65_536 {
+      expect reply.bytes() == "{whole}ERR missing\n"
+    } else {
+      expect reply.bytes().size < whole.size and whole.bytes.starts_with(reply.bytes())
+    }
   })
 }
 

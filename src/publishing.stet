@@ -20,5 +20,10 @@ pub fn run(edit connection: listener.Connection, command: Command) {
       database.change(rules.no_caller(), (state, _) => state.end(name))
       connection.send("OK\n")
     }
+    :delete(name) => {
+      database.change(rules.no_caller(), (state, _) => state.delete(name))
+      while database.change(rules.no_caller(), (state, _) => state.sweep()) {}
+      connection.send("OK\n")
+    }
   }
 }

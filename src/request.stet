@@ -12,7 +12,11 @@ pub type Request =
   | publish(Command)
 
 // What only a publisher may ask for. The footage follows a `segment` line.
-pub type Command = open(MatchName) | segment(MatchName, Index, Segment) | end(MatchName)
+pub type Command =
+  | open(MatchName)
+  | segment(MatchName, Index, Segment)
+  | end(MatchName)
+  | delete(MatchName)
 
 pub fn parse(line: [u8]) -> Request? {
   match (try line.utf8()).words().list() {
@@ -21,6 +25,7 @@ pub fn parse(line: [u8]) -> Request? {
     ["WATCH", name, deadline_ms] =>
       :watch(try MatchName.of(name), try u32.of(try deadline_ms.parse_digits(10)))
     ["END", name] => :publish(:end(try MatchName.of(name)))
+    ["DELETE", name] => :publish(:delete(try MatchName.of(name)))
     ["OPEN", name] => :publish(:open(try MatchName.of(name)))
     ["SEGMENT", name, index, duration_ms, importance, needs, score, size, sha256] => {
       tags = Segment {

@@ -59,7 +59,9 @@ fn Viewer.is_finished(self, now_ms: Int) -> Bool {
 // Reads what has been published since the last call.
 fn Viewer.refresh(edit self) {
   saved = database.state()
-  @followed = saved.find(@name) else fail Refusal.missing
+  found = saved.find(@name) else fail Refusal.missing
+  if found.id != @followed.id { fail Refusal.missing }  // A new match has taken the name.
+  @followed = found
   for published in saved.segments_from(@followed.id, @catch_up.timeline.segments.size) {
     @catch_up.add_segment(published)
   }
@@ -84,7 +86,7 @@ fn send_footage(edit connection: listener.Connection, id: MatchId, index: Size, 
       fail listener.EndReason.aborted
     }
 
-    connection.send(chunk else panic("a segment is saved together with its footage"))
+    connection.send(chunk else fail listener.EndReason.aborted)  // The match has been deleted.
   }
 }
 
