@@ -23,6 +23,7 @@ pub type CatchUp {
 }
   // No segment is played without its lead-up.
   claim has_lead_ups(@timeline.segments, @shown)
+  claim @listed_count <= @shown.size
 
 // What to send a viewer, in this order.
 pub data Turn {
@@ -40,9 +41,61 @@ pub fn CatchUp.add_segment(edit self, take segment: Segment) { @timeline.push(se
 // Whether there's anything to decide. A live viewer has to wait for the next segment.
 pub fn CatchUp.has_turn(self) -> Bool { not @is_live or @shown.size < @timeline.segments.size }
 
+fn CatchUp.is_far_behind(self) -> Bool { @timeline.backlog_ms(@shown.size) > max_live_backlog_ms }
+
 // Decides what comes next, for a player that is ready for another segment.
 pub fn CatchUp.take_turn(edit self, pace: Pace, is_growing: Bool) -> Turn {
-  if @is_live and @timeline.backlog_ms(@shown.size) > max_live_backlog_ms {
+  spec segments = old @timeline.segments
+  spec first = old @shown.size
+  spec must_see = essentials(old @timeline, old @shown)
+
+  // **Order.** The past stays as it was, and what plays comes after all of it.
+  claim @timeline == old @timeline and moves_on(old @shown, @shown, result.play)
+
+  // **Lead-up.** It has all been played in earlier turns.
+  claim if result.play is some(index) {
+    every need in segments[index].needs { need < first and (old @shown)[need] }
+  }
+
+  // **Required moments.** Neither they nor their lead-up are skipped, or put out of reach.
+  claim every index in first..@shown.size {
+    if must_see[index] { @shown[index] }
+  }
+
+  claim every index in 0..segments.size {
+    if must_see[index] { playable(@timeline, @shown)[index] }
+  }
+
+  // **On time.** The viewer is told their deadline, unless the required moments alone overrun it.
+  // Then they're told when those will end. They hear of every change.
+  spec stays_live = old @is_live and not (old self).is_far_behind()
+  spec required_ms = plan.selected_ms(segments, must_see, first)
+  spec earliest_ms = pace.start_ms + (required_ms * pace.slowdown).ceil_div(100)
+  claim old @is_live or @deadline_ms == old @deadline_ms
+  claim stays_live or (@told_join_ms is some(told_ms) and told_ms == max(@deadline_ms, earliest_ms))
+  claim if result.join_ms is none {
+    @told_join_ms == old @told_join_ms
+  } else {
+    @told_join_ms == result.join_ms
+  }
+
+  // They join by that time, or else what plays now ends by it.
+  claim if not stays_live and @told_join_ms is some(told_ms) {
+    if @is_live {
+      pace.start_ms <= told_ms and @shown.size == segments.size
+    } else {
+      result.play is some(index) and pace.start_ms + segments[index].duration_ms <= told_ms
+    }
+  }
+
+  // **The list.** A live viewer has been given each skipped segment once, and no other.
+  claim @listed_count == if @is_live { @shown.size } else { old @listed_count }
+  claim every run in result.skipped { old @listed_count <= run.first <= run.last < @listed_count }
+  claim every index in old @listed_count..@listed_count {
+    runs.covers(result.skipped, index) == not @shown[index]
+  }
+
+  if @is_live and @is_far_behind() {
     @is_live = false
     @deadline_ms = max(@deadline_ms, pace.start_ms)
     @told_join_ms = none
@@ -60,7 +113,18 @@ pub fn CatchUp.take_turn(edit self, pace: Pace, is_growing: Bool) -> Turn {
     @listed_count = @shown.size
   }
 
+  proof lead_up.stays_playable(@timeline, @shown, must_see, must_see.size)
   turn
+}
+
+// `after` is `before`, then some skipped segments, and then `play` if there is one.
+spec fn moves_on(before: [Bool], after: [Bool], play: Size?) -> Bool {
+  before.size <= after.size
+    and (every index in 0..before.size { after[index] == before[index] })
+    and (every index in before.size..after.size {
+      after[index] == (play is some(it) and it == index)
+    })
+    and (if play is some(index) { before.size <= index and index == after.size - 1 })
 }
 
 // Takes a turn for a viewer who isn't live yet.
@@ -91,10 +155,17 @@ fn CatchUp.hurry(edit self, pace: Pace, is_growing: Bool) -> Turn {
 // Skips to the next selected segment, and returns it as the one to play. If there's none, it skips
 // all that are left.
 fn CatchUp.advance(edit self, selection: [Bool]) -> Size? {
-  for index in @shown.size..selection.size {
-    @shown.push(selection[index])
-    if selection[index] { return index }
-  }
+  proved require selection.size == @timeline.segments.size
+    and has_lead_ups(@timeline.segments, selection)
+  proved require every index in 0..@shown.size { selection[index] == @shown[index] }
+  claim moves_on(old @shown, @shown, result)
+  claim @shown.size <= selection.size
+    and every index in 0..@shown.size { @shown[index] == selection[index] }
+  claim if result is none { @shown.size == selection.size }
 
-  none
+  first = @shown.size
+  next = selection[first..].find(true).map(offset => first + offset)
+  end = if next is some(index) { index + 1 } else { selection.size }
+  @shown.extend(selection[first..end])
+  next
 }

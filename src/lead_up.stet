@@ -23,7 +23,7 @@ pub spec fn is_lead_up(segments: [Segment], selection: [Bool], index: Int) -> Bo
 // Selects what was played, and each coming segment that depends on nothing that was skipped.
 pub fn playable(timeline: Timeline, shown: [Bool]) -> List<Bool> {
   proved require has_lead_ups(timeline.segments, shown)
-  claim result.size == timeline.segments.size
+  claim result.size == timeline.segments.size and has_lead_ups(timeline.segments, result)
   claim every index in 0..shown.size { result[index] == shown[index] }
   claim every index in shown.size..result.size {
     result[index] == every need in timeline.segments[index].needs { result[need] }
@@ -55,6 +55,10 @@ pub fn essentials(timeline: Timeline, shown: [Bool]) -> List<Bool> {
   spec can_play = playable(timeline, shown)
 
   claim result.size == segments.size and has_lead_ups(segments, result)
+  claim every index in 0..segments.size {
+    if result[index] { can_play[index] }
+  }
+
   claim every index in 0..shown.size { result[index] == shown[index] }
   claim every index in shown.size..segments.size {
     if can_play[index] and is_required_now(timeline, index) { result[index] }
@@ -108,4 +112,20 @@ fn select(edit selection: [Bool], indexes: [Index]) {
 
     selection[index] = true
   }
+}
+
+// A selection that has its lead-ups, and none of whose segments was skipped, can all be played.
+// This is by induction on `count`, which is how many of its entries the claim covers.
+pub proof fn stays_playable(timeline: Timeline, shown: [Bool], selection: [Bool], count: Int) {
+  require has_lead_ups(timeline.segments, shown) and has_lead_ups(timeline.segments, selection)
+  require 0 <= count <= selection.size
+  require every index in 0..min(count, shown.size) {
+    if selection[index] { shown[index] }
+  }
+
+  claim every index in 0..count {
+    if selection[index] { playable(timeline, shown)[index] }
+  }
+
+  if count > 0 { stays_playable(timeline, shown, selection, count - 1) }
 }

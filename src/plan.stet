@@ -33,6 +33,11 @@ pub fn make(timeline: Timeline, shown: [Bool], left_ms: Int, is_growing: Bool) -
 
   claim result.play_ms == selected_ms(segments, result.selection, shown.size)
 
+  claim result.play_ms >= selected_ms(segments, must_see, shown.size) >= 0
+  claim every index in shown.size..segments.size - 1 {
+    if result.selection[index] { segments[index].duration_ms <= result.play_ms }
+  }
+
   // A plan that overruns has nothing in it that could be left out.
   claim result.play_ms <= left_ms or result.selection == must_see
 
@@ -63,6 +68,9 @@ fn backlog_share_ms(timeline: Timeline, first: Size, left_ms: Int) -> Int {
 
 fn play_ms(timeline: Timeline, selection: [Bool], first: Size) -> Int {
   claim result == selected_ms(timeline.segments, selection, first)
+  claim result >= 0 and every index in first..timeline.segments.size - 1 {
+    if selection[index] { timeline.segments[index].duration_ms <= result }
+  }
 
   var total = 0
   for index in first..timeline.segments.size - 1 {
