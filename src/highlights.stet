@@ -2,6 +2,11 @@
 // search, and plan.stet checks its answer.
 import ./segment { Timeline, top_importance }
 
+// Many highlights may share a long lead-up that doesn't fit, and each would walk through it. So
+// once this many segments have been visited in vain, only highlights that need nothing more are
+// added.
+const max_wasted_visits = 100_000
+
 pub data Budget {
   wanted_ms: Int,  // Stop adding highlights once there's this much.
   limit_ms: Int,   // Never add more than this.
@@ -18,21 +23,21 @@ pub fn add(edit selection: [Bool], timeline: Timeline, first: Size, budget: Budg
       if added_ms >= budget.wanted_ms { return }
       if selection[index] or timeline.segments[index].importance != importance { continue }
 
-      match search.select(edit selection, timeline, index, budget.limit_ms - added_ms) {
-        some(cost_ms) => added_ms += cost_ms
-        none => search.is_ruled_out[index] = true
+      room_ms = budget.limit_ms - added_ms
+      if search.select(edit selection, timeline, index, room_ms) is some(cost_ms) {
+        added_ms += cost_ms
       }
     }
   }
 }
 
 // The room only shrinks, so a segment that didn't fit never will, and nor will any that needs it.
-data Search { first: Size, is_ruled_out: List<Bool> }
+data Search { first: Size, is_ruled_out: List<Bool>, wasted_visits: Int = 0 }
 
 // Selects a segment and its lead-up, and returns how long the newly selected ones last. If they
-// don't fit in `room_ms`, or need one that was skipped, it changes nothing and returns none.
+// don't fit in `room_ms`, or need one that was skipped, it selects nothing and returns none.
 fn Search.select(
-  self,
+  edit self,
   edit selection: [Bool],
   timeline: Timeline,
   index: Size,
@@ -43,8 +48,11 @@ fn Search.select(
   while visited < group.size {
     member = group[visited]
     cost_ms += timeline.segments[member].duration_ms
-    if cost_ms > room_ms or member < @first or @is_ruled_out[member] {
+    is_too_much_work = visited > 0 and @wasted_visits >= max_wasted_visits
+    if cost_ms > room_ms or member < @first or @is_ruled_out[member] or is_too_much_work {
       for each_member in group { selection[each_member] = false }
+      @is_ruled_out[index] = true
+      @wasted_visits += visited
       return none
     }
 

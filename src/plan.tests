@@ -41,6 +41,16 @@ test "forty minutes late with ten to spare, two are kept for what hasn't happene
   expect make(timeline, [], 600_000, is_growing: false).play_ms == 600_000
 }
 
+test "a plan is quick when half of the longest match needs the other half" {
+  half = segment.max_segments / 2
+  var segments = List.filled_by(half, index => clip(0, if index == 0 { [] } else { [index - 1] }))
+  segments.grow_by(half - 2, clip(5, [half - 1]))
+  segments.grow_by(2, clip(1))
+
+  plan = make(timeline_of(segments), [], (half - 1) * 10_000, is_growing: false)
+  expect draw(plan.selection) == ".".repeat(2 * half - 2) + "xx"
+}
+
 test "the check refuses a dropped essential, a changed past and a missing lead-up" {
   timeline = timeline_of([clip(1), clip(1), clip(1, [1]), clip(1)])
   before = [false, false, false, true]
