@@ -36,7 +36,9 @@ pub data Turn {
 
 pub fn CatchUp.new(deadline_ms: Int) -> CatchUp { CatchUp { deadline_ms } }
 
-pub fn CatchUp.add_segment(edit self, take segment: Segment) { @timeline.push(segment) }
+pub fn CatchUp.add_segment(edit self, take segment: Segment) {
+  @timeline.push(segment)  // allow(slow-guard): It checks at most 32 needs, which came from disk.
+}
 
 // Whether there's anything to decide. A live viewer has to wait for the next segment.
 pub fn CatchUp.has_turn(self) -> Bool { not @is_live or @shown.size < @timeline.segments.size }

@@ -1,0 +1,123 @@
+// Checks the built server, for what a simulation can't show: real sockets and time, a real kill and
+// the largest sizes. It runs in an empty folder, with the program in PROGRAM and a free port in
+// PORT.
+import codec
+import exec
+import net
+import settings
+import sha256
+import tasks
+import server/listener { Connection }
+
+const token = "0123456789abcdef0123456789abcdef"
+const max_footage_size = 16 << 20
+const max_segments = 50_000
+
+fn main() {
+  port = settings.port("PORT") else panic("PORT isn't set")
+  largest = List.filled_by(max_footage_size, i => u8(i % 251))
+
+  first_server = start_server(port)
+  as_publisher(port, camera => {
+    publish(edit camera, "largest", ["100 1 - 1-0"], largest)
+    publish(edit camera, "longest", List.filled_by(max_segments, longest_match_tags), "video")
+  })
+
+  _ = exec.stop(first_server, :kill, 10s)
+
+  server = start_server(port)
+  _ = tasks.map_index(10, _ => {
+    lines = watch(port, "largest", 0, largest)
+    if lines != ["JOIN 0", "LIVE 0", "SCORE 0 1-0", "END"] { panic("the largest gave {lines}") }
+  })
+
+  // The two goals and their fouls take 400 ms, and the last segment 100 ms more.
+  _ = tasks.map_index(100, _ => {
+    began = Clock.monotonic()
+    lines = watch(port, "longest", 0, "video").filter(line => not line.starts_with("LATE "))
+    if lines.sorted() != longest_match_lines.sorted() { panic("the longest gave {lines}") }
+    if Clock.monotonic() - began < 500ms { panic("the segments weren't paced") }
+  })
+
+  as_publisher(port, camera => {
+    for name in ["largest", "longest"] { ask(edit camera, "DELETE {name}", "OK") }
+    ask(edit camera, "MATCHES", "OK 0")
+  })
+
+  if exec.stop(server, :term, 10s) is not :exited(0) { panic("the server didn't stop cleanly") }
+}
+
+fn longest_match_tags(index: Int) -> Text {
+  match index {
+    20_000 => "100 0 19990 1-0"
+    40_000 => "100 0 39999 1-1"
+    else => "100 {index % 9} - -"
+  }
+}
+
+const longest_match_lines: List<Text> = [
+  "PLAN 19990,20000,39999-40000",
+  "SCORE 20000 1-0",
+  "SKIPPED 0 19989 0 1999000",
+  "SKIPPED 19991 19999 1999100 2000000",
+  "SKIPPED 20001 39998 2000100 3999900",
+  "SKIPPED 40001 49998 4000100 4999900",
+  "LIVE 49999",
+  "SCORE 40000 1-1",
+  "END",
+]
+
+fn start_server(port: net.Port) -> exec.Child {
+  program = Env.get("PROGRAM") else panic("PROGRAM isn't set")
+  command = exec.any_program(program, ["--listen", "127.0.0.1:{port}"])
+  publishers = exec.Variable { name: "PUBLISHERS", value: "studio:{token}" }
+  how = exec.Start { output: :pipe, error: :inherit, env: [publishers] }
+  :started(server) = exec.start(command, how) else panic("the server didn't start")
+  if Exec.stream(server, :output)?.next() is none { panic("the server didn't listen") }
+  server
+}
+
+fn read_line(edit connection: Connection) -> Text { connection.read_line(1_024).utf8_lossy() }
+
+fn ask(edit connection: Connection, request: Str, expected: Str) {
+  connection.send("{request}\n")
+  reply = read_line(edit connection)
+  if reply != expected { panic("expected {expected}, but got {reply}") }
+}
+
+fn as_publisher(port: net.Port, work: fn(edit Connection) fails listener.EndReason) {
+  socket = net.connect("127.0.0.1", port)
+  var camera = listener.wrap_outgoing(socket.id(), 60s)
+  ask(edit camera, "AUTH {token}", "OK")
+  work(edit camera)
+}
+
+// Publishes a whole match, in which every segment has the same footage.
+fn publish(edit camera: Connection, name: Str, tags: [Text], footage: [u8]) {
+  ask(edit camera, "OPEN {name}", "OK 0")
+  checksum = codec.hex(sha256.sha256(footage))
+  for index, each_tags in tags {
+    camera.send(concat(["SEGMENT {name} {index} {each_tags} {footage.size} {checksum}\n", footage]))
+    if read_line(edit camera) != "OK" { panic("segment {index} was refused") }
+  }
+
+  ask(edit camera, "END {name}", "OK")
+}
+
+// Watches to the end, checks each segment's footage, and returns the other lines.
+fn watch(port: net.Port, name: Str, deadline_ms: Int, footage: [u8]) -> List<Text> {
+  socket = net.connect("127.0.0.1", port)
+  var fan = listener.wrap_outgoing(socket.id(), 60s), lines = List<Text>()
+  fan.send("WATCH {name} {deadline_ms}\n")
+  while lines.last() != "END" {
+    line = read_line(edit fan)
+    if line.words().list() is ["SEGMENT", index, ..] {
+      if fan.read_exact(footage.size) != footage { panic("segment {index} isn't what was sent") }
+      fan.send("GOT {index}\n")
+    } else {
+      lines.push(line)
+    }
+  }
+
+  lines
+}
