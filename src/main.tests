@@ -291,6 +291,19 @@ test "three fans open a match forty minutes late, and want to be live in ten" {
   })
 }
 
+test "a fan is on time wherever their deadline falls in a passage of play" {
+  set_time_limit(120s)
+  segments =
+    List.filled_by(96, index => clip(index * 7 % 5, if index % 4 == 0 { [] } else { [index - 1] }))
+  tickets = List.filled_by(8, i => Ticket { deadline_ms: 200_000 + i * 5_000 })
+  with_server(() => {
+    for i, fan in play_match(segments, 60, tickets) {
+      expect not fan.was_told_late
+      expect fan.joined_ms is some(joined_ms) and 0 <= tickets[i].deadline_ms - joined_ms <= 90_000
+    }
+  })
+}
+
 test "whatever the match and the stalls, fans who watch together get what the rules promise" (
   recorded: [samples.Sketch],
   coming: [samples.Sketch],

@@ -4,6 +4,9 @@ import ./highlights
 import ./lead_up { essentials, has_lead_ups }
 import ./segment { Segment, Timeline }
 
+// The most time that's kept in hand for a passage of play, however long one has lasted.
+const max_margin_ms = 60_000
+
 pub data Plan {
   selection: List<Bool>,
   play_ms: Int,  // how much has to play before the newest segment, where the viewer joins live
@@ -43,10 +46,18 @@ pub fn make(timeline: Timeline, shown: [Bool], left_ms: Int, is_growing: Bool) -
 
   required = essentials(timeline, shown)
   required_ms = play_ms(timeline, required, shown.size)
-  if required_ms >= left_ms { return Plan { selection: required, play_ms: required_ms } }
 
-  target_ms = if is_growing { backlog_share_ms(timeline, shown.size, left_ms) } else { left_ms }
-  budget = highlights.Budget { wanted_ms: target_ms - required_ms, limit_ms: left_ms - required_ms }
+  // The deadline may fall in a passage of play, so be ready to join before that begins.
+  margin_ms = if is_growing { min(timeline.longest_passage_ms, max_margin_ms) } else { 0 }
+  usable_ms = left_ms - margin_ms
+  if required_ms >= usable_ms { return Plan { selection: required, play_ms: required_ms } }
+
+  target_ms = if is_growing { backlog_share_ms(timeline, shown.size, usable_ms) } else { usable_ms }
+  budget = highlights.Budget {
+    wanted_ms: target_ms - required_ms,
+    limit_ms: usable_ms - required_ms,
+  }
+
   var selection = required
   highlights.add(edit selection, timeline, shown.size, budget)
 

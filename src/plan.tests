@@ -41,6 +41,14 @@ test "forty minutes late with ten to spare, two are kept for what hasn't happene
   expect make(timeline, [], 600_000, is_growing: false).play_ms == 600_000
 }
 
+test "the longest passage of play is kept in hand, up to a minute" {
+  (follow_ons, margin_ms) = each((0, 0), (3, 30_000), (20, 60_000))
+  timeline =
+    timeline_of(List.filled_by(30, i => clip(1, if 1 <= i <= follow_ons { [i - 1] } else { [] })))
+  expect make(timeline, [], margin_ms + 9_999, is_growing: true).play_ms == 0
+  expect make(timeline, [], margin_ms + 10_000, is_growing: true).play_ms == 10_000
+}
+
 test "a plan is quick when half of the longest match needs the other half" {
   half = segment.max_segments / 2
   var segments = List.filled_by(half, index => clip(0, if index == 0 { [] } else { [index - 1] }))
