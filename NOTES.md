@@ -13,3 +13,17 @@
 5. I'm live by the time that I asked for, or else I'm told the later time. Only required moments or my own connection can make me late.
 6. When I reach live, I'm told exactly what I skipped.
 7. The footage that I get is what the publisher sent, and a segment that was confirmed is never changed or lost in a crash.
+
+## Other rules that a user would notice
+- Spare time goes to the most important segments first, each with its lead-up, and to the earlier of two equals. Importance 0 plays only as a lead-up or live, so a viewer may join early.
+- While a match is growing, the spare time is shared between the backlog and what's still to happen, in proportion to their lengths. The longest passage of play so far, up to a minute, is kept in hand as well.
+- If a great many highlights have long lead-ups that don't fit, the search stops following lead-ups, and adds only highlights that need nothing more.
+- Footage plays at its normal speed, and the server takes it that a viewer never pauses. A player can pause by holding back `GOT`, which counts as a stall.
+- A viewer is live once they're sent the newest segment, which may be up to one segment before they see it. In a match that has ended, that's the last segment.
+- A stall is replanned for when its `GOT` arrives, since the joining time can't be known before. After five minutes without one, the viewer is dropped.
+- Three downloads in a row that take longer than their footage make a slow connection, and plans then allow for its speed.
+- A live viewer with more than ten seconds of backlog catches up again, and gets a new `JOIN` or `LATE`, list and `LIVE`. If their deadline has passed, they see only required moments.
+- The score of a segment that was skipped is never sent.
+- A viewer who reconnects starts afresh.
+- Any publisher may change any match. A request has a minute to arrive, footage included. A publisher may be silent for an hour, and a client that is neither publishing nor watching for a minute.
+- Deleting a match sends its viewers `ERR missing`, or just disconnects those who are partway through a download. If a crash interrupts it, the next `DELETE` frees the rest of its space.
