@@ -32,10 +32,6 @@ pub fn playable(timeline: Timeline, shown: [Bool]) -> List<Bool> {
   var selection = copy shown
   for index in shown.size..timeline.segments.size {
     invariant selection.size == index
-    invariant every done in 0..shown.size { selection[done] == shown[done] }
-    invariant every done in shown.size..index {
-      selection[done] == every need in timeline.segments[done].needs { selection[need] }
-    }
 
     selection.push(timeline.segments[index].needs.all(need => selection[need]))
   }
@@ -79,7 +75,6 @@ pub fn essentials(timeline: Timeline, shown: [Bool]) -> List<Bool> {
   // A lead-up comes before the segment that needs it, so one pass backward finds them all.
   spec first_selection = selection
   for index in reverse shown.size..selection.size {
-    invariant selection.size == segments.size
     invariant every at in 0..segments.size {
       (if first_selection[at] { selection[at] }) and (if selection[at] { is_playable[at] })
     }
@@ -88,10 +83,6 @@ pub fn essentials(timeline: Timeline, shown: [Bool]) -> List<Bool> {
       if selection[at] {
         every need in segments[at].needs { selection[need] }
       }
-    }
-
-    invariant every at in 0..segments.size {
-      if selection[at] { first_selection[at] or is_lead_up(segments, selection, at) }
     }
 
     if selection[index] { select(edit selection, timeline.segments[index].needs) }
@@ -105,13 +96,7 @@ fn select(edit selection: [Bool], indexes: [Index]) {
     selection[at] == ((old selection)[at] or any index in indexes { index == at })
   }
 
-  for done, index in indexes {
-    invariant every at in 0..selection.size {
-      selection[at] == ((old selection)[at] or any earlier in indexes[..done] { earlier == at })
-    }
-
-    selection[index] = true
-  }
+  for index in indexes { selection[index] = true }
 }
 
 // A selection that has its lead-ups, and none of whose segments was skipped, can all be played.

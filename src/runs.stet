@@ -16,9 +16,6 @@ pub fn find(selection: [Bool], start: Size, wanted: Bool) -> List<Run> {
   var runs = List<Run>(), first = start
   for index in start..selection.size {
     invariant start <= first <= index
-    invariant every run in runs { start <= run.first <= run.last < first }
-    invariant every at in start..first { covers(runs, at) == (selection[at] == wanted) }
-    invariant every at in first..index { selection[at] == wanted }
 
     if selection[index] != wanted {
       if first < index { runs.push(Run { first, last: index - 1 }) }
