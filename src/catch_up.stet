@@ -68,6 +68,13 @@ pub fn CatchUp.take_turn(edit self, pace: Pace, is_growing: Bool) -> Turn {
     if must_see[index] { playable(@timeline, @shown)[index] }
   }
 
+  // So a viewer only ever loses a goal because they didn't see something that it needs.
+  claim every index in first..@shown.size {
+    if segments[index].score is not none and not @shown[index] {
+      any need in segments[index].needs { not @shown[need] }
+    }
+  }
+
   // **On time.** The viewer is told their deadline, unless the required moments alone overrun it.
   // Then they're told when those will end. They hear of every change.
   spec stays_live = old @is_live and not (old self).is_far_behind()

@@ -2,7 +2,7 @@
 //
 // A viewer's history is `shown`, which has an entry for each segment that they have passed: true if
 // it was played, and false if it was skipped. A selection has an entry for every segment.
-import ./segment { Index, Segment, Timeline }
+import ./segment { Index, is_required_moment, Segment, Timeline }
 
 // Each selected segment has its lead-up selected too.
 pub spec fn has_lead_ups(segments: [Segment], selection: [Bool]) -> Bool {
@@ -40,7 +40,11 @@ pub fn playable(timeline: Timeline, shown: [Bool]) -> List<Bool> {
 }
 
 // The viewer joins live on the newest segment, so it counts as required.
-pub fn is_required_now(timeline: Timeline, index: Size) -> Bool {
+pub spec fn is_required_or_newest(segments: [Segment], index: Int) -> Bool {
+  segments.get(index) is some(found) and (is_required_moment(found) or index == segments.size - 1)
+}
+
+fn is_required_now(timeline: Timeline, index: Size) -> Bool {
   timeline.segments[index].is_required() or index == timeline.segments.size - 1
 }
 
@@ -57,13 +61,13 @@ pub fn essentials(timeline: Timeline, shown: [Bool]) -> List<Bool> {
 
   claim every index in 0..shown.size { result[index] == shown[index] }
   claim every index in shown.size..segments.size {
-    if can_play[index] and is_required_now(timeline, index) { result[index] }
+    if can_play[index] and is_required_or_newest(segments, index) { result[index] }
   }
 
   // It selects nothing else.
   claim every index in shown.size..segments.size {
     if result[index] {
-      is_required_now(timeline, index) or is_lead_up(segments, result, index)
+      is_required_or_newest(segments, index) or is_lead_up(segments, result, index)
     }
   }
 

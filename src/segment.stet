@@ -26,8 +26,18 @@ pub data Segment {
   sha256: [u8; 32],
 }
 
+// What README.md tells publishers is required. Claims go by this and not by `is_required` or
+// `top_importance`, so that a slip in either can't change what they say.
+pub spec fn is_required_moment(segment: Segment) -> Bool {
+  segment.importance == 9 or segment.score is not none
+}
+
 // Whether every viewer has to see this segment, even if that makes them late.
-pub fn Segment.is_required(self) -> Bool { @importance == top_importance or @score is not none }
+pub fn Segment.is_required(self) -> Bool {
+  claim result == is_required_moment(self)
+
+  @importance == top_importance or @score is not none
+}
 
 // A match's segments so far.
 pub type Timeline {
