@@ -6,7 +6,7 @@ import ./lead_up { essentials, has_lead_ups, playable }
 import ./plan
 import ./player { Pace }
 import ./runs { Run }
-import ./segment { Segment, Timeline }
+import ./segment { length_ms, Segment, Timeline }
 
 // A live viewer with more than this still to play before the newest segment has to catch up again.
 // A smaller backlog is played in full, so that a publisher's uneven timing costs no footage.
@@ -34,14 +34,27 @@ pub data Turn {
   play: Size? = none,
 }
 
-pub fn CatchUp.new(deadline_ms: Int) -> CatchUp { CatchUp { deadline_ms } }
+pub fn CatchUp.new(deadline_ms: Int) -> CatchUp {
+  claim result.deadline_ms == deadline_ms and not result.is_live
+  claim result.timeline.segments.is_empty()
+  claim result.told_join_ms is none and result.told_selection.is_empty()
+
+  CatchUp { deadline_ms }
+}
 
 pub fn CatchUp.add_segment(edit self, take segment: Segment) {
+  claim @timeline.segments == old @timeline.segments + [segment]
+  claim identical(self, CatchUp { ..old self, timeline: @timeline })
+
   @timeline.push(segment)  // allow(slow-guard): It checks at most 32 needs, which came from disk.
 }
 
 // Whether there's anything to decide. A live viewer has to wait for the next segment.
-pub fn CatchUp.has_turn(self) -> Bool { not @is_live or @shown.size < @timeline.segments.size }
+pub fn CatchUp.has_turn(self) -> Bool {
+  claim result == not (@is_live and @shown.size == @timeline.segments.size)
+
+  not @is_live or @shown.size < @timeline.segments.size
+}
 
 fn CatchUp.is_far_behind(self) -> Bool { @timeline.backlog_ms(@shown.size) > max_live_backlog_ms }
 
@@ -75,18 +88,37 @@ pub fn CatchUp.take_turn(edit self, pace: Pace, is_growing: Bool) -> Turn {
     }
   }
 
+  // **Staying live.** A live viewer with up to ten seconds of backlog gets the next segment whose
+  // lead-up they have seen, and no new plan.
+  spec backlog_ms = length_ms(segments[first..max(first, segments.size - 1)])
+  spec stays_live = old @is_live and backlog_ms <= 10_000
+  claim if stays_live {
+    @is_live and result.join_ms is none and every index in first..@shown.size {
+      @shown[index] == every need in segments[index].needs { @shown[need] }
+    }
+  }
+
+  // Nobody is kept waiting while there's a segment to decide on.
+  claim result.play is not none or (@is_live and @shown.size == segments.size)
+
   // **On time.** The viewer is told their deadline, unless the required moments alone overrun it.
   // Then they're told when those will end. They hear of every change.
-  spec stays_live = old @is_live and not (old self).is_far_behind()
   spec required_ms = plan.selected_ms(segments, must_see, first)
   spec earliest_ms = pace.start_ms + (required_ms * pace.slowdown).ceil_div(100)
-  claim old @is_live or @deadline_ms == old @deadline_ms
   claim stays_live or (@told_join_ms is some(told_ms) and told_ms == max(@deadline_ms, earliest_ms))
   claim if result.join_ms is none {
     @told_join_ms == old @told_join_ms
   } else {
     @told_join_ms == result.join_ms
   }
+
+  // The deadline only moves for a live viewer who falls behind after it has passed.
+  claim @deadline_ms
+    == if old @is_live and not stays_live {
+      max(old @deadline_ms, pace.start_ms)
+    } else {
+      old @deadline_ms
+    }
 
   // They join by that time, or else what plays now ends by it.
   claim if not stays_live and @told_join_ms is some(told_ms) {

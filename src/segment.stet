@@ -54,6 +54,13 @@ pub type Timeline {
     every need in segment.needs { need < index }
   }
 
+  claim @starts_ms.size == @segments.size + 1
+    and every index, start_ms in @starts_ms { start_ms == length_ms(@segments[..index]) }
+
+pub spec fn length_ms(segments: [Segment]) -> Int {
+  segments.sum(segment => Int(segment.duration_ms))
+}
+
 pub fn Timeline.new() -> Timeline { Timeline {} }
 
 pub fn Timeline.push(edit self, take segment: Segment) {
@@ -68,9 +75,15 @@ pub fn Timeline.push(edit self, take segment: Segment) {
 }
 
 // How far into the match a segment begins.
-pub fn Timeline.start_ms(self, index: Size) -> Int { @starts_ms[index] }
+pub fn Timeline.start_ms(self, index: Size) -> Int {
+  claim result == length_ms(@segments[..index])
+
+  @starts_ms[index]
+}
 
 // How much footage there is from `first` up to the newest segment.
 pub fn Timeline.backlog_ms(self, first: Size) -> Int {
+  claim result == length_ms(@segments[first..max(first, @segments.size - 1)])
+
   @start_ms(max(first, @segments.size - 1)) - @start_ms(first)
 }
