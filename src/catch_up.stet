@@ -103,8 +103,7 @@ pub fn CatchUp.take_turn(edit self, pace: Pace, is_growing: Bool) -> Turn {
 
   // **On time.** The viewer is told their deadline, unless the required moments alone overrun it.
   // Then they're told when those will end. They hear of every change.
-  spec required_ms = plan.selected_ms(segments, must_see, first)
-  spec earliest_ms = pace.start_ms + (required_ms * pace.slowdown).ceil_div(100)
+  spec earliest_ms = end_ms(pace, plan.selected_ms(segments, must_see, first))
   claim stays_live or (@told_join_ms is some(told_ms) and told_ms == max(@deadline_ms, earliest_ms))
   claim if result.join_ms is none {
     @told_join_ms == old @told_join_ms
@@ -129,8 +128,47 @@ pub fn CatchUp.take_turn(edit self, pace: Pace, is_growing: Bool) -> Turn {
     }
   }
 
+  // **Joining.** They're told just when they join, which is on the newest segment, or else after
+  // it.
+  claim (result.live_from is not none) == (@is_live and not stays_live)
+  claim if result.live_from is some(index) {
+    index == (result.play else segments.size) and index >= segments.size - 1
+  }
+
+  // **The plan.** Until then, the plan that they hold begins with what plays now. It has the
+  // required moments and all lead-up, and it ends by the time that they were told.
+  claim if not @is_live {
+    @told_selection.size == segments.size - 1
+      and has_lead_ups(segments, @told_selection)
+      and (every index in 0..@shown.size { @told_selection[index] == @shown[index] })
+      and (every index in 0..segments.size - 1 {
+        if must_see[index] { @told_selection[index] }
+      })
+  }
+
+  claim if not @is_live and @told_join_ms is some(told_ms) {
+    end_ms(pace, plan.selected_ms(segments, @told_selection, first)) <= told_ms
+  }
+
+  // They're sent that plan, unless it's what is left of the last one.
+  claim if result.plan is some(coming) {
+    not @is_live
+      and runs.are_apart(coming)
+      and (every run in coming { first <= run.first <= run.last < @told_selection.size })
+      and (every index in first..@told_selection.size {
+        runs.covers(coming, index) == @told_selection[index]
+      })
+  }
+
+  claim if result.plan is none and not @is_live {
+    every index in first..segments.size {
+      (@told_selection.get(index) == true) == ((old @told_selection).get(index) == true)
+    }
+  }
+
   // **The list.** A live viewer has been given each skipped segment once, and no other.
   claim @listed_count == if @is_live { @shown.size } else { old @listed_count }
+  claim runs.are_apart(result.skipped)
   claim every run in result.skipped { old @listed_count <= run.first <= run.last < @listed_count }
   claim every index in old @listed_count..@listed_count {
     runs.covers(result.skipped, index) == not @shown[index]
@@ -156,6 +194,11 @@ pub fn CatchUp.take_turn(edit self, pace: Pace, is_growing: Bool) -> Turn {
 
   proof lead_up.stays_playable(@timeline, @shown, must_see, must_see.size)
   turn
+}
+
+// When a player at this pace would have played that much footage.
+spec fn end_ms(pace: Pace, footage_ms: Int) -> Int {
+  pace.start_ms + (footage_ms * pace.slowdown).ceil_div(100)
 }
 
 // `after` is `before`, then some skipped segments, and then `play` if there is one.

@@ -6,9 +6,15 @@ pub spec fn covers(runs: [Run], index: Int) -> Bool {
   any run in runs { run.first <= index <= run.last }
 }
 
+// The runs are in order, with a gap between any two.
+pub spec fn are_apart(runs: [Run]) -> Bool {
+  every at in 1..runs.size { runs[at - 1].last + 1 < runs[at].first }
+}
+
 // Returns the runs, from `start` on, in which the selection's entries equal `wanted`.
 pub fn find(selection: [Bool], start: Size, wanted: Bool) -> List<Run> {
   claim every run in result { start <= run.first <= run.last < selection.size }
+  claim are_apart(result)
   claim every index in start..selection.size {
     covers(result, index) == (selection[index] == wanted)
   }
