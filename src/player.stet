@@ -25,28 +25,50 @@ pub type Player {
   updates: List<ScoreUpdate> = [],
   pub readonly receipts: ProofOnly<List<Receipt>> = proof_only([]),
 }
+  claim @last_start_ms == last_begins_ms(@receipts) and @last_end_ms == played_by_ms(@receipts)
   claim every update in @updates { has_watched(@receipts, update, update.due_ms) }
 
-// The footage with this score arrived long enough before `now_ms` to have been played through.
+// When the viewer has seen all of these segments, one at a time, and none before it arrived.
+pub spec fn played_by_ms(receipts: [Receipt]) -> Int {
+  last = receipts.last() else return 0
+  max(played_by_ms(receipts[..receipts.size - 1]), last.at_ms) + last.segment.duration_ms
+}
+
+// When the last of them begins to play.
+pub spec fn last_begins_ms(receipts: [Receipt]) -> Int {
+  last = receipts.last() else return 0
+  played_by_ms(receipts) - last.segment.duration_ms
+}
+
+// By `now_ms`, the viewer has seen the footage with this score, and all that was queued ahead of
+// it.
 pub spec fn has_watched(receipts: [Receipt], update: ScoreUpdate, now_ms: Int) -> Bool {
-  any receipt in receipts {
+  any at, receipt in receipts {
     receipt.index == update.index
       and receipt.segment.score == update.score
-      and receipt.at_ms + receipt.segment.duration_ms <= now_ms
+      and played_by_ms(receipts[..at + 1]) <= now_ms
   }
 }
 
-pub fn Player.new() -> Player { Player {} }
+pub fn Player.new() -> Player {
+  claim result.receipts.is_empty() and not result.is_downloading()
+
+  Player {}
+}
 
 pub fn Player.is_downloading(self) -> Bool { @download is not none }
 
 // A player gets a segment when the one before begins to play. Any sooner would fix the plan further
 // ahead than it has to be.
 pub fn Player.wants_segment(self, now_ms: Int) -> Bool {
+  claim result == (@download is none and now_ms >= last_begins_ms(@receipts))
+
   not @is_downloading() and now_ms >= @last_start_ms
 }
 
 pub fn Player.has_played_everything(self, now_ms: Int) -> Bool {
+  claim result == (@download is none and now_ms >= played_by_ms(@receipts))
+
   not @is_downloading() and now_ms >= @last_end_ms
 }
 
@@ -65,6 +87,8 @@ pub fn Player.pace(self, now_ms: Int) -> Pace {
 
 pub fn Player.begin_download(edit self, index: Size, take segment: Segment, now_ms: Int) {
   require @wants_segment(now_ms)
+  claim @download == Download { index, segment, began_ms: now_ms }
+  claim identical(self, Player { ..old self, download: @download })
 
   @download = Download { index, segment, began_ms: now_ms }
 }
@@ -73,6 +97,17 @@ pub fn Player.begin_download(edit self, index: Size, take segment: Segment, now_
 pub fn Player.finish_download(edit self, index: Size, now_ms: Int) -> Bool {
   claim result == (old @download is some(begun) and begun.index == index)
   claim if not result { identical(self, old self) }
+  claim if result and old @download is some(begun) {
+    @download is none
+      and @receipts == old @receipts + [Receipt { index, segment: begun.segment, at_ms: now_ms }]
+  }
+
+  // Its score is due just when it has played.
+  claim if result and (old @download)?.segment.score is some(score) {
+    @updates == old @updates + [ScoreUpdate { index, score, due_ms: @last_end_ms }]
+  } else {
+    @updates == old @updates
+  }
 
   download = @download else return false
   if download.index != index { return false }
@@ -95,6 +130,7 @@ pub fn Player.finish_download(edit self, index: Size, now_ms: Int) -> Bool {
 // Removes and returns the scores whose footage has finished playing.
 pub fn Player.take_scores(edit self, now_ms: Int) -> List<ScoreUpdate> {
   claim every update in result { has_watched(@receipts, update, now_ms) }
+  claim identical(self, Player { ..old self, updates: @updates })
 
   // None is dropped, or kept once it's due.
   claim result == (old @updates).filter(update => update.due_ms <= now_ms)
