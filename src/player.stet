@@ -15,7 +15,7 @@ pub data Pace {
 
 pub data ScoreUpdate { index: Size, score: Score, due_ms: Int }
 data Download { index: Size, segment: Segment, began_ms: Int }
-pub data Receipt { index: Size, segment: Segment, at_ms: Int }
+pub data Receipt { index: Size, segment: Segment, began_ms: Int, at_ms: Int }
 
 pub type Player {
   download: Download? = none,
@@ -26,6 +26,11 @@ pub type Player {
   pub readonly receipts: ProofOnly<List<Receipt>> = proof_only([]),
 }
   claim @last_start_ms == last_begins_ms(@receipts) and @last_end_ms == played_by_ms(@receipts)
+  claim every receipt in @receipts { receipt.began_ms <= receipt.at_ms }
+  claim every at in 0..3 {
+    @download_percents[at] == download_percent(@receipts, @receipts.size - 3 + at)
+  }
+
   claim every update in @updates { has_watched(@receipts, update, update.due_ms) }
 
 // When the viewer has seen all of these segments, one at a time, and none before it arrived.
@@ -48,6 +53,11 @@ pub spec fn has_watched(receipts: [Receipt], update: ScoreUpdate, now_ms: Int) -
       and receipt.segment.score == update.score
       and played_by_ms(receipts[..at + 1]) <= now_ms
   }
+}
+
+spec fn download_percent(receipts: [Receipt], at: Int) -> Int {
+  receipt = receipts.get(at) else return 0
+  (receipt.at_ms - receipt.began_ms) * 100 / receipt.segment.duration_ms
 }
 
 pub fn Player.new() -> Player {
@@ -80,6 +90,30 @@ pub fn Player.next_change_ms(self, now_ms: Int) -> Int? {
 // This goes by the best of the last three downloads, since a skip can't be taken back, and one
 // stall doesn't mean that the connection is slow.
 pub fn Player.pace(self, now_ms: Int) -> Pace {
+  spec count = @receipts.size
+  spec free_ms = max(played_by_ms(@receipts), now_ms)
+  spec best = min(
+    download_percent(@receipts, count - 3),
+    min(download_percent(@receipts, count - 2), download_percent(@receipts, count - 1)),
+  )
+
+  claim result.slowdown == max(best, 100)
+  claim if @receipts.last() is some(last) {
+    result.start_ms == max(free_ms, now_ms + last.segment.duration_ms * best / 100)
+  }
+
+  // A viewer isn't made late by a slowness that their own connection hasn't shown.
+  claim if count < 3 { result.start_ms == free_ms and result.slowdown == 100 }
+  claim if @receipts.last() is some(last) {
+    result.start_ms <= max(free_ms, now_ms + last.at_ms - last.began_ms)
+  }
+
+  claim if result.slowdown > 100 {
+    every at in count - 3..count {
+      @receipts[at].at_ms - @receipts[at].began_ms > @receipts[at].segment.duration_ms
+    }
+  }
+
   percent = @download_percents.min() else panic("there are three")
   download_ms = (@last_end_ms - @last_start_ms) * percent / 100
   Pace { start_ms: max(@last_end_ms, now_ms + download_ms), slowdown: max(percent, 100) }
@@ -95,11 +129,14 @@ pub fn Player.begin_download(edit self, index: Size, take segment: Segment, now_
 
 // Records that the viewer has all of a segment. Returns false if it isn't the one being downloaded.
 pub fn Player.finish_download(edit self, index: Size, now_ms: Int) -> Bool {
+  require if @download is some(begun) { begun.began_ms <= now_ms }
   claim result == (old @download is some(begun) and begun.index == index)
   claim if not result { identical(self, old self) }
   claim if result and old @download is some(begun) {
     @download is none
-      and @receipts == old @receipts + [Receipt { index, segment: begun.segment, at_ms: now_ms }]
+      and @receipts
+        == old @receipts
+          + [Receipt { index, segment: begun.segment, began_ms: begun.began_ms, at_ms: now_ms }]
   }
 
   // Its score is due just when it has played.
@@ -118,7 +155,10 @@ pub fn Player.finish_download(edit self, index: Size, now_ms: Int) -> Bool {
   percent = (now_ms - download.began_ms) * 100 / duration_ms
   @download_percents = [@download_percents[1], @download_percents[2], percent]
 
-  @receipts = proof_only(@receipts + [Receipt { index, segment: download.segment, at_ms: now_ms }])
+  @receipts = proof_only(
+    @receipts
+      + [Receipt { index, segment: download.segment, began_ms: download.began_ms, at_ms: now_ms }]
+  )
   if download.segment.score is some(score) {
     @updates.push(ScoreUpdate { index, score, due_ms: @last_end_ms })
   }

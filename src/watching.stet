@@ -68,6 +68,9 @@ fn Viewer.refresh(edit self) {
 }
 
 fn Viewer.send_turn(edit self, edit connection: listener.Connection, now_ms: Int) {
+  // A turn goes by this viewer's own pace.
+  claim before CatchUp.take_turn(_, pace, _) { pace == (old @player).pace(now_ms) }
+
   turn = @catch_up.take_turn(@player.pace(now_ms), is_growing: @followed.status is :live)
   connection.send(notices.for_turn(@catch_up, turn))
 
