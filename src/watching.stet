@@ -23,6 +23,20 @@ type Viewer {
 
 // Returns once the viewer has played the match to its end.
 pub fn run(edit connection: listener.Connection, name: MatchName, deadline_ms: Int) {
+  // Every score and every turn comes by way of the code whose claims cover it.
+  claim before notices.for_score(update) {
+    last Player.take_scores returned due and due.has(update)
+  }
+
+  claim never uses CatchUp.take_turn except [Viewer.send_turn]
+
+  // The player is only told times that the clock gave, and downloads that the viewer confirmed.
+  claim before Player.take_scores(_, at_ms) { last Viewer.now_ms returned at_ms }
+  claim before Viewer.send_turn(_, _, at_ms) { last Viewer.now_ms returned at_ms }
+  claim before Player.finish_download(_, index, at_ms) {
+    last Viewer.now_ms returned at_ms and last request.parse_receipt returned got and got == index
+  }
+
   followed = database.state().find(name) else fail Refusal.missing
   var viewer = Viewer {
     name,
@@ -70,6 +84,19 @@ fn Viewer.refresh(edit self) {
 fn Viewer.send_turn(edit self, edit connection: listener.Connection, now_ms: Int) {
   // A turn goes by this viewer's own pace.
   claim before CatchUp.take_turn(_, pace, _) { pace == (old @player).pace(now_ms) }
+
+  // The segment that the turn chose is the one that's timed, and the one whose footage is read.
+  spec segments = old @catch_up.timeline.segments
+  claim before Player.begin_download(_, index, tags, at_ms) {
+    last CatchUp.take_turn returned chosen
+      and chosen.play == index
+      and segments.get(index) == tags
+      and at_ms == now_ms
+  }
+
+  claim before send_footage(_, id, index, tags) {
+    id == old @followed.id and last Player.begin_download(_, index, tags, _) returned _
+  }
 
   turn = @catch_up.take_turn(@player.pace(now_ms), is_growing: @followed.status is :live)
   connection.send(notices.for_turn(@catch_up, turn))
