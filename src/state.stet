@@ -1,4 +1,6 @@
-// The saved matches, and the rules that every change to them has to follow.
+// The saved matches, and the changes that can be made to them.
+part state_rules
+
 import server/saved_state
 import server/store
 import ./footage
@@ -21,7 +23,10 @@ pub type MatchId = Int
 
 pub type Status = live | ended
 pub data Match { id: MatchId, status: Status = :live, segment_count: Size = 0, length_ms: Int = 0 }
+
 data Chunk { bytes: List<u8> }
+type ChunkKey = (MatchId, Int, Int)  // the match, the segment's index and the chunk's number
+type Chunks = store.Table<ChunkKey, Chunk, store.OnDisk>
 
 // A match that has been deleted, whose first segments are still to be removed.
 data Remains { segment_count: Size }
@@ -37,17 +42,6 @@ pub type State {
 pub State is store.Tables
 
 pub const database = saved_state.Database<State>.new()
-
-pub State is saved_state.Stored {
-  // This runs after every change, and nothing is saved if a rule is broken.
-  fn rules(before: State, after: State, edit tx: saved_state.Tx) {
-    segments_are_fixed = after.segments.all_changes(before.segments, (key, was, now) => {
-      was is none or (now is none and before.deleted.has(key.0))
-    })
-
-    tx.guard_rule("a segment never changes, and goes only with its match", segments_are_fixed)
-  }
-}
 
 pub fn State.all_matches(self) -> List<(MatchName, Match)> { @matches.all().to_list() }
 
@@ -91,9 +85,47 @@ pub fn State.publish(edit self, name: MatchName, index: Index, upload: footage.C
   found.segment_count += 1
   found.length_ms += upload.segment.duration_ms
   @segments.insert((found.id, index), upload.segment)
-  for number, bytes in upload.bytes.chunks(chunk_size) {
-    @chunks.put((found.id, index, number), Chunk { bytes: copy bytes })
+  save_footage(edit @chunks, found.id, index, upload.bytes)
+}
+
+// The chunk is the part of `bytes` that has this number.
+spec fn is_part(chunk: Chunk?, bytes: [u8], number: Int) -> Bool {
+  start = number * chunk_size
+  0 <= start < bytes.size
+    and chunk is some(saved)
+    and saved.bytes == bytes[start..min(start + chunk_size, bytes.size)]
+}
+
+fn save_footage(edit chunks: Chunks, id: MatchId, index: Int, bytes: [u8]) {
+  claim every key: ChunkKey {
+    if key.0 == id and key.1 == index and 0 <= key.2 < bytes.size.ceil_div(chunk_size) {
+      is_part(chunks.row(key), bytes, key.2)
+    } else {
+      chunks.row(key) == (old chunks).row(key)
+    }
   }
+
+  for number in 0..bytes.size.ceil_div(chunk_size) {
+    invariant every key: ChunkKey {
+      if key.0 == id and key.1 == index and 0 <= key.2 < number {
+        is_part(chunks.row(key), bytes, key.2)
+      } else {
+        chunks.row(key) == (old chunks).row(key)
+      }
+    }
+
+    part = bytes[number * chunk_size..].first_items(chunk_size)
+    chunks.put((id, index, number), Chunk { bytes: copy part })
+  }
+}
+
+fn remove_footage(edit chunks: Chunks, id: MatchId, index: Int, count: Size) {
+  claim every key: ChunkKey {
+    is_removed = key.0 == id and key.1 == index and 0 <= key.2 < count
+    chunks.row(key) == if is_removed { none } else { (old chunks).row(key) }
+  }
+
+  for number in 0..count { chunks.remove((id, index, number)) }
 }
 
 pub fn State.end(edit self, name: MatchName) {
@@ -113,9 +145,23 @@ pub fn State.sweep(edit self) -> Bool {
   [(id, remains)] = @deleted.all().limit(1).to_list() else return false
   var left = remains.segment_count, removed_chunks = 0
   while left > 0 and removed_chunks < chunks_per_sweep {
+    invariant left <= remains.segment_count
+    invariant every key: (MatchId, Int) {
+      is_removed = key.0 == id and left <= key.1 < remains.segment_count
+      @segments.row(key) == if is_removed { none } else { (old @segments).row(key) }
+    }
+
+    invariant every key: ChunkKey {
+      is_removed = key.0 == id
+        and left <= key.1 < remains.segment_count
+        and (old @segments).row((id, key.1)) is some(tags)
+        and 0 <= key.2 < chunk_count(tags)
+      @chunks.row(key) == if is_removed { none } else { (old @chunks).row(key) }
+    }
+
     left -= 1
     count = chunk_count(@segments.get((id, left)) else panic("a match has no gaps"))
-    for number in 0..count { @chunks.remove((id, left, number)) }
+    remove_footage(edit @chunks, id, left, count)
     @segments.remove((id, left))
     removed_chunks += count
   }

@@ -1,4 +1,5 @@
 import sha256
+import server/saved_state { fake_tx, run_rules }
 import ./samples { clip }
 
 fn State.add_clips(edit self, name: MatchName, count: Size) {
@@ -26,4 +27,69 @@ test "there's no room for a match over the limit until one is deleted" {
   expect saved.open("final") fails :full
   saved.delete("match-0")
   expect saved.open("final") == 0
+}
+
+// Makes a change to "final", whose id is 1 and which has two segments, and names a rule that it
+// breaks. The match with id 2 had two segments as well, and has been deleted but not swept.
+fn rule_broken_by(change: fn(edit State)) -> Text? {
+  var before = State {}
+  before.add_clips("final", 2)
+  before.add_clips("derby", 2)
+  before.delete("derby")
+
+  var after = copy before, tx = fake_tx("", Clock.now())
+  change(edit after)
+  run_rules(before, after, edit tx)
+  tx.broken_rule.map(broken => "{broken.text()}")
+}
+
+fn State.first_tags(self) -> Segment { @segments.get((1, 0)) else panic("it has two segments") }
+fn chunk_of(text: Str) -> Chunk { Chunk { bytes: copy text.bytes } }
+
+test "a segment can't be edited, or removed from a match that hasn't been deleted" {
+  rule = "a segment never changes, and goes only with its match"
+  expect rule_broken_by(saved => saved.segments.put((each(1, 2), 0), clip(2))) == rule
+  expect rule_broken_by(saved => saved.segments.remove((1, 1))) == rule
+}
+
+test "the footage of a segment that stays can't be edited, removed or added to" {
+  rule = "footage never changes, and comes and goes with its segment"
+  expect rule_broken_by(saved => saved.chunks.remove((each(1, 2), 1, 0))) == rule
+
+  key = each((1, 0, 0), (1, 0, 1), (1, 2, 0))
+  expect rule_broken_by(saved => saved.chunks.put(key, chunk_of("VIDEO"))) == rule
+}
+
+test "a new segment's chunks have to fit its size" {
+  (number, video) = each((0, "vide"), (0, "videos"), (1, "video"), (-1, "video"))
+  broken = rule_broken_by(saved => {
+    saved.segments.put((1, 2), saved.first_tags())
+    saved.chunks.put((1, 2, number), chunk_of(video))
+  })
+
+  expect broken == "footage never changes, and comes and goes with its segment"
+}
+
+test "a segment can't come without its footage, or leave it behind" {
+  rule = "a segment's footage is saved or removed whole"
+  expect rule_broken_by(saved => saved.segments.put((1, 2), saved.first_tags())) == rule
+  expect rule_broken_by(saved => saved.segments.remove((2, 1))) == rule
+}
+
+test "footage is read back whole and swept away, on either side of a chunk's end" {
+  size = each(1, 65_535, 65_536, 65_537, 131_072)
+  video = List.filled_by(size, at => u8(at % 251))
+  tags = Segment { ..clip(1), size, sha256: sha256.sha256(video) }
+  var saved = State {}
+  _ = saved.open("final")
+  saved.publish("final", 0, footage.verify(tags, video))
+
+  var read_back = List<u8>()
+  for number in 0..chunk_count(tags) {
+    read_back.append(saved.chunk(1, 0, number) else panic("chunk {number} is missing"))
+  }
+
+  expect read_back == video
+  saved.delete("final")
+  expect saved.sweep() and saved.chunks.size() == 0
 }
