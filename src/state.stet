@@ -72,7 +72,30 @@ pub fn State.open(edit self, name: MatchName) -> Size {
 
 // Adds a match's next segment. Sending one again does nothing, so a publisher can safely retry.
 pub fn State.publish(edit self, name: MatchName, index: Index, upload: footage.Checked) {
-  edit found = @matches.get_to_edit(name) else fail Refusal.missing
+  // Once it succeeds, the match has these tags at this index.
+  claim if succeeds {
+    @matches.row(name) is some(now) and @segments.row((now.id, index)) == upload.segment
+  }
+
+  // A new segment is taken just when it's the next of a live match, and needs only earlier ones.
+  // It's counted, and its footage is saved as it was sent.
+  claim if (old @matches).row(name) is some(was) and (old @segments).row((was.id, index)) is none {
+    is_next = was.status is :live and index == was.segment_count
+    succeeds == (is_next and every need in upload.segment.needs { need < index })
+  }
+
+  claim if succeeds
+      and (old @matches).row(name) is some(was)
+      and (old @segments).row((was.id, index)) is none {
+    @matches.row(name) is some(now)
+      and now.segment_count == index + 1
+      and now.length_ms == was.length_ms + upload.segment.duration_ms
+      and every number in 0..chunk_count(upload.segment) {
+        is_part(@chunks.row((now.id, index, number)), upload.bytes, number)
+      }
+  }
+
+  var found = @matches.get(name) else fail Refusal.missing
   if @segments.get((found.id, index)) is some(published) {
     if published != upload.segment { fail Refusal.conflict }
     return
@@ -84,6 +107,7 @@ pub fn State.publish(edit self, name: MatchName, index: Index, upload: footage.C
 
   found.segment_count += 1
   found.length_ms += upload.segment.duration_ms
+  @matches.put(name, found)
   @segments.insert((found.id, index), upload.segment)
   save_footage(edit @chunks, found.id, index, upload.bytes)
 }
@@ -129,8 +153,7 @@ fn remove_footage(edit chunks: Chunks, id: MatchId, index: Int, count: Size) {
 }
 
 pub fn State.end(edit self, name: MatchName) {
-  edit found = @matches.get_to_edit(name) else fail Refusal.missing
-  found.status = :ended
+  if not @matches.update(name, found => found.status = :ended) { fail Refusal.missing }
 }
 
 // Frees the match's name at once, and leaves its segments to `sweep`.

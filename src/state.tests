@@ -76,6 +76,63 @@ test "a segment can't come without its footage, or leave it behind" {
   expect rule_broken_by(saved => saved.segments.remove((2, 1))) == rule
 }
 
+fn State.edit_final(edit self, change: fn(edit Match)) { expect @matches.update("final", change) }
+
+test "a match can't change its id, or take one that has been or could be given" {
+  rule = "a match keeps an id of its own"
+  expect rule_broken_by(saved => saved.edit_final(found => found.id = 2)) == rule
+  expect rule_broken_by(saved => saved.last_match_id = 1) == rule
+  expect rule_broken_by(saved => saved.matches.put("cup", Match { id: each(1, 2, 3) })) == rule
+
+  twins = rule_broken_by(saved => {
+    _ = saved.open("cup")
+    saved.matches.put("friendly", Match { id: 3 })
+  })
+
+  expect twins == rule
+}
+
+test "a match's count can't move without its segments, nor they without it" {
+  rule = "a match counts just its segments"
+  count = each(1, 3)
+  expect rule_broken_by(saved => saved.edit_final(found => found.segment_count = count)) == rule
+
+  (id, index) = each((1, 2), (1, 3), (2, 2), (3, 0))
+  uncounted = rule_broken_by(saved => {
+    saved.segments.put((id, index), saved.first_tags())
+    saved.chunks.put((id, index, 0), chunk_of("video"))
+  })
+
+  expect uncounted == rule
+}
+
+test "only a deleted match is left to be swept, and none of it is forgotten" {
+  rule = "just the deleted matches are swept"
+  expect rule_broken_by(saved => saved.deleted.put(1, Remains { segment_count: 2 })) == rule
+  expect rule_broken_by(saved => saved.matches.remove("final")) == rule
+  expect rule_broken_by(saved => saved.deleted.remove(2)) == rule
+  expect rule_broken_by(saved => saved.deleted.put(2, Remains { segment_count: each(1, 3) }))
+    == rule
+
+  gap = rule_broken_by(saved => {
+    saved.segments.remove((2, 0))
+    saved.chunks.remove((2, 0, 0))
+  })
+
+  expect gap == rule
+}
+
+test "the rules allow several fair changes in one" {
+  broken = rule_broken_by(saved => {
+    saved.add_clips("final", 4)
+    saved.add_clips("cup", 2)
+    saved.end("final")
+    expect saved.sweep()
+  })
+
+  expect broken is none
+}
+
 test "footage is read back whole and swept away, on either side of a chunk's end" {
   size = each(1, 65_535, 65_536, 65_537, 131_072)
   video = List.filled_by(size, at => u8(at % 251))

@@ -21,6 +21,17 @@ pub State is saved_state.Stored {
       footage_is_whole(before, after),
     )
     proved require kept_whole
+
+    kept_ids = tx.keeps_rule("a match keeps an id of its own", ids_are_kept(before, after))
+    proved require kept_ids
+
+    kept_counts =
+      tx.keeps_rule("a match counts just its segments", counts_follow_segments(before, after))
+    proved require kept_counts
+
+    kept_remains =
+      tx.keeps_rule("just the deleted matches are swept", remains_follow_matches(before, after))
+    proved require kept_remains
   }
 }
 
@@ -54,6 +65,78 @@ fn each_chunk_is(chunks: Chunks, id: MatchId, index: Int, count: Size, is_saved:
 
   for number in 0..count {
     if chunks.has((id, index, number)) != is_saved { return false }
+  }
+
+  true
+}
+
+// Segments are saved under their match's id, so one that changed would lose them, and one that was
+// used again would bring another match's.
+fn ids_are_kept(before: State, after: State) -> Bool {
+  before.last_match_id <= after.last_match_id
+    and after.matches.all_changes(before.matches, (name, was, now) => {
+      found = now else return true
+      if was is some(earlier) { return found.id == earlier.id }
+      before.last_match_id < found.id <= after.last_match_id
+        and after.matches.all_changes(
+          before.matches,
+          (other, _, row) => other == name or row?.id != found.id,
+        )
+    })
+}
+
+fn counts_follow_segments(before: State, after: State) -> Bool {
+  counted_are_saved = after.matches.all_changes(before.matches, (_, was, now) => {
+    found = now else return true
+    first = was?.segment_count else 0
+    first <= found.segment_count
+      and each_segment_is(after, found.id, first, found.segment_count, is_saved: true)
+  })
+
+  saved_are_counted = after.segments.all_changes(before.segments, ((id, index), _, tags) => {
+    tags is none or any_match_change(before, after, (was, now) => {
+      now is some(found)
+        and found.id == id
+        and (was?.segment_count else 0) <= index < found.segment_count
+    })
+  })
+
+  counted_are_saved and saved_are_counted
+}
+
+// Remains are what allow a segment to be removed, so they must only come from a deleted match.
+fn remains_follow_matches(before: State, after: State) -> Bool {
+  deleted_leave_remains = after.matches.all_changes(before.matches, (_, was, now) => {
+    gone = was else return true
+    now is not none or after.deleted.get(gone.id)?.segment_count == gone.segment_count
+  })
+
+  remains_were_deleted = after.deleted.all_changes(before.deleted, (id, earlier, later) => {
+    remains = earlier
+      else return any_match_change(before, after, (was, now) => was?.id == id and now is none)
+    left = later?.segment_count else 0
+    left <= remains.segment_count
+      and each_segment_is(after, id, left, remains.segment_count, is_saved: false)
+  })
+
+  swept_are_uncounted = after.segments.all_changes(before.segments, ((id, index), _, tags) => {
+    tags is not none or index >= (after.deleted.get(id)?.segment_count else 0)
+  })
+
+  deleted_leave_remains and remains_were_deleted and swept_are_uncounted
+}
+
+fn any_match_change(before: State, after: State, test: fn(Match?, Match?) -> Bool) -> Bool {
+  not after.matches.all_changes(before.matches, (_, was, now) => not test(was, now))
+}
+
+// Whether a match's segments from `first` up to `end` are all saved, or else all gone.
+fn each_segment_is(saved: State, id: MatchId, first: Size, end: Size, is_saved: Bool) -> Bool {
+  claim result
+    == every index in first..end { (saved.segments.row((id, index)) is not none) == is_saved }
+
+  for index in first..end {
+    if saved.segments.has((id, index)) != is_saved { return false }
   }
 
   true
