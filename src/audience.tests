@@ -1,17 +1,25 @@
-// A fan who watches a whole match in a scene, and judges what they're sent by NOTES.md's rules. It
-// calls none of the server's code.
-import server/scenarios { wait, write_bytes }
-import ./samples { footage_of }
+// A fan who goes through the recording of a whole match, and judges what they were sent by the
+// rules in NOTES.md and README.md. It calls none of the server's code.
+import ./recording { Recording }
+import ./samples { checksum, footage_of }
 import ./segment { Segment }
 
-// A scene's client waits this long for more, unless the server closes the connection. So it
-// confirms each segment that much later.
-const hearing_ms = 100
+// A line takes about a millisecond to cross a scene's network, so the fan's times and the server's
+// can differ by this much.
+const slack_ms = 3
+
+// The server came to have a segment at some time between these two.
+pub data Publication { sent: MonotonicTime, confirmed: MonotonicTime }
+
+// A segment that the fan has downloaded, and when it's on their screen.
+pub data Showing { index: Int, begins_ms: Int, ends_ms: Int }
 
 pub data Fan {
+  segments: List<Segment>,
+  published_by_ms: List<Int>,
+  now_ms: Int = 0,
   played: List<Int> = [],
-  ends_ms: Map<Int, Int> = Map(),  // when each played segment ends on the fan's screen
-  screen_busy_ms: Int = 0,
+  showings: List<Showing> = [],
   skipped: List<Int> = [],
   missed: List<Int> = [],
   scores: List<Int> = [],
@@ -20,76 +28,99 @@ pub data Fan {
   joined_ms: Int? = none,  // when they first had nothing left to watch before live
 }
 
-// Watches "final" to its end. The fan's downloads take `delays` in turn, and after those no time.
-pub fn watch(name: Str, segments: [Segment], deadline_ms: Int, delays: [Duration]) -> Fan {
-  began = Clock.monotonic()
-  var fan = Fan {}, to_send = "WATCH final {deadline_ms}\n"
-  loop {
-    reply = write_bytes(name, replace(edit to_send, ""), 10m)
-    heard = reply.bytes().utf8_lossy()
-    expect heard != ""
-    sent_ms = (Clock.monotonic() - began).ms() - if reply.is_closed() { 0 } else { hearing_ms }
-    for line in heard.lines() {
-      if line == "END" {
-        fan.judge_match(segments, sent_ms)
-        return fan
-      }
+pub fn judge(recorded: Recording, segments: [Segment], publications: [Publication]) -> Fan {
+  var fan = Fan {
+    segments: copy segments,
+    published_by_ms: publications.map(each_one => recorded.ms_at(each_one.confirmed)),
+  }
 
-      fan.hear(line, segments, sent_ms)
-    }
-
-    if fan.played.last() is some(index) and not fan.ends_ms.has(index) {
-      expect heard.ends_with(footage_of(index))
-      if delays.get(fan.played.size - 1) is some(delay) { wait(delay) }
-      arrived_ms = (Clock.monotonic() - began).ms()
-      fan.screen_busy_ms = max(fan.screen_busy_ms, arrived_ms) + segments[index].duration_ms
-      fan.ends_ms[index] = fan.screen_busy_ms
-      to_send = "GOT {index}\n"
+  for at, event in recorded.events {
+    fan.now_ms = event.at_ms
+    fan.hear(event.line)
+    if event.line.words().list() is ["SEGMENT", index, ..] {
+      expect "{recorded.events[at + 1].line}\n" == footage_of(number(index))
     }
   }
+
+  fan
 }
 
 fn number(text: Str) -> Int { text.to_int() else panic("{text} isn't a number") }
 
-fn Fan.hear(edit self, line: Str, segments: [Segment], sent_ms: Int) {
+fn Fan.hear(edit self, line: Str) {
   match line.words().list() {
     ["JOIN", at_ms] => @told_ms = number(at_ms)
     ["LATE", at_ms] => {
       @told_ms = number(at_ms)
       @was_told_late = true
     }
-    ["SEGMENT", text, ..] => {
-      index = number(text)
-      expect @played.all(earlier => earlier < index)
-      expect segments[index].needs.all(need => @played.has(need))
-      @played.push(index)
-    }
-    ["SCORE", text, score] => {
-      index = number(text)
-      expect @ends_ms.get(index) is some(end_ms) and end_ms <= sent_ms
-      expect segments[index].score is some(tagged) and score == "{tagged.home}-{tagged.away}"
-      @scores.push(index)
-    }
-    ["SKIPPED", first, last, _, _] => for index in number(first)..=number(last) {
-      @skipped.push(index)
-    }
+    ["SEGMENT", index, ..] => @hear_segment(number(index), line)
+    ["GOT", index] => @finish_download(number(index))
+    ["SCORE", index, score] => @hear_score(number(index), score)
+    ["SKIPPED", first, last, _, _] => @hear_skipped(number(first), number(last), line)
     ["MISSED", index] => @missed.push(number(index))
-    ["LIVE", index] => {
-      expect (@played + @skipped).sorted() == List.filled_by(number(index), i => i)
-      joining_ms = max(@screen_busy_ms, sent_ms)
-      expect joining_ms <= @told_ms + hearing_ms
-      @joined_ms = @joined_ms else joining_ms
-    }
+    ["LIVE", index] => @hear_live(number(index))
+    ["END"] => @judge_match()
     ["PLAN", _] | ["<video", _] => {}
     else => panic("the server sent {line}")
   }
 }
 
-fn Fan.judge_match(self, segments: [Segment], sent_ms: Int) {
-  expect @joined_ms is not none and @screen_busy_ms <= sent_ms
-  expect (@played + @skipped).sorted() == List.filled_by(segments.size, i => i)
-  expect @scores == @played.filter(index => segments[index].score is not none)
-  expect @missed
-    == @skipped.filter(i => segments[i].importance == 9 or segments[i].score is not none)
-  for index in @missed { expect segments[index].needs.any(need => @skipped.has(need)) }
+fn Fan.start_ms(self, index: Int) -> Int {
+  @segments[..index].sum(earlier => Int(earlier.duration_ms))
+}
+
+fn Fan.screen_busy_ms(self) -> Int { @showings.last()?.ends_ms else 0 }
+
+fn Fan.is_required(self, index: Int) -> Bool {
+  @segments[index].importance == 9 or @segments[index].score is not none
+}
+
+fn Fan.hear_segment(edit self, index: Int, line: Str) {
+  video = footage_of(index)
+  timing = "{@start_ms(index)} {@segments[index].duration_ms}"
+  expect line == "SEGMENT {index} {timing} {video.size} {checksum(video)}"
+  expect @played.all(earlier => earlier < index)
+  expect @segments[index].needs.all(need => @played.has(need))
+
+  // It comes when the one before has arrived and begins to play, or else when it's published.
+  due_ms = @showings.last()?.begins_ms else 0
+  expect @showings.size == @played.size
+  expect due_ms <= @now_ms <= max(due_ms, @published_by_ms[index]) + slack_ms
+
+  @played.push(index)
+}
+
+fn Fan.finish_download(edit self, index: Int) {
+  begins_ms = max(@screen_busy_ms(), @now_ms)
+  @showings.push(Showing { index, begins_ms, ends_ms: begins_ms + @segments[index].duration_ms })
+}
+
+fn Fan.hear_score(edit self, index: Int, score: Str) {
+  expect @showings.first_where(showing => showing.index == index) is some(seen)
+    and seen.ends_ms <= @now_ms <= seen.ends_ms + slack_ms
+  expect @segments[index].score is some(tagged) and score == "{tagged.home}-{tagged.away}"
+  @scores.push(index)
+}
+
+fn Fan.hear_skipped(edit self, first: Int, last: Int, line: Str) {
+  expect line == "SKIPPED {first} {last} {@start_ms(first)} {@start_ms(last + 1)}"
+  for index in first..=last { @skipped.push(index) }
+}
+
+fn Fan.hear_live(edit self, index: Int) {
+  expect (@played + @skipped).sorted() == List.filled_by(index, i => i)
+  joining_ms = max(@screen_busy_ms(), @now_ms)
+  expect joining_ms <= @told_ms + slack_ms
+  @joined_ms = @joined_ms else joining_ms
+}
+
+fn Fan.judge_match(self) {
+  expect @joined_ms is not none and @showings.size == @played.size and @screen_busy_ms() <= @now_ms
+  expect (@played + @skipped).sorted() == List.filled_by(@segments.size, i => i)
+  expect @scores == @played.filter(index => @segments[index].score is not none)
+  expect @missed == @skipped.filter(index => @is_required(index))
+  for index in @missed {
+    expect @segments[index].needs.any(need => @skipped.has(need))
+  }
 }

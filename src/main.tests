@@ -3,7 +3,8 @@ import tasks
 import server/scenarios {
   checkpoint, power_loss, send_sigterm, set_disk_fault, start, wait, write_bytes,
 }
-import ./audience
+import ./audience { Publication }
+import ./recording
 import ./samples { checksum, clip, delivery, goal, tags_of, upload }
 import ./segment { Segment }
 
@@ -252,22 +253,29 @@ data Ticket { deadline_ms: Int, delays: List<Duration> = [] }
 fn play_match(segments: [Segment], recorded: Size, tickets: [Ticket]) -> List<audience.Fan> {
   tags = segments.map(tags_of)
   open_match(tags[..recorded].map(text => text[..]))
-  (_, fans) = tasks.all(
-    () => {
-      var due = Clock.monotonic()
-      for index in recorded..segments.size {
-        due += Duration.from_ms(segments[index].duration_ms)
-        wait(due - Clock.monotonic())
-        expect send("camera", upload(index, tags[index])) == "OK\n"
-      }
-
-      expect send("camera", "END final\n") == "OK\n"
-    },
-    () => tasks.map_index(tickets.size, i => {
-      audience.watch("fan-{i}", segments, tickets[i].deadline_ms, tickets[i].delays)
-    }),
+  (publications, recordings) = tasks.all(
+    () => publish_the_rest(segments, recorded),
+    () => tasks.map(tickets, ticket => recording.watch(ticket.deadline_ms, ticket.delays)),
   )
-  fans
+  recordings.map(each_one => audience.judge(each_one, segments, publications))
+}
+
+// Publishes the segments after the first `recorded`, each as it ends, and then ends the match.
+fn publish_the_rest(segments: [Segment], recorded: Size) -> List<Publication> {
+  var due = Clock.monotonic()
+  var publications = List.filled(recorded, Publication { sent: due, confirmed: due })
+  for index in recorded..segments.size {
+    due += Duration.from_ms(segments[index].duration_ms)
+    wait(due - Clock.monotonic())
+    sent = Clock.monotonic()
+    expect send("camera", upload(index, tags_of(segments[index]))) == "OK\n"
+
+    // `send` returns 100 ms after the reply.
+    publications.push(Publication { sent, confirmed: Clock.monotonic() - 100ms })
+  }
+
+  expect send("camera", "END final\n") == "OK\n"
+  publications
 }
 
 test "three fans open a match forty minutes late, and want to be live in ten" {
