@@ -11,13 +11,21 @@ const slack_ms = 3
 // The server came to have a segment at some time between these two.
 pub data Publication { sent: MonotonicTime, confirmed: MonotonicTime }
 
+// A time that the fan can only place between two others.
+pub data Bounds { low_ms: Int, high_ms: Int }
+
 // A segment that the fan has downloaded, and when it's on their screen.
-pub data Showing { index: Int, begins_ms: Int, ends_ms: Int }
+pub data Showing { index: Int, download_ms: Int, begins_ms: Int, ends_ms: Int }
 
 pub data Fan {
   segments: List<Segment>,
-  published_by_ms: List<Int>,
+  published: List<Bounds>,
+  deadline: Bounds,
   now_ms: Int = 0,
+  download_began_ms: Int = 0,
+  is_live: Bool = false,
+  plan: List<Int> = [],  // what is left of the last PLAN
+  passed: Int = 0,       // how many segments had been played or skipped when this turn began
   played: List<Int> = [],
   showings: List<Showing> = [],
   skipped: List<Int> = [],
@@ -25,13 +33,20 @@ pub data Fan {
   scores: List<Int> = [],
   told_ms: Int = 0,
   was_told_late: Bool = false,
+  has_fallen_behind: Bool = false,
   joined_ms: Int? = none,  // when they first had nothing left to watch before live
 }
 
 pub fn judge(recorded: Recording, segments: [Segment], publications: [Publication]) -> Fan {
   var fan = Fan {
     segments: copy segments,
-    published_by_ms: publications.map(each_one => recorded.ms_at(each_one.confirmed)),
+    published: publications.map(each_one => {
+      Bounds {
+        low_ms: recorded.ms_at(each_one.sent),
+        high_ms: recorded.ms_at(each_one.confirmed) + slack_ms,
+      }
+    }),
+    deadline: Bounds { low_ms: recorded.deadline_ms, high_ms: recorded.deadline_ms },
   }
 
   for at, event in recorded.events {
@@ -49,11 +64,9 @@ fn number(text: Str) -> Int { text.to_int() else panic("{text} isn't a number") 
 
 fn Fan.hear(edit self, line: Str) {
   match line.words().list() {
-    ["JOIN", at_ms] => @told_ms = number(at_ms)
-    ["LATE", at_ms] => {
-      @told_ms = number(at_ms)
-      @was_told_late = true
-    }
+    ["JOIN", at_ms] => @hear_joining_time(number(at_ms), is_late: false)
+    ["LATE", at_ms] => @hear_joining_time(number(at_ms), is_late: true)
+    ["PLAN", runs] => @hear_plan(runs)
     ["SEGMENT", index, ..] => @hear_segment(number(index), line)
     ["GOT", index] => @finish_download(number(index))
     ["SCORE", index, score] => @hear_score(number(index), score)
@@ -61,7 +74,7 @@ fn Fan.hear(edit self, line: Str) {
     ["MISSED", index] => @missed.push(number(index))
     ["LIVE", index] => @hear_live(number(index))
     ["END"] => @judge_match()
-    ["PLAN", _] | ["<video", _] => {}
+    ["<video", _] => {}
     else => panic("the server sent {line}")
   }
 }
@@ -76,6 +89,39 @@ fn Fan.is_required(self, index: Int) -> Bool {
   @segments[index].importance == 9 or @segments[index].score is not none
 }
 
+fn Fan.hear_joining_time(edit self, told_ms: Int, is_late: Bool) {
+  if @is_live {
+    expect @possible_counts().any(count => @backlog_ms(count) > 10_000)
+    @is_live = false
+    @has_fallen_behind = true
+    @deadline = @joining_time([])
+  }
+
+  if is_late {
+    expect told_ms > @deadline.low_ms
+    @was_told_late = true
+  } else {
+    expect @deadline.has(told_ms)
+  }
+
+  @told_ms = told_ms
+}
+
+fn Fan.hear_plan(edit self, runs: Str) {
+  var plan = List<Int>()
+  for run in runs.split(',') {
+    (first, last) = run.cut('-')
+    for index in number(first)..=number(last else first) {
+      expect index > (plan.last() else @passed - 1)
+      expect @segments[index].needs.all(need => @played.has(need) or plan.has(need))
+      plan.push(index)
+    }
+  }
+
+  expect not @is_live and plan != @plan
+  @plan = plan
+}
+
 fn Fan.hear_segment(edit self, index: Int, line: Str) {
   video = footage_of(index)
   timing = "{@start_ms(index)} {@segments[index].duration_ms}"
@@ -86,14 +132,25 @@ fn Fan.hear_segment(edit self, index: Int, line: Str) {
   // It comes when the one before has arrived and begins to play, or else when it's published.
   due_ms = @showings.last()?.begins_ms else 0
   expect @showings.size == @played.size
-  expect due_ms <= @now_ms <= max(due_ms, @published_by_ms[index]) + slack_ms
+  expect due_ms <= @now_ms <= max(due_ms + slack_ms, @published[index].high_ms)
 
+  if @is_live {
+    expect @possible_counts().any(count => @backlog_ms(count) <= 10_000)
+  } else {
+    expect @plan.first() == index
+    expect @possible_counts().any(count => @is_fair_plan(count))
+    @plan.remove(0)
+  }
+
+  @download_began_ms = @now_ms
   @played.push(index)
+  @passed = index + 1
 }
 
 fn Fan.finish_download(edit self, index: Int) {
   begins_ms = max(@screen_busy_ms(), @now_ms)
-  @showings.push(Showing { index, begins_ms, ends_ms: begins_ms + @segments[index].duration_ms })
+  ends_ms = begins_ms + @segments[index].duration_ms
+  @showings.push(Showing { index, download_ms: @now_ms - @download_began_ms, begins_ms, ends_ms })
 }
 
 fn Fan.hear_score(edit self, index: Int, score: Str) {
@@ -105,7 +162,14 @@ fn Fan.hear_score(edit self, index: Int, score: Str) {
 
 fn Fan.hear_skipped(edit self, first: Int, last: Int, line: Str) {
   expect line == "SKIPPED {first} {last} {@start_ms(first)} {@start_ms(last + 1)}"
-  for index in first..=last { @skipped.push(index) }
+  for index in first..=last {
+    if @is_live {
+      expect @segments[index].needs.any(need => @skipped.has(need))
+      @passed = index + 1
+    }
+
+    @skipped.push(index)
+  }
 }
 
 fn Fan.hear_live(edit self, index: Int) {
@@ -113,6 +177,13 @@ fn Fan.hear_live(edit self, index: Int) {
   joining_ms = max(@screen_busy_ms(), @now_ms)
   expect joining_ms <= @told_ms + slack_ms
   @joined_ms = @joined_ms else joining_ms
+
+  // Joining drops the rest of the plan.
+  @plan = []
+  expect not @is_live
+  expect @possible_counts().any(count => count - 1 <= index <= count and @is_fair_plan(count))
+  @is_live = true
+  @passed = index
 }
 
 fn Fan.judge_match(self) {
@@ -123,4 +194,69 @@ fn Fan.judge_match(self) {
   for index in @missed {
     expect @segments[index].needs.any(need => @skipped.has(need))
   }
+}
+
+// ## What the fan works out for themselves
+
+fn Bounds.has(self, at_ms: Int) -> Bool { @low_ms <= at_ms <= @high_ms }
+
+// How many segments the server had for this turn. There are two answers if one was just arriving.
+fn Fan.possible_counts(self) -> List<Int> {
+  fewest = @published.count(bounds => bounds.high_ms < @now_ms or bounds.low_ms <= 0)
+  most = @published.count(bounds => bounds.low_ms <= @now_ms)
+  List.filled_by(most - fewest + 1, extra => fewest + extra)
+}
+
+fn Fan.backlog_ms(self, count: Int) -> Int {
+  @start_ms(max(@passed, count - 1)) - @start_ms(@passed)
+}
+
+// The plan has all that's required and ends in time, and only what's required makes the fan late.
+fn Fan.is_fair_plan(self, count: Int) -> Bool {
+  required = @required_before_live(count)
+  required.all(index => @plan.has(index))
+    and @plan.all(index => index < count - 1)
+    and @joining_time(@plan).low_ms <= @told_ms
+    and @joining_time(required).has(@told_ms)
+}
+
+// What the fan still has to see before the newest of `count` segments.
+fn Fan.required_before_live(self, count: Int) -> List<Int> {
+  var in_reach = Set.of(@played), required = Set<Int>()
+  for index in @passed..count {
+    if @segments[index].needs.all(need => in_reach.has(need)) { in_reach.add(index) }
+  }
+
+  for index in @passed..count {
+    if in_reach.has(index) and (@is_required(index) or index == count - 1) {
+      @add_with_lead_up(edit required, index)
+    }
+  }
+
+  required.keys().filter(index => index < count - 1)
+}
+
+fn Fan.add_with_lead_up(self, edit chosen: Set<Int>, index: Int) {
+  if index >= @passed and chosen.add(index) {
+    for need in @segments[index].needs { @add_with_lead_up(edit chosen, need) }
+  }
+}
+
+// The deadline, or when these segments would have played if that's later.
+fn Fan.joining_time(self, coming: [Int]) -> Bounds {
+  footage_ms = coming.sum(index => Int(@segments[index].duration_ms))
+  Bounds {
+    low_ms: max(@deadline.low_ms, @played_by_ms(footage_ms, error_ms: -slack_ms)),
+    high_ms: max(@deadline.high_ms, @played_by_ms(footage_ms, error_ms: slack_ms)),
+  }
+}
+
+// This goes by the best of the last three downloads, with every measured time out by `error_ms`.
+fn Fan.played_by_ms(self, footage_ms: Int, error_ms: Int) -> Int {
+  percents = @showings.last_items(3)
+    .map(seen => (seen.download_ms + error_ms) * 100 / (seen.ends_ms - seen.begins_ms))
+  percent = if percents is [a, b, c] { min(a, min(b, c)) } else { 0 }
+  download_ms = @showings.last().map(seen => (seen.ends_ms - seen.begins_ms) * percent / 100) else 0
+  begins_ms = max(@screen_busy_ms(), @now_ms + download_ms) + error_ms
+  begins_ms + (footage_ms * max(percent, 100)).ceil_div(100)
 }

@@ -312,6 +312,51 @@ test "a fan is on time wherever their deadline falls in a passage of play" {
   })
 }
 
+test "a fan is only late for required moments, a stall or a slow connection" {
+  set_time_limit(120s)
+
+  // With a goal every minute, highlights take time that the first fan turns out to need.
+  (importance, is_first_late) = each((0, false), (1, true))
+  segments =
+    List.filled_by(60, index => if index % 6 == 2 { goal([index - 1]) } else { clip(importance) })
+  tickets = [
+    Ticket { deadline_ms: 200_000 },
+    Ticket { deadline_ms: 30_000 },
+    Ticket { deadline_ms: 200_000, delays: [0s, 3m] },
+    Ticket { deadline_ms: 200_000, delays: List.filled(12, 25s) },
+  ]
+  with_server(() => {
+    fans = play_match(segments, 24, tickets)
+    expect fans.map(fan => fan.was_told_late) == [is_first_late, true, true, true]
+    expect fans.all(fan => fan.scores.size == 10)
+  })
+}
+
+test "a live fan sees everything, unless a stall leaves them far behind" {
+  set_time_limit(120s)
+  segments = List.filled_by(20, index => if index == 6 { goal([4]) } else { clip(0) })
+  tickets = [0s, 25s, 70s].map(stall => Ticket { deadline_ms: 0, delays: [0s, 0s, stall] })
+  with_server(() => {
+    fans = play_match(segments, 0, tickets)
+    expect fans.map(fan => fan.has_fallen_behind) == [false, false, true]
+    expect fans.map(fan => fan.skipped) == [[], [], [3, 5, 7, 8, 9, 10]]
+  })
+}
+
+test "the rules hold when the shortest segments are mixed with the longest" {
+  set_time_limit(120s)
+  durations_ms = [60_000, 1, 1, 1, 2_000, 1, 9_999]
+  segments = List.filled_by(35, index => {
+    tags = if index % 5 == 4 { goal([index - 1]) } else { clip(index % 10) }
+    Segment { ..tags, duration_ms: durations_ms[index % 7] }
+  })
+
+  tickets = [0, 100_000, 4_294_967_295].map(deadline_ms => Ticket { deadline_ms })
+  with_server(() => {
+    expect play_match(segments, 21, tickets).all(fan => fan.scores.size == 7)
+  })
+}
+
 test "whatever the match and the stalls, fans who watch together get what the rules promise" (
   recorded: [samples.Sketch],
   coming: [samples.Sketch],
