@@ -3,6 +3,7 @@ import tasks
 import server/scenarios {
   checkpoint, power_loss, send_sigterm, set_disk_fault, start, wait, write_bytes,
 }
+import server/scenarios_disk { disk_store_rows }
 import ./audience { Publication }
 import ./recording
 import ./samples { checksum, clip, delivery, goal, tags_of, upload }
@@ -391,5 +392,27 @@ test "whatever fails, a segment is saved whole or not at all, and a confirmed on
     was_saved = seen == "JOIN 0\nLIVE 0\nSEGMENT 0 0 10000 {details}"
     was_dropped = seen == "JOIN 0\nLIVE 0\n"
     expect was_saved or (was_dropped and reply != "OK\n")
+  })
+}
+
+test "whatever fails in a DELETE, the match is whole or gone, and another keeps its footage" {
+  set_time_limit(120s)
+  whole = "JOIN 0\nLIVE 0\n{delivery(0)}"
+  with_server(() => {
+    open_match(["10000 1 - -"])
+    expect send("camera", "OPEN derby\n{upload(0, "10000 1 - -").replace("final", "derby")}")
+      == "OK 0\nOK\n"
+    reply = simulate(() => send("camera", "DELETE final\n"))
+    power_loss()
+    start([])
+
+    seen = fan_sends("WATCH final 0\n")
+    expect seen == "ERR missing\n" or (seen == whole and reply != "OK\n")
+
+    // The next DELETE finishes the job.
+    sign_in("editor")
+    expect send("editor", "DELETE final\n") == "OK\n"
+    expect send("rival", "WATCH derby 0\n") == whole
+    expect disk_store_rows("segments").size == 1 and disk_store_rows("chunks").size == 1
   })
 }
