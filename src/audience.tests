@@ -200,7 +200,8 @@ fn Fan.judge_match(self) {
 
 fn Bounds.has(self, at_ms: Int) -> Bool { @low_ms <= at_ms <= @high_ms }
 
-// How many segments the server had for this turn. There are two answers if one was just arriving.
+// How many segments the server had for this turn. There are two answers if one was just arriving,
+// but those from before the WATCH are certain.
 fn Fan.possible_counts(self) -> List<Int> {
   fewest = @published.count(bounds => bounds.high_ms < @now_ms or bounds.low_ms <= 0)
   most = @published.count(bounds => bounds.low_ms <= @now_ms)

@@ -111,7 +111,8 @@ pub fn CatchUp.take_turn(edit self, pace: Pace, is_growing: Bool) -> Turn {
     @told_join_ms == result.join_ms
   }
 
-  // The deadline only moves for a live viewer who falls behind after it has passed.
+  // A live viewer who falls behind is told afresh, and only then does a past deadline move.
+  claim if old @is_live and not stays_live { result.join_ms is not none }
   claim @deadline_ms
     == if old @is_live and not stays_live {
       max(old @deadline_ms, pace.start_ms)
@@ -128,8 +129,7 @@ pub fn CatchUp.take_turn(edit self, pace: Pace, is_growing: Bool) -> Turn {
     }
   }
 
-  // **Joining.** They're told just when they join, which is on the newest segment, or else after
-  // it.
+  // **Joining.** They're told as they join, which is on the newest segment or just after it.
   claim (result.live_from is not none) == (@is_live and not stays_live)
   claim if result.live_from is some(index) {
     index == (result.play else segments.size) and index >= segments.size - 1

@@ -124,6 +124,14 @@ test "a confirmed segment survives a power failure, and one that can't be saved 
   })
 }
 
+test "DELETE frees all of a match that takes several sweeps" {
+  with_server(() => {
+    open_match(List.filled(300, "2000 1 - -"))
+    expect send("camera", "DELETE final\n") == "OK\n"
+    expect disk_store_rows("segments").is_empty() and disk_store_rows("chunks").is_empty()
+  })
+}
+
 test "a bad line closes the connection, and the lines after it aren't run" {
   with_server(() => {
     reply = write_bytes("stranger", "{each("HELLO", "x".repeat(2_000))}\nOPEN final\n", 1s)
@@ -165,6 +173,15 @@ test "a late viewer sees the foul and the goal, then the score, and follows live
     expect fan_sends("") == delivery(5)
     expect fan_sends("GOT 5\n") == "SCORE 5 1-1\nEND\n"
     expect seconds_since(began) == 40
+  })
+}
+
+test "all of the spare time goes to the backlog once a match has ended" {
+  (last_request, coming) = each(("MATCHES\n", "0-2"), ("END final\n", "0-3"))
+  with_server(() => {
+    open_match(List.filled(9, "10000 1 - -"))
+    expect send("camera", last_request).starts_with("OK")
+    expect fan_sends("WATCH final 40000\n") == "JOIN 40000\nPLAN {coming}\n{delivery(0)}"
   })
 }
 

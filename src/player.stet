@@ -45,8 +45,7 @@ pub spec fn last_begins_ms(receipts: [Receipt]) -> Int {
   played_by_ms(receipts) - last.segment.duration_ms
 }
 
-// By `now_ms`, the viewer has seen the footage with this score, and all that was queued ahead of
-// it.
+// By `now_ms`, the viewer has seen this score's footage, and all that was queued ahead of it.
 pub spec fn has_watched(receipts: [Receipt], update: ScoreUpdate, now_ms: Int) -> Bool {
   any at, receipt in receipts {
     receipt.index == update.index
@@ -55,6 +54,7 @@ pub spec fn has_watched(receipts: [Receipt], update: ScoreUpdate, now_ms: Int) -
   }
 }
 
+// A download that hasn't happened counts as taking no time.
 spec fn download_percent(receipts: [Receipt], at: Int) -> Int {
   receipt = receipts.get(at) else return 0
   (receipt.at_ms - receipt.began_ms) * 100 / receipt.segment.duration_ms
