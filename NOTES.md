@@ -3,6 +3,7 @@
 ## Open questions about the spec
 - **What if a new goal needs footage that the viewer has already skipped?** Going back breaks match order, and playing on breaks the lead-up rule. Both rules are kept, so the goal isn't played, its score isn't sent, and the viewer is told that they missed it. No plan can rule this out, since reaching live means skipping something recent. A publisher can: mark the foul as required, or have each segment need it until the penalty is taken.
 - **Which moments are required?** The spec doesn't say. Here they are segments of importance 9, segments that change the score, and the newest segment, since nobody can join live without its lead-up. So a viewer may join late to see a passage of play to its end, and in a match where every segment needs the one before, a late viewer never joins.
+- **Should highlights give way to goals that haven't happened yet?** Some time is kept for what's still to come, but a run of new goals can use it up. A viewer is then told `LATE`, though they'd have been on time without the highlights that they've already seen. Here that counts as being made late by required moments. Only showing no highlights in a growing match would rule it out.
 - **What does "checked" mean?** Here a segment's bytes have to match the publisher's SHA-256, and its tags have to make sense. The video itself isn't decoded.
 
 ## Rules that must always hold

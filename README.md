@@ -37,7 +37,7 @@ After `WATCH`, the server sends these. `time` counts from the `WATCH`, and `star
 |-|-|
 | `JOIN time` | You'll be live by then, as you asked. |
 | `LATE time` | The required moments don't fit, so you'll be live then instead. A later `JOIN` or `LATE` replaces either. |
-| `PLAN 0,13-14,31` | These segments are to play before you join. It's sent again when it changes. |
+| `PLAN 0,13-14,31` | These segments are to play before you join. It's sent again when it changes, and `LIVE` cancels what's left of it. |
 | `SEGMENT index start duration size sha256`, then `size` bytes | Play this next. **Send `GOT index` once you have all of it.** The next comes when this one is due to begin playing. |
 | `SCORE index 2-1` | The score changed in that segment, which you have now had time to watch. |
 | `SKIPPED first last from to` | You didn't see these segments. The list comes just before `LIVE`, and any later skips as they happen. |
@@ -48,19 +48,37 @@ After `WATCH`, the server sends these. `time` counts from the `WATCH`, and `star
 NOTES.md says how segments are chosen.
 
 ## What's proved, and what's tested
-These are proved of each decision about what a viewer gets next, for any match, deadline and stall:
+**Proved of each decision** about what a viewer gets next, for any match, deadline and stall:
 - Segments play in match order, none twice, and each after all of its lead-up.
-- A required moment that can still be played is never skipped, and nor is its lead-up.
-- The joining time is the viewer's deadline, unless the required moments and their lead-up alone run past it, and then it's when those end. Every change to it is announced. This goes by an estimate of the viewer's connection, which is only tested.
-- By the time that a viewer is live, the list of skipped segments has all those that didn't play, and no others.
+- The required moments are just the score changes, the segments of importance 9 and the newest segment. One that can still be played is never skipped, and nor is its lead-up.
+- The joining time is the viewer's deadline, unless the required moments and their lead-up alone run past it, and then it's when those end. Every change to it is announced. A deadline only moves for a live viewer who falls behind after it has passed.
+- That time goes by what's queued on the viewer's screen, and by the best of their last three downloads. It's a forecast, which a new goal or a stall can change.
+- Until they join, the viewer's plan begins with what plays next, has the required moments and all lead-up, and ends by the joining time. Every change to it is announced.
+- They're told as they join, which is on the newest segment or just after it. By then the list of skipped segments has each one that didn't play, once, and no others.
+- A live viewer with up to ten seconds of backlog gets every segment whose lead-up they have seen.
 
-It's also proved that a score isn't released until its segment has been confirmed and that segment's duration has passed. That it also waits for the segments ahead of it to play is only tested.
+**Proved of timing,** for a player that plays each segment once it's confirmed and the one before has ended:
+- A score isn't released until its segment, and all that was queued ahead of it, has had time to play.
+- The player is ready for another segment just when the last has been confirmed and has begun to play. That no footage is sent sooner is checked for every segment.
 
-The search for optional highlights isn't proved. That they fit the time and have their lead-up is checked on every plan, and the proofs above rely on that check. That a published segment's tags and checksum never change is checked on every write.
+**Proved of every write,** and checked on each one too:
+- A segment's tags and footage never change, and are only removed once its match has been deleted. Its footage is saved or removed whole, along with it.
+- A match's count moves just with the segments that are added to it, and a new match never gets an earlier one's id.
 
-The rest is only tested: which segments count as required, how good the highlights are, pacing, that the lines sent say what was decided, parsing, tokens, checksums, and that confirmed segments survive a crash. The tests include whole simulated matches with several viewers, and the built server at the largest sizes.
+It's also proved that an upload passes its check just when its size and SHA-256 match. The next segment of a live match is then saved with the bytes that were sent, provided that it needs only earlier ones. These proofs take the store's word that it keeps what it's given.
+
+**Checked as the server runs.** The search for optional highlights isn't proved. That they fit the time and have their lead-up is checked on every plan, and the proofs above rely on that check.
+
+**Only tested:**
+- That the lines sent say what was decided, including the choice between `JOIN` and `LATE`.
+- That segments and scores are sent as soon as they're due.
+- Reading a match's tags and footage back for a viewer, and that confirmed segments survive a crash.
+- How good the highlights are, parsing and tokens.
+
+The tests include whole simulated matches with several fans. Each fan works out for themselves what the rules allow, and checks the lines that they get and when those come. There are also crashes during an upload and a `DELETE`, and a run of the built server at the largest sizes.
 
 ## The code
 - **talk.stet** handles a connection, with **request.stet** to parse it. It hands over to **publishing.stet** or **watching.stet**.
-- **state.stet** has the saved tables, and **footage.stet** checks an upload.
+- **state.stet** has the saved tables, **state_rules.stet** has the rules for changing them, and **footage.stet** checks an upload.
 - **catch_up.stet** decides each turn, from **plan.stet**, **lead_up.stet** and **highlights.stet**. **player.stet** times segments and scores, and **notices.stet** writes the lines. None of these waits or reads a clock.
+- **recording.tests** watches a simulated match, and **audience.tests** judges what it was sent.
