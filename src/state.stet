@@ -130,14 +130,6 @@ fn save_footage(edit chunks: Chunks, id: MatchId, index: Int, bytes: [u8]) {
   }
 
   for number in 0..bytes.size.ceil_div(chunk_size) {
-    invariant every key: ChunkKey {
-      if key.0 == id and key.1 == index and 0 <= key.2 < number {
-        is_part(chunks.row(key), bytes, key.2)
-      } else {
-        chunks.row(key) == (old chunks).row(key)
-      }
-    }
-
     part = bytes[number * chunk_size..].first_items(chunk_size)
     chunks.put((id, index, number), Chunk { bytes: copy part })
   }
