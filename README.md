@@ -51,7 +51,7 @@ NOTES.md says how segments are chosen.
 **Proved of each decision** about what a viewer gets next, for any match, deadline and stall:
 - Segments play in match order, none twice, and each after all of its lead-up.
 - The required moments are just the score changes, the segments of importance 9 and the newest segment. One that can still be played is never skipped, and nor is its lead-up.
-- The joining time is the viewer's deadline, unless the required moments and their lead-up alone run past it, and then it's when those end. Every change to it is announced. A deadline only moves for a live viewer who falls behind after it has passed.
+- The joining time is the viewer's deadline, unless the required moments and their lead-up alone run past it, and then it's when those end. Every change to it is announced. A deadline only moves for a live viewer who falls behind, and couldn't begin another segment by then.
 - That time goes by what's queued on the viewer's screen, and by the best of their last three downloads. It's a forecast, which a new goal or a stall can change.
 - Until they join, the viewer's plan begins with what plays next, has the required moments and all lead-up, and ends by the joining time. Every change to it is announced.
 - They're told as they join, which is on the newest segment or just after it. By then the list of skipped segments has each one that didn't play, once, and no others.
