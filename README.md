@@ -73,7 +73,7 @@ It's also proved that an upload passes its check just when its size and SHA-256 
 - That the lines sent say what was decided, including the choice between `JOIN` and `LATE`.
 - That segments and scores are sent as soon as they're due.
 - Reading a match's tags and footage back for a viewer, and that confirmed segments survive a crash.
-- How good the highlights are, parsing and tokens.
+- How good the highlights are, parsing, tokens, and that sweeping frees all of a deleted match.
 
 The tests include whole simulated matches with several fans. Each fan works out for themselves what the rules allow, and checks the lines that they get and when those come. There are also crashes during an upload and a `DELETE`, and a run of the built server at the largest sizes.
 

@@ -1,11 +1,17 @@
 // Carries out a publisher's commands. Each gets its reply only once it's safely on disk.
 import server/listener
 import server/rules
+import server/saved_state
 import ./footage
 import ./request { Command }
-import ./state { database }
+import ./state { database, State }
 
 pub fn run(edit connection: listener.Connection, command: Command) {
+  // A DELETE goes on until a sweep finds nothing left.
+  claim if succeeds and command is :delete(_) {
+    last saved_state.Database<State>.change<Bool> returned false
+  }
+
   match command {
     :open(name) => {
       next_index = database.change(rules.no_caller(), (state, _) => state.open(name))
