@@ -222,6 +222,19 @@ test "a viewer waits through half-time, but is dropped after five minutes of a s
   })
 }
 
+test "a stall partway through a GOT is like any other, and holds back no earlier score" {
+  with_server(() => {
+    open_match(["10000 0 - 1-0", "10000 0 - -"])
+    began = Clock.monotonic()
+    expect fan_sends("WATCH final 20000\n") == "JOIN 20000\nPLAN 0\n{delivery(0)}"
+    expect fan_sends("GOT 0\n") == "LIVE 1\n{delivery(1)}"
+    expect fan_sends("GO") == "SCORE 0 1-0\n"
+    expect seconds_since(began) == 10
+    expect fan_sends("") == "ERR stalled\n"
+    expect seconds_since(began) == 300
+  })
+}
+
 test "a viewer can only watch a match that exists, and confirm what was sent" {
   with_server(() => {
     open_match(["10000 1 - 1-0"])
