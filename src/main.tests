@@ -277,7 +277,7 @@ test "a viewer who is held up in a deleted match gets nothing of the one that ta
 
 // ## Whole matches
 
-data Ticket { deadline_ms: Int, delays: List<Duration> = [] }
+data Ticket { deadline_ms: Int, delays: List<Duration> = [], early_bytes: Size = 0 }
 
 // Publishes the first `recorded` segments at once, and the rest as they happen. Meanwhile a fan
 // watches for each ticket.
@@ -286,7 +286,10 @@ fn play_match(segments: [Segment], recorded: Size, tickets: [Ticket]) -> List<au
   open_match(tags[..recorded].map(text => text[..]))
   (publications, recordings) = tasks.all(
     () => publish_the_rest(segments, recorded),
-    () => tasks.map(tickets, ticket => recording.watch(ticket.deadline_ms, ticket.delays)),
+    () => tasks.map(
+      tickets,
+      ticket => recording.watch(ticket.deadline_ms, ticket.delays, ticket.early_bytes),
+    ),
   )
   recordings.map(each_one => audience.judge(each_one, segments, publications))
 }
@@ -393,6 +396,7 @@ test "whatever the match and the stalls, fans who watch together get what the ru
   coming: [samples.Sketch],
   deadline_seconds: u8,
   stalls: [u8],
+  cut: u8,
 ) {
   set_time_limit(120s)
   sketches = recorded + coming
@@ -400,8 +404,8 @@ test "whatever the match and the stalls, fans who watch together get what the ru
   deadline_ms = Int(deadline_seconds) * 1_000
   delays = stalls.map(quarters => 250ms * Int(quarters))
   with_server(() => {
-    fans =
-      play_match(segments, recorded.size, [Ticket { deadline_ms }, Ticket { deadline_ms, delays }])
+    stalling = Ticket { deadline_ms, delays, early_bytes: cut % 7 }
+    fans = play_match(segments, recorded.size, [Ticket { deadline_ms }, stalling])
 
     // Only a goal that hadn't been published yet can lose its lead-up.
     for fan in fans { expect fan.missed.all(index => index >= recorded.size) }

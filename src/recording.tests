@@ -17,8 +17,9 @@ fn Recording.now_ms(self) -> Int { @ms_at(Clock.monotonic()) }
 fn Recording.note(edit self, line: Str) { @events.push(Event { at_ms: @now_ms(), line }) }
 
 // Watches "final" to its end. The fan's downloads are held up by `delays` in turn. They listen
-// meanwhile, so a line that comes too soon is noted at its own time.
-pub fn watch(deadline_ms: Int, delays: [Duration]) -> Recording {
+// meanwhile, so a line that comes too soon is noted at its own time. Of each GOT, up to
+// `early_bytes` get through before the delay, but never the line's end.
+pub fn watch(deadline_ms: Int, delays: [Duration], early_bytes: Size) -> Recording {
   socket = net.connect("127.0.0.1", scenarios.port)
   var connection = listener.wrap_outgoing(socket.id(), 10m)
   var recorded = Recording { began: Clock.monotonic(), deadline_ms }
@@ -26,7 +27,7 @@ pub fn watch(deadline_ms: Int, delays: [Duration]) -> Recording {
   connection.send("WATCH final {deadline_ms}\n")
   loop {
     if receipt is some(due) and is_quiet_for(edit connection, due.at_ms - recorded.now_ms()) {
-      connection.send("{due.line}\n")
+      connection.send("{due.line[min(early_bytes, due.line.size)..]}\n")
       recorded.note(due.line)
       receipt = none
     }
@@ -38,6 +39,7 @@ pub fn watch(deadline_ms: Int, delays: [Duration]) -> Recording {
       delay_ms = (delays.get(download_count) else 0s).ms()
       receipt = Event { at_ms: recorded.now_ms() + download_ms + delay_ms, line: "GOT {index}" }
       download_count += 1
+      connection.send("GOT {index}".first_bytes(early_bytes))
     }
   }
 }
