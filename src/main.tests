@@ -240,7 +240,16 @@ test "a viewer can only watch a match that exists, and confirm what was sent" {
     open_match(["10000 1 - 1-0"])
     expect send("lost", "WATCH derby 0\n") == "ERR missing\n"
     expect fan_sends("WATCH final 0\n") == "JOIN 0\nLIVE 0\n{delivery(0)}"
-    expect fan_sends(each("GOT 1\n", "GOT 0\nGOT 0\n", "END final\n")) == "ERR bad\n"
+    expect fan_sends(each("GOT 1\n", "GOT 0\nGOT 0\n", "END final\n", "x".repeat(2_000)))
+      == "ERR bad\n"
+  })
+}
+
+test "a viewer's lines may end in CR LF" {
+  with_server(() => {
+    open_match(["10000 1 - 1-0"])
+    expect fan_sends("WATCH final 0\r\n") == "JOIN 0\nLIVE 0\n{delivery(0)}"
+    expect fan_sends("GOT 0\r\n") == "SCORE 0 1-0\n"
   })
 }
 

@@ -18,7 +18,8 @@ type Viewer {
   began: MonotonicTime,
   catch_up: CatchUp,
   player: Player = Player.new(),
-  give_up_ms: Int = 0,  // when the download in progress has to be confirmed by
+  give_up_ms: Int = 0,          // when the download in progress has to be confirmed by
+  partial_line: List<u8> = [],  // what has arrived of the viewer's next line
 }
 
 // Returns once the viewer has played the match to its end.
@@ -120,7 +121,7 @@ fn send_footage(edit connection: listener.Connection, id: MatchId, index: Size, 
   }
 }
 
-// Waits until the viewer confirms a download, their player moves on, or the match changes.
+// Waits until the viewer sends something, their player moves on, or the match changes.
 fn Viewer.wait(edit self, edit connection: listener.Connection, now_ms: Int) {
   var until_ms = @player.next_change_ms(now_ms)
   if @player.is_downloading() {
@@ -132,7 +133,20 @@ fn Viewer.wait(edit self, edit connection: listener.Connection, now_ms: Int) {
   timeout = until_ms.map(at_ms => Duration.from_ms(at_ms - @now_ms())) else forever
   connection.mark_idle()
   if connection.wait_for_input_or(news.key, timeout, () => news.is_due()) is :input {
-    index = request.parse_receipt(connection.read_line(max_line_size)) else fail Refusal.bad
-    if not @player.finish_download(index, @now_ms()) { fail Refusal.bad }
+    @hear(connection.read_some(max_line_size))
+  }
+}
+
+// Takes in what has arrived. Waiting here for the rest of a line would hold up the stream.
+fn Viewer.hear(edit self, input: [u8]) {
+  for byte in input {
+    if byte == '\n' {
+      index = request.parse_receipt(@partial_line) else fail Refusal.bad
+      if not @player.finish_download(index, @now_ms()) { fail Refusal.bad }
+      @partial_line.clear()
+    } else {
+      if @partial_line.size == max_line_size { fail Refusal.bad }
+      @partial_line.push(byte)
+    }
   }
 }
