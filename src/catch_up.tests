@@ -50,6 +50,16 @@ test "a new goal takes the place of highlights" {
   expect viewer.turn_at(10_000) == Turn { plan: [run(5, 7)], play: 5 }
 }
 
+test "highlights leave time for a goal that has only just been published" {
+  var viewer = joining([clip(5), clip(5), clip(5), goal()], 25_000)
+  expect viewer.turn_at(0) == Turn { join_ms: 25_000, plan: [run(0, 0)], play: 0 }
+
+  // Once the match has moved on, the goal has to be played before the viewer can join.
+  viewer.add_segment(clip(0))
+  expect viewer.turn_at(10_000) == Turn { plan: [run(3, 3)], play: 3 }
+  expect viewer.turn_at(20_000).live_from == 4
+}
+
 test "a stall costs the least important highlight, and the viewer is still on time" {
   var viewer = joining([clip(5), clip(2), clip(4), clip(0), clip(0), clip(0), clip(0)], 35_000)
   expect viewer.turn_at(0).plan == [run(0, 2)]
