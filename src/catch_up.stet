@@ -6,7 +6,7 @@ import ./lead_up { essentials, has_lead_ups, playable }
 import ./plan
 import ./player { Pace }
 import ./runs { Run }
-import ./segment { length_ms, Segment, Timeline }
+import ./segment { is_required_moment, length_ms, Segment, Timeline }
 
 // A live viewer with more than this still to play before the newest segment has to catch up again.
 // A smaller backlog is played in full, so that a publisher's uneven timing costs no footage.
@@ -148,6 +148,19 @@ pub fn CatchUp.take_turn(edit self, pace: Pace, is_growing: Bool) -> Turn {
 
   claim if not @is_live and @told_join_ms is some(told_ms) {
     end_ms(pace, plan.selected_ms(segments, @told_selection, first)) <= told_ms
+  }
+
+  // While the match goes on, a highlight leaves time for the newest segment too, if that's
+  // required.
+  claim if is_growing
+      and result.play is some(index)
+      and not stays_live
+      and not must_see[index]
+      and segments.last() is some(newest)
+      and is_required_moment(newest)
+      and must_see[segments.size - 1] {
+    end_ms(pace, plan.selected_ms(segments, @told_selection, first) + newest.duration_ms)
+      <= @deadline_ms
   }
 
   // They're sent that plan, unless it's what is left of the last one.

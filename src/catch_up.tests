@@ -115,3 +115,43 @@ test "a viewer who joined early and fell behind still has the time that they ask
   var viewer = fallen_behind([clip(8), goal(), clip(1)], 600_000)
   expect viewer.turn_at(40_000) == Turn { join_ms: 600_000, plan: [run(1, 2)], play: 1 }
 }
+
+// Whether a viewer who never stalls is told that they'll be late. The segments after the first
+// `recorded` are published as they happen, and the next of them has `head_start_ms` already.
+fn is_told_late(
+  segments: [Segment],
+  recorded: Size,
+  deadline_ms: Int,
+  head_start_ms: Int = 0,
+) -> Bool {
+  var viewer = joining(segments[..recorded], deadline_ms), count = recorded
+  var now_ms = 0, start_ms = 0, published_ms = -head_start_ms
+  while not viewer.is_live {
+    while count < segments.size and published_ms + segments[count].duration_ms <= now_ms {
+      viewer.add_segment(segments[count])
+      published_ms += segments[count].duration_ms
+      count += 1
+    }
+
+    turn = viewer.turn_at(start_ms)
+    if (turn.join_ms else 0) > deadline_ms { return true }
+    now_ms = start_ms
+    if turn.play is some(index) { start_ms += segments[index].duration_ms }
+  }
+
+  false
+}
+
+test "if nothing more happens in a match, highlights make nobody late" (
+  sketches: [samples.Sketch],
+  dead_seconds: samples.Seconds,
+) {
+  dead_time = List.filled(120, Segment { ..clip(0), duration_ms: dead_seconds * 1_000 })
+  segments = List.filled_by(sketches.size, index => sketches[index].segment_at(index)) + dead_time
+  bare =
+    segments.map(tags => Segment { ..tags, importance: if tags.importance == 9 { 9 } else { 0 } })
+  for seconds in 0..120 by 3 {
+    expect is_told_late(bare, sketches.size, seconds * 1_000)
+      or not is_told_late(segments, sketches.size, seconds * 1_000)
+  }
+}

@@ -2,7 +2,7 @@
 // they last. It's worked out afresh before each segment.
 import ./highlights
 import ./lead_up { essentials, has_lead_ups }
-import ./segment { Segment, Timeline }
+import ./segment { is_required_moment, Segment, Timeline }
 
 // The most time that's kept in hand for a passage of play, however long one has lasted.
 const max_margin_ms = 60_000
@@ -43,6 +43,14 @@ pub fn make(timeline: Timeline, shown: [Bool], left_ms: Int, is_growing: Bool) -
 
   // A plan that overruns has nothing in it that could be left out.
   claim result.play_ms <= left_ms or result.selection == must_see
+
+  // Nor does one that would overrun as soon as the match moves on from a required moment.
+  claim if is_growing
+      and segments.last() is some(newest)
+      and is_required_moment(newest)
+      and must_see[segments.size - 1] {
+    result.play_ms + newest.duration_ms <= left_ms or result.selection == must_see
+  }
 
   required = essentials(timeline, shown)
   required_ms = play_ms(timeline, required, shown.size)
