@@ -55,9 +55,7 @@ pub fn make(timeline: Timeline, shown: [Bool], left_ms: Int, is_growing: Bool) -
   required = essentials(timeline, shown)
   required_ms = play_ms(timeline, required, shown.size)
 
-  // The deadline may fall in a passage of play, so be ready to join before that begins.
-  margin_ms = if is_growing { min(timeline.longest_passage_ms, max_margin_ms) } else { 0 }
-  usable_ms = left_ms - margin_ms
+  usable_ms = if is_growing { left_ms - margin_ms(timeline, required) } else { left_ms }
   if required_ms >= usable_ms { return Plan { selection: required, play_ms: required_ms } }
 
   target_ms = if is_growing { backlog_share_ms(timeline, shown.size, usable_ms) } else { usable_ms }
@@ -70,11 +68,25 @@ pub fn make(timeline: Timeline, shown: [Bool], left_ms: Int, is_growing: Bool) -
   highlights.add(edit selection, timeline, shown.size, budget)
 
   total_ms = play_ms(timeline, selection, shown.size)
-  if total_ms > left_ms or not only_adds_playable(timeline, required, selection, shown.size) {
+  if total_ms > usable_ms or not only_adds_playable(timeline, required, selection, shown.size) {
     panic("the highlights don't make a valid plan")
   }
 
   Plan { selection, play_ms: total_ms }
+}
+
+// The time that highlights have to leave unused while the match is growing.
+fn margin_ms(timeline: Timeline, required: [Bool]) -> Int {
+  // The deadline may fall in a passage of play, so be ready to join before that begins.
+  passage_ms = min(timeline.longest_passage_ms, max_margin_ms)
+
+  // A goal that is the newest segment now will have to be played before a later one can be joined.
+  newest = timeline.segments.last() else return passage_ms
+  if newest.is_required() and required.last() == true {
+    passage_ms + newest.duration_ms
+  } else {
+    passage_ms
+  }
 }
 
 // The match goes on for `left_ms` more while the viewer catches up, and that part will have

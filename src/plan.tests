@@ -49,6 +49,12 @@ test "the longest passage of play is kept in hand, up to a minute" {
   expect make(timeline, [], margin_ms + 10_000, is_growing: true).play_ms == 10_000
 }
 
+test "no time is kept for the newest goal if the match has ended, or it can't be played" {
+  segments = [clip(0), clip(1), clip(1), goal([0])]
+  expect plan_for(segments, 30_000) == "xxxx"
+  expect draw(make(timeline_of(segments), [false], 10_000, is_growing: true).selection) == ".x.."
+}
+
 test "a plan is quick when half of the longest match needs the other half" {
   half = segment.max_segments / 2
   var segments = List.filled_by(half, index => clip(0, if index == 0 { [] } else { [index - 1] }))
