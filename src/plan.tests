@@ -49,6 +49,14 @@ test "the longest passage of play is kept in hand, up to a minute" {
   expect make(timeline, [], margin_ms + 10_000, is_growing: true).play_ms == 10_000
 }
 
+test "what's kept for a passage of play is the lead-up of its last segment" {
+  build_up = Segment { ..clip(0), duration_ms: 20_000 }
+  shot = Segment { ..clip(0, [0]), duration_ms: 2_000 }
+  timeline = timeline_of([build_up, shot, clip(1), clip(0)])
+  expect make(timeline, [], 29_999, is_growing: true).play_ms == 0
+  expect make(timeline, [], 30_000, is_growing: true).play_ms == 10_000
+}
+
 test "no time is kept for the newest goal if the match has ended, or it can't be played" {
   segments = [clip(0), clip(1), clip(1), goal([0])]
   expect plan_for(segments, 30_000) == "xxxx"
