@@ -117,15 +117,10 @@ test "a viewer who joined early and fell behind still has the time that they ask
 }
 
 // Whether a viewer who never stalls is told that they'll be late. The segments after the first
-// `recorded` are published as they happen, and the next of them has `head_start_ms` already.
-fn is_told_late(
-  segments: [Segment],
-  recorded: Size,
-  deadline_ms: Int,
-  head_start_ms: Int = 0,
-) -> Bool {
+// `recorded` are published as they happen.
+fn is_told_late(segments: [Segment], recorded: Size, deadline_ms: Int) -> Bool {
   var viewer = joining(segments[..recorded], deadline_ms), count = recorded
-  var now_ms = 0, start_ms = 0, published_ms = -head_start_ms
+  var now_ms = 0, start_ms = 0, published_ms = 0
   while not viewer.is_live {
     while count < segments.size and published_ms + segments[count].duration_ms <= now_ms {
       viewer.add_segment(segments[count])
@@ -153,5 +148,24 @@ test "if nothing more happens in a match, highlights make nobody late" (
   for seconds in 0..120 by 3 {
     expect is_told_late(bare, sketches.size, seconds * 1_000)
       or not is_told_late(segments, sketches.size, seconds * 1_000)
+  }
+}
+
+type PassageSeconds = List<samples.Seconds> where 2 <= it.size <= 6
+
+test "a passage of play like an earlier one makes nobody late" (passage: PassageSeconds) {
+  // Each passage is followed by a minute of highlights that need nothing.
+  var segments = List<Segment>()
+  for _ in 0..5 {
+    for at, seconds in passage {
+      follows_on = clip(0, if at == 0 { [] } else { [segments.size - 1] })
+      segments.push(Segment { ..follows_on, duration_ms: seconds * 1_000 })
+    }
+
+    segments.grow_by(30, Segment { ..clip(1), duration_ms: 2_000 })
+  }
+
+  for seconds in 60..150 by 3 {
+    expect not is_told_late(segments, 3 * (passage.size + 30), seconds * 1_000)
   }
 }
