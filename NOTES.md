@@ -17,7 +17,7 @@
 
 ## Other rules that a user would notice
 - Spare time goes to the most important segments first, each with its lead-up, and to the earlier of two equals. Importance 0 plays only as a lead-up or live, so a viewer may join early.
-- While a match is growing, the spare time is shared between the backlog and what's still to happen, in proportion to their lengths. The longest passage of play so far, up to a minute, is kept in hand as well, and so is the time to play the newest segment, if it's a goal or of importance 9.
+- While a match is growing, the spare time is shared between the backlog and what's still to happen, in proportion to their lengths. The longest passage of play so far, less its last segment and up to a minute, is kept in hand as well, and so is the time to play the newest segment, if it's a goal or of importance 9.
 - If a great many highlights have long lead-ups that don't fit, the search stops following lead-ups, and adds only highlights that need nothing more.
 - Footage plays at its normal speed, and the server takes it that a viewer never pauses. A player can pause by holding back `GOT`, which counts as a stall.
 - A viewer is live once they're sent the newest segment, which may be up to one segment before they see it. In a match that has ended, that's the last segment.

@@ -44,8 +44,8 @@ pub type Timeline {
   pub readonly segments: List<Segment> = [],
   starts_ms: List<Int> = [0],  // when each segment begins, and then when the last one ends
 
-  // A passage of play is a run of segments that each need the one before. Nobody can join during
-  // one without seeing all of it.
+  // A passage of play is a run in which each segment after the first needs the one before. Joining
+  // on one means seeing the rest first, so a passage is measured up to the start of its last.
   passage_ms: Size = 0,
   pub readonly longest_passage_ms: Size = 0,
 }
@@ -67,8 +67,8 @@ pub fn Timeline.push(edit self, take segment: Segment) {
   require segment.needs.all(need => need < @segments.size)
   claim @segments == old @segments + [segment]
 
-  follows_on = segment.needs.any(need => need == @segments.size - 1)
-  @passage_ms = if follows_on { @passage_ms + segment.duration_ms } else { 0 }
+  previous = segment.needs.first_where(need => need == @segments.size - 1)
+  @passage_ms = if previous is some(index) { @passage_ms + @segments[index].duration_ms } else { 0 }
   @longest_passage_ms = max(@longest_passage_ms, @passage_ms)
   @starts_ms.push(@start_ms(@segments.size) + segment.duration_ms)
   @segments.push(segment)
