@@ -13,6 +13,10 @@ const token = "0123456789abcdef0123456789abcdef"
 const max_footage_size = 16 << 20
 const max_segments = 50_000
 
+// With this much memory the server takes 256 connections, and the crowd is nearly all of those.
+const memory_limit = "256M"
+const crowd_size = 250
+
 fn main() {
   port = settings.port("PORT") else panic("PORT isn't set")
   largest = List.filled_by(max_footage_size, i => u8(i % 251))
@@ -39,12 +43,33 @@ fn main() {
     if Clock.monotonic() - began < 500ms { panic("the segments weren't paced") }
   })
 
+  upload_in_crowd(port, largest, "WATCH longest 0", "LATE 400")
+
   as_publisher(port, camera => {
     for name in ["largest", "longest"] { ask(edit camera, "DELETE {name}", "OK") }
     ask(edit camera, "MATCHES", "OK 0")
   })
 
   if exec.stop(server, :term, 10s) is not :exited(0) { panic("the server didn't stop cleanly") }
+}
+
+// A crowd sends `request`, and stops reading after `reply`. None of them may be turned away, and a
+// publisher must still be able to upload the footage.
+fn upload_in_crowd(port: net.Port, footage: [u8], request: Str, reply: Str) {
+  var crowd = List<net.Conn>()
+  for _ in 0..crowd_size {
+    socket = net.connect("127.0.0.1", port)
+    var stranger = listener.wrap_outgoing(socket.id(), 60s)
+    ask(edit stranger, request, reply)
+    crowd.push(socket)
+  }
+
+  as_publisher(port, camera => {
+    publish(edit camera, "crowded", ["100 1 - -"], footage)
+    ask(edit camera, "DELETE crowded", "OK")
+  })
+
+  crowd.clear()
 }
 
 fn longest_match_tags(index: Int) -> Text {
@@ -71,7 +96,8 @@ fn start_server(port: net.Port) -> exec.Child {
   program = Env.get("PROGRAM") else panic("PROGRAM isn't set")
   command = exec.any_program(program, ["--listen", "127.0.0.1:{port}"])
   publishers = exec.Variable { name: "PUBLISHERS", value: "studio:{token}" }
-  how = exec.Start { output: :pipe, error: :inherit, env: [publishers] }
+  memory = exec.Variable { name: "STET_MEMORY", value: memory_limit }
+  how = exec.Start { output: :pipe, error: :inherit, env: [publishers, memory] }
   :started(server) = exec.start(command, how) else panic("the server didn't start")
   if Exec.stream(server, :output)?.next() is none { panic("the server didn't listen") }
   server
