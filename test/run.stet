@@ -1,6 +1,6 @@
-// Checks the built server, for what a simulation can't show: real sockets and time, a real kill and
-// the largest sizes. It runs in an empty folder, with the program in PROGRAM and a free port in
-// PORT.
+// Checks the built server, for what a simulation can't show: real sockets and time, a real kill, a
+// memory limit and the largest sizes. It runs in an empty folder, with the program in PROGRAM and a
+// free port in PORT.
 import codec
 import exec
 import net
@@ -12,6 +12,7 @@ import server/listener { Connection }
 const token = "0123456789abcdef0123456789abcdef"
 const max_footage_size = 16 << 20
 const max_segments = 50_000
+const max_matches = 10_000
 
 // With this much memory the server takes 256 connections, and the crowd is nearly all of those.
 const memory_limit = "256M"
@@ -43,12 +44,20 @@ fn main() {
     if Clock.monotonic() - began < 500ms { panic("the segments weren't paced") }
   })
 
-  upload_in_crowd(port, largest, "WATCH longest 0", "LATE 400")
-
   as_publisher(port, camera => {
     for name in ["largest", "longest"] { ask(edit camera, "DELETE {name}", "OK") }
     ask(edit camera, "MATCHES", "OK 0")
   })
+
+  // Each request that needs no token, on the data that makes it cost the most.
+  as_publisher(port, camera => {
+    publish(edit camera, "densest", List.filled_by(max_segments, densest_match_tags), "video")
+    for number in 2..max_matches { ask(edit camera, "OPEN {number.zero_pad(64)}", "OK 0") }
+  })
+
+  upload_in_crowd(port, largest, "WATCH densest 60000", "JOIN 60000")
+  upload_in_crowd(port, largest, "WATCH densest 4294967295", "JOIN 4294967295")
+  upload_in_crowd(port, largest, "MATCHES\n".repeat(20) + "MATCHES", "OK {max_matches - 1}")
 
   if exec.stop(server, :term, 10s) is not :exited(0) { panic("the server didn't stop cleanly") }
 }
@@ -78,6 +87,13 @@ fn longest_match_tags(index: Int) -> Text {
     40_000 => "100 0 39999 1-1"
     else => "100 {index % 9} - -"
   }
+}
+
+// Every other segment is a highlight with the most needs, which also makes the longest PLAN.
+fn densest_match_tags(index: Int) -> Text {
+  if index % 2 == 1 { return "100 0 - -" }
+  needs = List.filled_by(min(32, index / 2), back => "{index - 2 * (back + 1)}")
+  "100 1 {if needs.is_empty() { "-" } else { needs.join(",") }} -"
 }
 
 const longest_match_lines: List<Text> = [
