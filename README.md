@@ -67,7 +67,7 @@ NOTES.md says how segments are chosen.
 
 It's also proved that an upload passes its check just when its size and SHA-256 match. The next segment of a live match is then saved with the bytes that were sent, provided that it needs only earlier ones. These proofs take the store's word that it keeps what it's given.
 
-**Checked as the server runs.** The search for optional highlights isn't proved. That they fit the time and have their lead-up is checked on every plan, and the proofs above rely on that check.
+**Checked as the server runs.** The search for optional highlights isn't proved. That they fit the time and have their lead-up is checked on every plan, and the proofs above rely on that check. They also rely on a check before each turn, that the match's tags still fit what the viewer has seen.
 
 **Only tested:**
 - That the lines sent say what was decided, including the choice between `JOIN` and `LATE`.
@@ -80,5 +80,6 @@ The tests include whole simulated matches with several fans. Each fan works out 
 ## The code
 - **talk.stet** handles a connection, with **request.stet** to parse it. It hands over to **publishing.stet** or **watching.stet**.
 - **state.stet** has the saved tables, **state_rules.stet** has the rules for changing them, and **footage.stet** checks an upload.
+- **timelines.stet** caches each match's tags, so that its viewers share one copy.
 - **catch_up.stet** decides each turn, from **plan.stet**, **lead_up.stet** and **highlights.stet**. **player.stet** times segments and scores, and **notices.stet** writes the lines. None of these waits or reads a clock.
 - **recording.tests** watches a simulated match, and **audience.tests** judges what it was sent.

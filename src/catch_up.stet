@@ -6,14 +6,13 @@ import ./lead_up { essentials, has_lead_ups, playable }
 import ./plan
 import ./player { Pace }
 import ./runs { Run }
-import ./segment { is_required_moment, length_ms, Segment, Timeline }
+import ./segment { is_required_moment, length_ms, Timeline }
 
 // A live viewer with more than this still to play before the newest segment has to catch up again.
 // A smaller backlog is played in full, so that a publisher's uneven timing costs no footage.
 const max_live_backlog_ms = 10_000
 
 pub type CatchUp {
-  pub readonly timeline: Timeline = Timeline.new(),
   pub readonly shown: List<Bool> = [],  // for each segment passed, whether it was played
   pub readonly deadline_ms: Int,        // when the viewer wants to be live
   pub readonly is_live: Bool = false,
@@ -21,8 +20,6 @@ pub type CatchUp {
   told_selection: List<Bool> = [],
   listed_count: Size = 0,  // The skips before this have been listed.
 }
-  // No segment is played without its lead-up.
-  claim has_lead_ups(@timeline.segments, @shown)
   claim @listed_count <= @shown.size
 
 // What to send a viewer, in this order.
@@ -36,38 +33,32 @@ pub data Turn {
 
 pub fn CatchUp.new(deadline_ms: Int) -> CatchUp {
   claim result.deadline_ms == deadline_ms and not result.is_live
-  claim result.timeline.segments.is_empty()
+  claim result.shown.is_empty()
   claim result.told_join_ms is none and result.told_selection.is_empty()
 
   CatchUp { deadline_ms }
 }
 
-pub fn CatchUp.add_segment(edit self, take segment: Segment) {
-  claim @timeline.segments == old @timeline.segments + [segment]
-  claim identical(self, CatchUp { ..old self, timeline: @timeline })
-
-  @timeline.push(segment)  // allow(slow-guard): It checks at most 32 needs, which came from disk.
-}
-
 // Whether there's anything to decide. A live viewer has to wait for the next segment.
-pub fn CatchUp.has_turn(self) -> Bool {
-  claim result == not (@is_live and @shown.size == @timeline.segments.size)
+pub fn CatchUp.has_turn(self, segment_count: Size) -> Bool {
+  claim result == not (@is_live and @shown.size >= segment_count)
 
-  not @is_live or @shown.size < @timeline.segments.size
+  not @is_live or @shown.size < segment_count
 }
 
-fn CatchUp.is_far_behind(self) -> Bool { @timeline.backlog_ms(@shown.size) > max_live_backlog_ms }
-
-// Decides what comes next, for a player that is ready for another segment.
-pub fn CatchUp.take_turn(edit self, pace: Pace, is_growing: Bool) -> Turn {
-  spec segments = old @timeline.segments
+// Decides what comes next, for a player that is ready for another segment. The timeline is the one
+// from the last turn, with whatever has been published since.
+pub fn CatchUp.take_turn(edit self, timeline: Timeline, pace: Pace, is_growing: Bool) -> Turn {
+  require lead_up.is_history_of(timeline, @shown)
+  spec segments = timeline.segments
   spec first = old @shown.size
-  spec must_see = essentials(old @timeline, old @shown)
+  spec must_see = essentials(timeline, old @shown)
 
   // **Order.** The past stays as it was, and what plays comes after all of it.
-  claim @timeline == old @timeline and moves_on(old @shown, @shown, result.play)
+  claim moves_on(old @shown, @shown, result.play)
 
   // **Lead-up.** It has all been played in earlier turns.
+  claim has_lead_ups(segments, @shown)
   claim if result.play is some(index) {
     every need in segments[index].needs { need < first and (old @shown)[need] }
   }
@@ -78,7 +69,7 @@ pub fn CatchUp.take_turn(edit self, pace: Pace, is_growing: Bool) -> Turn {
   }
 
   claim every index in 0..segments.size {
-    if must_see[index] { playable(@timeline, @shown)[index] }
+    if must_see[index] { playable(timeline, @shown)[index] }
   }
 
   // So a viewer only ever loses a goal because they didn't see something that it needs.
@@ -187,7 +178,7 @@ pub fn CatchUp.take_turn(edit self, pace: Pace, is_growing: Bool) -> Turn {
     runs.covers(result.skipped, index) == not @shown[index]
   }
 
-  if @is_live and @is_far_behind() {
+  if @is_live and timeline.backlog_ms(@shown.size) > max_live_backlog_ms {
     @is_live = false
     @deadline_ms = max(@deadline_ms, pace.start_ms)
     @told_join_ms = none
@@ -195,9 +186,9 @@ pub fn CatchUp.take_turn(edit self, pace: Pace, is_growing: Bool) -> Turn {
   }
 
   var turn = if @is_live {
-    Turn { play: @advance(playable(@timeline, @shown)) }
+    Turn { play: @advance(playable(timeline, @shown)) }
   } else {
-    @hurry(pace, is_growing)
+    @hurry(timeline, pace, is_growing)
   }
 
   if @is_live {
@@ -205,7 +196,7 @@ pub fn CatchUp.take_turn(edit self, pace: Pace, is_growing: Bool) -> Turn {
     @listed_count = @shown.size
   }
 
-  proof lead_up.stays_playable(@timeline, @shown, must_see, must_see.size)
+  proof lead_up.stays_playable(timeline, @shown, must_see, must_see.size)
   turn
 }
 
@@ -225,9 +216,11 @@ spec fn moves_on(before: [Bool], after: [Bool], play: Size?) -> Bool {
 }
 
 // Takes a turn for a viewer who isn't live yet.
-fn CatchUp.hurry(edit self, pace: Pace, is_growing: Bool) -> Turn {
+fn CatchUp.hurry(edit self, timeline: Timeline, pace: Pace, is_growing: Bool) -> Turn {
+  proved require has_lead_ups(timeline.segments, @shown)
+
   left_ms = ((@deadline_ms - pace.start_ms) * 100).floor_div(pace.slowdown)
-  chosen = plan.make(@timeline, @shown, left_ms, is_growing)
+  chosen = plan.make(timeline, @shown, left_ms, is_growing)
   join_ms = max(@deadline_ms, pace.start_ms + (chosen.play_ms * pace.slowdown).ceil_div(100))
 
   var turn = Turn {}
@@ -236,7 +229,7 @@ fn CatchUp.hurry(edit self, pace: Pace, is_growing: Bool) -> Turn {
 
   first = @shown.size
   turn.play = @advance(chosen.selection)
-  @is_live = @shown.size == @timeline.segments.size
+  @is_live = @shown.size == timeline.segments.size
   if @is_live {
     turn.live_from = turn.play else @shown.size
   } else {
@@ -252,8 +245,7 @@ fn CatchUp.hurry(edit self, pace: Pace, is_growing: Bool) -> Turn {
 // Skips to the next selected segment, and returns it as the one to play. If there's none, it skips
 // all that are left.
 fn CatchUp.advance(edit self, selection: [Bool]) -> Size? {
-  proved require selection.size == @timeline.segments.size
-    and has_lead_ups(@timeline.segments, selection)
+  proved require @shown.size <= selection.size
   proved require every index in 0..@shown.size { selection[index] == @shown[index] }
   claim moves_on(old @shown, @shown, result)
   claim @shown.size <= selection.size

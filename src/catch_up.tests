@@ -1,14 +1,19 @@
-import ./samples { clip, draw, goal }
+import ./samples { clip, draw, goal, timeline_of }
+import ./segment { Segment }
 
-fn joining(segments: [Segment], deadline_ms: Int) -> CatchUp {
-  var catch_up = CatchUp.new(deadline_ms)
-  for segment in segments { catch_up.add_segment(segment) }
-  catch_up
+// A viewer, along with the match that they're watching.
+data Viewer { catch_up: CatchUp, timeline: Timeline }
+
+fn joining(segments: [Segment], deadline_ms: Int) -> Viewer {
+  Viewer { catch_up: CatchUp.new(deadline_ms), timeline: timeline_of(segments) }
 }
 
+fn Viewer.add_segment(edit self, published: Segment) { @timeline.push(published) }
+fn Viewer.has_turn(self) -> Bool { @catch_up.has_turn(@timeline.segments.size) }
+
 // Takes a turn for a player that would begin the next segment at `start_ms`.
-fn CatchUp.turn_at(edit self, start_ms: Int) -> Turn {
-  @take_turn(Pace { start_ms, slowdown: 100 }, is_growing: true)
+fn Viewer.turn_at(edit self, start_ms: Int, slowdown: player.Slowdown = 100) -> Turn {
+  @catch_up.take_turn(@timeline, Pace { start_ms, slowdown }, is_growing: true)
 }
 
 fn run(first: Size, last: Size) -> Run { Run { first, last } }
@@ -68,7 +73,7 @@ test "a stall costs the least important highlight, and the viewer is still on ti
 
 test "a slow connection makes the same footage take longer" {
   var viewer = joining([clip(8), goal(), goal(), clip(1)], 35_000)
-  turn = viewer.take_turn(Pace { start_ms: 0, slowdown: 200 }, is_growing: true)
+  turn = viewer.turn_at(0, slowdown: 200)
   expect turn == Turn { join_ms: 40_000, plan: [run(1, 2)], play: 1 }
 }
 
@@ -88,11 +93,11 @@ test "a live segment whose lead-up was skipped is skipped too, and listed" {
   expect viewer.turn_at(10_000) == Turn { skipped: [run(2, 2)] }
   viewer.add_segment(clip(1, [1]))
   expect viewer.turn_at(20_000) == Turn { play: 3 }
-  expect draw(viewer.shown) == ".x.x"
+  expect draw(viewer.catch_up.shown) == ".x.x"
 }
 
 // A viewer who joined live on segment 0, and for whom these have been published since.
-fn fallen_behind(segments: [Segment], deadline_ms: Int) -> CatchUp {
+fn fallen_behind(segments: [Segment], deadline_ms: Int) -> Viewer {
   var viewer = joining([clip(1)], deadline_ms)
   expect viewer.turn_at(0).live_from == 0
   for segment in segments { viewer.add_segment(segment) }
@@ -121,7 +126,7 @@ test "a viewer who joined early and fell behind still has the time that they ask
 fn is_told_late(segments: [Segment], recorded: Size, deadline_ms: Int) -> Bool {
   var viewer = joining(segments[..recorded], deadline_ms), count = recorded
   var now_ms = 0, start_ms = 0, published_ms = 0
-  while not viewer.is_live {
+  while not viewer.catch_up.is_live {
     while count < segments.size and published_ms + segments[count].duration_ms <= now_ms {
       viewer.add_segment(segments[count])
       published_ms += segments[count].duration_ms

@@ -13,6 +13,18 @@ pub spec fn has_lead_ups(segments: [Segment], selection: [Bool]) -> Bool {
   }
 }
 
+// Whether a viewer of this match could have this history.
+pub fn is_history_of(timeline: Timeline, shown: [Bool]) -> Bool {
+  claim result == has_lead_ups(timeline.segments, shown)
+
+  if shown.size > timeline.segments.size { return false }
+  for index, was_played in shown {
+    if was_played and not timeline.segments[index].needs.all(need => shown[need]) { return false }
+  }
+
+  true
+}
+
 // A selected segment needs the one at `index`.
 pub spec fn is_lead_up(segments: [Segment], selection: [Bool], index: Int) -> Bool {
   any later in 0..min(selection.size, segments.size) {

@@ -13,6 +13,7 @@ import server/saved_state
 import server/saved_state_disk
 import ./state { database }
 import ./talk
+import ./timelines { Timelines }
 
 data Options is cli.Cli {
   listen: net.Address,  // where publishers and viewers connect
@@ -36,7 +37,7 @@ fn main() {
   system.private_file_modes()  // so that this machine's other users can't read what it saves
   options = cli.read<Options>("catchup")
   publishers = config.tokens_from_env("PUBLISHERS")
-  with saved_state.Store = saved_state_disk.open(database) {
+  with saved_state.Store = saved_state_disk.open(database), Timelines = timelines.Cache.new() {
     database.upkeep().run(() => serve(options.listen, publishers))
   }
 }

@@ -6,16 +6,16 @@ import ./runs { Run }
 import ./segment { Timeline }
 
 // Everything in a turn that comes before the footage. `viewer` has just taken it.
-pub fn for_turn(viewer: CatchUp, turn: Turn) -> Text {
+pub fn for_turn(viewer: CatchUp, timeline: Timeline, turn: Turn) -> Text {
   var lines = ""
   if turn.join_ms is some(join_ms) {
     lines.add(if join_ms > viewer.deadline_ms { "LATE {join_ms}\n" } else { "JOIN {join_ms}\n" })
   }
 
   if turn.plan is some(coming) { lines.add("PLAN {coming.map(format_run).join(",")}\n") }
-  for run in turn.skipped { lines.add(for_skipped(viewer.timeline, run)) }
+  for run in turn.skipped { lines.add(for_skipped(timeline, run)) }
   if turn.live_from is some(index) { lines.add("LIVE {index}\n") }
-  if turn.play is some(index) { lines.add(for_segment(viewer.timeline, index)) }
+  if turn.play is some(index) { lines.add(for_segment(timeline, index)) }
   lines
 }
 

@@ -8,6 +8,7 @@ import ./refusal { Refusal }
 import ./request { max_line_size }
 import ./segment { Segment }
 import ./state { database, Match, MatchId, MatchName }
+import ./timelines
 
 // How long a download may make no progress, or go unconfirmed, before the viewer is dropped.
 const stall_timeout = 5m
@@ -51,11 +52,11 @@ pub fn run(edit connection: listener.Connection, name: MatchName, deadline_ms: I
   connection.write_timeout = stall_timeout
 
   loop {
-    viewer.refresh()
     now_ms = viewer.now_ms()
     for update in viewer.player.take_scores(now_ms) { connection.send(notices.for_score(update)) }
 
-    if viewer.catch_up.has_turn() and viewer.player.wants_segment(now_ms) {
+    viewer.refresh()  // There's no wait from here until a turn has read the match's timeline.
+    if viewer.has_turn() and viewer.player.wants_segment(now_ms) {
       viewer.send_turn(edit connection, now_ms)
     } else if viewer.is_finished(now_ms) {
       return connection.send("END\n")
@@ -67,31 +68,29 @@ pub fn run(edit connection: listener.Connection, name: MatchName, deadline_ms: I
 
 fn Viewer.now_ms(self) -> Int { (Clock.monotonic() - @began).ms() }
 
+fn Viewer.has_turn(self) -> Bool { @catch_up.has_turn(@followed.segment_count) }
+
 fn Viewer.is_finished(self, now_ms: Int) -> Bool {
-  @followed.status is :ended and not @catch_up.has_turn() and @player.has_played_everything(now_ms)
+  @followed.status is :ended and not @has_turn() and @player.has_played_everything(now_ms)
 }
 
-// Reads what has been published since the last call.
 fn Viewer.refresh(edit self) {
-  saved = database.state()
-  found = saved.find(@name) else fail Refusal.missing
+  found = database.state().find(@name) else fail Refusal.missing
   if found.id != @followed.id { fail Refusal.missing }  // A new match has taken the name.
   @followed = found
-  for published in saved.segments_from(@followed.id, @catch_up.timeline.segments.size) {
-    @catch_up.add_segment(published)
-  }
 }
 
 fn Viewer.send_turn(edit self, edit connection: listener.Connection, now_ms: Int) {
   // A turn goes by this viewer's own pace.
-  claim before CatchUp.take_turn(_, pace, _) { pace == (old @player).pace(now_ms) }
+  claim before CatchUp.take_turn(_, _, pace, _) { pace == (old @player).pace(now_ms) }
 
   // The segment that the turn chose is the one that's timed, and the one whose footage is read.
-  spec segments = old @catch_up.timeline.segments
+  claim before timelines.latest(id) { id == old @followed.id }
   claim before Player.begin_download(_, index, tags, at_ms) {
     last CatchUp.take_turn returned chosen
       and chosen.play == index
-      and segments.get(index) == tags
+      and last timelines.latest returned timeline
+      and timeline.segments.get(index) == tags
       and at_ms == now_ms
   }
 
@@ -99,14 +98,25 @@ fn Viewer.send_turn(edit self, edit connection: listener.Connection, now_ms: Int
     id == old @followed.id and last Player.begin_download(_, index, tags, _) returned _
   }
 
-  turn = @catch_up.take_turn(@player.pace(now_ms), is_growing: @followed.status is :live)
-  connection.send(notices.for_turn(@catch_up, turn))
+  (lines, next) = @decide(now_ms)
+  connection.send(lines)
 
-  index = turn.play else return
-  playing = @catch_up.timeline.segments[index]
+  (index, playing) = next else return
   @player.begin_download(index, playing, now_ms)
   send_footage(edit connection, @followed.id, index, playing)
   @give_up_ms = @now_ms() + stall_timeout.ms()
+}
+
+// Takes a turn, and returns its lines and the segment to play. It lets go of the timeline before
+// any of that is sent.
+fn Viewer.decide(edit self, now_ms: Int) -> (Text, (Size, Segment)?) {
+  timeline = timelines.latest(@followed.id)
+
+  // allow(slow-guard): It checks the viewer's history once, and a turn goes through that anyway.
+  turn = @catch_up.take_turn(timeline, @player.pace(now_ms), is_growing: @followed.status is :live)
+  lines = notices.for_turn(@catch_up, timeline, turn)
+  index = turn.play else return (lines, none)
+  (lines, (index, timeline.segments[index]))
 }
 
 // A failure here ends the connection with no ERR line, which the viewer would take for video.
