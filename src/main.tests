@@ -1,5 +1,7 @@
 // These tests run the real main on a simulated network, disk and clock.
+import net
 import tasks
+import server/listener
 import server/scenarios {
   checkpoint, power_loss, send_sigterm, set_disk_fault, start, wait, write_bytes,
 }
@@ -96,6 +98,28 @@ test "anyone can list the matches, which shows no scores" {
     open_match(["2000 1 - -", "1500 1 - 1-0"])
     expect send("camera", "OPEN derby\nEND derby\n") == "OK 0\nOK\n"
     expect send("fan", "MATCHES\n") == "OK 2\nderby ended 0 0\nfinal live 2 3500\n"
+  })
+}
+
+test "a long list of matches is whole, and as it was when it was asked for" {
+  set_time_limit(120s)
+  names = List.filled_by(1_500, number => number.zero_pad(64))
+  with_server(() => {
+    sign_in("camera")
+    for batch in names.chunks(100) {
+      expect write_bytes("camera", batch.map(name => "OPEN {name}\n").join(""), 1m).bytes()
+        == "OK 0\n".repeat(100)
+    }
+
+    // The fan reads nothing yet, so the server is held up partway through the list.
+    socket = net.connect("127.0.0.1", scenarios.port)
+    var fan = listener.wrap_outgoing(socket.id(), 1m)
+    fan.send("MATCHES\n")
+    wait(1s)
+    expect send("camera", "DELETE {names[1_499]}\nOPEN final\n") == "OK\nOK 0\n"
+
+    expect fan.read_line(100) == "OK 1500"
+    for name in names { expect fan.read_line(100) == "{name} live 0 0" }
   })
 }
 

@@ -43,7 +43,8 @@ pub State is store.Tables
 
 pub const database = saved_state.Database<State>.new()
 
-pub fn State.all_matches(self) -> List<(MatchName, Match)> { @matches.all().to_list() }
+// This is a snapshot, which shares its rows with the saved table.
+pub fn State.all_matches(self) -> store.Table<MatchName, Match> { copy @matches }
 
 pub fn State.find(self, name: MatchName) -> Match? { @matches.get(name) }
 

@@ -11,11 +11,13 @@ import ./state { database }
 import ./watching
 
 const publisher_idle_timeout = 1h  // A publisher may be silent through half-time.
+const list_part_size = 16 << 10
 
 pub const options: listener.Options = listener.Options {
   request_read_timeout: 60s,
   shutdown_timeout: 4s,
-  memory_per_connection: 512 << 10,  // a chunk of footage, and the tags of a two-hour match
+  // a chunk of footage, and a history and plan of the longest match
+  memory_per_connection: 512 << 10,
 }
 
 // Any refusal closes the connection, so that what the client sent after it is never run.
@@ -43,7 +45,7 @@ fn serve_requests(edit connection: listener.Connection, publishers: config.Token
         connection.idle_timeout = publisher_idle_timeout
         connection.send("OK\n")
       }
-      :matches => connection.send(list_matches())
+      :matches => send_matches(edit connection)
       :watch(name, deadline_ms) => return watching.run(edit connection, name, deadline_ms)
       :publish(command) => {
         if not is_publisher { fail Refusal.denied }
@@ -62,14 +64,20 @@ fn check_token(socket: net.Conn, token: Str, publishers: config.Tokens) {
   }
 }
 
-fn list_matches() -> Text {
+// The list goes in parts, so that a client that stops reading holds only one of them in memory.
+fn send_matches(edit connection: listener.Connection) {
   matches = database.state().all_matches()
-  var reply = "OK {matches.size}\n"
-  for (name, found) in matches {
-    reply.add("{name} {found.status.name} {found.segment_count} {found.length_ms}\n")
+  var part = "OK {matches.size()}\n"
+  for row in matches.all() {
+    found = row.value()
+    part.add("{row.key()} {found.status.name} {found.segment_count} {found.length_ms}\n")
+    if part.size >= list_part_size {
+      connection.send(part)
+      part.clear()
+    }
   }
 
-  reply
+  connection.send(part)
 }
 
 // The listener calls this whenever a connection ends, unless handle_connection returned normally.
