@@ -67,6 +67,8 @@ NOTES.md says how segments are chosen.
 
 It's also proved that an upload passes its check just when its size and SHA-256 match. The next segment of a live match is then saved with the bytes that were sent, provided that it needs only earlier ones. These proofs take the store's word that it keeps what it's given.
 
+No write is made for a client until the token check has accepted them. `END` and `DELETE` do end or remove the match that they name, no write changes another match's status or count, and a segment that's sent again is confirmed just when its tags are the same.
+
 **Checked as the server runs.** The search for optional highlights isn't proved. That they fit the time and have their lead-up is checked on every plan, and the proofs above rely on that check. They also rely on a check before each turn, that the match's tags still fit what the viewer has seen.
 
 **Only tested:**

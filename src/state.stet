@@ -58,8 +58,22 @@ pub fn State.chunk(self, id: MatchId, index: Size, number: Size) -> List<u8>? {
   @chunks.get((id, index, number))?.bytes
 }
 
+// Every match but the named one is as it was.
+spec fn keeps_others(
+  before: store.Table<MatchName, Match>,
+  after: store.Table<MatchName, Match>,
+  name: MatchName,
+) -> Bool {
+  every other: MatchName { other == name or after.row(other) == before.row(other) }
+}
+
 // Starts a match unless it has begun already, and returns the index of its next segment.
 pub fn State.open(edit self, name: MatchName) -> Size {
+  claim keeps_others(old @matches, @matches, name)
+  claim if (old @matches).row(name) is some(was) {
+    @matches.row(name) == was and if succeeds { result == was.segment_count }
+  }
+
   if @matches.get(name) is some(found) {
     if found.status is not :live { fail Refusal.ended }
     return found.segment_count
@@ -73,6 +87,14 @@ pub fn State.open(edit self, name: MatchName) -> Size {
 
 // Adds a match's next segment. Sending one again does nothing, so a publisher can safely retry.
 pub fn State.publish(edit self, name: MatchName, index: Index, upload: footage.Checked) {
+  claim keeps_others(old @matches, @matches, name)
+
+  // A segment that's sent again is confirmed just when it's the same, and changes no count.
+  claim if (old @matches).row(name) is some(was)
+      and (old @segments).row((was.id, index)) is some(published) {
+    succeeds == (published == upload.segment) and @matches.row(name) == was
+  }
+
   // Once it succeeds, the match has these tags at this index.
   claim if succeeds {
     @matches.row(name) is some(now) and @segments.row((now.id, index)) == upload.segment
@@ -146,11 +168,18 @@ fn remove_footage(edit chunks: Chunks, id: MatchId, index: Int, count: Size) {
 }
 
 pub fn State.end(edit self, name: MatchName) {
+  claim keeps_others(old @matches, @matches, name)
+  claim if (old @matches).row(name) is some(was) {
+    succeeds and @matches.row(name) == Match { ..was, status: :ended }
+  }
+
   if not @matches.update(name, found => found.status = :ended) { fail Refusal.missing }
 }
 
 // Frees the match's name at once, and leaves its segments to `sweep`.
 pub fn State.delete(edit self, name: MatchName) {
+  claim keeps_others(old @matches, @matches, name) and @matches.row(name) is none
+
   found = @matches.get(name) else return
   @matches.remove(name)
   @deleted.insert(found.id, Remains { segment_count: found.segment_count })
@@ -158,6 +187,8 @@ pub fn State.delete(edit self, name: MatchName) {
 
 // Removes some of what deleted matches have left. Returns false if there was nothing.
 pub fn State.sweep(edit self) -> Bool {
+  claim every name: MatchName { @matches.row(name) == (old @matches).row(name) }
+
   [(id, remains)] = @deleted.all().limit(1).to_list() else return false
   var left = remains.segment_count, removed_chunks = 0
   while left > 0 and removed_chunks < chunks_per_sweep {

@@ -4,6 +4,7 @@ import net
 import server/auth_throttle
 import server/config
 import server/listener
+import server/saved_state
 import ./publishing
 import ./refusal { Refusal }
 import ./request { max_line_size }
@@ -22,6 +23,11 @@ pub const options: listener.Options = listener.Options {
 
 // Any refusal closes the connection, so that what the client sent after it is never run.
 pub fn handle_connection(edit connection: listener.Connection, publishers: config.Tokens) {
+  // Nothing is written for a client until they have sent one of the publishers' tokens.
+  claim before saved_state.Database.change {
+    auth_throttle.verify_token_text(tokens: publishers) returned :valid(_)
+  }
+
   serve_requests(edit connection, publishers) catch e {
     match e {
       listener.EndReason(reason) => fail reason
