@@ -286,6 +286,20 @@ test "deleting a match sends its viewers away, even if a new match takes its nam
   })
 }
 
+test "viewers get their own match's tags, and not those of one that was watched before" {
+  with_server(() => {
+    open_match(["5000 1 - -"])
+    expect send("early", "WATCH final 0\n").starts_with("JOIN 0\nLIVE 0\nSEGMENT 0 0 5000 ")
+
+    (before, name) = each(("END final", "derby"), ("DELETE final", "final"))
+    expect send(
+      "camera",
+      "{before}\nOPEN {name}\n{upload(0, "10000 1 - -").replace("final", name)}",
+    ) == "OK\nOK 0\nOK\n"
+    expect fan_sends("WATCH {name} 0\n") == "JOIN 0\nLIVE 0\n{delivery(0)}"
+  })
+}
+
 test "a viewer who is held up in a deleted match gets nothing of the one that takes its name" {
   video = "x".repeat(each(65_536, 1_000_000))  // They are held up in its last chunk, or its first.
   details = "{video.size} {checksum(video)}\n{video}"
