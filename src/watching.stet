@@ -81,11 +81,15 @@ fn Viewer.refresh(edit self) {
 }
 
 fn Viewer.send_turn(edit self, edit connection: listener.Connection, now_ms: Int) {
-  // A turn goes by this viewer's own pace.
-  claim before CatchUp.take_turn(_, _, pace, _) { pace == (old @player).pace(now_ms) }
+  // A turn goes by this viewer's own match and pace.
+  claim before timelines.latest(id) { id == old @followed.id }
+  claim before CatchUp.take_turn(_, given, pace, _) {
+    last timelines.latest returned timeline
+      and given.segments == timeline.segments
+      and pace == (old @player).pace(now_ms)
+  }
 
   // The segment that the turn chose is the one that's timed, and the one whose footage is read.
-  claim before timelines.latest(id) { id == old @followed.id }
   claim before Player.begin_download(_, index, tags, at_ms) {
     last CatchUp.take_turn returned chosen
       and chosen.play == index
