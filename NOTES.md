@@ -2,8 +2,11 @@
 
 ## Open questions about the spec
 - **What if a new goal needs footage that the viewer has already skipped?** Going back breaks match order, and playing on breaks the lead-up rule. Both rules are kept, so the goal isn't played, its score isn't sent, and the viewer is told that they missed it. No plan can rule this out, since reaching live means skipping something recent. A publisher can: mark the foul as required, or have each segment need it until the penalty is taken.
-- **Which moments are required?** The spec doesn't say. Here they are segments of importance 9, segments that change the score, and the newest segment, since nobody can join live without its lead-up. So a viewer may join late to see a passage of play to its end, and in a match where every segment needs the one before, a late viewer never joins.
+- **Which moments are required?** The spec doesn't say. Here they are segments of importance 9, segments that change the score, and the newest segment, since nobody can join live without its lead-up. So a viewer may join late to see a passage of play to its end, and in a match where every segment needs the one before, a late viewer never joins. Passages that follow each other with no break, in segments of uneven length, can also make a viewer late though nobody has scored. The alternative is to join on time with a blank screen until the passage ends, and to miss any goal in it.
 - **Should highlights give way to goals that haven't happened yet?** Some time is kept for what's still to come, but a run of new goals can use it up. A viewer is then told `LATE`, though they'd have been on time without the highlights that they've already seen. Here that counts as being made late by required moments. Only showing no highlights in a growing match would rule it out.
+- **Should a long segment cost a live viewer footage?** While they play it, shorter ones pile up. Past ten seconds those are skipped, even on a perfect connection, and a later goal that needs one is missed. The alternative is to let a viewer trail by as much as the match's longest segment.
+- **Can segments be shorter than a round trip?** They're accepted from 1 ms, but three in a row make any connection look slow. For one turn the viewer is then told a `LATE` that's far too late, and loses the highlights up to the next required moment. The alternative is a least duration, such as half a second.
+- **Should publishers have a port of their own?** They share one limit on connections with viewers, who are never evicted. So while viewers fill the server, a publisher who reconnects gets `ERR busy`, and their match stands still.
 - **What does "checked" mean?** Here a segment's bytes have to match the publisher's SHA-256, and its tags have to make sense. The video itself isn't decoded.
 
 ## Rules that must always hold
@@ -21,9 +24,9 @@
 - If a great many highlights have long lead-ups that don't fit, the search stops following lead-ups, and adds only highlights that need nothing more.
 - Footage plays at its normal speed, and the server takes it that a viewer never pauses. A player can pause by holding back `GOT`, which counts as a stall.
 - A viewer is live once they're sent the newest segment, which may be up to one segment before they see it. In a match that has ended, that's the last segment.
-- A stall is replanned for when its `GOT` arrives, since the joining time can't be known before. After five minutes without one, the viewer is dropped.
+- A stall is replanned for when its `GOT` arrives, since the joining time can't be known before. After five minutes without the whole line, the viewer is dropped.
 - Three downloads in a row that take longer than their footage make a slow connection, and plans then allow for its speed.
-- A live viewer with more than ten seconds of backlog catches up again, and gets a new `JOIN` or `LATE`, list and `LIVE`. If their deadline has passed, they see only required moments.
+- A live viewer with more than ten seconds of backlog catches up again, and gets a new `JOIN` or `LATE`, list and `LIVE`. If their deadline has passed, they see only required moments, and the new time is a `JOIN` if there are none.
 - The score of a segment that was skipped is never sent.
 - A viewer who reconnects starts afresh.
 - Any publisher may change any match. A request has a minute to arrive, footage included. A publisher may be silent for an hour, and a client that is neither publishing nor watching for a minute.

@@ -11,6 +11,8 @@ A TCP server that paces a late viewer through a match's recorded segments, and c
 
     python3 demo.py 9000 change-this-secret-token
 
+To limit its memory, set `STET_MEMORY`, as in `STET_MEMORY=1G`. Each MiB allows one connection, and the largest matches need 256 MiB.
+
 Anyone who can connect may watch. There's no TLS, so publish over a network that you trust.
 
 ## The protocol
@@ -35,7 +37,7 @@ After `WATCH`, the server sends these. `time` counts from the `WATCH`, and `star
 
 | Line | Meaning |
 |-|-|
-| `JOIN time` | You'll be live by then, as you asked. |
+| `JOIN time` | You'll be live by then. It's the time that you asked for, unless you fell behind after joining. |
 | `LATE time` | The required moments don't fit, so you'll be live then instead. A later `JOIN` or `LATE` replaces either. |
 | `PLAN 0,13-14,31` | These segments are to play before you join. It's sent again when it changes, and `LIVE` cancels what's left of it. |
 | `SEGMENT index start duration size sha256`, then `size` bytes | Play this next. **Send `GOT index` once you have all of it.** The next comes when this one is due to begin playing. |
@@ -54,6 +56,7 @@ NOTES.md says how segments are chosen.
 - The joining time is the viewer's deadline, unless the required moments and their lead-up alone run past it, and then it's when those end. Every change to it is announced. A deadline only moves for a live viewer who falls behind, and couldn't begin another segment by then.
 - That time goes by what's queued on the viewer's screen, and by the best of their last three downloads. It's a forecast, which a new goal or a stall can change.
 - Until they join, the viewer's plan begins with what plays next, has the required moments and all lead-up, and ends by the joining time. Every change to it is announced.
+- While the match is growing, a highlight leaves time for a goal or a segment of importance 9 that is still the newest, if that can be played.
 - They're told as they join, which is on the newest segment or just after it. By then the list of skipped segments has each one that didn't play, once, and no others.
 - A live viewer with up to ten seconds of backlog gets every segment whose lead-up they have seen.
 
@@ -67,17 +70,19 @@ NOTES.md says how segments are chosen.
 
 It's also proved that an upload passes its check just when its size and SHA-256 match. The next segment of a live match is then saved with the bytes that were sent, provided that it needs only earlier ones. These proofs take the store's word that it keeps what it's given.
 
-No write is made for a client until the token check has accepted them. `END` and `DELETE` do end or remove the match that they name, no write changes another match's status or count, and a segment that's sent again is confirmed just when its tags are the same.
+It's proved as well that no write is made for a client until the token check has accepted them. Ending or deleting a match does just that, and no write changes another match's status or count. A segment that's sent again is accepted just when its tags are the same.
 
 **Checked as the server runs.** The search for optional highlights isn't proved. That they fit the time and have their lead-up is checked on every plan, and the proofs above rely on that check. They also rely on a check before each turn, that the match's tags still fit what the viewer has seen.
 
 **Only tested:**
-- That the lines sent say what was decided, including the choice between `JOIN` and `LATE`.
+- That each request calls for the right write, and that the lines sent say what was decided, including the choice between `JOIN` and `LATE`.
 - That segments and scores are sent as soon as they're due.
-- Reading a match's tags and footage back for a viewer, and that confirmed segments survive a crash.
-- How good the highlights are, parsing, tokens, and that sweeping frees all of a deleted match.
+- Reading a match's tags and footage back for a viewer, including the cache of tags, and that confirmed segments survive a crash.
+- How good the highlights are, and that the time kept for a passage of play is enough.
+- Parsing, the token check itself, `MATCHES`, and that sweeping frees all of a deleted match.
+- That a crowd of viewers leaves enough memory for an upload.
 
-The tests include whole simulated matches with several fans. Each fan works out for themselves what the rules allow, and checks the lines that they get and when those come. There are also crashes during an upload and a `DELETE`, and a run of the built server at the largest sizes.
+The tests include whole simulated matches with several fans. Each fan works out for themselves what the rules allow, and checks the lines that they get and when those come. There are also crashes during an upload and a `DELETE`, and a run of the built server at the largest sizes, under a memory limit.
 
 ## The code
 - **talk.stet** handles a connection, with **request.stet** to parse it. It hands over to **publishing.stet** or **watching.stet**.
