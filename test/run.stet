@@ -23,10 +23,17 @@ fn main() {
   largest = List.filled_by(max_footage_size, i => u8(i % 251))
 
   first_server = start_server(port)
-  as_publisher(port, camera => {
-    publish(edit camera, "largest", ["100 1 - 1-0"], largest)
-    publish(edit camera, "longest", List.filled_by(max_segments, longest_match_tags), "video")
-  })
+  as_publisher(port, camera => publish(edit camera, "largest", ["100 1 - 1-0"], largest))
+
+  // Publishers who work together share their waits for the disk.
+  _ = tasks.all(
+    () => as_publisher(port, camera => {
+      publish(edit camera, "longest", List.filled_by(max_segments, longest_match_tags), "video")
+    }),
+    () => as_publisher(port, camera => {
+      publish(edit camera, "densest", List.filled_by(max_segments, densest_match_tags), "video")
+    }),
+  )
 
   _ = exec.stop(first_server, :kill, 10s)
 
@@ -44,19 +51,22 @@ fn main() {
     if Clock.monotonic() - began < 500ms { panic("the segments weren't paced") }
   })
 
+  // A crowd makes each request that needs no token, on the data that makes it cost the most.
+  upload_in_crowd(port, largest, "WATCH densest 60000", "JOIN 60000")
+  upload_in_crowd(port, largest, "WATCH densest 4294967295", "JOIN 4294967295")
+
   as_publisher(port, camera => {
-    for name in ["largest", "longest"] { ask(edit camera, "DELETE {name}", "OK") }
+    for name in ["largest", "longest", "densest"] { ask(edit camera, "DELETE {name}", "OK") }
     ask(edit camera, "MATCHES", "OK 0")
   })
 
-  // Each request that needs no token, on the data that makes it cost the most.
-  as_publisher(port, camera => {
-    publish(edit camera, "densest", List.filled_by(max_segments, densest_match_tags), "video")
-    for number in 2..max_matches { ask(edit camera, "OPEN {number.zero_pad(64)}", "OK 0") }
-  })
+  // This leaves room for one more match.
+  _ = tasks.map_index(20, first => as_publisher(port, camera => {
+    for number in first..max_matches - 1 by 20 {
+      ask(edit camera, "OPEN {number.zero_pad(64)}", "OK 0")
+    }
+  }))
 
-  upload_in_crowd(port, largest, "WATCH densest 60000", "JOIN 60000")
-  upload_in_crowd(port, largest, "WATCH densest 4294967295", "JOIN 4294967295")
   upload_in_crowd(port, largest, "MATCHES\n".repeat(20) + "MATCHES", "OK {max_matches - 1}")
 
   if exec.stop(server, :term, 10s) is not :exited(0) { panic("the server didn't stop cleanly") }
