@@ -1,13 +1,8 @@
 # Notes
 
 ## Open questions about the spec
-- **What if a new goal needs footage that the viewer has already skipped?** Going back breaks match order, and playing on breaks the lead-up rule. Both rules are kept, so the goal isn't played, its score isn't sent, and the viewer is told that they missed it. No plan can rule this out, since reaching live means skipping something recent. A publisher can: mark the foul as required, or have each segment need it until the penalty is taken.
-- **Which moments are required?** The spec doesn't say. Here they are segments of importance 9, segments that change the score, and the newest segment, since nobody can join live without its lead-up. So a viewer may join late to see a passage of play to its end, and in a match where every segment needs the one before, a late viewer never joins. Passages that follow each other with no break, in segments of uneven length, can also make a viewer late though nobody has scored. The alternative is to join on time with a blank screen until the passage ends, and to miss any goal in it.
-- **Should highlights give way to goals that haven't happened yet?** Some time is kept for what's still to come, but a run of new goals can use it up. A viewer is then told `LATE`, though they'd have been on time without the highlights that they've already seen. Here that counts as being made late by required moments. Only showing no highlights in a growing match would rule it out.
 - **Should a long segment cost a live viewer footage?** While they play it, shorter ones pile up. Past ten seconds those are skipped, even on a perfect connection, and a later goal that needs one is missed. The alternative is to let a viewer trail by as much as the match's longest segment.
-- **Can segments be shorter than a round trip?** They're accepted from 1 ms, but three in a row make any connection look slow. For one turn the viewer is then told a `LATE` that's far too late, and loses the highlights up to the next required moment. The alternative is a least duration, such as half a second.
 - **Should publishers have a port of their own?** They share one limit on connections with viewers, who are never evicted. So while viewers fill the server, a publisher who reconnects gets `ERR busy`, and their match stands still.
-- **What does "checked" mean?** Here a segment's bytes have to match the publisher's SHA-256, and its tags have to make sense. The video itself isn't decoded.
 
 ## Rules that must always hold
 1. I see segments in match order, and none twice.
@@ -19,6 +14,11 @@
 7. The footage that I get is what the publisher sent, and a segment that was confirmed is never changed or lost in a crash.
 
 ## Other rules that a user would notice
+- A segment is "checked" when its bytes match the publisher's SHA-256 and its tags make sense. The video itself isn't decoded.
+- The required moments are segments of importance 9, segments that change the score, and the newest segment, since nobody can join live without its lead-up. So a passage of play can make a viewer late though nobody has scored, and in a match where every segment needs the one before, a late viewer never joins.
+- Order and lead-up outrank a new goal that needs footage which the viewer has already skipped. The goal isn't played, and the viewer is told that they missed it. To prevent that, a publisher can mark the foul as required, or have each segment need it until the penalty is taken.
+- A viewer is told `LATE` when new goals need time that highlights have already used, or when their first download overruns a plan that fitted exactly.
+- A segment may last as little as 1 ms, even if that's shorter than a viewer's round trip.
 - Spare time goes to the most important segments first, each with its lead-up, and to the earlier of two equals. Importance 0 plays only as a lead-up or live, so a viewer may join early.
 - While a match is growing, the spare time is shared between the backlog and what's still to happen, in proportion to their lengths. The longest passage of play so far, less its last segment and up to a minute, is kept in hand as well, and so is the time to play the newest segment, if it's a goal or of importance 9.
 - If a great many highlights have long lead-ups that don't fit, the search stops following lead-ups, and adds only highlights that need nothing more.

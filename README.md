@@ -31,7 +31,8 @@ A message is a line of words, and times are in milliseconds. A refusal is `ERR r
 - `importance` is from 0, which is dead time, to 9, which is required.
 - `needs` is the segment's lead-up, such as `44,46`, or `-`.
 - `score` is the new score, such as `2-1`, if it changes in this segment, or else `-`. A score makes a segment required.
-- A match's name has up to 64 of `a-z`, `0-9`, `-` and `_`. There can be 10,000 matches of 50,000 segments. A segment can last a minute, take 16 MiB and need 32 others.
+- A match's name has up to 64 of `a-z`, `0-9`, `-` and `_`. There can be 10,000 matches of 50,000 segments. A segment can last from 1 ms to a minute, take 16 MiB and need 32 others.
+- Joining times are only reliable when segments outlast the viewer's round trip. Three shorter ones in a row make any connection look slow, which brings a `LATE` that's far too late, and costs highlights.
 
 After `WATCH`, the server sends these. `time` counts from the `WATCH`, and `start`, `from` and `to` from the start of the match.
 
