@@ -246,6 +246,31 @@ test "a viewer waits through half-time, but is dropped after five minutes of a s
   })
 }
 
+// Publishes segments of a second up to `newest`, while a live fan holds back their first GOT.
+fn stall_until(newest: Int) {
+  open_match(["1000 0 - -"])
+  expect fan_sends("WATCH final 0\n") == "JOIN 0\nLIVE 0\n{delivery(0, 1_000)}"
+  for index in 1..=newest { expect send("camera", upload(index, "1000 0 - -")) == "OK\n" }
+}
+
+test "a live viewer whose backlog is ten seconds plus the longest segment skips nothing" {
+  with_server(() => {
+    stall_until(12)
+    for index in 1..=12 {
+      expect fan_sends("GOT {index - 1}\n") == delivery(index, 1_000)
+    }
+  })
+}
+
+test "a live viewer whose backlog is any longer catches up again" {
+  with_server(() => {
+    stall_until(13)
+    (join, rest) = fan_sends("GOT 0\n").cut('\n')
+    expect join.starts_with("JOIN ")
+    expect rest == "SKIPPED 1 12 1000 13000\nLIVE 13\n{delivery(13, 1_000)}"
+  })
+}
+
 test "a stall partway through a GOT is like any other, and holds back no earlier score" {
   with_server(() => {
     open_match(["10000 0 - 1-0", "10000 0 - -"])
@@ -421,6 +446,22 @@ test "a live fan sees everything, unless a stall leaves them far behind" {
     fans = play_match(segments, 0, tickets)
     expect fans.map(fan => fan.has_fallen_behind) == [false, false, true]
     expect fans.map(fan => fan.skipped) == [[], [], [3, 5, 7, 8, 9, 10]]
+  })
+}
+
+test "a live fan on a good connection misses nothing after a long segment" {
+  set_time_limit(120s)
+  segments = List.filled_by(21, index => {
+    tags = if index == 18 { goal([2]) } else { clip(0) }
+    Segment { ..tags, duration_ms: if index == 0 { 15_000 } else { 1_000 } }
+  })
+
+  with_server(() => {
+    expect play_match(segments, 1, [Ticket { deadline_ms: 0 }]) is [fan]
+      and fan.skipped.is_empty()
+      and fan.played.size == 21
+      and fan.scores == [18]
+      and not fan.has_fallen_behind
   })
 }
 

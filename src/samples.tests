@@ -56,10 +56,10 @@ pub fn Sketch.segment_at(self, index: Int) -> Segment {
   Segment { ..clip(@importance, needs), duration_ms: @seconds * 1_000, score }
 }
 
-// What a viewer is sent for a segment of ten seconds, in a match of such segments.
-pub fn delivery(index: Int) -> Text {
+// What a viewer is sent for a segment, in a match whose segments are all of one length.
+pub fn delivery(index: Int, duration_ms: Int = 10_000) -> Text {
   footage = footage_of(index)
-  "SEGMENT {index} {index * 10_000} 10000 {footage.size} {checksum(footage)}\n{footage}"
+  "SEGMENT {index} {index * duration_ms} {duration_ms} {footage.size} {checksum(footage)}\n{footage}"
 }
 
 // A segment's tags, as `upload` takes them.
