@@ -91,7 +91,7 @@ fn Fan.is_required(self, index: Int) -> Bool {
 
 fn Fan.hear_joining_time(edit self, told_ms: Int, is_late: Bool) {
   if @is_live {
-    expect @possible_counts().any(count => @backlog_ms(count) > 10_000)
+    expect @possible_counts().any(count => @is_far_behind(count))
     @is_live = false
     @has_fallen_behind = true
     @deadline = @joining_time([])
@@ -135,7 +135,7 @@ fn Fan.hear_segment(edit self, index: Int, line: Str) {
   expect due_ms <= @now_ms <= max(due_ms + slack_ms, @published[index].high_ms)
 
   if @is_live {
-    expect @possible_counts().any(count => @backlog_ms(count) <= 10_000)
+    expect @possible_counts().any(count => not @is_far_behind(count))
   } else {
     expect @plan.first() == index
     expect @possible_counts().any(count => @is_fair_plan(count))
@@ -208,8 +208,10 @@ fn Fan.possible_counts(self) -> List<Int> {
   List.filled_by(most - fewest + 1, extra => fewest + extra)
 }
 
-fn Fan.backlog_ms(self, count: Int) -> Int {
-  @start_ms(max(@passed, count - 1)) - @start_ms(@passed)
+fn Fan.is_far_behind(self, count: Int) -> Bool {
+  backlog_ms = @start_ms(max(@passed, count - 1)) - @start_ms(@passed)
+  longest_ms = @segments[..count].map(published => Int(published.duration_ms)).max() else 0
+  backlog_ms > 10_000 + longest_ms
 }
 
 // The plan has all that's required and ends in time, and only what's required makes the fan late.

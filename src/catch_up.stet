@@ -6,7 +6,7 @@ import ./lead_up { essentials, has_lead_ups, playable }
 import ./plan
 import ./player { Pace }
 import ./runs { Run }
-import ./segment { is_required_moment, length_ms, Timeline }
+import ./segment { is_required_moment, length_ms, longest_ms, Timeline }
 
 // A live viewer with more than this still to play before the newest segment has to catch up again.
 // A smaller backlog is played in full, so that a publisher's uneven timing costs no footage.
@@ -79,10 +79,10 @@ pub fn CatchUp.take_turn(edit self, timeline: Timeline, pace: Pace, is_growing: 
     }
   }
 
-  // **Staying live.** A live viewer with up to ten seconds of backlog gets the next segment whose
-  // lead-up they have seen, and no new plan.
+  // **Staying live.** A live viewer whose backlog is at most ten seconds plus the longest segment
+  // gets the next segment whose lead-up they have seen, and no new plan.
   spec backlog_ms = length_ms(segments[first..max(first, segments.size - 1)])
-  spec stays_live = old @is_live and backlog_ms <= 10_000
+  spec stays_live = old @is_live and backlog_ms <= 10_000 + longest_ms(segments)
   claim if stays_live {
     @is_live and result.join_ms is none and every index in first..@shown.size {
       @shown[index] == every need in segments[index].needs { @shown[need] }

@@ -1,5 +1,5 @@
 import ./samples { clip, draw, goal, timeline_of }
-import ./segment { Segment }
+import ./segment { DurationMs, Segment }
 
 // A viewer, along with the match that they're watching.
 data Viewer { catch_up: CatchUp, timeline: Timeline }
@@ -119,6 +119,36 @@ test "a live viewer who is further behind sees the required moments, and joins a
 test "a viewer who joined early and fell behind still has the time that they asked for" {
   var viewer = fallen_behind([clip(8), goal(), clip(1)], 600_000)
   expect viewer.turn_at(40_000) == Turn { join_ms: 600_000, plan: [run(1, 2)], play: 1 }
+}
+
+type StretchSize = Int where 1 <= it <= 30
+
+// A run of segments of one length.
+data Stretch { duration_ms: DurationMs, count: StretchSize }
+
+test "a viewer who is there from the start and never stalls sees everything, at any lengths" (
+  stretches: [Stretch],
+) {
+  var segments = List<Segment>()
+  for stretch in stretches {
+    segments.grow_by(stretch.count, Segment { ..clip(0), duration_ms: stretch.duration_ms })
+  }
+
+  // Each segment is published as it ends, and sent once the one before it begins to play.
+  whole = timeline_of(segments)
+  var viewer = joining([], 0), count = 0, began_ms = 0, ends_ms = 0
+  expect viewer.turn_at(0).live_from == 0
+  for index, playing in segments {
+    now_ms = max(began_ms, whole.start_ms(index + 1))
+    while count < segments.size and whole.start_ms(count + 1) <= now_ms {
+      viewer.add_segment(segments[count])
+      count += 1
+    }
+
+    began_ms = max(ends_ms, now_ms)
+    ends_ms = began_ms + playing.duration_ms
+    expect viewer.turn_at(began_ms) == Turn { play: index }
+  }
 }
 
 // Whether a viewer who never stalls is told that they'll be late. The segments after the first

@@ -61,6 +61,14 @@ pub spec fn length_ms(segments: [Segment]) -> Int {
   segments.sum(segment => Int(segment.duration_ms))
 }
 
+pub spec fn longest_ms(segments: [Segment]) -> Int {
+  claim every segment in segments { segment.duration_ms <= result }
+  claim result == 0 or any segment in segments { segment.duration_ms == result }
+
+  last = segments.last() else return 0
+  max(longest_ms(segments[..segments.size - 1]), Int(last.duration_ms))
+}
+
 pub fn Timeline.new() -> Timeline { Timeline {} }
 
 pub fn Timeline.push(edit self, take segment: Segment) {
