@@ -1,7 +1,6 @@
 # Notes
 
 ## Open questions about the spec
-- **Should a long segment cost a live viewer footage?** While they play it, shorter ones pile up. Past ten seconds those are skipped, even on a perfect connection, and a later goal that needs one is missed. The alternative is to let a viewer trail by as much as the match's longest segment.
 - **Should publishers have a port of their own?** They share one limit on connections with viewers, who are never evicted. So while viewers fill the server, a publisher who reconnects gets `ERR busy`, and their match stands still.
 
 ## Rules that must always hold
@@ -12,6 +11,7 @@
 5. I'm live by the time that I asked for, or else I'm told the later time. Only required moments or my own connection can make me late.
 6. When I reach live, I'm told exactly what I skipped.
 7. The footage that I get is what the publisher sent, and a segment that was confirmed is never changed or lost in a crash.
+8. While my backlog is within the allowance, I stay live and get every segment whose lead-up I've seen.
 
 ## Other rules that a user would notice
 - A segment is "checked" when its bytes match the publisher's SHA-256 and its tags make sense. The video itself isn't decoded.
@@ -26,7 +26,7 @@
 - A viewer is live once they're sent the newest segment, which may be up to one segment before they see it. In a match that has ended, that's the last segment.
 - A stall is replanned for when its `GOT` arrives, since the joining time can't be known before. After five minutes without the whole line, the viewer is dropped.
 - Three downloads in a row that take longer than their footage make a slow connection, and plans then allow for its speed.
-- A live viewer with more than ten seconds of backlog catches up again, and gets a new `JOIN` or `LATE`, list and `LIVE`. If their deadline has passed, they see only required moments, and the new time is a `JOIN` if there are none.
+- A live viewer's backlog is the footage that they haven't been sent or skipped, up to the start of the newest segment. Their allowance is ten seconds plus the match's longest segment so far, the newest included. With a larger backlog a viewer catches up again, and gets a new `JOIN` or `LATE`, list and `LIVE`. If their deadline has passed, they see only required moments, and the new time is a `JOIN` if there are none.
 - The score of a segment that was skipped is never sent.
 - A viewer who reconnects starts afresh.
 - Any publisher may change any match. A request has a minute to arrive, footage included. A publisher may be silent for an hour, and a client that is neither publishing nor watching for a minute.

@@ -59,7 +59,7 @@ NOTES.md says how segments are chosen.
 - Until they join, the viewer's plan begins with what plays next, has the required moments and all lead-up, and ends by the joining time. Every change to it is announced.
 - While the match is growing, a highlight leaves time for a goal or a segment of importance 9 that is still the newest, if that can be played.
 - They're told as they join, which is on the newest segment or just after it. By then the list of skipped segments has each one that didn't play, once, and no others.
-- A live viewer with up to ten seconds of backlog gets every segment whose lead-up they have seen.
+- A live viewer whose backlog is at most ten seconds plus the match's longest segment stays live, and gets every segment whose lead-up they have seen.
 
 **Proved of timing,** for a player that plays each segment once it's confirmed and the one before has ended:
 - A score isn't released until its segment, and all that was queued ahead of it, has had time to play.

@@ -8,9 +8,9 @@ import ./player { Pace }
 import ./runs { Run }
 import ./segment { is_required_moment, length_ms, longest_ms, Timeline }
 
-// A live viewer with more than this still to play before the newest segment has to catch up again.
-// A smaller backlog is played in full, so that a publisher's uneven timing costs no footage.
-const max_live_backlog_ms = 10_000
+// A live viewer may trail by the match's longest segment, since others pile up while it plays, and
+// by this much more, for a publisher's uneven timing. With a larger backlog they catch up again.
+const live_slack_ms = 10_000
 
 pub type CatchUp {
   pub readonly shown: List<Bool> = [],  // for each segment passed, whether it was played
@@ -178,7 +178,8 @@ pub fn CatchUp.take_turn(edit self, timeline: Timeline, pace: Pace, is_growing: 
     runs.covers(result.skipped, index) == not @shown[index]
   }
 
-  if @is_live and timeline.backlog_ms(@shown.size) > max_live_backlog_ms {
+  allowance_ms = live_slack_ms + timeline.longest_segment_ms
+  if @is_live and timeline.backlog_ms(@shown.size) > allowance_ms {
     @is_live = false
     @deadline_ms = max(@deadline_ms, pace.start_ms)
     @told_join_ms = none

@@ -104,20 +104,27 @@ fn fallen_behind(segments: [Segment], deadline_ms: Int) -> Viewer {
   viewer
 }
 
-test "a live viewer who is ten seconds behind skips nothing" {
-  var viewer = fallen_behind([clip(0), clip(0)], 0)
+test "a live viewer who is a segment and ten seconds behind skips nothing" {
+  var viewer = fallen_behind([clip(0), clip(0), clip(0)], 0)
   expect viewer.turn_at(30_000) == Turn { play: 1 }
   expect viewer.turn_at(40_000) == Turn { play: 2 }
 }
 
+test "the newest segment counts as the longest, to the millisecond" {
+  (newest_ms, play) = each((20_000, 1), (19_999, 4))
+  newest = Segment { ..clip(0), duration_ms: newest_ms }
+  var viewer = fallen_behind([clip(0), clip(0), clip(0), newest], 0)
+  expect viewer.turn_at(60_000).play == play
+}
+
 test "a live viewer who is further behind sees the required moments, and joins again" {
-  var viewer = fallen_behind([clip(8), goal(), clip(1)], 0)
+  var viewer = fallen_behind([clip(8), goal(), clip(0), clip(1)], 0)
   expect viewer.turn_at(40_000) == Turn { join_ms: 50_000, plan: [run(2, 2)], play: 2 }
-  expect viewer.turn_at(50_000) == Turn { skipped: [run(1, 1)], live_from: 3, play: 3 }
+  expect viewer.turn_at(50_000) == Turn { skipped: [run(1, 1), run(3, 3)], live_from: 4, play: 4 }
 }
 
 test "a viewer who joined early and fell behind still has the time that they asked for" {
-  var viewer = fallen_behind([clip(8), goal(), clip(1)], 600_000)
+  var viewer = fallen_behind([clip(8), goal(), clip(0), clip(1)], 600_000)
   expect viewer.turn_at(40_000) == Turn { join_ms: 600_000, plan: [run(1, 2)], play: 1 }
 }
 

@@ -43,6 +43,7 @@ pub fn Segment.is_required(self) -> Bool {
 pub type Timeline {
   pub readonly segments: List<Segment> = [],
   starts_ms: List<Int> = [0],  // when each segment begins, and then when the last one ends
+  pub readonly longest_segment_ms: Size = 0,
 
   // A passage of play is a run in which each segment after the first needs the one before. Joining
   // on one means seeing the rest first, so a passage is measured up to the start of its last.
@@ -56,6 +57,8 @@ pub type Timeline {
 
   claim @starts_ms.size == @segments.size + 1
     and every index, start_ms in @starts_ms { start_ms == length_ms(@segments[..index]) }
+
+  claim @longest_segment_ms == longest_ms(@segments)
 
 pub spec fn length_ms(segments: [Segment]) -> Int {
   segments.sum(segment => Int(segment.duration_ms))
@@ -79,6 +82,7 @@ pub fn Timeline.push(edit self, take segment: Segment) {
   @passage_ms = if previous is some(index) { @passage_ms + @segments[index].duration_ms } else { 0 }
   @longest_passage_ms = max(@longest_passage_ms, @passage_ms)
   @starts_ms.push(@start_ms(@segments.size) + segment.duration_ms)
+  @longest_segment_ms = max(@longest_segment_ms, segment.duration_ms)
   @segments.push(segment)
 }
 
