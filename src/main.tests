@@ -3,7 +3,8 @@ import net
 import tasks
 import server/listener
 import server/scenarios {
-  checkpoint, power_loss, send_sigterm, set_disk_fault, start, wait, write_bytes,
+  checkpoint, connect_to, power_loss, run_command, send_sigterm, set_disk_fault, start, wait,
+  write_bytes,
 }
 import ./audience { Publication }
 import ./recording
@@ -171,6 +172,75 @@ test "a shutdown doesn't wait for an idle client" {
     send_sigterm()
     expect since.exit_codes() == [0]
     expect checkpoint().at - since.at < 1000
+  })
+}
+
+// ## A port for publishers
+
+// The connections "camera" and "editor" go to the publishers' port, and all others to the viewers'.
+fn with_two_ports(scenario: fn()) {
+  scenarios.run(
+    main,
+    settings: [
+      "PUBLISHERS=studio:{token}",
+      "--listen",
+      "127.0.0.1:8090",
+      "--publish",
+      "127.0.0.1:9001",
+    ],
+    () => {
+      for connection in ["camera", "editor"] { connect_to(connection, 9001) }
+      scenario()
+    },
+  )
+}
+
+test "each port refuses the other's requests, and both list the matches" {
+  (connection, request) = each(
+    ("stranger", "AUTH {token}\n"),
+    ("stranger", "END final\n"),
+    ("editor", "WATCH final 0\n"),
+    ("editor", "END final\n"),
+    ("camera", "WATCH final 0\n"),
+  )
+  with_two_ports(() => {
+    open_match(["10000 0 - -"])
+    reply = write_bytes(connection, request, 1s)
+    expect reply.bytes() == "ERR denied\n" and reply.is_closed()
+
+    connect_to("producer", 9001)
+    for asker in ["producer", "fan"] {
+      expect send(asker, "MATCHES\n") == "OK 1\nfinal live 1 10000\n"
+    }
+  })
+}
+
+test "a fan on one port follows what's published on the other, until a shutdown" {
+  with_two_ports(() => {
+    open_match(["10000 0 - -"])
+    expect fan_sends("WATCH final 0\n") == "JOIN 0\nLIVE 0\n{delivery(0)}"
+    expect send("camera", upload(1, "10000 0 - -")) == "OK\n"
+    expect fan_sends("GOT 0\n") == delivery(1)
+
+    since = checkpoint()
+    send_sigterm()
+    expect since.exit_codes() == [0]
+    start([])
+    wait(1s)  // `start` only waits for the first port.
+    expect since.output().lines().sorted()
+      == ["listening on 127.0.0.1:8090", "publishing on 127.0.0.1:9001"]
+  })
+}
+
+test "a malformed address exits with 2, and one that's in use with 1" {
+  (addresses, exit_code) = each(
+    ("--listen 127.0.0.1:9002 --publish nonsense", 2),
+    ("--listen 127.0.0.1:9002 --publish 127.0.0.1:8090", 1),
+    ("--listen 127.0.0.1:8090 --publish 127.0.0.1:9002", 1),
+    ("--listen 127.0.0.1:9002 --publish 127.0.0.1:9002", 1),
+  )
+  with_server(() => {
+    expect run_command("DATA=other {addresses}").exit_code == exit_code
   })
 }
 

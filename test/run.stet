@@ -1,6 +1,6 @@
 // Checks the built server, for what a simulation can't show: real sockets and time, a real kill, a
 // memory limit and the largest sizes. It runs in an empty folder, with the program in PROGRAM and a
-// free port in PORT.
+// free port in PORT. The next port is free too.
 import codec
 import exec
 import net
@@ -14,12 +14,13 @@ const max_footage_size = 16 << 20
 const max_segments = 50_000
 const max_matches = 10_000
 
-// With this much memory the server takes 256 connections, and the crowd is nearly all of those.
 const memory_limit = "256M"
-const crowd_size = 250
+const max_connections = 256  // with that much memory
+const crowd_size = 250       // on one port, which has to leave room for a publisher
 
 fn main() {
   port = settings.port("PORT") else panic("PORT isn't set")
+  publishers_port = net.Port.of(port.number() + 1) else panic("PORT is the last one")
   largest = List.filled_by(max_footage_size, i => u8(i % 251))
 
   first_server = start_server(port)
@@ -37,7 +38,7 @@ fn main() {
 
   _ = exec.stop(first_server, :kill, 10s)
 
-  server = start_server(port)
+  var server = start_server(port)
   _ = tasks.map_index(10, _ => {
     lines = watch(port, "largest", 0, largest)
     if lines != ["JOIN 0", "LIVE 0", "SCORE 0 1-0", "END"] { panic("the largest gave {lines}") }
@@ -55,6 +56,12 @@ fn main() {
   upload_in_crowd(port, largest, "WATCH densest 60000", "JOIN 60000")
   upload_in_crowd(port, largest, "WATCH densest 4294967295", "JOIN 4294967295")
 
+  stop_server(server)
+  server = start_server(port, publishers_port)
+  publish_to_full_house(port, publishers_port, largest)
+
+  stop_server(server)
+  server = start_server(port)
   as_publisher(port, camera => {
     for name in ["largest", "longest", "densest"] { ask(edit camera, "DELETE {name}", "OK") }
     ask(edit camera, "MATCHES", "OK 0")
@@ -69,7 +76,52 @@ fn main() {
 
   upload_in_crowd(port, largest, "MATCHES\n".repeat(20) + "MATCHES", "OK {max_matches - 1}")
 
-  if exec.stop(server, :term, 10s) is not :exited(0) { panic("the server didn't stop cleanly") }
+  stop_server(server)
+}
+
+// Fans take every place on their own port. Publishers still get theirs, and no fan is cut off.
+fn publish_to_full_house(port: net.Port, publishers_port: net.Port, footage: [u8]) {
+  as_publisher(publishers_port, camera => {
+    ask(edit camera, "OPEN m", "OK 0")
+    upload(edit camera, "m 0 1000 0 - -", "video")
+  })
+
+  var fans = fill_port(port, "WATCH m 0", "JOIN 0")
+  for edit fan in fans {
+    if read_line(edit fan.connection) != "LIVE 0" { panic("a fan isn't live") }
+    receive(edit fan.connection, 0, "video")
+  }
+
+  var cameras = List<Client>()
+  for _ in 0..max_connections / 8 {
+    var camera = connect(publishers_port)
+    ask(edit camera.connection, "AUTH {token}", "OK")
+    cameras.push(camera)
+  }
+
+  ask(edit cameras[0].connection, "OPEN m", "OK 1")
+  upload(edit cameras[0].connection, "m 1 1000 0 - -", footage)
+  for edit fan in fans {
+    if not read_line(edit fan.connection).starts_with("SEGMENT 1 ") { panic("a fan was cut off") }
+  }
+
+  ask(edit cameras[0].connection, "DELETE m", "OK")
+}
+
+// Clients send `request` until one is turned away. The rest stop reading after `reply`.
+fn fill_port(port: net.Port, request: Str, reply: Str) -> List<Client> {
+  var crowd = List<Client>()
+  loop {
+    var stranger = connect(port)
+    stranger.connection.send("{request}\n")
+    line = read_line(edit stranger.connection)
+    if line == "ERR busy" { break }
+    if line != reply { panic("expected {reply}, but got {line}") }
+    crowd.push(stranger)
+  }
+
+  if crowd.size != max_connections * 7 / 8 { panic("{crowd.size} viewers were let in") }
+  crowd
 }
 
 // A crowd sends `request`, and stops reading after `reply`. None of them may be turned away, and a
@@ -118,15 +170,35 @@ const longest_match_lines: List<Text> = [
   "END",
 ]
 
-fn start_server(port: net.Port) -> exec.Child {
+fn start_server(port: net.Port, publishers_port: net.Port? = none) -> exec.Child {
   program = Env.get("PROGRAM") else panic("PROGRAM isn't set")
-  command = exec.any_program(program, ["--listen", "127.0.0.1:{port}"])
+  var arguments: List<Text> = ["--listen", "127.0.0.1:{port}"]
+  if publishers_port is some(other) { arguments.append(["--publish", "127.0.0.1:{other}"]) }
+  command = exec.any_program(program, arguments)
   publishers = exec.Variable { name: "PUBLISHERS", value: "studio:{token}" }
   memory = exec.Variable { name: "STET_MEMORY", value: memory_limit }
   how = exec.Start { output: :pipe, error: :inherit, env: [publishers, memory] }
   :started(server) = exec.start(command, how) else panic("the server didn't start")
-  if Exec.stream(server, :output)?.next() is none { panic("the server didn't listen") }
+  var output = Exec.stream(server, :output) else panic("the server has no output")
+  var printed = List<u8>()
+  while printed.count(byte => byte == '\n') < arguments.size / 2 {
+    printed.extend(output.next() else panic("the server didn't listen"))
+  }
+
   server
+}
+
+fn stop_server(take server: exec.Child) {
+  if exec.stop(server, :term, 10s) is not :exited(0) { panic("the server didn't stop cleanly") }
+}
+
+// The connection is open for as long as its socket is kept.
+data Client { socket: net.Conn, connection: Connection }
+
+fn connect(port: net.Port) -> Client {
+  socket = net.connect("127.0.0.1", port)
+  connection = listener.wrap_outgoing(socket.id(), 60s)
+  Client { socket, connection }
 }
 
 fn read_line(edit connection: Connection) -> Text { connection.read_line(1_024).utf8_lossy() }
@@ -147,13 +219,23 @@ fn as_publisher(port: net.Port, work: fn(edit Connection) fails listener.EndReas
 // Publishes a whole match, in which every segment has the same footage.
 fn publish(edit camera: Connection, name: Str, tags: [Text], footage: [u8]) {
   ask(edit camera, "OPEN {name}", "OK 0")
-  checksum = codec.hex(sha256.sha256(footage))
-  for index, each_tags in tags {
-    camera.send(concat(["SEGMENT {name} {index} {each_tags} {footage.size} {checksum}\n", footage]))
-    if read_line(edit camera) != "OK" { panic("segment {index} was refused") }
-  }
-
+  for index, each_tags in tags { upload(edit camera, "{name} {index} {each_tags}", footage) }
   ask(edit camera, "END {name}", "OK")
+}
+
+// `heading` is the match, the index and the tags.
+fn upload(edit camera: Connection, heading: Str, footage: [u8]) {
+  checksum = codec.hex(sha256.sha256(footage))
+  camera.send(concat(["SEGMENT {heading} {footage.size} {checksum}\n", footage]))
+  if read_line(edit camera) != "OK" { panic("segment {heading} was refused") }
+}
+
+fn receive(edit fan: Connection, index: Int, footage: [u8]) {
+  line = read_line(edit fan)
+  if not line.starts_with("SEGMENT {index} ") { panic("expected segment {index}, but got {line}") }
+  if fan.read_exact(footage.size) != footage { panic("segment {index} isn't what was sent") }
+  fan.send("GOT {index}\n")
+  fan.flush()
 }
 
 // Watches to the end, checks each segment's footage, and returns the other lines.
