@@ -215,6 +215,34 @@ test "each port refuses the other's requests, and both list the matches" {
   })
 }
 
+type Attempt = auth | open | segment | end | delete | matches | watch | got
+
+fn Attempt.text(self) -> Text {
+  match self {
+    :auth => "AUTH {token}\n"
+    :open => "OPEN derby\n"
+    :segment => upload(1, "10000 0 - -")
+    :end => "END final\n"
+    :delete => "DELETE final\n"
+    :matches => "MATCHES\n"
+    :watch => "WATCH final 0\n"
+    :got => "GOT 0\n"
+  }
+}
+
+test "nothing that's sent to the viewers' port changes a match" (strangers: List<List<Attempt>>) {
+  set_time_limit(120s)
+  with_two_ports(() => {
+    open_match(["10000 0 - -"])
+    _ = tasks.map_index(
+      strangers.size,
+      i => send("stranger-{i}", strangers[i].map(attempt => attempt.text()).join("")),
+    )
+
+    expect send("camera", "MATCHES\n") == "OK 1\nfinal live 1 10000\n"
+  })
+}
+
 test "a fan on one port follows what's published on the other, until a shutdown" {
   with_two_ports(() => {
     open_match(["10000 0 - -"])

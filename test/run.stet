@@ -59,6 +59,8 @@ fn main() {
   stop_server(server)
   server = start_server(port, publishers_port)
   publish_to_full_house(port, publishers_port, largest)
+  upload_beside_crowd(port, publishers_port, largest, "WATCH densest 60000", "JOIN 60000")
+  upload_beside_crowd(port, publishers_port, largest, "WATCH densest 4294967295", "JOIN 4294967295")
 
   stop_server(server)
   server = start_server(port)
@@ -74,8 +76,12 @@ fn main() {
     }
   }))
 
-  upload_in_crowd(port, largest, "MATCHES\n".repeat(20) + "MATCHES", "OK {max_matches - 1}")
+  listings = "MATCHES\n".repeat(20) + "MATCHES"
+  upload_in_crowd(port, largest, listings, "OK {max_matches - 1}")
 
+  stop_server(server)
+  server = start_server(port, publishers_port)
+  upload_beside_crowd(port, publishers_port, largest, listings, "OK {max_matches - 1}")
   stop_server(server)
 }
 
@@ -108,6 +114,20 @@ fn publish_to_full_house(port: net.Port, publishers_port: net.Port, footage: [u8
   ask(edit cameras[0].connection, "DELETE m", "OK")
 }
 
+// A crowd fills the viewers' port, and more hang around it without a word.
+fn upload_beside_crowd(
+  port: net.Port,
+  publishers_port: net.Port,
+  footage: [u8],
+  request: Str,
+  reply: Str,
+) {
+  var crowd = fill_port(port, request, reply)
+  for _ in 0..max_connections { crowd.push(connect(port)) }
+  upload_and_delete(publishers_port, footage)
+  crowd.clear()
+}
+
 // Clients send `request` until one is turned away. The rest stop reading after `reply`.
 fn fill_port(port: net.Port, request: Str, reply: Str) -> List<Client> {
   var crowd = List<Client>()
@@ -135,12 +155,15 @@ fn upload_in_crowd(port: net.Port, footage: [u8], request: Str, reply: Str) {
     crowd.push(socket)
   }
 
+  upload_and_delete(port, footage)
+  crowd.clear()
+}
+
+fn upload_and_delete(port: net.Port, footage: [u8]) {
   as_publisher(port, camera => {
     publish(edit camera, "crowded", ["100 1 - -"], footage)
     ask(edit camera, "DELETE crowded", "OK")
   })
-
-  crowd.clear()
 }
 
 fn longest_match_tags(index: Int) -> Text {
