@@ -1,7 +1,7 @@
 # Notes
 
 ## Open questions about the spec
-- **Should publishers have a port of their own?** They share one limit on connections with viewers, who are never evicted. So while viewers fill the server, a publisher who reconnects gets `ERR busy`, and their match stands still.
+None.
 
 ## Rules that must always hold
 1. I see segments in match order, and none twice.
@@ -12,6 +12,8 @@
 6. When I reach live, I'm told exactly what I skipped.
 7. The footage that I get is what the publisher sent, and a segment that was confirmed is never changed or lost in a crash.
 8. While my backlog is within the allowance, I stay live and get every segment whose lead-up I've seen.
+9. With a publishers' port, no crowd of viewers can stop a match from being published.
+10. With a publishers' port, nothing sent to the viewers' port changes a match.
 
 ## Other rules that a user would notice
 - A segment is "checked" when its bytes match the publisher's SHA-256 and its tags make sense. The video itself isn't decoded.
@@ -29,5 +31,6 @@
 - A live viewer's backlog is the footage that they haven't been sent or skipped, up to the start of the newest segment. Their allowance is ten seconds plus the match's longest segment so far, the newest included. With a larger backlog a viewer catches up again, and gets a new `JOIN` or `LATE`, list and `LIVE`. If their deadline has passed, they see only required moments, and the new time is a `JOIN` if there are none.
 - The score of a segment that was skipped is never sent.
 - A viewer who reconnects starts afresh.
+- No fan is cut off to make room for another client. So without a publishers' port, a publisher who connects to a full server gets `ERR busy`.
 - Any publisher may change any match. A request has a minute to arrive, footage included. A publisher may be silent for an hour, and a client that is neither publishing nor watching for a minute.
 - Deleting a match sends its viewers `ERR missing`, or just disconnects those who are partway through a download. If a crash interrupts it, the next `DELETE` frees the rest of its space.

@@ -13,6 +13,12 @@ A TCP server that paces a late viewer through a match's recorded segments, and c
 
 To limit its memory, set `STET_MEMORY`, as in `STET_MEMORY=1G`. Each MiB allows one connection, and the largest matches need 256 MiB.
 
+With one port, a full house of viewers keeps publishers out. To prevent that, give them their own:
+
+    PUBLISHERS=… tmp/main --listen :9000 --publish 127.0.0.1:9001
+
+The server prints `listening on HOST:PORT` and `publishing on HOST:PORT` as each is ready, in either order. The publishers' port gets an eighth of the connections, rounded up, and takes every request but `WATCH`. The `--listen` port gets the rest, and takes only `MATCHES` and `WATCH`. A request on the wrong port gets `ERR denied`. The server exits with 2 for a malformed address, and with 1 if there's one that it can't listen on.
+
 Anyone who can connect may watch. There's no TLS, so publish over a network that you trust.
 
 ## The protocol
@@ -71,7 +77,7 @@ NOTES.md says how segments are chosen.
 
 It's also proved that an upload passes its check just when its size and SHA-256 match. The next segment of a live match is then saved with the bytes that were sent, provided that it needs only earlier ones. These proofs take the store's word that it keeps what it's given.
 
-It's proved as well that no write is made for a client until the token check has accepted them. Ending or deleting a match does just that, and no write changes another match's status or count. A segment that's sent again is accepted just when its tags are the same.
+It's proved as well that no write is made for a client until the token check has accepted them. With `--publish`, no write is made for a client of the `--listen` port, and no token is checked there. Ending or deleting a match does just that, and no write changes another match's status or count. A segment that's sent again is accepted just when its tags are the same.
 
 **Checked as the server runs.** The search for optional highlights isn't proved. That they fit the time and have their lead-up is checked on every plan, and the proofs above rely on that check. They also rely on a check before each turn, that the match's tags still fit what the viewer has seen.
 
@@ -81,7 +87,7 @@ It's proved as well that no write is made for a client until the token check has
 - Reading a match's tags and footage back for a viewer, including the cache of tags, and that confirmed segments survive a crash.
 - How good the highlights are, and that the time kept for a passage of play is enough.
 - Parsing, the token check itself, `MATCHES`, and that sweeping frees all of a deleted match.
-- That a crowd of viewers leaves enough memory for an upload.
+- That a crowd of viewers leaves publishers their connections, and enough memory for an upload.
 
 The tests include whole simulated matches with several fans. Each fan works out for themselves what the rules allow, and checks the lines that they get and when those come. There are also crashes during an upload and a `DELETE`, and a run of the built server at the largest sizes, under a memory limit.
 

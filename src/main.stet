@@ -1,4 +1,4 @@
-// PUBLISHERS=NAME:TOKEN,… catchup --listen HOST:PORT
+// PUBLISHERS=NAME:TOKEN,… catchup --listen HOST:PORT [--publish HOST:PORT]
 //
 // Paces late viewers through a match's recorded segments until they are live. README.md describes
 // the protocol.
@@ -12,20 +12,39 @@ import server/listener
 import server/saved_state
 import server/saved_state_disk
 import ./state { database }
-import ./talk
+import ./talk { Clients }
 import ./timelines { Timelines }
 
 data Options is cli.Cli {
-  listen: net.Address,  // where publishers and viewers connect
+  listen: net.Address,           // where viewers connect, and publishers if they have no port
+  publish: net.Address? = none,  // where publishers connect, and viewers can't
 }
 
-fn serve(address: net.Address, publishers: config.Tokens) {
+fn serve(options: Options, publishers: config.Tokens) {
+  // If publishers have a port, any other is for viewers alone.
+  claim before serve_port(address, clients, _) {
+    if options.publish is some(own) { identical(address, own) or clients is :viewers }
+  }
+
+  publish = options.publish else return serve_port(options.listen, :everyone, publishers)
+  _ = tasks.all(
+    () => serve_port(publish, :publishers, publishers),
+    () => serve_port(options.listen, :viewers, publishers),
+  )
+}
+
+fn serve_port(address: net.Address, clients: Clients, publishers: config.Tokens) {
+  claim if clients is :viewers { saved_state.Database.change never called }
+
   has_listened = listener.serve(
     address.host,
     address.port,
-    talk.options,
-    port => Console.line("listening on {address.line_with_port(port)}"),
-    connection => talk.handle_connection(edit connection, publishers),
+    talk.options(clients),
+    port => match clients {
+      :publishers => Console.line("publishing on {address.line_with_port(port)}")
+      :everyone | :viewers => Console.line("listening on {address.line_with_port(port)}")
+    },
+    connection => talk.handle_connection(edit connection, clients, publishers),
     talk.send_goodbye,
   )
   if not has_listened { tasks.quit(1) }
@@ -38,6 +57,6 @@ fn main() {
   options = cli.read<Options>("catchup")
   publishers = config.tokens_from_env("PUBLISHERS")
   with saved_state.Store = saved_state_disk.open(database), Timelines = timelines.Cache.new() {
-    database.upkeep().run(() => serve(options.listen, publishers))
+    database.upkeep().run(() => serve(options, publishers))
   }
 }

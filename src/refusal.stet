@@ -1,7 +1,7 @@
 // Why a request was refused. The client gets "ERR" and the case's name.
 pub type Refusal =
   | bad       // The line isn't a request, or an argument is malformed or out of range.
-  | denied    // The token is wrong, or the request needs one.
+  | denied    // The token is wrong, or the request needs one or belongs on the other port.
   | busy      // The server has no room for the client now, or it has tried too many tokens.
   | full      // There's no room for another match.
   | missing   // There's no such match.

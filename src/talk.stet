@@ -14,21 +14,47 @@ import ./watching
 const publisher_idle_timeout = 1h  // A publisher may be silent through half-time.
 const list_part_size = 16 << 10
 
-pub const options: listener.Options = listener.Options {
+// Who a port is for.
+pub type Clients = everyone | viewers | publishers
+
+const common_options: listener.Options = listener.Options {
   request_read_timeout: 60s,
   shutdown_timeout: 4s,
   // a chunk of footage, and a history and plan of the longest match
   memory_per_connection: 512 << 10,
 }
 
+// With two ports, the publishers get an eighth of the connections that one port would have.
+pub fn options(clients: Clients) -> listener.Options {
+  total = common_options.effective_max_connections()
+  reserved = total.ceil_div(8)
+  match clients {
+    :everyone => common_options
+    :viewers => listener.Options { ..common_options, max_connections: total - reserved }
+    :publishers => listener.Options { ..common_options, max_connections: reserved }
+  }
+}
+
 // Any refusal closes the connection, so that what the client sent after it is never run.
-pub fn handle_connection(edit connection: listener.Connection, publishers: config.Tokens) {
+pub fn handle_connection(
+  edit connection: listener.Connection,
+  clients: Clients,
+  publishers: config.Tokens,
+) {
   // Nothing is written for a client until they have sent one of the publishers' tokens.
   claim before saved_state.Database.change {
     auth_throttle.verify_token_text(tokens: publishers) returned :valid(_)
   }
 
-  serve_requests(edit connection, publishers) catch e {
+  // The viewers' port writes nothing. Nor does it check tokens, since wrong ones there would use up
+  // the tries of a publisher at the same address.
+  claim if clients is :viewers {
+    saved_state.Database.change never called and auth_throttle.verify_token_text never called
+  }
+
+  claim if clients is :publishers { watching.run never called }
+
+  serve_requests(edit connection, clients, publishers) catch e {
     match e {
       listener.EndReason(reason) => fail reason
       Refusal(reason) => connection.send("ERR {reason.name}\n")
@@ -40,19 +66,27 @@ pub fn handle_connection(edit connection: listener.Connection, publishers: confi
   }
 }
 
-fn serve_requests(edit connection: listener.Connection, publishers: config.Tokens) {
+fn serve_requests(
+  edit connection: listener.Connection,
+  clients: Clients,
+  publishers: config.Tokens,
+) {
   var is_publisher = false
   loop {
     connection.mark_idle()  // A shutdown doesn't wait for a connection that is between requests.
     match request.parse(connection.read_line(max_line_size)) else fail Refusal.bad {
       :auth(token) => {
+        if clients is :viewers { fail Refusal.denied }
         check_token(connection.socket, token, publishers)
         is_publisher = true
         connection.idle_timeout = publisher_idle_timeout
         connection.send("OK\n")
       }
       :matches => send_matches(edit connection)
-      :watch(name, deadline_ms) => return watching.run(edit connection, name, deadline_ms)
+      :watch(name, deadline_ms) => {
+        if clients is :publishers { fail Refusal.denied }
+        return watching.run(edit connection, name, deadline_ms)
+      }
       :publish(command) => {
         if not is_publisher { fail Refusal.denied }
         publishing.run(edit connection, command)
