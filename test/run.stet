@@ -61,6 +61,7 @@ fn main() {
   publish_to_full_house(port, publishers_port, largest)
   upload_beside_crowd(port, publishers_port, largest, "WATCH densest 60000", "JOIN 60000")
   upload_beside_crowd(port, publishers_port, largest, "WATCH densest 4294967295", "JOIN 4294967295")
+  upload_beside_busy_crowd(port, publishers_port, largest)
 
   stop_server(server)
   server = start_server(port)
@@ -126,6 +127,40 @@ fn upload_beside_crowd(
   for _ in 0..max_connections { crowd.push(connect(port)) }
   upload_and_delete(publishers_port, footage)
   crowd.clear()
+}
+
+// Fans of the densest match confirm every segment, which asks for more planning than a core can do.
+// An upload still has to take about as long as usual, or its match would fall behind.
+fn upload_beside_busy_crowd(port: net.Port, publishers_port: net.Port, footage: [u8]) {
+  usual = time_upload(publishers_port, footage)
+  var crowd = fill_port(port, "WATCH densest 4294967295", "JOIN 4294967295")
+  tasks.cancel_when(
+    () => tasks.each(edit crowd, (_, edit fan) => confirm_until_canceled(edit fan.connection)),
+    () => {
+      _ = tasks.sleep(1s)
+      crowded = time_upload(publishers_port, footage) catch e { panic("the upload failed: {e}") }
+      if crowded > usual * 10 + 1s { panic("an upload of {usual} took {crowded} in a crowd") }
+    },
+  )
+}
+
+fn time_upload(port: net.Port, footage: [u8]) -> Duration {
+  began = Clock.monotonic()
+  upload_and_delete(port, footage)
+  Clock.monotonic() - began
+}
+
+fn confirm_until_canceled(edit fan: Connection) {
+  {
+    loop {
+      if fan.read_line(1 << 20).utf8_lossy().words().list() is ["SEGMENT", index, ..] {
+        _ = fan.read_exact("video".size)
+        fan.send("GOT {index}\n")
+      }
+    }
+  } catch e {
+    if not tasks.is_canceled() { panic("a fan was cut off: {e}") }
+  }
 }
 
 // Clients send `request` until one is turned away. The rest stop reading after `reply`.
