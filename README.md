@@ -17,7 +17,7 @@ With one port, a full house of viewers keeps publishers out. To prevent that, gi
 
     PUBLISHERS=… tmp/main --listen :9000 --publish 127.0.0.1:9001
 
-The server prints `listening on HOST:PORT` and `publishing on HOST:PORT` as each is ready, in either order. The publishers' port gets an eighth of the connections, rounded up, and takes every request but `WATCH`. The `--listen` port gets the rest, and takes only `MATCHES` and `WATCH`. A request on the wrong port gets `ERR denied`. The server exits with 2 for a malformed address, and with 1 if there's one that it can't listen on.
+The server prints `listening on HOST:PORT` and `publishing on HOST:PORT` as each is ready, in either order. The publishers' port gets its own thread and an eighth of the connections, rounded up, and takes every request but `WATCH`. The `--listen` port gets the rest, and takes only `MATCHES` and `WATCH`. A request on the wrong port gets `ERR denied`. The server exits with 2 for a malformed address, and with 1 if there's one that it can't listen on.
 
 Anyone who can connect may watch. There's no TLS, so publish over a network that you trust.
 
@@ -87,7 +87,7 @@ It's proved as well that no write is made for a client until the token check has
 - Reading a match's tags and footage back for a viewer, including the cache of tags, and that confirmed segments survive a crash.
 - How good the highlights are, and that the time kept for a passage of play is enough.
 - Parsing, the token check itself, `MATCHES`, and that sweeping frees all of a deleted match.
-- That a crowd of viewers leaves publishers their connections, and enough memory for an upload.
+- That a crowd of viewers leaves publishers their connections, and enough memory and processor time for an upload.
 
 The tests include whole simulated matches with several fans. Each fan works out for themselves what the rules allow, and checks the lines that they get and when those come. There are also crashes during an upload and a `DELETE`, and a run of the built server at the largest sizes, under a memory limit.
 

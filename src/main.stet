@@ -4,6 +4,7 @@
 // the protocol.
 
 import cli
+import cores
 import net
 import system
 import tasks
@@ -27,27 +28,42 @@ fn serve(options: Options, publishers: config.Tokens) {
   }
 
   publish = options.publish else return serve_port(options.listen, :everyone, publishers)
-  _ = tasks.all(
-    () => serve_port(publish, :publishers, publishers),
-    () => serve_port(options.listen, :viewers, publishers),
-  )
+  if publish.port == options.listen.port { check_apart(publish, options.listen) }
+
+  // Viewers can ask for any amount of planning, so they get a core of their own. Publishers stay on
+  // the first, with the store's upkeep.
+  cores.each(2, core => {
+    if core == 0 {
+      serve_port(publish, :publishers, publishers)
+    } else {
+      serve_port(options.listen, :viewers, publishers)
+    }
+  })
+}
+
+// Fails if these are one address, which listeners on two cores would share without complaint.
+fn check_apart(first: net.Address, second: net.Address) {
+  _ = (net.listen(first.host, first.port), net.listen(second.host, second.port))
 }
 
 fn serve_port(address: net.Address, clients: Clients, publishers: config.Tokens) {
   claim if clients is :viewers { saved_state.Database.change never called }
 
-  has_listened = listener.serve(
-    address.host,
-    address.port,
-    talk.options(clients),
-    port => match clients {
-      :publishers => Console.line("publishing on {address.line_with_port(port)}")
-      :everyone | :viewers => Console.line("listening on {address.line_with_port(port)}")
-    },
-    connection => talk.handle_connection(edit connection, clients, publishers),
-    talk.send_goodbye,
-  )
-  if not has_listened { tasks.quit(1) }
+  // allow(per-core-state): Only one port has viewers.
+  with Timelines = timelines.Cache.new() {
+    has_listened = listener.serve(
+      address.host,
+      address.port,
+      talk.options(clients),
+      port => match clients {
+        :publishers => Console.line("publishing on {address.line_with_port(port)}")
+        :everyone | :viewers => Console.line("listening on {address.line_with_port(port)}")
+      },
+      connection => talk.handle_connection(edit connection, clients, publishers),
+      talk.send_goodbye,
+    )
+    if not has_listened { tasks.quit(1) }
+  }
 }
 
 // The exit code is 2 for a bad setting, 3 if the data is in use, 4 if it's damaged, and 1 for any
@@ -56,7 +72,7 @@ fn main() {
   system.private_file_modes()  // so that this machine's other users can't read what it saves
   options = cli.read<Options>("catchup")
   publishers = config.tokens_from_env("PUBLISHERS")
-  with saved_state.Store = saved_state_disk.open(database), Timelines = timelines.Cache.new() {
+  with saved_state.Store = saved_state_disk.open(database) {
     database.upkeep().run(() => serve(options, publishers))
   }
 }

@@ -260,6 +260,25 @@ test "a fan on one port follows what's published on the other, until a shutdown"
   })
 }
 
+test "fans who begin to watch as their match is deleted get all of its tags or none" {
+  set_time_limit(120s)
+  (heading, video) = delivery(1).cut('\n')
+  lines = "JOIN 0\nSKIPPED 0 0 0 10000\nLIVE 1\n{heading}\n"
+  endings = ["ERR missing\n", lines, "{lines}{video else ""}ERR missing\n"]
+  with_two_ports(() => {
+    open_match(["10000 0 - -", "10000 0 - -"])
+    (_, replies) = simulate(
+      only: [],
+      () => tasks.all(
+        () => send("camera", "DELETE final\n"),
+        () => tasks.map_index(2, i => send("fan-{i}", "WATCH final 0\n")),
+      ),
+    )
+
+    expect replies.all(reply => endings.has(reply))
+  })
+}
+
 test "a malformed address exits with 2, and one that's in use with 1" {
   (addresses, exit_code) = each(
     ("--listen 127.0.0.1:9002 --publish nonsense", 2),

@@ -48,8 +48,14 @@ pub fn State.all_matches(self) -> store.Table<MatchName, Match> { copy @matches 
 
 pub fn State.find(self, name: MatchName) -> Match? { @matches.get(name) }
 
-pub fn State.segments_from(self, id: MatchId, first: Size) -> List<Segment> {
-  @segments.all().under(id).from((id, first)).values()
+// This is none once the match has been deleted, even if a new one has taken its name.
+pub fn State.find_same(self, name: MatchName, id: MatchId) -> Match? {
+  found = try @find(name)
+  if found.id == id { found } else { none }
+}
+
+pub fn State.tags(self, id: MatchId, index: Size) -> Segment {
+  @segments.get((id, index)) else panic("a match has no gaps")
 }
 
 pub fn chunk_count(published: Segment) -> Size { published.size.ceil_div(chunk_size) }

@@ -5,7 +5,7 @@ import bytes
 import lru
 import runtime
 import ./segment { Timeline }
-import ./state { database, MatchId }
+import ./state { database, MatchId, MatchName }
 
 // Room for about 600 matches of two hours. With a memory limit, the cache gets an eighth of that.
 const default_cache_size = 256 << 20
@@ -24,17 +24,20 @@ fn Cache.put(edit self, id: MatchId, take timeline: Frozen<Timeline>, weight: In
   _ = @by_match.put(id, timeline, weight)
 }
 
-// Returns all that has been published of a match that hasn't been deleted. Don't hold it across a
-// wait, or slow viewers would each keep an old version alive.
-pub fn latest(id: MatchId) -> Frozen<Timeline> {
+// Returns all that has been published of a match, or none if it has been deleted. Don't hold it
+// across a wait, or slow viewers would each keep an old version alive.
+pub fn latest(name: MatchName, id: MatchId) -> Frozen<Timeline>? {
   var timeline = Timelines.get(id) else Frozen.of(Timeline.new())
-  added = database.state().segments_from(id, timeline.segments.size)
-  if added.is_empty() { return timeline }
+
+  // Publishers may be on another core, so the count and the tags have to come from one snapshot.
+  saved = database.state()
+  found = try saved.find_same(name, id)
+  if timeline.segments.size == found.segment_count { return timeline }
 
   timeline.edit_value(longer => {
-    for published in added {
+    for index in longer.segments.size..found.segment_count {
       // allow(slow-guard): It checks at most 32 needs, which came from disk.
-      longer.push(published)
+      longer.push(saved.tags(id, index))
     }
   })
 

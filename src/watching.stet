@@ -55,7 +55,7 @@ pub fn run(edit connection: listener.Connection, name: MatchName, deadline_ms: I
     now_ms = viewer.now_ms()
     for update in viewer.player.take_scores(now_ms) { connection.send(notices.for_score(update)) }
 
-    viewer.refresh()  // There's no wait from here until a turn has read the match's timeline.
+    viewer.refresh()
     if viewer.has_turn() and viewer.player.wants_segment(now_ms) {
       viewer.send_turn(edit connection, now_ms)
     } else if viewer.is_finished(now_ms) {
@@ -75,16 +75,14 @@ fn Viewer.is_finished(self, now_ms: Int) -> Bool {
 }
 
 fn Viewer.refresh(edit self) {
-  found = database.state().find(@name) else fail Refusal.missing
-  if found.id != @followed.id { fail Refusal.missing }  // A new match has taken the name.
-  @followed = found
+  @followed = database.state().find_same(@name, @followed.id) else fail Refusal.missing
 }
 
 fn Viewer.send_turn(edit self, edit connection: listener.Connection, now_ms: Int) {
   // A turn goes by this viewer's own match and pace.
-  claim before timelines.latest(id) { id == old @followed.id }
+  claim before timelines.latest(_, id) { id == old @followed.id }
   claim before CatchUp.take_turn(_, given, pace, _) {
-    last timelines.latest returned timeline
+    last timelines.latest returned some(timeline)
       and given.segments == timeline.segments
       and pace == (old @player).pace(now_ms)
   }
@@ -93,7 +91,7 @@ fn Viewer.send_turn(edit self, edit connection: listener.Connection, now_ms: Int
   claim before Player.begin_download(_, index, tags, at_ms) {
     last CatchUp.take_turn returned chosen
       and chosen.play == index
-      and last timelines.latest returned timeline
+      and last timelines.latest returned some(timeline)
       and timeline.segments.get(index) == tags
       and at_ms == now_ms
   }
@@ -114,7 +112,7 @@ fn Viewer.send_turn(edit self, edit connection: listener.Connection, now_ms: Int
 // Takes a turn, and returns its lines and the segment to play. It lets go of the timeline before
 // any of that is sent.
 fn Viewer.decide(edit self, now_ms: Int) -> (Text, (Size, Segment)?) {
-  timeline = timelines.latest(@followed.id)
+  timeline = timelines.latest(@name, @followed.id) else fail Refusal.missing
 
   // allow(slow-guard): It checks the viewer's history once, and a turn goes through that anyway.
   turn = @catch_up.take_turn(timeline, @player.pace(now_ms), is_growing: @followed.status is :live)
