@@ -1,0 +1,151 @@
+// Checks that no crowd on the viewers' port of the built server keeps a publisher from theirs.
+import error
+import net
+import settings
+import tasks
+import server/listener { Connection }
+import ./harness {
+  as_publisher, ask, densest_match_tags, largest_footage, max_connections, max_matches,
+  max_segments, open_most_matches, publish, read_line, start_server, stop_server, token, upload,
+  upload_and_delete,
+}
+
+data Ports { viewers: net.Port, publishers: net.Port }
+
+fn main() {
+  port = settings.port("PORT") else panic("PORT isn't set")
+  next_port = net.Port.of(port.number() + 1) else panic("PORT is the last one")
+  ports = Ports { viewers: port, publishers: next_port }
+  largest = largest_footage()
+
+  with_server(ports, () => publish_to_full_house(ports, largest))
+
+  // A crowd makes each request that it may, on the data that makes it cost the most.
+  with_server(ports, () => as_publisher(ports.publishers, camera => {
+    publish(edit camera, "densest", List.filled_by(max_segments, densest_match_tags), "video")
+  }))
+
+  for deadline_ms in [60_000, 4_294_967_295] {
+    with_server(ports, () => {
+      upload_beside_crowd(ports, largest, "WATCH densest {deadline_ms}", "JOIN {deadline_ms}")
+    })
+  }
+
+  with_server(ports, () => upload_beside_busy_crowd(ports, largest))
+  with_server(ports, () => {
+    as_publisher(ports.publishers, camera => ask(edit camera, "DELETE densest", "OK"))
+    open_most_matches(ports.publishers)
+    upload_beside_crowd(ports, largest, "MATCHES\n".repeat(20) + "MATCHES", "OK {max_matches - 1}")
+  })
+}
+
+// Each crowd gets a new process, so that the last one doesn't still hold places. The data stays.
+fn with_server(ports: Ports, work: fn() fails listener.EndReason | error.Error) {
+  server = start_server(ports.viewers, ports.publishers)
+  work()
+  stop_server(server)
+}
+
+// Fans take every place on their own port. Publishers still get theirs, and no fan is cut off.
+fn publish_to_full_house(ports: Ports, footage: [u8]) {
+  as_publisher(ports.publishers, camera => {
+    ask(edit camera, "OPEN m", "OK 0")
+    upload(edit camera, "m 0 1000 0 - -", "video")
+  })
+
+  var fans = fill_port(ports.viewers, "WATCH m 0", "JOIN 0")
+  for edit fan in fans {
+    if read_line(edit fan.connection) != "LIVE 0" { panic("a fan isn't live") }
+    receive(edit fan.connection, 0, "video")
+  }
+
+  var cameras = List<Client>()
+  for _ in 0..max_connections / 8 {
+    var camera = connect(ports.publishers)
+    ask(edit camera.connection, "AUTH {token}", "OK")
+    cameras.push(camera)
+  }
+
+  ask(edit cameras[0].connection, "OPEN m", "OK 1")
+  upload(edit cameras[0].connection, "m 1 1000 0 - -", footage)
+  for edit fan in fans {
+    if not read_line(edit fan.connection).starts_with("SEGMENT 1 ") { panic("a fan was cut off") }
+  }
+
+  ask(edit cameras[0].connection, "DELETE m", "OK")
+}
+
+// A crowd fills the viewers' port, and more hang around it without a word.
+fn upload_beside_crowd(ports: Ports, footage: [u8], request: Str, reply: Str) {
+  var crowd = fill_port(ports.viewers, request, reply)
+  for _ in 0..max_connections { crowd.push(connect(ports.viewers)) }
+  upload_and_delete(ports.publishers, footage)
+  crowd.clear()
+}
+
+// Fans of the densest match confirm every segment, which asks for more planning than a core can do.
+// An upload still has to take about as long as usual, or its match would fall behind.
+fn upload_beside_busy_crowd(ports: Ports, footage: [u8]) {
+  usual = time_upload(ports.publishers, footage)
+  var crowd = fill_port(ports.viewers, "WATCH densest 4294967295", "JOIN 4294967295")
+  tasks.cancel_when(
+    () => tasks.each(edit crowd, (_, edit fan) => confirm_until_canceled(edit fan.connection)),
+    () => {
+      _ = tasks.sleep(1s)
+      crowded = time_upload(ports.publishers, footage) catch e { panic("the upload failed: {e}") }
+      if crowded > usual * 10 + 1s { panic("an upload of {usual} took {crowded} in a crowd") }
+    },
+  )
+}
+
+fn time_upload(port: net.Port, footage: [u8]) -> Duration {
+  began = Clock.monotonic()
+  upload_and_delete(port, footage)
+  Clock.monotonic() - began
+}
+
+fn confirm_until_canceled(edit fan: Connection) {
+  {
+    loop {
+      if fan.read_line(1 << 20).utf8_lossy().words().list() is ["SEGMENT", index, ..] {
+        _ = fan.read_exact("video".size)
+        fan.send("GOT {index}\n")
+      }
+    }
+  } catch e {
+    if not tasks.is_canceled() { panic("a fan was cut off: {e}") }
+  }
+}
+
+// Clients send `request` until one is turned away. The rest stop reading after `reply`.
+fn fill_port(port: net.Port, request: Str, reply: Str) -> List<Client> {
+  var crowd = List<Client>()
+  loop {
+    var stranger = connect(port)
+    stranger.connection.send("{request}\n")
+    line = read_line(edit stranger.connection)
+    if line == "ERR busy" { break }
+    if line != reply { panic("expected {reply}, but got {line}") }
+    crowd.push(stranger)
+  }
+
+  if crowd.size != max_connections * 7 / 8 { panic("{crowd.size} viewers were let in") }
+  crowd
+}
+
+// The connection is open for as long as its socket is kept.
+data Client { socket: net.Conn, connection: Connection }
+
+fn connect(port: net.Port) -> Client {
+  socket = net.connect("127.0.0.1", port)
+  connection = listener.wrap_outgoing(socket.id(), 60s)
+  Client { socket, connection }
+}
+
+fn receive(edit fan: Connection, index: Int, footage: [u8]) {
+  line = read_line(edit fan)
+  if not line.starts_with("SEGMENT {index} ") { panic("expected segment {index}, but got {line}") }
+  if fan.read_exact(footage.size) != footage { panic("segment {index} isn't what was sent") }
+  fan.send("GOT {index}\n")
+  fan.flush()
+}
