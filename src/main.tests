@@ -326,6 +326,17 @@ test "all of the spare time goes to the backlog once a match has ended" {
   })
 }
 
+test "a viewer's turns go by the same tags when nothing is published between them" {
+  with_server(() => {
+    open_match(List.filled(3, "1000 9 - -"))
+    expect send("camera", "END final\n") == "OK\n"
+    expect fan_sends("WATCH final 2000\n") == "JOIN 2000\nPLAN 0-1\n{delivery(0, 1_000)}"
+    expect fan_sends("GOT 0\n").ends_with(delivery(1, 1_000))
+    expect fan_sends("GOT 1\n") == "LIVE 2\n{delivery(2, 1_000)}"
+    expect fan_sends("GOT 2\n") == "END\n"
+  })
+}
+
 test "a stalled download holds back its score, and the viewer is told the later time" {
   with_server(() => {
     open_match(["10000 0 - 1-0", "10000 9 - -", "10000 0 - -"])

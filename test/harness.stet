@@ -1,5 +1,5 @@
-// What the scripts share, to start the built server and talk to it. A script runs in an empty folder,
-// with the program in PROGRAM and the first of a few free ports in PORT.
+// What the scripts share, to start the built server and talk to it. A script runs in an empty
+// folder, with the program in PROGRAM and the first of a few free ports in PORT.
 import codec
 import exec
 import net
