@@ -48,6 +48,7 @@ fn check_apart(first: net.Address, second: net.Address) {
 
 fn serve_port(address: net.Address, clients: Clients, publishers: config.Tokens) {
   claim if clients is :viewers { saved_state.Database.change never called }
+  claim never uses Timelines except [timelines.latest]
 
   // allow(per-core-state): Only one port has viewers.
   with Timelines = timelines.Cache.new() {

@@ -50,12 +50,22 @@ pub fn State.find(self, name: MatchName) -> Match? { @matches.get(name) }
 
 // This is none once the match has been deleted, even if a new one has taken its name.
 pub fn State.find_same(self, name: MatchName, id: MatchId) -> Match? {
+  claim result == if @matches.row(name)?.id == id { @matches.row(name) } else { none }
+
   found = try @find(name)
   if found.id == id { found } else { none }
 }
 
 pub fn State.tags(self, id: MatchId, index: Size) -> Segment {
+  claim @segments.row((id, index)) == result
+
   @segments.get((id, index)) else panic("a match has no gaps")
+}
+
+// The match's saved tags begin with these.
+pub spec fn State.begins_with(self, found: Match, first_tags: [Segment]) -> Bool {
+  first_tags.size <= found.segment_count
+    and every index, tags in first_tags { @segments.row((found.id, index)) == tags }
 }
 
 pub fn chunk_count(published: Segment) -> Size { published.size.ceil_div(chunk_size) }

@@ -4,8 +4,9 @@
 import bytes
 import lru
 import runtime
-import ./segment { Timeline }
-import ./state { database, MatchId, MatchName }
+import server/saved_state
+import ./segment { Segment, Timeline }
+import ./state { database, MatchId, MatchName, State }
 
 // Room for about 600 matches of two hours. With a memory limit, the cache gets an eighth of that.
 const default_cache_size = 256 << 20
@@ -24,9 +25,38 @@ fn Cache.put(edit self, id: MatchId, take timeline: Frozen<Timeline>, weight: In
   _ = @by_match.put(id, timeline, weight)
 }
 
+// The store's word, for tags that were read from it earlier: it still has them, unless their match
+// has been deleted. state_rules.stet has every write keep them.
+pub spec fn store_keeps(name: MatchName, id: MatchId, earlier: [Segment]) -> Bool {
+  every saved_state.Database<State>.state(_) returned saved {
+    if saved.find_same(name, id) is some(found) { saved.begins_with(found, earlier) }
+  }
+}
+
+// The cache's word: what it has for a match was put there, and so was read from the store earlier.
+pub spec fn cache_keeps(name: MatchName, id: MatchId) -> Bool {
+  every Timelines.get(key) returned answer {
+    if key == id and answer is some(cached) { store_keeps(name, id, cached.segments) }
+  }
+}
+
+// The store has just these tags for the match.
+pub spec fn is_saved(name: MatchName, id: MatchId, tags: [Segment]) -> Bool {
+  last saved_state.Database<State>.state(_) returned saved
+    and saved.find_same(name, id) is some(found)
+    and tags.size == found.segment_count
+    and saved.begins_with(found, tags)
+}
+
 // Returns all that has been published of a match, or none if it has been deleted. Don't hold it
 // across a wait, or slow viewers would each keep an old version alive.
 pub fn latest(name: MatchName, id: MatchId) -> Frozen<Timeline>? {
+  // It returns the saved tags, and caches nothing else.
+  claim if cache_keeps(name, id) and result is some(whole) { is_saved(name, id, whole.segments) }
+  claim before Timelines.put(key, whole, _) {
+    key == id and if cache_keeps(name, id) { is_saved(name, id, whole.segments) }
+  }
+
   var timeline = Timelines.get(id) else Frozen.of(Timeline.new())
 
   // Publishers may be on another core, so the count and the tags have to come from one snapshot.
@@ -34,8 +64,13 @@ pub fn latest(name: MatchName, id: MatchId) -> Frozen<Timeline>? {
   found = try saved.find_same(name, id)
   if timeline.segments.size == found.segment_count { return timeline }
 
+  spec was_saved = saved.begins_with(found, timeline.segments)
   timeline.edit_value(longer => {
     for index in longer.segments.size..found.segment_count {
+      invariant if was_saved {
+        longer.segments.size == index and saved.begins_with(found, longer.segments)
+      }
+
       // allow(slow-guard): It checks at most 32 needs, which came from disk.
       longer.push(saved.tags(id, index))
     }

@@ -2,6 +2,7 @@
 import server/listener
 import server/store
 import ./catch_up { CatchUp }
+import ./lead_up { has_lead_ups }
 import ./notices
 import ./player { Player }
 import ./refusal { Refusal }
@@ -19,9 +20,11 @@ type Viewer {
   began: MonotonicTime,
   catch_up: CatchUp,
   player: Player = Player.new(),
-  give_up_ms: Int = 0,          // when the download in progress has to be confirmed by
+  give_up_ms: Int = 0,  // when the download in progress has to be confirmed by
   partial_line: List<u8> = [],  // what has arrived of the viewer's next line
+  last_tags: ProofOnly<List<Segment>> = proof_only([]),  // what the last turn went by
 }
+  claim has_lead_ups(@last_tags, @catch_up.shown)
 
 // Returns once the viewer has played the match to its end.
 pub fn run(edit connection: listener.Connection, name: MatchName, deadline_ms: Int) {
@@ -30,7 +33,8 @@ pub fn run(edit connection: listener.Connection, name: MatchName, deadline_ms: I
     last Player.take_scores returned due and due.has(update)
   }
 
-  claim never uses CatchUp.take_turn except [Viewer.send_turn]
+  claim never uses CatchUp.take_turn except [Viewer.decide]
+  claim never uses Viewer.decide except [Viewer.send_turn]
 
   // The player is only told times that the clock gave, and downloads that the viewer confirmed.
   claim before Player.take_scores(_, at_ms) { last Viewer.now_ms returned at_ms }
@@ -52,6 +56,9 @@ pub fn run(edit connection: listener.Connection, name: MatchName, deadline_ms: I
   connection.write_timeout = stall_timeout
 
   loop {
+    // Every turn is for the match that they began with, and not a later one of that name.
+    invariant viewer.name == name and viewer.followed.id == followed.id
+
     now_ms = viewer.now_ms()
     for update in viewer.player.take_scores(now_ms) { connection.send(notices.for_score(update)) }
 
@@ -112,10 +119,25 @@ fn Viewer.send_turn(edit self, edit connection: listener.Connection, now_ms: Int
 // Takes a turn, and returns its lines and the segment to play. It lets go of the timeline before
 // any of that is sent.
 fn Viewer.decide(edit self, now_ms: Int) -> (Text, (Size, Segment)?) {
+  // If the store and the cache keep what they're given, a turn's tags begin with the last turn's.
+  // So they fit what the viewer has seen, and take_turn's check of that can't fail.
+  claim before CatchUp.take_turn(viewer, given, _, _) {
+    if timelines.cache_keeps(old @name, old @followed.id)
+        and timelines.store_keeps(old @name, old @followed.id, old @last_tags) {
+      (old @last_tags).is_prefix_of(given.segments) and has_lead_ups(given.segments, viewer.shown)
+    }
+  }
+
+  // This turn's tags are then the saved ones, so the store's word covers them at the next.
+  claim if succeeds and timelines.cache_keeps(old @name, old @followed.id) {
+    timelines.is_saved(old @name, old @followed.id, @last_tags)
+  }
+
   timeline = timelines.latest(@name, @followed.id) else fail Refusal.missing
 
   // allow(slow-guard): It checks the viewer's history once, and a turn goes through that anyway.
   turn = @catch_up.take_turn(timeline, @player.pace(now_ms), is_growing: @followed.status is :live)
+  @last_tags = proof_only(timeline.segments)
   lines = notices.for_turn(@catch_up, timeline, turn)
   index = turn.play else return (lines, none)
   (lines, (index, timeline.segments[index]))
