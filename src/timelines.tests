@@ -1,0 +1,51 @@
+import sha256
+import server/rules
+import server/saved_state_disk
+import server/scenarios
+import ./footage
+import ./samples { clip }
+import ./segment { DurationMs }
+
+with scenarios
+
+type Fixture = final | derby
+type Step = publish(Fixture, DurationMs) | replace(Fixture) | take_turn(Fixture)
+
+fn publish(name: MatchName, duration_ms: DurationMs) -> Segment {
+  video = copy "video".bytes
+  tags = Segment { ..clip(0), duration_ms, size: video.size, sha256: sha256.sha256(video) }
+  upload = footage.verify(tags, video)
+  database.change(rules.no_caller(), (state, _) => state.publish(name, state.open(name), upload))
+  tags
+}
+
+fn open(name: MatchName) -> MatchId {
+  _ = database.change(rules.no_caller(), (state, _) => state.open(name))
+  database.state().find(name)?.id else panic("it has just been opened")
+}
+
+test "a turn gets just its match's tags, though the match leaves the cache between turns" (
+  steps: [Step],
+) {
+  set_time_limit(120s)
+  room_for_one = Cache { by_match: lru.Lru.new(max_entries: 1, max_weight: default_cache_size) }
+  with saved_state.Store = saved_state_disk.open_in(database, "data"), Timelines = room_for_one {
+    var published = Map<MatchId, List<Segment>>()
+    for step in steps + [:take_turn(:final), :take_turn(:derby), :take_turn(:final)] {
+      match step {
+        :publish(fixture, duration_ms) => {
+          published.get_or_insert(open(fixture.name), []).push(publish(fixture.name, duration_ms))
+        }
+        :replace(fixture) => {
+          id = open(fixture.name)
+          database.change(rules.no_caller(), (state, _) => state.delete(fixture.name))
+          expect open(fixture.name) != id and latest(fixture.name, id) is none
+        }
+        :take_turn(fixture) => {
+          id = open(fixture.name)
+          expect latest(fixture.name, id)?.segments == (published.get(id) else [])
+        }
+      }
+    }
+  }
+}
