@@ -19,9 +19,18 @@ pub fn Cache.new() -> Cache {
   Cache { by_match: lru.Lru.new(max_entries: Size.max_items(), max_weight) }
 }
 
-fn Cache.get(edit self, id: MatchId) -> Frozen<Timeline>? { @by_match.get(id) }
+fn Cache.get(edit self, id: MatchId) -> Frozen<Timeline>? {
+  claim result is none or identical(result, lru.value_of(old @by_match, id))
+
+  @by_match.get(id)
+}
 
 fn Cache.put(edit self, id: MatchId, take timeline: Frozen<Timeline>, weight: Int) {
+  claim every entry in @by_match.entries {
+    lru.is_among(entry.key, entry.value, old @by_match.entries)
+      or (entry.key == id and identical(entry.value, old timeline))
+  }
+
   _ = @by_match.put(id, timeline, weight)
 }
 
