@@ -89,7 +89,10 @@ It's proved as well that no write is made for a client until the token check has
 - Parsing, the token check itself, `MATCHES`, and that sweeping frees all of a deleted match.
 - That a crowd of viewers leaves publishers their connections, and enough memory and processor time for an upload.
 
-The tests include whole simulated matches with several fans. Each fan works out for themselves what the rules allow, and checks the lines that they get and when those come. There are also crashes during an upload and a `DELETE`, and a run of the built server at the largest sizes, under a memory limit.
+The tests include whole simulated matches with several fans. Each fan works out for themselves what the rules allow, and checks the lines that they get and when those come. There are also crashes during an upload and a `DELETE`, and a run of the built server at the largest sizes, under a memory limit. One more script is too slow for the gate, so run it by hand, in an empty folder:
+
+    stet build && stet build slow/short_of_memory.stet -o tmp/short_of_memory
+    PROGRAM=…/tmp/main PORT=9000 …/tmp/short_of_memory
 
 ## The code
 - **talk.stet** handles a connection, with **request.stet** to parse it. It hands over to **publishing.stet** or **watching.stet**.

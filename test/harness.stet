@@ -90,3 +90,17 @@ pub fn open_most_matches(port: net.Port) {
     }
   }))
 }
+
+// Confirms each segment of a match whose footage is "video".
+pub fn confirm_until_canceled(edit fan: Connection) {
+  {
+    loop {
+      if fan.read_line(1 << 20).utf8_lossy().words().list() is ["SEGMENT", index, ..] {
+        _ = fan.read_exact("video".size)
+        fan.send("GOT {index}\n")
+      }
+    }
+  } catch e {
+    if not tasks.is_canceled() { panic("a fan was cut off: {e}") }
+  }
+}

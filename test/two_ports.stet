@@ -5,9 +5,9 @@ import settings
 import tasks
 import server/listener { Connection }
 import ./harness {
-  as_publisher, ask, densest_match_tags, largest_footage, max_connections, max_matches,
-  max_segments, open_most_matches, publish, read_line, start_server, stop_server, token, upload,
-  upload_and_delete,
+  as_publisher, ask, confirm_until_canceled, densest_match_tags, largest_footage, max_connections,
+  max_matches, max_segments, open_most_matches, publish, read_line, start_server, stop_server,
+  token, upload, upload_and_delete,
 }
 
 data Ports { viewers: net.Port, publishers: net.Port }
@@ -102,19 +102,6 @@ fn time_upload(port: net.Port, footage: [u8]) -> Duration {
   began = Clock.monotonic()
   upload_and_delete(port, footage)
   Clock.monotonic() - began
-}
-
-fn confirm_until_canceled(edit fan: Connection) {
-  {
-    loop {
-      if fan.read_line(1 << 20).utf8_lossy().words().list() is ["SEGMENT", index, ..] {
-        _ = fan.read_exact("video".size)
-        fan.send("GOT {index}\n")
-      }
-    }
-  } catch e {
-    if not tasks.is_canceled() { panic("a fan was cut off: {e}") }
-  }
 }
 
 // Clients send `request` until one is turned away. The rest stop reading after `reply`.
