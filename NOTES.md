@@ -1,7 +1,7 @@
 # Notes
 
 ## Open questions about the spec
-None.
+- **What gives way when saved matches leave too little memory for both a crowd and an upload?** The cache of tags does, but no fan is cut off or turned away for it. So rule 9 holds only with as much memory as README.md asks for. With more than two of the very largest matches in 256 MiB, a 16 MiB upload that works alone can fail beside a full house, and has to be sent again. The alternative is to let in fewer fans as matches pile up.
 
 ## Rules that must always hold
 1. I see segments in match order, and none twice.
@@ -32,5 +32,6 @@ None.
 - The score of a segment that was skipped is never sent.
 - A viewer who reconnects starts afresh.
 - No fan is cut off to make room for another client. So without a publishers' port, a publisher who connects to a full server gets `ERR busy`.
+- When memory is short, viewers' next segments and scores wait while an upload is being saved.
 - Any publisher may change any match. A request has a minute to arrive, footage included. A publisher may be silent for an hour, and a client that is neither publishing nor watching for a minute.
 - Deleting a match sends its viewers `ERR missing`, or just disconnects those who are partway through a download. If a crash interrupts it, the next `DELETE` frees the rest of its space.

@@ -11,7 +11,7 @@ A TCP server that paces a late viewer through a match's recorded segments, and c
 
     python3 demo.py 9000 change-this-secret-token
 
-To limit its memory, set `STET_MEMORY`, as in `STET_MEMORY=1G`. Each MiB allows one connection, and the largest matches need 256 MiB.
+To limit its memory, set `STET_MEMORY`, as in `STET_MEMORY=1G`. Each MiB allows one connection, and the largest matches need 256 MiB. Every saved match's tags stay in memory, and take up to 6 MiB. With a full house and uploads of 16 MiB, 256 MiB is enough for two of the very largest, and 384 MiB for seven. Beyond that, raise the limit or delete old matches, or large uploads may fail.
 
 With one port, a full house of viewers keeps publishers out. To prevent that, give them their own:
 
@@ -67,6 +67,9 @@ NOTES.md says how segments are chosen.
 - They're told as they join, which is on the newest segment or just after it. By then the list of skipped segments has each one that didn't play, once, and no others.
 - A live viewer whose backlog is at most ten seconds plus the match's longest segment stays live, and gets every segment whose lead-up they have seen.
 
+**Proved from one turn to the next,** taking the word of the store and the cache that they keep what they're given:
+- Each turn goes by just the saved tags of the match that the viewer began with, and those begin with the last turn's. So they still fit what the viewer has seen. That's also checked before each turn, in case the store or the cache breaks its word.
+
 **Proved of timing,** for a player that plays each segment once it's confirmed and the one before has ended:
 - A score isn't released until its segment, and all that was queued ahead of it, has had time to play.
 - The player is ready for another segment just when the last has been confirmed and has begun to play. That no footage is sent sooner is checked for every segment.
@@ -79,12 +82,12 @@ It's also proved that an upload passes its check just when its size and SHA-256 
 
 It's proved as well that no write is made for a client until the token check has accepted them. With `--publish`, no write is made for a client of the `--listen` port, and no token is checked there. Ending or deleting a match does just that, and no write changes another match's status or count. A segment that's sent again is accepted just when its tags are the same.
 
-**Checked as the server runs.** The search for optional highlights isn't proved. That they fit the time and have their lead-up is checked on every plan, and the proofs above rely on that check. They also rely on a check before each turn, that the match's tags still fit what the viewer has seen.
+**Checked as the server runs.** The search for optional highlights isn't proved. That they fit the time and have their lead-up is checked on every plan, and the proofs above rely on that check.
 
 **Only tested:**
 - That each request calls for the right write, and that the lines sent say what was decided, including the choice between `JOIN` and `LATE`.
 - That segments and scores are sent as soon as they're due.
-- Reading a match's tags and footage back for a viewer, including the cache of tags, and that confirmed segments survive a crash.
+- Reading footage back for a viewer, that the store and the cache keep their word, and that confirmed segments survive a crash.
 - How good the highlights are, and that the time kept for a passage of play is enough.
 - Parsing, the token check itself, `MATCHES`, and that sweeping frees all of a deleted match.
 - That a crowd of viewers leaves publishers their connections, and enough memory and processor time for an upload.
@@ -97,6 +100,6 @@ The tests include whole simulated matches with several fans. Each fan works out 
 ## The code
 - **talk.stet** handles a connection, with **request.stet** to parse it. It hands over to **publishing.stet** or **watching.stet**.
 - **state.stet** has the saved tables, **state_rules.stet** has the rules for changing them, and **footage.stet** checks an upload.
-- **timelines.stet** caches each match's tags, so that its viewers share one copy.
+- **timelines.stet** caches each match's tags, so that its viewers share one copy. It gives that memory up to an upload that needs it.
 - **catch_up.stet** decides each turn, from **plan.stet**, **lead_up.stet** and **highlights.stet**. **player.stet** times segments and scores, and **notices.stet** writes the lines. None of these waits or reads a clock.
 - **recording.tests** watches a simulated match, and **audience.tests** judges what it was sent.

@@ -1,5 +1,5 @@
 // Checks that uploads go through when viewers' cached tags would take the last of the memory. It
-// takes over a minute, so the gate leaves it out. README.md says how to run it.
+// takes about a minute, so the gate leaves it out. README.md says how to run it.
 import net
 import settings
 import tasks
@@ -9,7 +9,8 @@ import /test/harness {
   max_segments, publish, start_server, stop_server, upload_and_delete,
 }
 
-const match_count = 7  // The cache has room for two.
+// The cache has room for two, which is also all that README.md promises in this much memory.
+const match_count = 4
 
 fn main() {
   port = settings.port("PORT") else panic("PORT isn't set")

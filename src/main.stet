@@ -48,23 +48,20 @@ fn check_apart(first: net.Address, second: net.Address) {
 
 fn serve_port(address: net.Address, clients: Clients, publishers: config.Tokens) {
   claim if clients is :viewers { saved_state.Database.change never called }
-  claim never uses Timelines except [timelines.latest]
+  claim never uses Timelines.put except [timelines.latest]
 
-  // allow(per-core-state): Only one port has viewers.
-  with Timelines = timelines.Cache.new() {
-    has_listened = listener.serve(
-      address.host,
-      address.port,
-      talk.options(clients),
-      port => match clients {
-        :publishers => Console.line("publishing on {address.line_with_port(port)}")
-        :everyone | :viewers => Console.line("listening on {address.line_with_port(port)}")
-      },
-      connection => talk.handle_connection(edit connection, clients, publishers),
-      talk.send_goodbye,
-    )
-    if not has_listened { tasks.quit(1) }
-  }
+  has_listened = listener.serve(
+    address.host,
+    address.port,
+    talk.options(clients),
+    port => match clients {
+      :publishers => Console.line("publishing on {address.line_with_port(port)}")
+      :everyone | :viewers => Console.line("listening on {address.line_with_port(port)}")
+    },
+    connection => talk.handle_connection(edit connection, clients, publishers),
+    talk.send_goodbye,
+  )
+  if not has_listened { tasks.quit(1) }
 }
 
 // The exit code is 2 for a bad setting, 3 if the data is in use, 4 if it's damaged, and 1 for any
@@ -73,7 +70,7 @@ fn main() {
   system.private_file_modes()  // so that this machine's other users can't read what it saves
   options = cli.read<Options>("catchup")
   publishers = config.tokens_from_env("PUBLISHERS")
-  with saved_state.Store = saved_state_disk.open(database) {
+  with saved_state.Store = saved_state_disk.open(database), Timelines = timelines.Cache.new() {
     database.upkeep().run(() => serve(options, publishers))
   }
 }

@@ -5,6 +5,7 @@ import server/saved_state
 import ./footage
 import ./request { Command }
 import ./state { database, State }
+import ./timelines
 
 pub fn run(edit connection: listener.Connection, command: Command) {
   // A DELETE goes on until a sweep finds nothing left.
@@ -19,7 +20,9 @@ pub fn run(edit connection: listener.Connection, command: Command) {
     }
     :segment(name, index, tags) => {
       upload = footage.verify(tags, connection.read_exact(tags.size))
+      pause = timelines.make_room(tags.size)
       database.change(rules.no_caller(), (state, _) => state.publish(name, index, upload))
+      _ = take pause
       connection.send("OK\n")
     }
     :end(name) => {

@@ -43,6 +43,7 @@ pub fn run(edit connection: listener.Connection, name: MatchName, deadline_ms: I
     last Viewer.now_ms returned at_ms and last request.parse_receipt returned got and got == index
   }
 
+  timelines.wait_for_room()  // before their clock starts, so that it can't make them late
   followed = database.state().find(name) else fail Refusal.missing
   var viewer = Viewer {
     name,
@@ -70,6 +71,8 @@ pub fn run(edit connection: listener.Connection, name: MatchName, deadline_ms: I
     } else {
       viewer.wait(edit connection, now_ms)
     }
+
+    timelines.wait_for_room()
   }
 }
 
