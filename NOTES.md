@@ -32,6 +32,6 @@
 - The score of a segment that was skipped is never sent.
 - A viewer who reconnects starts afresh.
 - No fan is cut off to make room for another client. So without a publishers' port, a publisher who connects to a full server gets `ERR busy`.
-- When memory is short, viewers' next segments and scores wait while an upload is being saved.
+- When memory is short, viewers' next segments and scores wait while an upload is being saved. Segments are sent one ahead, so play only stops if saving outlasts a segment.
 - Any publisher may change any match. A request has a minute to arrive, footage included. A publisher may be silent for an hour, and a client that is neither publishing nor watching for a minute.
 - Deleting a match sends its viewers `ERR missing`, or just disconnects those who are partway through a download. If a crash interrupts it, the next `DELETE` frees the rest of its space.

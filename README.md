@@ -17,7 +17,7 @@ With one port, a full house of viewers keeps publishers out. To prevent that, gi
 
     PUBLISHERS=… tmp/main --listen :9000 --publish 127.0.0.1:9001
 
-The server prints `listening on HOST:PORT` and `publishing on HOST:PORT` as each is ready, in either order. The publishers' port gets its own thread and an eighth of the connections, rounded up, and takes every request but `WATCH`. The `--listen` port gets the rest, and takes only `MATCHES` and `WATCH`. A request on the wrong port gets `ERR denied`. The server exits with 2 for a malformed address, and with 1 if there's one that it can't listen on.
+The server prints `listening on HOST:PORT` and `publishing on HOST:PORT` as each is ready, in either order. The publishers' port gets its own thread and an eighth of the connections, rounded up, and takes every request but `WATCH`. The `--listen` port gets the rest, and takes only `MATCHES` and `WATCH`. A request on the wrong port gets `ERR denied`. Anyone who can reach the publishers' port can take up its connections, so keep it off the public network. The server exits with 2 for a malformed address, and with 1 if there's one that it can't listen on.
 
 Anyone who can connect may watch. There's no TLS, so publish over a network that you trust.
 
