@@ -1,7 +1,7 @@
 # Notes
 
 ## Open questions about the spec
-- **What gives way when saved matches leave too little memory for both a crowd and an upload?** The cache of tags does, but no fan is cut off or turned away for it. So rule 9 holds only with as much memory as README.md asks for. With more than two of the very largest matches in 256 MiB, a 16 MiB upload that works alone can fail beside a full house, and has to be sent again. The alternative is to let in fewer fans as matches pile up.
+None.
 
 ## Rules that must always hold
 1. I see segments in match order, and none twice.
@@ -14,6 +14,9 @@
 8. While my backlog is within the allowance, I stay live and get every segment whose lead-up I've seen.
 9. With a publishers' port, no crowd of viewers can stop a match from being published.
 10. With a publishers' port, nothing sent to the viewers' port changes a match.
+11. After I resume, I'm never sent a segment at or before the last one I watched, and I've seen the lead-up of each that I am sent.
+12. When I resume, I'm told the latest score that I've watched, and never one that I haven't.
+13. A drop that leaves my backlog within the allowance skips nothing that I could play.
 
 ## Other rules that a user would notice
 - A segment is "checked" when its bytes match the publisher's SHA-256 and its tags make sense. The video itself isn't decoded.
@@ -30,8 +33,11 @@
 - Three downloads in a row that take longer than their footage make a slow connection, and plans then allow for its speed.
 - A live viewer's backlog is the footage that they haven't been sent or skipped, up to the start of the newest segment. Their allowance is ten seconds plus the match's longest segment so far, the newest included. With a larger backlog a viewer catches up again, and gets a new `JOIN` or `LATE`, list and `LIVE`. If their deadline has passed, they see only required moments, and the new time is a `JOIN` if there are none.
 - The score of a segment that was skipped is never sent.
-- A viewer who reconnects starts afresh.
+- A viewer who reconnects with `WATCH` starts afresh. With `RESUME`, the server takes their word for what they've watched, and rules 1 to 6 go by that. So a segment that the drop cut short may be sent again, and a required moment that they left out of their list is missed for good.
+- A resumed viewer's backlog begins after the last segment that they listed. If it's within the allowance they're live from there, even if the next one can't be played. Its skip then comes after `LIVE`, like any live viewer's.
+- Only the last listed segment's SHA-256 is compared, so a new match with the same name and the same footage there counts as the same match.
 - No fan is cut off to make room for another client. So without a publishers' port, a publisher who connects to a full server gets `ERR busy`.
+- No fan is turned away because matches pile up. So rule 9 holds only with as much memory as README.md asks for. With less, a large upload can fail beside a full house, and has to be sent again.
 - When memory is short, viewers' next segments and scores wait while an upload is being saved. Segments are sent one ahead, so play only stops if saving outlasts a segment.
 - Any publisher may change any match. A request has a minute to arrive, footage included. A publisher may be silent for an hour, and a client that is neither publishing nor watching for a minute.
 - Deleting a match sends its viewers `ERR missing`, or just disconnects those who are partway through a download. If a crash interrupts it, the next `DELETE` frees the rest of its space.
