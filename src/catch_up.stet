@@ -39,6 +39,51 @@ pub fn CatchUp.new(deadline_ms: Int) -> CatchUp {
   CatchUp { deadline_ms }
 }
 
+// Takes up a viewer who has `watched` these segments on earlier connections. One who is close
+// enough is live at once, and there's a turn that tells them so. Any other has to catch up.
+pub fn CatchUp.resume(deadline_ms: Int, timeline: Timeline, watched: [Bool]) -> (CatchUp, Turn?) {
+  proved require watched.size <= timeline.segments.size
+  spec segments = timeline.segments
+  spec viewer = result.0
+
+  // They carry on from just what they have watched, so nothing more is skipped here.
+  claim viewer.shown == watched and viewer.deadline_ms == deadline_ms
+  claim viewer.told_selection.is_empty()
+
+  // They're live just when a live viewer with that backlog would stay so.
+  spec backlog_ms = length_ms(segments[watched.size..max(watched.size, segments.size - 1)])
+  claim viewer.is_live == (backlog_ms <= 10_000 + longest_ms(segments))
+  claim viewer.is_live == (result.1 is not none)
+
+  // Either way, their list begins at the first segment.
+  claim if result.1 is some(turn) {
+    turn.join_ms == deadline_ms
+      and turn.plan is none
+      and turn.live_from == watched.size
+      and turn.play is none
+      and viewer.told_join_ms == deadline_ms
+      and viewer.listed_count == watched.size
+      and runs.are_apart(turn.skipped)
+      and (every run in turn.skipped { run.first <= run.last < watched.size })
+      and every index in 0..watched.size { runs.covers(turn.skipped, index) == not watched[index] }
+  } else {
+    viewer.told_join_ms is none and viewer.listed_count == 0
+  }
+
+  behind = CatchUp { shown: copy watched, deadline_ms }
+  if is_far_behind(timeline, watched.size) { return (behind, none) }
+
+  (
+    CatchUp { ..behind, is_live: true, told_join_ms: deadline_ms, listed_count: watched.size },
+    Turn { join_ms: deadline_ms, skipped: runs.find(watched, 0, false), live_from: watched.size },
+  )
+}
+
+// Whether the backlog from `first` on is more than a live viewer is allowed.
+fn is_far_behind(timeline: Timeline, first: Size) -> Bool {
+  timeline.backlog_ms(first) > live_slack_ms + timeline.longest_segment_ms
+}
+
 // Whether there's anything to decide. A live viewer has to wait for the next segment.
 pub fn CatchUp.has_turn(self, segment_count: Size) -> Bool {
   claim result == not (@is_live and @shown.size >= segment_count)
@@ -178,8 +223,7 @@ pub fn CatchUp.take_turn(edit self, timeline: Timeline, pace: Pace, is_growing: 
     runs.covers(result.skipped, index) == not @shown[index]
   }
 
-  allowance_ms = live_slack_ms + timeline.longest_segment_ms
-  if @is_live and timeline.backlog_ms(@shown.size) > allowance_ms {
+  if @is_live and is_far_behind(timeline, @shown.size) {
     @is_live = false
     @deadline_ms = max(@deadline_ms, pace.start_ms)
     @told_join_ms = none

@@ -1,4 +1,4 @@
-import ./samples { clip, draw, goal, timeline_of }
+import ./samples { clip, draw, goal, selection_of, timeline_of }
 import ./segment { DurationMs, Segment }
 
 // A viewer, along with the match that they're watching.
@@ -126,6 +126,34 @@ test "a live viewer who is further behind sees the required moments, and joins a
 test "a viewer who joined early and fell behind still has the time that they asked for" {
   var viewer = fallen_behind([clip(8), goal(), clip(0), clip(1)], 600_000)
   expect viewer.turn_at(40_000) == Turn { join_ms: 600_000, plan: [run(1, 2)], play: 1 }
+}
+
+// A viewer who resumes with the history that's drawn, and the turn that makes them live at once.
+fn resuming(segments: [Segment], drawing: Str, deadline_ms: Int) -> (Viewer, Turn?) {
+  timeline = timeline_of(segments)
+  (catch_up, turn) = CatchUp.resume(deadline_ms, timeline, selection_of(drawing))
+  (Viewer { catch_up, timeline }, turn)
+}
+
+test "a viewer who resumes within the allowance is live at once, whatever their deadline" {
+  deadline_ms = each(0, 600_000)
+  (resumed, turn) = resuming([clip(0), clip(0), goal([0]), clip(0), clip(0)], ".x", deadline_ms)
+  expect turn == Turn { join_ms: deadline_ms, skipped: [run(0, 0)], live_from: 2 }
+
+  var viewer = resumed
+  expect viewer.turn_at(0) == Turn { skipped: [run(2, 2)], play: 3 }
+  expect viewer.turn_at(10_000) == Turn { play: 4 }
+}
+
+test "a viewer who resumes a millisecond further behind catches up, with what they saw as lead-up" {
+  blink = Segment { ..clip(0), duration_ms: 1 }
+  (resumed, turn) = resuming([clip(0), clip(0), blink, goal([1]), clip(0), clip(0)], ".x", 0)
+  expect turn is none
+
+  var viewer = resumed
+  expect viewer.turn_at(0) == Turn { join_ms: 10_000, plan: [run(3, 3)], play: 3 }
+  expect viewer.turn_at(10_000)
+    == Turn { skipped: [run(0, 0), run(2, 2), run(4, 4)], live_from: 5, play: 5 }
 }
 
 type StretchSize = Int where 1 <= it <= 30

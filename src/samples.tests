@@ -36,6 +36,8 @@ pub fn draw(selection: [Bool]) -> Text {
   selection.map(is_in => if is_in { "x" } else { "." }).join("")
 }
 
+pub fn selection_of(drawing: Str) -> List<Bool> { drawing.bytes.map(mark => mark == 'x') }
+
 pub type Seconds = Int where 1 <= it <= 12
 pub type Distance = Int where 1 <= it <= 6
 
