@@ -3,12 +3,12 @@ import net
 import tasks
 import server/listener
 import server/scenarios {
-  checkpoint, connect_to, power_loss, run_command, send_sigterm, set_disk_fault, start, wait,
+  checkpoint, connect_to, kill, power_loss, run_command, send_sigterm, set_disk_fault, start, wait,
   write_bytes,
 }
 import ./audience { Publication }
 import ./recording
-import ./samples { checksum, clip, delivery, goal, tags_of, upload }
+import ./samples { checksum, clip, delivery, footage_of, goal, tags_of, upload }
 import ./segment { Segment }
 
 with scenarios
@@ -202,6 +202,8 @@ test "each port refuses the other's requests, and both list the matches" {
     ("editor", "WATCH final 0\n"),
     ("editor", "END final\n"),
     ("camera", "WATCH final 0\n"),
+    ("editor", resume(0, "0", 0)),
+    ("camera", resume(0, "2", 2).replace("final", "derby")),
   )
   with_two_ports(() => {
     open_match(["10000 0 - -"])
@@ -215,7 +217,7 @@ test "each port refuses the other's requests, and both list the matches" {
   })
 }
 
-type Attempt = auth | open | segment | end | delete | matches | watch | got
+type Attempt = auth | open | segment | end | delete | matches | watch | resume | got
 
 fn Attempt.text(self) -> Text {
   match self {
@@ -226,6 +228,7 @@ fn Attempt.text(self) -> Text {
     :delete => "DELETE final\n"
     :matches => "MATCHES\n"
     :watch => "WATCH final 0\n"
+    :resume => resume(0, "0", 0)
     :got => "GOT 0\n"
   }
 }
@@ -472,6 +475,152 @@ test "a viewer who is held up in a deleted match gets nothing of the one that ta
     } else {
       expect reply.bytes().size < whole.size and whole.bytes.starts_with(reply.bytes())
     }
+  })
+}
+
+// ## Resuming
+
+// The request of a fan who sends the checksum of the segment `last`.
+fn resume(deadline_ms: Int, watched: Str, last: Int) -> Text {
+  "RESUME final {deadline_ms} {watched} {checksum(footage_of(last))}\n"
+}
+
+fn thirty_seconds_tags(index: Int) -> Str {
+  match index {
+    3 => "1000 0 2 1-0"
+    12 => "1000 0 8 2-0"
+    15 => "1000 0 6 2-1"
+    6 | 20 => "1000 5 - -"
+    else => "1000 0 - -"
+  }
+}
+
+// Runs a scenario on a match of thirty seconds, whose allowance is eleven.
+fn with_thirty_seconds(has_ended: Bool = true, scenario: fn()) {
+  with_server(() => {
+    open_match(List.filled_by(30, thirty_seconds_tags))
+    if has_ended { expect send("camera", "END final\n") == "OK\n" }
+    scenario()
+  })
+}
+
+// Sends a request, confirms each segment at once, and returns all that comes until the END. A
+// segment stands as its index. Each of this match's scores has to wait for a second of play.
+fn follow(request: Str) -> Text {
+  socket = net.connect("127.0.0.1", scenarios.port)
+  var fan = listener.wrap_outgoing(socket.id(), 1m)
+  var lines = List<Text>(), confirmed = Map<Text, MonotonicTime>()
+  fan.send(request)
+  while lines.last() != "END" {
+    line = fan.read_line(1_024).utf8_lossy()
+    words = line.words().list()
+    if words is ["SEGMENT", index, ..] {
+      expect "{line}\n{fan.read_line(100).utf8_lossy()}\n"
+        == delivery(index.to_int() else panic("it's an index"), 1_000)
+      fan.send("GOT {index}\n")
+      confirmed[index] = Clock.monotonic()
+      lines.push(index)
+    } else {
+      if words is ["SCORE", index, _] and not lines.is_empty() {
+        expect confirmed.get(index) is some(got) and Clock.monotonic() - got >= 1s
+      }
+
+      lines.push(line)
+    }
+  }
+
+  lines.join("; ")
+}
+
+const early_skips = "SKIPPED 0 1 0 2000; SKIPPED 4 7 4000 8000; SKIPPED 9 11 9000 12000"
+
+test "a fan who resumes gets their score again, and catches up from where they were" {
+  (watched, is_restarted) = each(("2-3,8", false), ("2,3,8", false), ("2-3,8", true))
+  with_thirty_seconds(scenario: () => {
+    if is_restarted {
+      kill()
+      start([])
+    }
+
+    expect follow(resume(1_500, watched, 8))
+      == "SCORE 3 1-0; JOIN 1500; PLAN 12; 12; {early_skips}; SKIPPED 13 28 13000 29000; "
+        + "MISSED 15; LIVE 29; 29; SCORE 12 2-0; END"
+  })
+}
+
+test "a fan who resumes is told the later time, or gets the highlights that are still to come" {
+  with_thirty_seconds(scenario: () => {
+    expect follow(resume(0, "2-3,8", 8)).starts_with("SCORE 3 1-0; LATE 1000; PLAN 12; 12; ")
+    expect follow(resume(9_000, "2-3,8", 8))
+      == "SCORE 3 1-0; JOIN 9000; PLAN 12,20; 12; 20; SCORE 12 2-0; {early_skips}; "
+        + "SKIPPED 13 19 13000 20000; MISSED 15; SKIPPED 21 28 21000 29000; LIVE 29; 29; END"
+
+    before_the_goal = follow(resume(0, "2", 2))
+    expect before_the_goal.starts_with("LATE 5000; PLAN 3,6,8,12,15; 3; ")
+    expect before_the_goal.count("SCORE 3 1-0") == 1
+  })
+}
+
+test "a fan who resumes with a backlog of just the allowance is live at once" {
+  deadline_ms = each(0, 600_000)
+  rest = List.filled_by(12, i => "{18 + i}").join("; ")
+  with_thirty_seconds(scenario: () => {
+    expect follow(resume(deadline_ms, "2-3,8,12,17", 17))
+      == "SCORE 12 2-0; JOIN {deadline_ms}; {early_skips}; SKIPPED 13 16 13000 17000; MISSED 15; "
+        + "LIVE 18; {rest}; END"
+  })
+}
+
+test "a fan who resumes with any more backlog catches up" {
+  with_thirty_seconds(scenario: () => {
+    expect follow(resume(0, "2-3,8,12,16", 16))
+      == "SCORE 12 2-0; JOIN 0; {early_skips}; SKIPPED 13 15 13000 16000; MISSED 15; "
+        + "SKIPPED 17 28 17000 29000; LIVE 29; 29; END"
+  })
+}
+
+test "a fan who resumes after the last segment gets the end" {
+  with_thirty_seconds(scenario: () => {
+    expect follow(resume(0, "0-29", 29)) == "SCORE 15 2-1; JOIN 0; LIVE 30; END"
+  })
+}
+
+test "a fan who resumes after the newest segment waits for the next" {
+  with_thirty_seconds(has_ended: false, () => {
+    expect fan_sends(resume(0, "0-29", 29)) == "SCORE 15 2-1\nJOIN 0\nLIVE 30\n"
+    expect send("fan", "") == ""
+    expect send("camera", upload(30, "1000 0 - -")) == "OK\n"
+    expect fan_sends("") == delivery(30, 1_000)
+  })
+}
+
+test "a RESUME that's refused gets the first reason that applies, and nothing else" {
+  refusals = ["-", "8,2", "3-2", "2-3,3", "2,"].map(list => (resume(0, list, 2), "bad")) + [
+    (resume(0, "8,2", 2).replace("final", "derby"), "bad"),
+    (resume(0, "2", 2).replace("final", "derby"), "missing"),
+    (resume(0, "2-3,30", 29), "conflict"),
+    (resume(0, "3", 2), "conflict"),
+    (resume(0, "2-3,15", 15), "needs"),
+  ]
+  with_thirty_seconds(scenario: () => {
+    for i, (request, reason) in refusals {
+      reply = write_bytes("fan-{i}", request, 1s)
+      expect reply.bytes() == "ERR {reason}\n" and reply.is_closed()
+    }
+  })
+}
+
+test "a fan can't resume in another match that has taken the name" {
+  with_thirty_seconds(scenario: () => {
+    expect fan_sends(resume(1_500, "2-3,8", 8)).starts_with("SCORE 3 1-0\n")
+    expect send("camera", "DELETE final\nOPEN final\n") == "OK\nOK 0\n"
+    for index in 0..30 {
+      video = "<replay {index}>"
+      details = "{thirty_seconds_tags(index)} {video.size} {checksum(video)}"
+      expect send("camera", "SEGMENT final {index} {details}\n{video}") == "OK\n"
+    }
+
+    expect send("rival", resume(1_500, "2-3,8", 8)) == "ERR conflict\n"
   })
 }
 

@@ -27,7 +27,8 @@ fn format_run(run: Run) -> Text {
   if run.first == run.last { "{run.first}" } else { "{run.first}-{run.last}" }
 }
 
-// A required moment is only among them if its lead-up was skipped before it was published.
+// A required moment is only among them if its lead-up was skipped before it was published, or if a
+// viewer who resumed left it or its lead-up out of their history.
 fn for_skipped(timeline: Timeline, run: Run) -> Text {
   from_ms = timeline.start_ms(run.first)
   var lines = "SKIPPED {run.first} {run.last} {from_ms} {timeline.start_ms(run.last + 1)}\n"

@@ -7,7 +7,7 @@ pub type Refusal =
   | missing   // There's no such match.
   | ended     // The match has ended.
   | checksum  // The footage doesn't have the SHA-256 that was given for it.
-  | needs     // The segment needs itself, or a later one.
+  | needs     // The segment needs itself or a later one, or a watched one needs one that wasn't.
   | gap       // The segment before this one hasn't been published.
-  | conflict  // A different segment has been published with this index.
+  | conflict  // A different segment has been published with this index, or none for a RESUME.
   | stalled   // The viewer took too long to confirm a segment.

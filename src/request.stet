@@ -1,5 +1,6 @@
 // The lines that a client may send.
 import codec
+import ./history { History }
 import ./segment { DurationMs, FootageSize, Importance, Index, Needs, Score, Segment }
 import ./state { MatchName }
 
@@ -8,7 +9,7 @@ pub const max_line_size = 1_024
 pub type Request =
   | auth(token: Text)
   | matches
-  | watch(name: MatchName, deadline_ms: u32)
+  | watch(name: MatchName, deadline_ms: u32, history: History?)  // RESUME has a history.
   | publish(Command)
 
 // What only a publisher may ask for. The footage follows a `segment` line.
@@ -22,8 +23,11 @@ pub fn parse(line: [u8]) -> Request? {
   match (try line.utf8()).words().list() {
     ["AUTH", token] => :auth(token)
     ["MATCHES"] => :matches
-    ["WATCH", name, deadline_ms] =>
-      :watch(try MatchName.of(name), try u32.of(try deadline_ms.parse_digits(10)))
+    ["WATCH", name, within] => :watch(try MatchName.of(name), try parse_deadline(within), none)
+    ["RESUME", name, within, watched, sha256] => {
+      told = History { watched: try parse_watched(watched), sha256: try parse_sha256(sha256) }
+      :watch(try MatchName.of(name), try parse_deadline(within), told)
+    }
     ["END", name] => :publish(:end(try MatchName.of(name)))
     ["DELETE", name] => :publish(:delete(try MatchName.of(name)))
     ["OPEN", name] => :publish(:open(try MatchName.of(name)))
@@ -43,13 +47,30 @@ pub fn parse(line: [u8]) -> Request? {
   }
 }
 
-// Reads the only line that a viewer may send after WATCH.
+// Reads the only line that a viewer may send after WATCH or RESUME.
 pub fn parse_receipt(line: [u8]) -> Index? {
   ["GOT", index] = (try line.utf8()).words().list() else return none
   parse_index(index)
 }
 
 fn parse_index(text: Str) -> Index? { Index.of(try text.parse_digits(10)) }
+
+fn parse_deadline(text: Str) -> u32? { u32.of(try text.parse_digits(10)) }
+
+// Reads a list such as "2-3,8", and returns whether it has each segment up to its last.
+fn parse_watched(text: Str) -> List<Bool>? {
+  var watched = List<Bool>()
+  for part in text.split(',') {
+    (from, to) = part.cut('-')
+    first = try parse_index(from)
+    last = try parse_index(to else from)
+    if first < watched.size or last < first { return none }
+    watched.grow_to(first, false)
+    watched.grow_to(last + 1, true)
+  }
+
+  watched
+}
 
 // Reads a list such as "3,7", or "-" for an empty one.
 fn parse_needs(text: Str) -> Needs? {

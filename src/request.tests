@@ -1,3 +1,5 @@
+import ./samples
+
 expect parse("OPEN cup-final") == :publish(:open("cup-final"))
 expect parse(each("", "OPEN", "OPEN a b", "OPEN Final", "OPEN ../a", "open a")) is none
 
@@ -42,7 +44,20 @@ test "a field may reach its limit, but not pass it or be malformed" {
 
 expect parse("SEGMENT final 0 1 0 - - 1 {each("abcd", "zz".repeat(32), "ab".repeat(33))}") is none
 
-expect parse("WATCH final 600000") == :watch("final", 600_000)
+expect parse("WATCH final 600000") == :watch("final", 600_000, none)
 expect parse(each("WATCH final", "WATCH final -1", "WATCH final 4294967296", "GOT 1")) is none
 expect parse_receipt("GOT 12") == 12
 expect parse_receipt(each("GOT", "GOT x", "GOT 1 2", "MATCHES")) is none
+
+fn parse_resume(fields: Str) -> Request? { parse("RESUME final {fields} {"ab".repeat(32)}") }
+
+test "a history's parts may touch" {
+  told = History { watched: samples.selection_of("..xx....x"), sha256: [0xab; 32] }
+  expect parse_resume("1500 {each("2-3,8", "2,3,8", "2-2,3,8-8")}") == :watch("final", 1_500, told)
+}
+
+expect parse_resume("4294967295 0-49999") is not none
+expect parse_resume(each("0", "0 2 3", "-1 2", "4294967296 2")) is none
+expect parse_resume("0 {each("-", "8,2", "3-2", "2-3,3", "2,2", "2,", ",2", "2-", "-2")}") is none
+expect parse_resume("0 {each("1-2-3", "+2", "50000", "0-50000", "99999999999999999999")}") is none
+expect parse("RESUME final 0 2 {each("abcd", "zz".repeat(32))}") is none

@@ -83,9 +83,9 @@ fn serve_requests(
         connection.send("OK\n")
       }
       :matches => send_matches(edit connection)
-      :watch(name, deadline_ms) => {
+      :watch(name, deadline_ms, history) => {
         if clients is :publishers { fail Refusal.denied }
-        return watching.run(edit connection, name, deadline_ms)
+        return watching.run(edit connection, name, deadline_ms, history)
       }
       :publish(command) => {
         if not is_publisher { fail Refusal.denied }

@@ -2,9 +2,10 @@
 import server/listener
 import server/store
 import ./catch_up { CatchUp }
+import ./history { History }
 import ./lead_up { has_lead_ups }
 import ./notices
-import ./player { Player }
+import ./player { Player, ScoreUpdate }
 import ./refusal { Refusal }
 import ./request { max_line_size }
 import ./segment { Segment }
@@ -27,10 +28,16 @@ type Viewer {
   claim has_lead_ups(@last_tags, @catch_up.shown)
 
 // Returns once the viewer has played the match to its end.
-pub fn run(edit connection: listener.Connection, name: MatchName, deadline_ms: Int) {
+pub fn run(
+  edit connection: listener.Connection,
+  name: MatchName,
+  deadline_ms: Int,
+  history: History?,
+) {
   // Every score and every turn comes by way of the code whose claims cover it.
   claim before notices.for_score(update) {
-    last Player.take_scores returned due and due.has(update)
+    (last Player.take_scores returned due and due.has(update))
+      or last History.latest_score returned some(update)
   }
 
   claim never uses CatchUp.take_turn except [Viewer.decide]
@@ -55,6 +62,7 @@ pub fn run(edit connection: listener.Connection, name: MatchName, deadline_ms: I
   // A viewer is silent at half-time. TCP keepalive drops a dead one.
   connection.idle_timeout = forever
   connection.write_timeout = stall_timeout
+  if history is some(told) { viewer.resume(edit connection, told) }
 
   loop {
     // Every turn is for the match that they began with, and not a later one of that name.
@@ -86,6 +94,28 @@ fn Viewer.is_finished(self, now_ms: Int) -> Bool {
 
 fn Viewer.refresh(edit self) {
   @followed = database.state().find_same(@name, @followed.id) else fail Refusal.missing
+}
+
+// Carries on from what a new viewer watched on earlier connections, unless that's refused.
+fn Viewer.resume(edit self, edit connection: listener.Connection, told: History) {
+  (score, joining) = @take_up(told)
+  if score is some(update) { connection.send(notices.for_score(update)) }
+  @began = Clock.monotonic()  // so that checking a long history can't make them late
+
+  connection.send(joining else return)
+  timelines.wait_for_room()
+}
+
+// Returns the viewer's latest score, and their lines if they're live at once. Like `decide`, it
+// lets go of the timeline before anything is sent.
+fn Viewer.take_up(edit self, told: History) -> (ScoreUpdate?, Text?) {
+  timeline = timelines.latest(@name, @followed.id) else fail Refusal.missing
+  told.check(timeline)
+
+  (resumed, joining) = CatchUp.resume(@catch_up.deadline_ms, timeline, told.watched)
+  @catch_up = resumed
+  @last_tags = proof_only(timeline.segments)
+  (told.latest_score(timeline), joining.map(turn => notices.for_turn(@catch_up, timeline, turn)))
 }
 
 fn Viewer.send_turn(edit self, edit connection: listener.Connection, now_ms: Int) {
