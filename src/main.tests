@@ -610,6 +610,36 @@ test "a RESUME that's refused gets the first reason that applies, and nothing el
   })
 }
 
+// Fills out a line with spaces, to this size without its ending.
+fn padded(line: Str, size: Int) -> Text { "{line.trim().pad_end(size)}{each("\n", "\r\n")}" }
+
+test "a RESUME may take 256 KiB, on either port, and any other line still 1 KiB" {
+  (connection, line, limit, reply) = each(
+    ("fan", resume(0, "0", 0), 256 << 10, "JOIN 0\nLIVE 1\n"),
+    ("editor", resume(0, "0", 0), 256 << 10, "ERR denied\n"),
+    ("fan", "MATCHES", 1_024, "OK 1\nfinal live 1 10000\n"),
+    ("fan", "WATCH final 0", 1_024, "JOIN 0\nLIVE 0\n{delivery(0)}"),
+  )
+  is_over = each(false, true)
+  with_two_ports(() => {
+    open_match(["10000 0 - -"])
+    expect send(connection, padded(line, if is_over { limit + 1 } else { limit }))
+      == if is_over { "ERR bad\n" } else { reply }
+  })
+}
+
+test "only a RESUME is waited for beyond 1 KiB, and the lines after it keep their limit" {
+  (first, second) = resume(0, "0", 0).cut(' ')
+  with_server(() => {
+    open_match(["10000 0 - -", "10000 0 - -"])
+    expect send("stranger", each("WATCH final 0", "RESUMED", "").pad_end(2_000)) == "ERR bad\n"
+
+    expect send("fan", first.pad_end(2_000)) == ""
+    expect fan_sends(second else "") == "JOIN 0\nLIVE 1\n{delivery(1)}"
+    expect fan_sends("{"GOT 1".pad_end(2_000)}\n") == "ERR bad\n"
+  })
+}
+
 test "a fan can't resume in another match that has taken the name" {
   with_thirty_seconds(scenario: () => {
     expect fan_sends(resume(1_500, "2-3,8", 8)).starts_with("SCORE 3 1-0\n")

@@ -5,6 +5,7 @@ import ./segment { DurationMs, FootageSize, Importance, Index, Needs, Score, Seg
 import ./state { MatchName }
 
 pub const max_line_size = 1_024
+pub const max_resume_size = 256 << 10
 
 pub type Request =
   | auth(token: Text)
@@ -18,6 +19,9 @@ pub type Command =
   | segment(MatchName, Index, Segment)
   | end(MatchName)
   | delete(MatchName)
+
+// Whether a line that begins like this may go on past `max_line_size`.
+pub fn is_resume(start: [u8]) -> Bool { start.words().first() == "RESUME" }
 
 pub fn parse(line: [u8]) -> Request? {
   match (try line.utf8()).words().list() {

@@ -7,7 +7,7 @@ import server/listener
 import server/saved_state
 import ./publishing
 import ./refusal { Refusal }
-import ./request { max_line_size }
+import ./request { max_line_size, max_resume_size, Request }
 import ./state { database }
 import ./watching
 
@@ -74,7 +74,7 @@ fn serve_requests(
   var is_publisher = false
   loop {
     connection.mark_idle()  // A shutdown doesn't wait for a connection that is between requests.
-    match request.parse(connection.read_line(max_line_size)) else fail Refusal.bad {
+    match read_request(edit connection) {
       :auth(token) => {
         if clients is :viewers { fail Refusal.denied }
         check_token(connection.socket, token, publishers)
@@ -94,6 +94,16 @@ fn serve_requests(
       }
     }
   }
+}
+
+// Any other line is refused as soon as it passes the usual limit.
+fn read_request(edit connection: listener.Connection) -> Request {
+  line = connection.read_line(max_line_size) catch :too_long {
+    if not request.is_resume(connection.buffered()[..max_line_size]) { fail Refusal.bad }
+    connection.read_line(max_resume_size)
+  }
+
+  request.parse(line) else fail Refusal.bad
 }
 
 fn check_token(socket: net.Conn, token: Str, publishers: config.Tokens) {

@@ -24,6 +24,14 @@ pub fn densest_match_tags(index: Int) -> Text {
   "100 1 {if needs.is_empty() { "-" } else { needs.join(",") }} -"
 }
 
+// The history that makes the longest list of skips.
+pub fn every_other_segment() -> Text { List.filled_by(max_segments / 2, i => "{2 * i}").join(",") }
+
+// Resumes a match whose footage is "video".
+pub fn resume_request(name: Str, watched: Str) -> Text {
+  "RESUME {name} 0 {watched} {codec.hex(sha256.sha256("video"))}"
+}
+
 pub fn start_server(port: net.Port, publishers_port: net.Port? = none) -> exec.Child {
   program = Env.get("PROGRAM") else panic("PROGRAM isn't set")
   var arguments: List<Text> = ["--listen", "127.0.0.1:{port}"]
@@ -50,6 +58,10 @@ pub fn read_line(edit connection: Connection) -> Text { connection.read_line(1_0
 
 pub fn ask(edit connection: Connection, request: Str, expected: Str) {
   connection.send("{request}\n")
+  expect_line(edit connection, expected)
+}
+
+pub fn expect_line(edit connection: Connection, expected: Str) {
   reply = read_line(edit connection)
   if reply != expected { panic("expected {expected}, but got {reply}") }
 }
@@ -103,4 +115,12 @@ pub fn confirm_until_canceled(edit fan: Connection) {
   } catch e {
     if not tasks.is_canceled() { panic("a fan was cut off: {e}") }
   }
+}
+
+pub fn receive(edit fan: Connection, index: Int, footage: [u8]) {
+  line = read_line(edit fan)
+  if not line.starts_with("SEGMENT {index} ") { panic("expected segment {index}, but got {line}") }
+  if fan.read_exact(footage.size) != footage { panic("segment {index} isn't what was sent") }
+  fan.send("GOT {index}\n")
+  fan.flush()
 }

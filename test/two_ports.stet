@@ -6,8 +6,8 @@ import tasks
 import server/listener { Connection }
 import ./harness {
   as_publisher, ask, confirm_until_canceled, densest_match_tags, largest_footage, max_connections,
-  max_matches, max_segments, open_most_matches, publish, read_line, start_server, stop_server,
-  token, upload, upload_and_delete,
+  max_matches, max_segments, open_most_matches, publish, read_line, receive, start_server,
+  stop_server, token, upload, upload_and_delete,
 }
 
 data Ports { viewers: net.Port, publishers: net.Port }
@@ -127,12 +127,4 @@ fn connect(port: net.Port) -> Client {
   socket = net.connect("127.0.0.1", port)
   connection = listener.wrap_outgoing(socket.id(), 60s)
   Client { socket, connection }
-}
-
-fn receive(edit fan: Connection, index: Int, footage: [u8]) {
-  line = read_line(edit fan)
-  if not line.starts_with("SEGMENT {index} ") { panic("expected segment {index}, but got {line}") }
-  if fan.read_exact(footage.size) != footage { panic("segment {index} isn't what was sent") }
-  fan.send("GOT {index}\n")
-  fan.flush()
 }
