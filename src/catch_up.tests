@@ -16,7 +16,7 @@ fn Viewer.turn_at(edit self, start_ms: Int, slowdown: player.Slowdown = 100) -> 
   @catch_up.take_turn(@timeline, Pace { start_ms, slowdown }, is_growing: true)
 }
 
-fn run(first: Size, last: Size) -> Run { Run { first, last } }
+fn run(first: u16, last: u16) -> Run { Run { first, last } }
 
 test "a viewer sees the goal and its lead-up, and then joins with a list of the rest" {
   var viewer = joining([clip(1), clip(1), clip(1), goal([1]), clip(1), clip(1), clip(1)], 20_000)

@@ -1,6 +1,7 @@
 // Turns a selection into runs of neighboring segments, as a viewer is told them.
 
-pub data Run { first: Size, last: Size }
+// A viewer may hold 25,000 of these while they're slow to read, so they're kept small.
+pub data Run { first: u16, last: u16 }
 
 pub spec fn covers(runs: [Run], index: Int) -> Bool {
   any run in runs { run.first <= index <= run.last }
@@ -24,12 +25,15 @@ pub fn find(selection: [Bool], start: Size, wanted: Bool) -> List<Run> {
     invariant start <= first <= index
 
     if selection[index] != wanted {
-      if first < index { runs.push(Run { first, last: index - 1 }) }
+      if first < index { runs.push(Run { first: u16(first), last: u16(index - 1) }) }
       first = index + 1
     }
   }
 
-  if first < selection.size { runs.push(Run { first, last: selection.size - 1 }) }
+  if first < selection.size {
+    runs.push(Run { first: u16(first), last: u16(selection.size - 1) })
+  }
+
   runs
 }
 

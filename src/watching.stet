@@ -4,7 +4,7 @@ import server/store
 import ./catch_up { CatchUp }
 import ./history { History }
 import ./lead_up { has_lead_ups }
-import ./notices
+import ./notices { Notice, part_size }
 import ./player { Player, ScoreUpdate }
 import ./refusal { Refusal }
 import ./request { max_line_size }
@@ -102,13 +102,13 @@ fn Viewer.resume(edit self, edit connection: listener.Connection, told: History)
   if score is some(update) { connection.send(notices.for_score(update)) }
   @began = Clock.monotonic()  // so that checking a long history can't make them late
 
-  connection.send(joining else return)
+  @announce(edit connection, joining else return)
   timelines.wait_for_room()
 }
 
 // Returns the viewer's latest score, and their lines if they're live at once. Like `decide`, it
 // lets go of the timeline before anything is sent.
-fn Viewer.take_up(edit self, told: History) -> (ScoreUpdate?, Text?) {
+fn Viewer.take_up(edit self, told: History) -> (ScoreUpdate?, Notice?) {
   timeline = timelines.latest(@name, @followed.id) else fail Refusal.missing
   told.check(timeline)
 
@@ -140,18 +140,17 @@ fn Viewer.send_turn(edit self, edit connection: listener.Connection, now_ms: Int
     id == old @followed.id and last Player.begin_download(_, index, tags, _) returned _
   }
 
-  (lines, next) = @decide(now_ms)
-  connection.send(lines)
-
-  (index, playing) = next else return
+  (notice, next) = @decide(now_ms)
+  (index, playing) = next else return @announce(edit connection, notice)
   @player.begin_download(index, playing, now_ms)
+  @announce(edit connection, notice)
   send_footage(edit connection, @followed.id, index, playing)
   @give_up_ms = @now_ms() + stall_timeout.ms()
 }
 
 // Takes a turn, and returns its lines and the segment to play. It lets go of the timeline before
 // any of that is sent.
-fn Viewer.decide(edit self, now_ms: Int) -> (Text, (Size, Segment)?) {
+fn Viewer.decide(edit self, now_ms: Int) -> (Notice, (Size, Segment)?) {
   // If the store and the cache keep what they're given, a turn's tags begin with the last turn's.
   // So they fit what the viewer has seen, and take_turn's check of that can't fail.
   claim before CatchUp.take_turn(viewer, given, _, _) {
@@ -171,9 +170,29 @@ fn Viewer.decide(edit self, now_ms: Int) -> (Text, (Size, Segment)?) {
   // allow(slow-guard): It checks the viewer's history once, and a turn goes through that anyway.
   turn = @catch_up.take_turn(timeline, @player.pace(now_ms), is_growing: @followed.status is :live)
   @last_tags = proof_only(timeline.segments)
-  lines = notices.for_turn(@catch_up, timeline, turn)
-  index = turn.play else return (lines, none)
-  (lines, (index, timeline.segments[index]))
+  notice = notices.for_turn(@catch_up, timeline, turn)
+  index = turn.play else return (notice, none)
+  (notice, (index, timeline.segments[index]))
+}
+
+// Sends a turn's lines, a part at a time.
+fn Viewer.announce(self, edit connection: listener.Connection, take notice: Notice) {
+  var part = take notice.opening, skips = take notice.skips
+  for at in 0..notice.plan.size {
+    part.add(notices.for_planned(notice.plan, at))
+    if part.size >= part_size { connection.send(replace(edit part, "")) }
+  }
+
+  // The timeline is fetched for each part, so that it isn't held while one is sent.
+  while not skips.is_written() {
+    skips.write(edit part, timelines.latest(@name, @followed.id) else fail Refusal.missing)
+    if part.size >= part_size {
+      connection.send(replace(edit part, ""))
+      timelines.wait_for_room()
+    }
+  }
+
+  connection.send(part + notice.closing)
 }
 
 // A failure here ends the connection with no ERR line, which the viewer would take for video.

@@ -1,6 +1,7 @@
 // What the scripts share, to start the built server and talk to it. A script runs in an empty
 // folder, with the program in PROGRAM and the first of a few free ports in PORT.
 import codec
+import error
 import exec
 import net
 import sha256
@@ -15,6 +16,11 @@ pub const max_matches = 10_000
 const memory_limit = "256M"
 pub const max_connections = 256  // with that much memory
 
+pub data Ports { viewers: net.Port, publishers: net.Port }
+
+// The connection is open for as long as its socket is kept.
+pub data Client { socket: net.Conn, connection: Connection }
+
 pub fn largest_footage() -> List<u8> { List.filled_by(max_footage_size, i => u8(i % 251)) }
 
 // Every other segment is a highlight with the most needs, which also makes the longest PLAN.
@@ -28,8 +34,8 @@ pub fn densest_match_tags(index: Int) -> Text {
 pub fn every_other_segment() -> Text { List.filled_by(max_segments / 2, i => "{2 * i}").join(",") }
 
 // Resumes a match whose footage is "video".
-pub fn resume_request(name: Str, watched: Str) -> Text {
-  "RESUME {name} 0 {watched} {codec.hex(sha256.sha256("video"))}"
+pub fn resume_request(name: Str, deadline_ms: Int, watched: Str) -> Text {
+  "RESUME {name} {deadline_ms} {watched} {codec.hex(sha256.sha256("video"))}"
 }
 
 pub fn start_server(port: net.Port, publishers_port: net.Port? = none) -> exec.Child {
@@ -52,6 +58,13 @@ pub fn start_server(port: net.Port, publishers_port: net.Port? = none) -> exec.C
 
 pub fn stop_server(take server: exec.Child) {
   if exec.stop(server, :term, 10s) is not :exited(0) { panic("the server didn't stop cleanly") }
+}
+
+// Each crowd gets a new process, so that the last one doesn't still hold places. The data stays.
+pub fn with_server(ports: Ports, work: fn() fails listener.EndReason | error.Error) {
+  server = start_server(ports.viewers, ports.publishers)
+  work()
+  stop_server(server)
 }
 
 pub fn read_line(edit connection: Connection) -> Text { connection.read_line(1_024).utf8_lossy() }

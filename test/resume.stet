@@ -1,32 +1,99 @@
 // Checks RESUME on the built server, with the longest histories and a memory limit.
 import net
 import settings
+import sockets { Sockets }
+import tasks
 import server/listener
 import ./harness {
-  as_publisher, ask, every_other_segment, expect_line, max_segments, publish, receive,
-  resume_request, start_server, stop_server,
+  as_publisher, ask, Client, densest_match_tags, every_other_segment, expect_line, largest_footage,
+  max_connections, max_segments, Ports, publish, read_line, receive, resume_request,
+  upload_and_delete, with_server,
 }
 
 fn main() {
   port = settings.port("PORT") else panic("PORT isn't set")
-  server = start_server(port)
-  as_publisher(port, camera => {
-    publish(edit camera, "plain", List.filled(max_segments, "1000 0 - -"), "video")
+  next_port = net.Port.of(port.number() + 1) else panic("PORT is the last one")
+  ports = Ports { viewers: port, publishers: next_port }
+
+  with_server(ports, () => {
+    _ = tasks.all(
+      () => as_publisher(ports.publishers, camera => {
+        publish(edit camera, "plain", List.filled(max_segments, "1000 0 - -"), "video")
+      }),
+      () => as_publisher(ports.publishers, camera => {
+        publish(edit camera, "densest", List.filled_by(max_segments, densest_match_tags), "video")
+      }),
+    )
+
+    resume_with_most_skips(port)
   })
 
-  resume_with_most_skips(port)
-  stop_server(server)
+  // A full house stops reading in the longest plan, and another in the longest list.
+  longest_plan = "PLAN {every_other_segment().trim_prefix("0,")}"
+  with_server(ports, () => {
+    request = resume_request("densest", 4_294_967_295, "0")
+    var crowd = upload_beside_crowd(ports, request, "JOIN 4294967295")
+    for edit fan in crowd {
+      if fan.connection.read_line(1 << 20) != longest_plan { panic("a fan got the wrong plan") }
+    }
+  })
+
+  with_server(ports, () => {
+    var crowd =
+      upload_beside_crowd(ports, resume_request("plain", 0, every_other_segment()), "JOIN 0")
+    as_publisher(ports.publishers, camera => ask(edit camera, "DELETE plain", "OK"))
+    for edit fan in crowd { read_until_missing(edit fan.connection) }
+  })
+}
+
+fn skipped_line(index: Int) -> Text {
+  "SKIPPED {index} {index} {index * 1_000} {(index + 1) * 1_000}"
 }
 
 fn resume_with_most_skips(port: net.Port) {
   socket = net.connect("127.0.0.1", port)
   var fan = listener.wrap_outgoing(socket.id(), 60s)
-  ask(edit fan, resume_request("plain", every_other_segment()), "JOIN 0")
-  for index in 1..49_998 by 2 {
-    expect_line(edit fan, "SKIPPED {index} {index} {index * 1_000} {(index + 1) * 1_000}")
-  }
+  ask(edit fan, resume_request("plain", 0, every_other_segment()), "JOIN 0")
+  for index in 1..49_998 by 2 { expect_line(edit fan, skipped_line(index)) }
 
   expect_line(edit fan, "LIVE 49999")
   receive(edit fan, 49_999, "video")
   expect_line(edit fan, "END")
+}
+
+// A fan whose match is deleted partway through their list gets whole lines, and then the reason.
+fn read_until_missing(edit fan: listener.Connection) {
+  for index in 1..49_998 by 2 {
+    line = read_line(edit fan)
+    if line == "ERR missing" { return }
+    if line != skipped_line(index) { panic("expected to skip {index}, but got {line}") }
+  }
+
+  panic("the server wasn't held up in the list")
+}
+
+// Fans fill the viewers' port, and stop reading after `reply`. The largest uploads have to go
+// through.
+fn upload_beside_crowd(ports: Ports, request: Str, reply: Str) -> List<Client> {
+  var crowd = List<Client>()
+  for _ in 0..max_connections * 7 / 8 {
+    var fan = connect_narrowly(ports.viewers)
+    ask(edit fan.connection, request, reply)
+    crowd.push(fan)
+  }
+
+  for _ in 0..3 { upload_and_delete(ports.publishers, largest_footage()) }
+  crowd
+}
+
+// With the usual buffers, the system would take all of a reply off the server's hands.
+fn connect_narrowly(port: net.Port) -> Client {
+  :ok(socket) = Sockets.open(:ipv4) else panic("there's no socket")
+  :done =
+    Sockets.set_option(socket, :receive_buffer, :number(2_048)) else panic("can't set the buffer")
+  :done =
+    Sockets.set_option(socket, :segment_size, :number(536)) else panic("can't set the packet size")
+  :connected = Sockets.connect(socket, "127.0.0.1", port) else panic("can't connect")
+  connection = listener.wrap_outgoing(socket.id(), 60s)
+  Client { socket, connection }
 }

@@ -1,16 +1,13 @@
 // Checks that no crowd on the viewers' port of the built server keeps a publisher from theirs.
-import error
 import net
 import settings
 import tasks
 import server/listener { Connection }
 import ./harness {
-  as_publisher, ask, confirm_until_canceled, densest_match_tags, largest_footage, max_connections,
-  max_matches, max_segments, open_most_matches, publish, read_line, receive, start_server,
-  stop_server, token, upload, upload_and_delete,
+  as_publisher, ask, Client, confirm_until_canceled, densest_match_tags, largest_footage,
+  max_connections, max_matches, max_segments, open_most_matches, Ports, publish, read_line, receive,
+  token, upload, upload_and_delete, with_server,
 }
-
-data Ports { viewers: net.Port, publishers: net.Port }
 
 fn main() {
   port = settings.port("PORT") else panic("PORT isn't set")
@@ -37,13 +34,6 @@ fn main() {
     open_most_matches(ports.publishers)
     upload_beside_crowd(ports, largest, "MATCHES\n".repeat(20) + "MATCHES", "OK {max_matches - 1}")
   })
-}
-
-// Each crowd gets a new process, so that the last one doesn't still hold places. The data stays.
-fn with_server(ports: Ports, work: fn() fails listener.EndReason | error.Error) {
-  server = start_server(ports.viewers, ports.publishers)
-  work()
-  stop_server(server)
 }
 
 // Fans take every place on their own port. Publishers still get theirs, and no fan is cut off.
@@ -119,9 +109,6 @@ fn fill_port(port: net.Port, request: Str, reply: Str) -> List<Client> {
   if crowd.size != max_connections * 7 / 8 { panic("{crowd.size} viewers were let in") }
   crowd
 }
-
-// The connection is open for as long as its socket is kept.
-data Client { socket: net.Conn, connection: Connection }
 
 fn connect(port: net.Port) -> Client {
   socket = net.connect("127.0.0.1", port)
