@@ -7,7 +7,7 @@ import ./segment { Timeline }
 
 // A plan or a list of skips can run to over a megabyte. So they're written in parts of about this
 // size, and a viewer who stops reading holds only one part in memory.
-pub const part_size = 16 << 10
+pub const part_size = 8 << 10
 
 // Everything in a turn that comes before the footage, in this order.
 pub data Notice { opening: Text, plan: List<Run>, skips: Skips, closing: Text }

@@ -5,7 +5,7 @@ import ./segment { DurationMs, FootageSize, Importance, Index, Needs, Score, Seg
 import ./state { MatchName }
 
 pub const max_line_size = 1_024
-pub const max_resume_size = 256 << 10
+pub const max_resume_size = 256 * max_line_size
 
 pub type Request =
   | auth(token: Text)

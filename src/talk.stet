@@ -96,14 +96,19 @@ fn serve_requests(
   }
 }
 
-// Any other line is refused as soon as it passes the usual limit.
+// A long RESUME is read a piece at a time. Otherwise the connection's buffer would grow to twice
+// its size, and keep whatever the client sent next for as long as they stayed.
 fn read_request(edit connection: listener.Connection) -> Request {
-  line = connection.read_line(max_line_size) catch :too_long {
-    if not request.is_resume(connection.buffered()[..max_line_size]) { fail Refusal.bad }
-    connection.read_line(max_resume_size)
-  }
+  var line = List<u8>()
+  loop {
+    rest = connection.read_line(max_line_size) catch :too_long {
+      line.extend(connection.read_exact(max_line_size))
+      if line.size >= max_resume_size or not request.is_resume(line) { fail Refusal.bad }
+      continue
+    }
 
-  request.parse(line) else fail Refusal.bad
+    return request.parse(line + rest) else fail Refusal.bad
+  }
 }
 
 fn check_token(socket: net.Conn, token: Str, publishers: config.Tokens) {

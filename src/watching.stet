@@ -32,7 +32,7 @@ pub fn run(
   edit connection: listener.Connection,
   name: MatchName,
   deadline_ms: Int,
-  history: History?,
+  take history: History?,
 ) {
   // Every score and every turn comes by way of the code whose claims cover it.
   claim before notices.for_score(update) {
@@ -62,7 +62,7 @@ pub fn run(
   // A viewer is silent at half-time. TCP keepalive drops a dead one.
   connection.idle_timeout = forever
   connection.write_timeout = stall_timeout
-  if history is some(told) { viewer.resume(edit connection, told) }
+  if take history is some(told) { viewer.resume(edit connection, told) }
 
   loop {
     // Every turn is for the match that they began with, and not a later one of that name.
@@ -97,7 +97,7 @@ fn Viewer.refresh(edit self) {
 }
 
 // Carries on from what a new viewer watched on earlier connections, unless that's refused.
-fn Viewer.resume(edit self, edit connection: listener.Connection, told: History) {
+fn Viewer.resume(edit self, edit connection: listener.Connection, take told: History) {
   (score, joining) = @take_up(told)
   if score is some(update) { connection.send(notices.for_score(update)) }
   @began = Clock.monotonic()  // so that checking a long history can't make them late
@@ -108,7 +108,7 @@ fn Viewer.resume(edit self, edit connection: listener.Connection, told: History)
 
 // Returns the viewer's latest score, and their lines if they're live at once. Like `decide`, it
 // lets go of the timeline before anything is sent.
-fn Viewer.take_up(edit self, told: History) -> (ScoreUpdate?, Notice?) {
+fn Viewer.take_up(edit self, take told: History) -> (ScoreUpdate?, Notice?) {
   timeline = timelines.latest(@name, @followed.id) else fail Refusal.missing
   told.check(timeline)
 
@@ -180,19 +180,25 @@ fn Viewer.announce(self, edit connection: listener.Connection, take notice: Noti
   var part = take notice.opening, skips = take notice.skips
   for at in 0..notice.plan.size {
     part.add(notices.for_planned(notice.plan, at))
-    if part.size >= part_size { connection.send(replace(edit part, "")) }
+    if part.size >= part_size { send_part(edit connection, edit part) }
   }
 
   // The timeline is fetched for each part, so that it isn't held while one is sent.
   while not skips.is_written() {
     skips.write(edit part, timelines.latest(@name, @followed.id) else fail Refusal.missing)
     if part.size >= part_size {
-      connection.send(replace(edit part, ""))
+      send_part(edit connection, edit part)
       timelines.wait_for_room()
     }
   }
 
   connection.send(part + notice.closing)
+}
+
+fn send_part(edit connection: listener.Connection, edit part: Text) {
+  connection.send(part)
+  connection.flush()  // or parts would pile up while the viewer has sent more than has been read
+  part.clear()
 }
 
 // A failure here ends the connection with no ERR line, which the viewer would take for video.

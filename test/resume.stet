@@ -10,6 +10,8 @@ import ./harness {
   upload_and_delete, with_server,
 }
 
+const max_resume_size = 256 << 10
+
 fn main() {
   port = settings.port("PORT") else panic("PORT isn't set")
   next_port = net.Port.of(port.number() + 1) else panic("PORT is the last one")
@@ -28,19 +30,26 @@ fn main() {
     resume_with_most_skips(port)
   })
 
-  // A full house stops reading in the longest plan, and another in the longest list.
+  // A full house stops reading in the longest plan.
   longest_plan = "PLAN {every_other_segment().trim_prefix("0,")}"
   with_server(ports, () => {
-    request = resume_request("densest", 4_294_967_295, "0")
+    request = "{resume_request("densest", 4_294_967_295, "0")}\n"
     var crowd = upload_beside_crowd(ports, request, "JOIN 4294967295")
     for edit fan in crowd {
       if fan.connection.read_line(1 << 20) != longest_plan { panic("a fan got the wrong plan") }
     }
   })
 
+  // Another never ends the longest line.
   with_server(ports, () => {
-    var crowd =
-      upload_beside_crowd(ports, resume_request("plain", 0, every_other_segment()), "JOIN 0")
+    _ = upload_beside_crowd(ports, "MATCHES\n{"RESUME".pad_end(max_resume_size)}", "OK 2")
+  })
+
+  // The last sends the longest line and more behind it, and stops reading in the longest list.
+  with_server(ports, () => {
+    longest_line = resume_request("plain", 0, every_other_segment()).pad_end(max_resume_size)
+    request = "{longest_line}\n{"GOT 49999\n".repeat(6_000)}"
+    var crowd = upload_beside_crowd(ports, request, "JOIN 0")
     as_publisher(ports.publishers, camera => ask(edit camera, "DELETE plain", "OK"))
     for edit fan in crowd { read_until_missing(edit fan.connection) }
   })
@@ -75,12 +84,12 @@ fn read_until_missing(edit fan: listener.Connection) {
 // Fans fill the viewers' port, and stop reading after `reply`. The largest uploads have to go
 // through.
 fn upload_beside_crowd(ports: Ports, request: Str, reply: Str) -> List<Client> {
-  var crowd = List<Client>()
-  for _ in 0..max_connections * 7 / 8 {
+  crowd = tasks.map_index(max_connections * 7 / 8, _ => {
     var fan = connect_narrowly(ports.viewers)
-    ask(edit fan.connection, request, reply)
-    crowd.push(fan)
-  }
+    fan.connection.send(request)
+    expect_line(edit fan.connection, reply)
+    fan
+  })
 
   for _ in 0..3 { upload_and_delete(ports.publishers, largest_footage()) }
   crowd
