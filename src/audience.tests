@@ -1,4 +1,4 @@
-// A fan who goes through the recording of a whole match, and judges what they were sent by the
+// A fan who goes through the recording of a connection, and judges what they were sent by the
 // rules in NOTES.md and README.md. It calls none of the server's code.
 import ./recording { Recording }
 import ./samples { checksum, footage_of }
@@ -25,8 +25,10 @@ pub data Fan {
   download_began_ms: Int = 0,
   is_live: Bool = false,
   plan: List<Int> = [],  // what is left of the last PLAN
-  passed: Int = 0,       // how many segments had been played or skipped when this turn began
-  played: List<Int> = [],
+  passed: Int,           // how many segments had been played or skipped when this turn began
+  played: List<Int>,
+  watched_count: Int,  // how many of those were on earlier connections
+  is_returning: Bool,  // They have resumed, and this is their first turn.
   showings: List<Showing> = [],
   skipped: List<Int> = [],
   missed: List<Int> = [],
@@ -47,9 +49,19 @@ pub fn judge(recorded: Recording, segments: [Segment], publications: [Publicatio
       }
     }),
     deadline: Bounds { low_ms: recorded.deadline_ms, high_ms: recorded.deadline_ms },
+    passed: (recorded.watched.last() else -1) + 1,
+    played: recorded.watched,
+    watched_count: recorded.watched.size,
+    is_returning: not recorded.watched.is_empty(),
   }
 
+  repeated = recorded.watched.last_where(index => segments[index].score is not none)
   for at, event in recorded.events {
+    if at == 0 and repeated is some(index) {
+      expect event.line == "SCORE {index} {fan.score_of(index)}"
+      continue
+    }
+
     fan.now_ms = event.at_ms
     fan.hear(event.line)
     if event.line.words().list() is ["SEGMENT", index, ..] {
@@ -81,6 +93,11 @@ fn Fan.hear(edit self, line: Str) {
 
 fn Fan.start_ms(self, index: Int) -> Int {
   @segments[..index].sum(earlier => Int(earlier.duration_ms))
+}
+
+fn Fan.score_of(self, index: Int) -> Text {
+  tagged = @segments[index].score else panic("segment {index} has no score")
+  "{tagged.home}-{tagged.away}"
 }
 
 fn Fan.screen_busy_ms(self) -> Int { @showings.last()?.ends_ms else 0 }
@@ -131,19 +148,20 @@ fn Fan.hear_segment(edit self, index: Int, line: Str) {
 
   // It comes when the one before has arrived and begins to play, or else when it's published.
   due_ms = @showings.last()?.begins_ms else 0
-  expect @showings.size == @played.size
+  expect @watched_count + @showings.size == @played.size
   expect due_ms <= @now_ms <= max(due_ms + slack_ms, @published[index].high_ms)
 
   if @is_live {
     expect @possible_counts().any(count => not @is_far_behind(count))
   } else {
     expect @plan.first() == index
-    expect @possible_counts().any(count => @is_fair_plan(count))
+    expect @possible_counts().any(count => not @is_live_at_once(count) and @is_fair_plan(count))
     @plan.remove(0)
   }
 
   @download_began_ms = @now_ms
   @played.push(index)
+  @is_returning = false
   @passed = index + 1
 }
 
@@ -156,7 +174,7 @@ fn Fan.finish_download(edit self, index: Int) {
 fn Fan.hear_score(edit self, index: Int, score: Str) {
   expect @showings.first_where(showing => showing.index == index) is some(seen)
     and seen.ends_ms <= @now_ms <= seen.ends_ms + slack_ms
-  expect @segments[index].score is some(tagged) and score == "{tagged.home}-{tagged.away}"
+  expect score == @score_of(index)
   @scores.push(index)
 }
 
@@ -181,15 +199,24 @@ fn Fan.hear_live(edit self, index: Int) {
   // Joining drops the rest of the plan.
   @plan = []
   expect not @is_live
-  expect @possible_counts().any(count => count - 1 <= index <= count and @is_fair_plan(count))
+  expect @possible_counts().any(count => {
+    if @is_live_at_once(count) {
+      index == @passed and @deadline.has(@told_ms)
+    } else {
+      count - 1 <= index <= count and @is_fair_plan(count)
+    }
+  })
+
   @is_live = true
+  @is_returning = false
   @passed = index
 }
 
 fn Fan.judge_match(self) {
-  expect @joined_ms is not none and @showings.size == @played.size and @screen_busy_ms() <= @now_ms
+  expect @joined_ms is not none and @screen_busy_ms() <= @now_ms
+  expect @watched_count + @showings.size == @played.size
   expect (@played + @skipped).sorted() == List.filled_by(@segments.size, i => i)
-  expect @scores == @played.filter(index => @segments[index].score is not none)
+  expect @scores == @played[@watched_count..].filter(index => @segments[index].score is not none)
   expect @missed == @skipped.filter(index => @is_required(index))
   for index in @missed {
     expect @segments[index].needs.any(need => @skipped.has(need))
@@ -201,9 +228,9 @@ fn Fan.judge_match(self) {
 fn Bounds.has(self, at_ms: Int) -> Bool { @low_ms <= at_ms <= @high_ms }
 
 // How many segments the server had for this turn. There are two answers if one was just arriving,
-// but those from before the WATCH are certain.
+// but those from before the request are certain.
 fn Fan.possible_counts(self) -> List<Int> {
-  fewest = @published.count(bounds => bounds.high_ms < @now_ms or bounds.low_ms <= 0)
+  fewest = @published.count(bounds => bounds.high_ms < @now_ms or bounds.high_ms <= slack_ms)
   most = @published.count(bounds => bounds.low_ms <= @now_ms)
   List.filled_by(most - fewest + 1, extra => fewest + extra)
 }
@@ -213,6 +240,8 @@ fn Fan.is_far_behind(self, count: Int) -> Bool {
   longest_ms = @segments[..count].map(published => Int(published.duration_ms)).max() else 0
   backlog_ms > 10_000 + longest_ms
 }
+
+fn Fan.is_live_at_once(self, count: Int) -> Bool { @is_returning and not @is_far_behind(count) }
 
 // The plan has all that's required and ends in time, and only what's required makes the fan late.
 fn Fan.is_fair_plan(self, count: Int) -> Bool {

@@ -7,7 +7,7 @@ import server/scenarios {
   write_bytes,
 }
 import ./audience { Publication }
-import ./recording
+import ./recording { Drop, Ticket }
 import ./samples { checksum, clip, delivery, footage_of, goal, tags_of, upload }
 import ./segment { Segment }
 
@@ -656,21 +656,20 @@ test "a fan can't resume in another match that has taken the name" {
 
 // ## Whole matches
 
-data Ticket { deadline_ms: Int, delays: List<Duration> = [], early_bytes: Size = 0 }
-
 // Publishes the first `recorded` segments at once, and the rest as they happen. Meanwhile a fan
-// watches for each ticket.
+// watches for each ticket. Every connection is judged, and each fan is returned as their last left
+// them.
 fn play_match(segments: [Segment], recorded: Size, tickets: [Ticket]) -> List<audience.Fan> {
   tags = segments.map(tags_of)
   open_match(tags[..recorded].map(text => text[..]))
   (publications, recordings) = tasks.all(
     () => publish_the_rest(segments, recorded),
-    () => tasks.map(
-      tickets,
-      ticket => recording.watch(ticket.deadline_ms, ticket.delays, ticket.early_bytes),
-    ),
+    () => tasks.map(tickets, ticket => recording.watch(ticket)),
   )
-  recordings.map(each_one => audience.judge(each_one, segments, publications))
+  recordings.map(connections => {
+    var judged = connections.map(each_one => audience.judge(each_one, segments, publications))
+    judged.pop() else panic("a fan connects at least once")
+  })
 }
 
 // Publishes the segments after the first `recorded`, each as it ends, and then ends the match.
@@ -803,6 +802,58 @@ test "whatever the match and the stalls, fans who watch together get what the ru
     fans = play_match(segments, recorded.size, [Ticket { deadline_ms }, stalling])
 
     // Only a goal that hadn't been published yet can lose its lead-up.
+    for fan in fans { expect fan.missed.all(index => index >= recorded.size) }
+  })
+}
+
+test "a live fan who keeps dropping sees everything, unless they stay away for too long" {
+  set_time_limit(120s)
+  segments = List.filled_by(30, index => {
+    Segment { ..if index % 6 == 5 { goal([index - 2]) } else { clip(0) }, duration_ms: 2_000 }
+  })
+
+  tickets = [3s, 30s].map(away => {
+    drops = [
+      Drop { line_count: 14, away: 1s },
+      Drop { line_count: 1, away: 0s },
+      Drop { line_count: 12, away },
+    ]
+    Ticket { deadline_ms: 0, drops }
+  })
+
+  with_server(() => {
+    fans = play_match(segments, 0, tickets)
+    expect fans.map(fan => fan.skipped.is_empty()) == [true, false]
+    expect fans.all(fan => fan.watched_count > 3 and fan.missed.is_empty())
+  })
+}
+
+test "whatever the match and the drops, fans who resume together get what the rules promise" (
+  recorded: [samples.Sketch],
+  coming: [samples.Sketch],
+  deadline_seconds: u8,
+  drawn_drops: [(u8, u8)],
+  stalls: [u8],
+) {
+  set_time_limit(120s)
+  sketches = recorded + coming
+  segments = List.filled_by(sketches.size, index => sketches[index].segment_at(index))
+  deadline_ms = Int(deadline_seconds) * 1_000
+  drops = drawn_drops.map(((lines, quarters)) => Drop {
+    line_count: 1 + lines % 32,
+    away: 250ms * Int(quarters),
+  })
+
+  delays = stalls.map(quarters => 250ms * Int(quarters))
+
+  // A fan needs about a dozen lines to finish a segment, so these two resume again and again.
+  often = [0s, 25s].map(away => Ticket {
+    deadline_ms,
+    drops: List.filled(4, Drop { line_count: 12, away }),
+  })
+
+  with_server(() => {
+    fans = play_match(segments, recorded.size, often + [Ticket { deadline_ms, delays, drops }])
     for fan in fans { expect fan.missed.all(index => index >= recorded.size) }
   })
 }

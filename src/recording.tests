@@ -4,27 +4,83 @@ import net
 import tasks
 import server/listener
 import server/scenarios
+import ./samples { checksum, footage_of }
 
 // How long every download takes, before any delay.
 const download_ms = 100
 
-// A line from the server, or one of the fan's GOTs. `at_ms` counts from the WATCH.
+// A line from the server, or one of the fan's GOTs. `at_ms` counts from the WATCH or RESUME.
 pub data Event { at_ms: Int, line: Text }
-pub data Recording { began: MonotonicTime, deadline_ms: Int, events: List<Event> = [] }
+
+// What passed on one connection.
+pub data Recording {
+  began: MonotonicTime,
+  deadline_ms: Int,
+  watched: List<Int>,  // on earlier connections
+  events: List<Event> = [],
+}
 
 pub fn Recording.ms_at(self, time: MonotonicTime) -> Int { (time - @began).ms() }
 fn Recording.now_ms(self) -> Int { @ms_at(Clock.monotonic()) }
 fn Recording.note(edit self, line: Str) { @events.push(Event { at_ms: @now_ms(), line }) }
 
-// Watches "final" to its end. The fan's downloads are held up by `delays` in turn. They listen
-// meanwhile, so a line that comes too soon is noted at its own time. Of each GOT, up to
+// The connection drops once this many lines have passed, and the fan comes back after a while.
+pub data Drop { line_count: Size, away: Duration }
+
+// The fan's downloads on each connection are held up by `delays` in turn. Of each GOT, up to
 // `early_bytes` get through before the delay, but never the line's end.
-pub fn watch(deadline_ms: Int, delays: [Duration], early_bytes: Size) -> Recording {
+pub data Ticket {
+  deadline_ms: Int,
+  delays: List<Duration> = [],
+  early_bytes: Size = 0,
+  drops: List<Drop> = [],
+}
+
+// Watches "final" to its end, and returns a recording of each connection.
+pub fn watch(ticket: Ticket) -> List<Recording> {
+  var recordings = List<Recording>(), watched = List<Int>()
+  loop {
+    drop = ticket.drops.get(recordings.size)
+    recorded = record(ticket, watched, drop?.line_count)
+    recordings.push(recorded)
+    if recorded.events.last()?.line == "END" { return recordings }
+    watched.extend(recorded.finished())
+    scenarios.wait(drop?.away else panic("only a drop stops a fan"))
+  }
+}
+
+// The segments that have played to their end by now.
+fn Recording.finished(self) -> List<Int> {
+  var finished = List<Int>(), duration_ms = 0, ends_ms = 0
+  for event in @events {
+    match event.line.words().list() {
+      ["SEGMENT", _, _, duration, ..] => duration_ms = duration.to_int() else panic("it's a number")
+      ["GOT", index] => {
+        ends_ms = max(ends_ms, event.at_ms) + duration_ms
+        if ends_ms <= @now_ms() { finished.push(index.to_int() else panic("it's a number")) }
+      }
+      else => {}
+    }
+  }
+
+  finished
+}
+
+fn request_line(deadline_ms: Int, watched: [Int]) -> Text {
+  last = watched.last() else return "WATCH final {deadline_ms}\n"
+  list = watched.map(index => "{index}").join(",")
+  "RESUME final {deadline_ms} {list} {checksum(footage_of(last))}\n"
+}
+
+// The fan listens while a download is held up, so a line that comes too soon is noted at its own
+// time.
+fn record(ticket: Ticket, watched: [Int], line_count: Size?) -> Recording {
+  Ticket { deadline_ms, delays, early_bytes, .. } = ticket
   socket = net.connect("127.0.0.1", scenarios.port)
   var connection = listener.wrap_outgoing(socket.id(), 10m)
-  var recorded = Recording { began: Clock.monotonic(), deadline_ms }
+  var recorded = Recording { began: Clock.monotonic(), deadline_ms, watched: copy watched }
   var receipt: Event? = none, download_count = 0
-  connection.send("WATCH final {deadline_ms}\n")
+  connection.send(request_line(deadline_ms, watched))
   loop {
     if receipt is some(due) and is_quiet_for(edit connection, due.at_ms - recorded.now_ms()) {
       connection.send("{due.line[min(early_bytes, due.line.size)..]}\n")
@@ -40,6 +96,8 @@ pub fn watch(deadline_ms: Int, delays: [Duration], early_bytes: Size) -> Recordi
       receipt = Event { at_ms: recorded.now_ms() + download_ms + delay_ms, line: "GOT {index}" }
       download_count += 1
       connection.send("GOT {index}".first_bytes(early_bytes))
+    } else if line_count is some(count) and recorded.events.size >= count {
+      return recorded
     }
   }
 }
