@@ -43,6 +43,10 @@ pub fn run(
   claim never uses CatchUp.take_turn except [Viewer.decide]
   claim never uses Viewer.decide except [Viewer.send_turn]
 
+  // A viewer who resumes is never sent a segment at or before the last one that they watched.
+  spec first = (old history)?.watched.size else 0
+  claim before send_footage(_, _, index, _) { index >= first }
+
   // The player is only told times that the clock gave, and downloads that the viewer confirmed.
   claim before Player.take_scores(_, at_ms) { last Viewer.now_ms returned at_ms }
   claim before Viewer.send_turn(_, _, at_ms) { last Viewer.now_ms returned at_ms }
@@ -67,6 +71,7 @@ pub fn run(
   loop {
     // Every turn is for the match that they began with, and not a later one of that name.
     invariant viewer.name == name and viewer.followed.id == followed.id
+    invariant viewer.catch_up.shown.size >= first
 
     now_ms = viewer.now_ms()
     for update in viewer.player.take_scores(now_ms) { connection.send(notices.for_score(update)) }
@@ -109,6 +114,30 @@ fn Viewer.resume(edit self, edit connection: listener.Connection, take told: His
 // Returns the viewer's latest score, and their lines if they're live at once. Like `decide`, it
 // lets go of the timeline before anything is sent.
 fn Viewer.take_up(edit self, take told: History) -> (ScoreUpdate?, Notice?) {
+  // They carry on from just what they said, with the deadline that they asked for.
+  claim if succeeds {
+    @catch_up.shown == told.watched and @catch_up.deadline_ms == old @catch_up.deadline_ms
+  }
+
+  // The check, the score and the joining all go by that history, and by this viewer's own match.
+  claim before timelines.latest(_, id) { id == old @followed.id }
+  claim before History.check(given, tags) {
+    given == told
+      and last timelines.latest returned some(timeline)
+      and tags.segments == timeline.segments
+  }
+
+  claim before History.latest_score(given, tags) { last History.check(given, tags) returned _ }
+  claim before CatchUp.resume(_, tags, _) { last History.check(told, tags) returned _ }
+  claim if succeeds {
+    last History.latest_score returned score and result.0 == score
+  }
+
+  // These tags are the saved ones, so the store's word covers them at the first turn.
+  claim if succeeds and timelines.cache_keeps(old @name, old @followed.id) {
+    timelines.is_saved(old @name, old @followed.id, @last_tags)
+  }
+
   timeline = timelines.latest(@name, @followed.id) else fail Refusal.missing
   told.check(timeline)
 
@@ -139,6 +168,9 @@ fn Viewer.send_turn(edit self, edit connection: listener.Connection, now_ms: Int
   claim before send_footage(_, id, index, tags) {
     id == old @followed.id and last Player.begin_download(_, index, tags, _) returned _
   }
+
+  // It comes after all that they had passed.
+  claim before send_footage(_, _, index, _) { index >= (old @catch_up).shown.size }
 
   (notice, next) = @decide(now_ms)
   (index, playing) = next else return @announce(edit connection, notice)
