@@ -17,17 +17,18 @@ With one port, a full house of viewers keeps publishers out. To prevent that, gi
 
     PUBLISHERS=… tmp/main --listen :9000 --publish 127.0.0.1:9001
 
-The server prints `listening on HOST:PORT` and `publishing on HOST:PORT` as each is ready, in either order. The publishers' port gets its own thread and an eighth of the connections, rounded up, and takes every request but `WATCH`. The `--listen` port gets the rest, and takes only `MATCHES` and `WATCH`. A request on the wrong port gets `ERR denied`. Anyone who can reach the publishers' port can take up its connections, so keep it off the public network. The server exits with 2 for a malformed address, and with 1 if there's one that it can't listen on.
+The server prints `listening on HOST:PORT` and `publishing on HOST:PORT` as each is ready, in either order. The publishers' port gets its own thread and an eighth of the connections, rounded up, and takes every request but `WATCH` and `RESUME`. The `--listen` port gets the rest, and takes only `MATCHES`, `WATCH` and `RESUME`. A request on the wrong port gets `ERR denied`. Anyone who can reach the publishers' port can take up its connections, so keep it off the public network. The server exits with 2 for a malformed address, and with 1 if there's one that it can't listen on.
 
 Anyone who can connect may watch. There's no TLS, so publish over a network that you trust.
 
 ## The protocol
-A message is a line of words, and times are in milliseconds. A refusal is `ERR reason`, and closes the connection. src/refusal.stet explains each reason but `down`, which means that the store failed and a write may or may not have been saved. Every write is safe to send again.
+A message is a line of words, of up to 1 KiB for any request but `RESUME`, and times are in milliseconds. A refusal is `ERR reason`, and closes the connection. src/refusal.stet explains each reason but `down`, which means that the store failed and a write may or may not have been saved. Every write is safe to send again.
 
 | Request | Reply | What it does |
 |-|-|-|
 | `MATCHES` | `OK n`, then n lines of `name live\|ended segments length` | Lists the matches. |
 | `WATCH match within` | see below | Watches a match, to be live within that time. |
+| `RESUME match within watched sha256` | as for `WATCH` | Carries on watching after a dropped connection. |
 | `AUTH token` | `OK` | Allows the requests below. |
 | `OPEN match` | `OK next_index` | Starts a match, or says where to carry on. |
 | `SEGMENT match index duration importance needs score size sha256`, then `size` bytes | `OK` once it's on disk | Publishes the next segment. Indexes start at 0. |
@@ -40,7 +41,7 @@ A message is a line of words, and times are in milliseconds. A refusal is `ERR r
 - A match's name has up to 64 of `a-z`, `0-9`, `-` and `_`. There can be 10,000 matches of 50,000 segments. A segment can last from 1 ms to a minute, take 16 MiB and need 32 others.
 - Joining times are only reliable when segments outlast the viewer's round trip. Three shorter ones in a row make any connection look slow, which brings a `LATE` that's far too late, and costs highlights.
 
-After `WATCH`, the server sends these. `time` counts from the `WATCH`, and `start`, `from` and `to` from the start of the match.
+After `WATCH` or `RESUME`, the server sends these. `time` counts from that request, and `start`, `from` and `to` from the start of the match.
 
 | Line | Meaning |
 |-|-|
@@ -50,11 +51,35 @@ After `WATCH`, the server sends these. `time` counts from the `WATCH`, and `star
 | `SEGMENT index start duration size sha256`, then `size` bytes | Play this next. **Send `GOT index` once you have all of it.** The next comes when this one is due to begin playing. |
 | `SCORE index 2-1` | The score changed in that segment, which you have now had time to watch. |
 | `SKIPPED first last from to` | You didn't see these segments. The list comes just before `LIVE`, and any later skips as they happen. |
-| `MISSED index` | That skipped segment was a required moment, but its lead-up had been skipped before it was published. |
+| `MISSED index` | That skipped segment was a required moment, but its lead-up had been skipped before it was published, or your `RESUME` passed over it or its lead-up. |
 | `LIVE index` | From that segment on, you're live. |
 | `END` | The match is over, and you have played it to the end. |
 
 NOTES.md says how segments are chosen.
+
+### Carrying on after a drop
+The server remembers nothing about a fan, so a player has to **keep two things** for the match, over all of its connections:
+- The index of every segment that has played to its end. A `GOT` isn't enough, so leave out one that was only downloaded or was cut short.
+- The `sha256` from the `SEGMENT` line of the last of those.
+
+When it reconnects, it should throw away any footage that's queued, and **send both**, as in `RESUME final 60000 2-3,8 9f86…`. If no segment has finished, send `WATCH`. This works at any later time, after a restart too, and any number of times.
+- `within` counts from the `RESUME`. To keep the fan's first deadline, send what is left of it, or 0.
+- `watched` is written like `PLAN`. Its parts ascend and don't overlap, though they may touch, as in `2,3`. The line may take 256 KiB, which is enough for any history if neighbors are joined into ranges.
+
+Listed segments serve as lead-up. The others before the last are skipped for good, and all after it are still to come. Then:
+1. If a listed segment has a score, the first line is the `SCORE` of the last such one, which the fan may have had already.
+2. If the footage between the last listed segment and the newest is at most ten seconds plus the match's longest segment, the fan is live at once, even in a match that has ended. They get `JOIN within`, the list of skips, and `LIVE` with the index after their last. Otherwise they catch up as after `WATCH`.
+3. Either way, the list before `LIVE` starts from segment 0, so it replaces any skips from earlier connections.
+
+The first of these refusals that applies is the only line sent.
+
+| Refusal | Why |
+|-|-|
+| `ERR bad` | The line is malformed or too long, the list is empty or out of order, or a number is out of range. |
+| `ERR denied` | It came to the publishers' port. |
+| `ERR missing` | There's no such match. |
+| `ERR conflict` | The last listed segment hasn't been published, or has another SHA-256. The name may now belong to a different match, so forget the history and send `WATCH`. |
+| `ERR needs` | A listed segment needs one that isn't listed. |
 
 ## What's proved, and what's tested
 **Proved of each decision** about what a viewer gets next, for any match, deadline and stall:
@@ -66,6 +91,12 @@ NOTES.md says how segments are chosen.
 - While the match is growing, a highlight leaves time for a goal or a segment of importance 9 that is still the newest, if that can be played.
 - They're told as they join, which is on the newest segment or just after it. By then the list of skipped segments has each one that didn't play, once, and no others.
 - A live viewer whose backlog is at most ten seconds plus the match's longest segment stays live, and gets every segment whose lead-up they have seen.
+
+**Proved of resuming,** taking the fan's word for what they have watched:
+- A history is accepted just when its last segment is in the match with that SHA-256, and it has all of its lead-up. Otherwise the reason is `conflict` or `needs`, in that order.
+- The fan carries on from just that history, so the proofs above cover their turns. They're never sent footage at or before the last segment that they watched.
+- The score that's chosen to send again is that of the last listed segment that has one. That it's sent, and first, is only tested.
+- They're live at once just when their backlog is within the allowance. They then join right after their last segment, with nothing more skipped. Either way, their list starts from segment 0.
 
 **Proved from one turn to the next,** taking the word of the store and the cache that they keep what they're given:
 - Each turn goes by just the saved tags of the match that the viewer began with, and those begin with the last turn's. So they still fit what the viewer has seen. That's also checked before each turn, in case the store or the cache breaks its word.
@@ -92,7 +123,7 @@ It's proved as well that no write is made for a client until the token check has
 - Parsing, the token check itself, `MATCHES`, and that sweeping frees all of a deleted match.
 - That a crowd of viewers leaves publishers their connections, and enough memory and processor time for an upload.
 
-The tests include whole simulated matches with several fans. Each fan works out for themselves what the rules allow, and checks the lines that they get and when those come. There are also crashes during an upload and a `DELETE`, and a run of the built server at the largest sizes, under a memory limit. One more script is too slow for the gate, so run it by hand, in an empty folder:
+The tests include whole simulated matches with several fans, some of whom drop and resume. Each fan works out for themselves what the rules allow, and checks the lines that they get and when those come. There are also crashes during an upload and a `DELETE`, and a run of the built server at the largest sizes, under a memory limit, with crowds that stop partway through the longest request, plan and list. One more script is too slow for the gate, so run it by hand, in an empty folder:
 
     stet build && stet build slow/short_of_memory.stet -o tmp/short_of_memory
     PROGRAM=…/tmp/main PORT=9000 …/tmp/short_of_memory
@@ -101,5 +132,6 @@ The tests include whole simulated matches with several fans. Each fan works out 
 - **talk.stet** handles a connection, with **request.stet** to parse it. It hands over to **publishing.stet** or **watching.stet**.
 - **state.stet** has the saved tables, **state_rules.stet** has the rules for changing them, and **footage.stet** checks an upload.
 - **timelines.stet** caches each match's tags, so that its viewers share one copy. It gives that memory up to an upload that needs it.
-- **catch_up.stet** decides each turn, from **plan.stet**, **lead_up.stet** and **highlights.stet**. **player.stet** times segments and scores, and **notices.stet** writes the lines. None of these waits or reads a clock.
+- **history.stet** checks what a fan who resumes has watched, and finds their latest score.
+- **catch_up.stet** decides each turn, from **plan.stet**, **lead_up.stet** and **highlights.stet**. **player.stet** times segments and scores, and **notices.stet** writes the lines, a part at a time. None of these waits or reads a clock.
 - **recording.tests** watches a simulated match, and **audience.tests** judges what it was sent.
