@@ -40,4 +40,4 @@ None.
 - No fan is turned away because matches pile up. So rule 9 holds only with as much memory as README.md asks for. With less, a large upload can fail beside a full house, and has to be sent again.
 - When memory is short, viewers' next segments and scores wait while an upload is being saved. Segments are sent one ahead, so play only stops if saving outlasts a segment.
 - Any publisher may change any match. A request has a minute to arrive, footage included. A publisher may be silent for an hour, and a client that is neither publishing nor watching for a minute.
-- Deleting a match sends its viewers `ERR missing`, or just disconnects those who are partway through a download. A long list of skips may be cut short by it. If a crash interrupts it, the next `DELETE` frees the rest of its space.
+- Deleting a match sends its viewers `ERR missing`, even between two lines of a long list of skips, or just disconnects those who are partway through a download. If a crash interrupts it, the next `DELETE` frees the rest of its space.
