@@ -1,8 +1,11 @@
 // The server's picture of a viewer's video player, which sets the pace and holds back scores.
 //
 // A player plays each segment once it has all of it and the one before has ended. It downloads the
-// next segment meanwhile. Times are in milliseconds since the viewer began to watch.
+// next segment meanwhile. Times are in milliseconds since the viewer began to watch. Playing goes
+// by *screen time*, which leaves out their pauses. Downloads and deadlines go by the clock.
 import ./segment { Score, Segment }
+
+const max_pause_ms = 3_600_000
 
 // How long footage takes to get through, as a percentage of its duration.
 pub type Slowdown = Int where it >= 100
@@ -13,13 +16,15 @@ pub data Pace {
   slowdown: Slowdown,
 }
 
-pub data ScoreUpdate { index: Size, score: Score, due_ms: Int }
+pub data ScoreUpdate { index: Size, score: Score, due_ms: Int }  // due in screen time
 data Download { index: Size, segment: Segment, began_ms: Int }
-pub data Receipt { index: Size, segment: Segment, began_ms: Int, at_ms: Int }
+pub data Receipt { index: Size, segment: Segment, began_ms: Int, at_ms: Int, screen_ms: Int }
 
 pub type Player {
   download: Download? = none,
-  last_start_ms: Int = 0,  // when the last segment that arrived begins to play
+  paused_at_ms: Int? = none,
+  past_pauses_ms: Int = 0,  // how long the pauses that are over lasted in all
+  last_start_ms: Int = 0,   // the screen time at which the last segment that arrived begins to play
   last_end_ms: Int = 0,
   download_percents: [Int; 3] = [0; 3],  // the last three downloads' times, against their durations
   updates: List<ScoreUpdate> = [],
@@ -33,10 +38,11 @@ pub type Player {
 
   claim every update in @updates { has_watched(@receipts, update, update.due_ms) }
 
-// When the viewer has seen all of these segments, one at a time, and none before it arrived.
+// The screen time by which the viewer has seen all of these segments, one at a time, and none
+// before it arrived.
 pub spec fn played_by_ms(receipts: [Receipt]) -> Int {
   last = receipts.last() else return 0
-  max(played_by_ms(receipts[..receipts.size - 1]), last.at_ms) + last.segment.duration_ms
+  max(played_by_ms(receipts[..receipts.size - 1]), last.screen_ms) + last.segment.duration_ms
 }
 
 // When the last of them begins to play.
@@ -45,12 +51,12 @@ pub spec fn last_begins_ms(receipts: [Receipt]) -> Int {
   played_by_ms(receipts) - last.segment.duration_ms
 }
 
-// By `now_ms`, the viewer has seen this score's footage, and all that was queued ahead of it.
-pub spec fn has_watched(receipts: [Receipt], update: ScoreUpdate, now_ms: Int) -> Bool {
+// By `screen_ms`, the viewer has seen this score's footage, and all that was queued ahead of it.
+pub spec fn has_watched(receipts: [Receipt], update: ScoreUpdate, screen_ms: Int) -> Bool {
   any at, receipt in receipts {
     receipt.index == update.index
       and receipt.segment.score == update.score
-      and played_by_ms(receipts[..at + 1]) <= now_ms
+      and played_by_ms(receipts[..at + 1]) <= screen_ms
   }
 }
 
@@ -68,30 +74,53 @@ pub fn Player.new() -> Player {
 
 pub fn Player.is_downloading(self) -> Bool { @download is not none }
 
+pub fn Player.is_paused(self) -> Bool { @paused_at_ms is not none }
+
+fn Player.screen_ms(self, now_ms: Int) -> Int { (@paused_at_ms else now_ms) - @past_pauses_ms }
+
+// When the pause in progress will have lasted too long.
+pub fn Player.pause_limit_ms(self) -> Int? { @paused_at_ms.map(at_ms => at_ms + max_pause_ms) }
+
+pub fn Player.pause(edit self, now_ms: Int) {
+  if not @is_paused() { @paused_at_ms = now_ms }
+}
+
+// Ends a pause, unless it has already lasted too long.
+pub fn Player.play(edit self, now_ms: Int) {
+  if @paused_at_ms is some(at_ms) and now_ms - at_ms < max_pause_ms {
+    @past_pauses_ms += now_ms - at_ms
+    @paused_at_ms = none
+  }
+}
+
 // A player gets a segment when the one before begins to play. Any sooner would fix the plan further
 // ahead than it has to be.
 pub fn Player.wants_segment(self, now_ms: Int) -> Bool {
-  claim result == (@download is none and now_ms >= last_begins_ms(@receipts))
+  claim result
+    == (not @is_paused() and @download is none and @screen_ms(now_ms) >= last_begins_ms(@receipts))
 
-  not @is_downloading() and now_ms >= @last_start_ms
+  not @is_paused() and not @is_downloading() and @screen_ms(now_ms) >= @last_start_ms
 }
 
 pub fn Player.has_played_everything(self, now_ms: Int) -> Bool {
-  claim result == (@download is none and now_ms >= played_by_ms(@receipts))
+  claim result == (@download is none and @screen_ms(now_ms) >= played_by_ms(@receipts))
 
-  not @is_downloading() and now_ms >= @last_end_ms
+  not @is_downloading() and @screen_ms(now_ms) >= @last_end_ms
 }
 
 // The next time after `now_ms` at which the player begins or ends a segment.
 pub fn Player.next_change_ms(self, now_ms: Int) -> Int? {
-  [@last_start_ms, @last_end_ms].first_where(at_ms => at_ms > now_ms)
+  if @is_paused() { return none }
+  [@last_start_ms + @past_pauses_ms, @last_end_ms + @past_pauses_ms].first_where(
+    at_ms => at_ms > now_ms
+  )
 }
 
 // This goes by the best of the last three downloads, since a skip can't be taken back, and one
 // stall doesn't mean that the connection is slow.
 pub fn Player.pace(self, now_ms: Int) -> Pace {
   spec count = @receipts.size
-  spec free_ms = max(played_by_ms(@receipts), now_ms)
+  spec free_ms = now_ms + max(played_by_ms(@receipts) - @screen_ms(now_ms), 0)
   spec best = min(
     download_percent(@receipts, count - 3),
     min(download_percent(@receipts, count - 2), download_percent(@receipts, count - 1)),
@@ -116,7 +145,8 @@ pub fn Player.pace(self, now_ms: Int) -> Pace {
 
   percent = @download_percents.min() else panic("there are three")
   download_ms = (@last_end_ms - @last_start_ms) * percent / 100
-  Pace { start_ms: max(@last_end_ms, now_ms + download_ms), slowdown: max(percent, 100) }
+  queued_ms = @last_end_ms - @screen_ms(now_ms)
+  Pace { start_ms: now_ms + max(queued_ms, download_ms), slowdown: max(percent, 100) }
 }
 
 pub fn Player.begin_download(edit self, index: Size, take segment: Segment, now_ms: Int) {
@@ -135,8 +165,15 @@ pub fn Player.finish_download(edit self, index: Size, now_ms: Int) -> Bool {
   claim if result and old @download is some(begun) {
     @download is none
       and @receipts
-        == old @receipts
-          + [Receipt { index, segment: begun.segment, began_ms: begun.began_ms, at_ms: now_ms }]
+        == old @receipts + [
+          Receipt {
+            index,
+            segment: begun.segment,
+            began_ms: begun.began_ms,
+            at_ms: now_ms,
+            screen_ms: (old self).screen_ms(now_ms),
+          },
+        ]
   }
 
   // Its score is due just when it has played.
@@ -150,14 +187,22 @@ pub fn Player.finish_download(edit self, index: Size, now_ms: Int) -> Bool {
   if download.index != index { return false }
   duration_ms = download.segment.duration_ms
 
-  @last_start_ms = max(@last_end_ms, now_ms)
+  screen_ms = @screen_ms(now_ms)
+  @last_start_ms = max(@last_end_ms, screen_ms)
   @last_end_ms = @last_start_ms + duration_ms
   percent = (now_ms - download.began_ms) * 100 / duration_ms
   @download_percents = [@download_percents[1], @download_percents[2], percent]
 
   @receipts = proof_only(
-    @receipts
-      + [Receipt { index, segment: download.segment, began_ms: download.began_ms, at_ms: now_ms }]
+    @receipts + [
+      Receipt {
+        index,
+        segment: download.segment,
+        began_ms: download.began_ms,
+        at_ms: now_ms,
+        screen_ms,
+      },
+    ]
   )
   if download.segment.score is some(score) {
     @updates.push(ScoreUpdate { index, score, due_ms: @last_end_ms })
@@ -169,14 +214,15 @@ pub fn Player.finish_download(edit self, index: Size, now_ms: Int) -> Bool {
 
 // Removes and returns the scores whose footage has finished playing.
 pub fn Player.take_scores(edit self, now_ms: Int) -> List<ScoreUpdate> {
-  claim every update in result { has_watched(@receipts, update, now_ms) }
+  claim every update in result { has_watched(@receipts, update, @screen_ms(now_ms)) }
   claim identical(self, Player { ..old self, updates: @updates })
 
   // None is dropped, or kept once it's due.
-  claim result == (old @updates).filter(update => update.due_ms <= now_ms)
-  claim @updates == (old @updates).filter(update => update.due_ms > now_ms)
+  claim result == (old @updates).filter(update => update.due_ms <= @screen_ms(now_ms))
+  claim @updates == (old @updates).filter(update => update.due_ms > @screen_ms(now_ms))
 
-  due = @updates.filter(update => update.due_ms <= now_ms)
-  @updates.retain(update => update.due_ms > now_ms)
+  screen_ms = @screen_ms(now_ms)
+  due = @updates.filter(update => update.due_ms <= screen_ms)
+  @updates.retain(update => update.due_ms > screen_ms)
   due
 }

@@ -47,3 +47,47 @@ test "one stall delays playback, and three slow downloads make a slow connection
   player.fetch(3, clip(1), 90_000, 90_100)
   expect player.pace(100_000) == Pace { start_ms: 110_000, slowdown: 100 }
 }
+
+test "a pause puts off the next segment, the score and the end by just as long as it lasts" {
+  var player = Player.new()
+  player.fetch(0, goal(), 0, 0)
+  player.fetch(1, clip(1), 0, 0)
+  player.play(1_000)
+  player.pause(4_000)
+  player.pause(30_000)
+  expect not player.wants_segment(50_000) and not player.has_played_everything(50_000)
+  expect player.take_scores(50_000).is_empty() and player.next_change_ms(5_000) is none
+
+  player.play(54_000)
+  player.play(55_000)
+  expect player.next_change_ms(55_000) == 60_000
+  expect not player.wants_segment(59_999) and player.wants_segment(60_000)
+  expect player.take_scores(59_999).is_empty() and player.take_scores(60_000).size == 1
+  expect player.pace(60_000) == Pace { start_ms: 70_000, slowdown: 100 }
+  expect not player.has_played_everything(69_999) and player.has_played_everything(70_000)
+}
+
+test "a segment that arrives in a pause begins after it, and its download is timed as ever" {
+  (download_ms, slowdown) = each((100, 100), (20_000, 200))
+  var player = Player.new()
+  for index in 0..3 {
+    began_ms = index * 100_000
+    player.begin_download(index, clip(1), began_ms)
+    player.pause(began_ms + 50)
+    expect player.finish_download(index, began_ms + download_ms)
+    player.play(began_ms + 80_000)
+  }
+
+  expect player.next_change_ms(280_000) == 290_000
+  expect player.pace(280_000).slowdown == slowdown
+}
+
+test "a pause can't be ended once it has lasted an hour" {
+  (lasted_ms, is_over) = each((3_599_999, true), (3_600_000, false))
+  var player = Player.new()
+  player.pause(500)
+  player.pause(600)
+  expect player.pause_limit_ms() == 3_600_500
+  player.play(500 + lasted_ms)
+  expect player.wants_segment(500 + lasted_ms) == is_over
+}
