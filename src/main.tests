@@ -7,7 +7,7 @@ import server/scenarios {
   write_bytes,
 }
 import ./audience { Publication }
-import ./recording { Drop, Ticket }
+import ./recording { Drop, is_quiet_for, Ticket }
 import ./samples { checksum, clip, delivery, footage_of, goal, tags_of, upload }
 import ./segment { Segment }
 
@@ -217,7 +217,7 @@ test "each port refuses the other's requests, and both list the matches" {
   })
 }
 
-type Attempt = auth | open | segment | end | delete | matches | watch | resume | got
+type Attempt = auth | open | segment | end | delete | matches | watch | resume | got | pause | play
 
 fn Attempt.text(self) -> Text {
   match self {
@@ -230,6 +230,8 @@ fn Attempt.text(self) -> Text {
     :watch => "WATCH final 0\n"
     :resume => resume(0, "0", 0)
     :got => "GOT 0\n"
+    :pause => "PAUSE\n"
+    :play => "PLAY\n"
   }
 }
 
@@ -651,6 +653,193 @@ test "a fan can't resume in another match that has taken the name" {
     }
 
     expect send("rival", resume(1_500, "2-3,8", 8)) == "ERR conflict\n"
+  })
+}
+
+// ## Pausing
+
+// Runs a scenario on a match of thirty seconds that has ended, with six highlights.
+fn with_highlights(scenario: fn()) {
+  with_server(() => {
+    open_match(List.filled_by(30, index => match index {
+      2 | 4 | 6 | 8 | 10 => "1000 5 - -"
+      14 => "1000 9 - -"
+      else => "1000 0 - -"
+    }))
+
+    expect send("camera", "END final\n") == "OK\n"
+    scenario()
+  })
+}
+
+// Sends a request, and then each line of a script such as "500 PAUSE, 2500 PLAY" at its time. A
+// segment is confirmed at once, unless the script has its GOT. Returns all that comes until the END
+// or an ERR, with the time wherever that has moved on. A segment stands as its index.
+fn act_out(request: Str, script: Str) -> Text {
+  var cues = script.split_text(", ").map(cue => {
+    (time, line) = cue.cut(' ')
+    (time.to_int() else panic("a cue has a time"), line else panic("a cue has a line"))
+  })
+
+  socket = net.connect("127.0.0.1", scenarios.port)
+  var fan = listener.wrap_outgoing(socket.id(), 2h), seen = List<Text>(), last_ms = -1
+  began = Clock.monotonic()
+  fan.send(request)
+  loop {
+    while cues.first() is some((at_ms, cue)) and is_quiet_for(edit fan, at_ms - ms_since(began)) {
+      fan.send("{cue}\n")
+      cues.remove(0)
+    }
+
+    line = fan.read_line(1_024).utf8_lossy()
+    now_ms = rounded(ms_since(began))
+    time = if now_ms == last_ms { "" } else { "{now_ms}: " }
+    last_ms = now_ms
+    match line.words().list() {
+      ["SEGMENT", index, _, _, size, _] => {
+        _ = fan.read_exact(size.to_int() else panic("it's a size"))
+        if not cues.any(((_, cue)) => cue == "GOT {index}") { fan.send("GOT {index}\n") }
+        seen.push("{time}{index}")
+      }
+      [word, told] if word == "JOIN" or word == "LATE" => {
+        seen.push("{time}{word} {rounded(told.to_int() else panic("it's a time"))}")
+      }
+      else => seen.push("{time}{line}")
+    }
+
+    if line == "END" or line.starts_with("ERR ") { return seen.join("; ") }
+  }
+}
+
+fn ms_since(moment: MonotonicTime) -> Int { (Clock.monotonic() - moment).ms() }
+
+// Leaves out the network's delay. The server's clock starts up to 2 ms after the fan's, and lines
+// take a few more to go back and forth.
+fn rounded(time_ms: Int) -> Int { (time_ms + 2) / 10 * 10 }
+
+// The list of skips with these first and last indexes, in a match whose segments last a second.
+fn skips(ranges: [(Int, Int)]) -> Text {
+  ranges
+    .map(((first, last)) => "SKIPPED {first} {last} {first * 1_000} {(last + 1) * 1_000}")
+    .join("; ")
+}
+
+const two_second_pause = "500 PAUSE, 2500 PLAY"
+
+test "a pause that the plan has time for only puts it off, and a second PAUSE or PLAY does nothing" {
+  (request, first_skip) = each(("WATCH final 9500\n", 0), (resume(9_500, "0", 0), 1))
+  script = each(two_second_pause, "200 PLAY, 500 PAUSE, 1500 PAUSE, 2500 PLAY")
+  list = skips([(first_skip, 1), (3, 3), (5, 5), (7, 7), (9, 9), (11, 13), (15, 28)])
+  with_highlights(() => {
+    expect act_out(request, script)
+      == "0: JOIN 9500; PLAN 2,4,6,8,10,14; 2; 4; 3000: 6; 4000: 8; 5000: 10; 6000: 14; "
+        + "7000: {list}; LIVE 29; 29; 9000: END"
+  })
+}
+
+test "a pause can cost highlights" {
+  with_highlights(() => {
+    expect act_out("WATCH final 6500\n", two_second_pause)
+      == "0: JOIN 6500; PLAN 2,4,6,8,10,14; 2; 4; 3000: PLAN 6,14; 6; 4000: 14; "
+        + "5000: SKIPPED 0 1 0 2000; SKIPPED 3 3 3000 4000; SKIPPED 5 5 5000 6000; "
+        + "SKIPPED 7 13 7000 14000; SKIPPED 15 28 15000 29000; LIVE 29; 29; 7000: END"
+  })
+}
+
+test "a pause can make a fan late" {
+  with_highlights(() => {
+    expect act_out("WATCH final 3500\n", two_second_pause)
+      == "0: JOIN 3500; PLAN 2,4,14; 2; 4; 3000: LATE 5000; 14; "
+        + "4000: {skips([(0, 1), (3, 3), (5, 13), (15, 28)])}; LIVE 29; 29; 6000: END"
+  })
+}
+
+test "a segment that's confirmed in a pause begins to play at the PLAY" {
+  with_highlights(() => {
+    expect act_out("WATCH final 9500\n", "100 PAUSE, 200 GOT 2, 1200 PLAY")
+      .starts_with("0: JOIN 9500; PLAN 2,4,6,8,10,14; 2; 1200: 4; 2200: 6; ")
+  })
+}
+
+test "the end waits for a pause" {
+  with_highlights(() => {
+    // The second LATE is for the time that the first download took.
+    expect act_out("WATCH final 0\n", "1500 PAUSE, 3500 PLAY")
+      == "0: LATE 1000; PLAN 14; 14; LATE 1000; {skips([(0, 13), (15, 28)])}; LIVE 29; 29; "
+        + "4000: END"
+  })
+}
+
+test "a score waits for a pause, unless its footage has finished" {
+  (script, rest) = each(
+    ("900 PAUSE, 5000 PLAY", "5100: SCORE 0 1-0; 6100: SCORE 1 2-0; END"),
+    ("1100 PAUSE, 5000 PLAY", "1000: SCORE 0 1-0; 5900: SCORE 1 2-0; END"),
+  )
+  with_server(() => {
+    open_match(["1000 0 - 1-0", "1000 0 - 2-0"])
+    expect send("camera", "END final\n") == "OK\n"
+    expect act_out("WATCH final 1500\n", script) == "0: JOIN 1500; PLAN 0; 0; LIVE 1; 1; {rest}"
+  })
+}
+
+test "a live fan who pauses stays live within the allowance, and catches up again beyond it" {
+  one_a_second = List.filled_by(10, i => "{4_000 + i * 1_000}: {3 + i}").join("; ")
+  (newest, rest) = each(
+    (12, "3000: 1; 2; {one_a_second}; 15000: END"),
+    (13, "3000: JOIN 3000; SKIPPED 1 12 1000 13000; LIVE 13; 13; 4000: END"),
+    (0, "2000: END"),  // They have seen everything, so the pause has nothing to hold back.
+  )
+  uploads = List.filled_by(newest, i => upload(i + 1, "1000 0 - -")).join("")
+  with_server(() => {
+    open_match(["1000 0 - -"])
+    (_, seen) = tasks.all(
+      () => {
+        wait(2s)
+        expect send("camera", "{uploads}END final\n") == "OK\n".repeat(newest + 1)
+      },
+      () => act_out("WATCH final 0\n", "1500 PAUSE, 3000 PLAY"),
+    )
+
+    expect seen == "0: JOIN 0; LIVE 0; 0; {rest}"
+  })
+}
+
+test "PAUSE and PLAY take no more words, and only follow a request to watch" {
+  word = each("PAUSE", "PLAY")
+  with_highlights(() => {
+    expect act_out("WATCH final 9500\n", "500 {word} 2").ends_with("; 2; 4; 500: ERR bad")
+    for connection in ["stranger", "camera"] { expect send(connection, "{word}\n") == "ERR bad\n" }
+  })
+}
+
+test "a single pause may last up to an hour, and a GOT is still due in five minutes" {
+  (script, rest) = each(
+    ("500 PAUSE, 600500 PLAY", "4; 601000: LATE 603000; PLAN 14; 14; "),
+    ("500 PAUSE", "4; 3600500: ERR stalled"),
+    ("500 PAUSE, 3000000 PAUSE", "4; 3600500: ERR stalled"),
+    ("500 PAUSE, 3600400 PLAY, 3600500 PAUSE, 7200400 PLAY", "4; 7200800: LATE 7202800; "),
+    ("500 PAUSE, 400000 GOT 4", "4; 300000: ERR stalled"),
+  )
+  with_highlights(() => {
+    expect act_out("WATCH final 9500\n", script)
+      .starts_with("0: JOIN 9500; PLAN 2,4,6,8,10,14; 2; {rest}")
+
+    // The pause went with its connection.
+    expect follow(resume(0, "14", 14)).ends_with("LIVE 29; 29; END")
+  })
+}
+
+test "a paused fan is told at once when the match is deleted" {
+  with_highlights(() => {
+    (_, seen) = tasks.all(
+      () => {
+        wait(1m)
+        expect send("camera", "DELETE final\n") == "OK\n"
+      },
+      () => act_out("WATCH final 9500\n", "500 PAUSE"),
+    )
+
+    expect seen.ends_with("; 2; 4; 60000: ERR missing")
   })
 }
 

@@ -102,7 +102,7 @@ fn record(ticket: Ticket, watched: [Int], line_count: Size?) -> Recording {
   }
 }
 
-fn is_quiet_for(edit connection: listener.Connection, wait_ms: Int) -> Bool {
+pub fn is_quiet_for(edit connection: listener.Connection, wait_ms: Int) -> Bool {
   timeout = Duration.from_ms(wait_ms)
   connection.wait_for_input_or(tasks.Notify.new(), timeout, () => false) is :timed_out
 }

@@ -10,4 +10,4 @@ pub type Refusal =
   | needs     // The segment needs itself or a later one, or a watched one needs one that wasn't.
   | gap       // The segment before this one hasn't been published.
   | conflict  // A different segment has been published with this index, or none for a RESUME.
-  | stalled   // The viewer took too long to confirm a segment.
+  | stalled   // The viewer took too long to confirm a segment, or paused for an hour.

@@ -20,6 +20,9 @@ pub type Command =
   | end(MatchName)
   | delete(MatchName)
 
+// What a viewer may press after WATCH or RESUME.
+pub type Button = pause | play
+
 // Whether a line that begins like this may go on past `max_line_size`.
 pub fn is_resume(start: [u8]) -> Bool { start.words().first() == "RESUME" }
 
@@ -51,7 +54,15 @@ pub fn parse(line: [u8]) -> Request? {
   }
 }
 
-// Reads the only line that a viewer may send after WATCH or RESUME.
+pub fn parse_button(line: [u8]) -> Button? {
+  match (try line.utf8()).words().list() {
+    ["PAUSE"] => :pause
+    ["PLAY"] => :play
+    else => none
+  }
+}
+
+// Reads the only other line that a viewer may send after WATCH or RESUME.
 pub fn parse_receipt(line: [u8]) -> Index? {
   ["GOT", index] = (try line.utf8()).words().list() else return none
   parse_index(index)

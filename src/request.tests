@@ -48,6 +48,8 @@ expect parse("WATCH final 600000") == :watch("final", 600_000, none)
 expect parse(each("WATCH final", "WATCH final -1", "WATCH final 4294967296", "GOT 1")) is none
 expect parse_receipt("GOT 12") == 12
 expect parse_receipt(each("GOT", "GOT x", "GOT 1 2", "MATCHES")) is none
+expect parse_button("PAUSE") == :pause and parse_button("PLAY") == :play
+expect parse_button(each("", "PAUSE 2", "PLAY on", "pause", "GOT 1")) is none
 
 fn parse_resume(fields: Str) -> Request? { parse("RESUME final {fields} {"ab".repeat(32)}") }
 

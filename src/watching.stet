@@ -97,6 +97,16 @@ fn Viewer.is_finished(self, now_ms: Int) -> Bool {
   @followed.status is :ended and not @has_turn() and @player.has_played_everything(now_ms)
 }
 
+// When the viewer is to be dropped, unless they confirm their download or end their pause.
+fn Viewer.stall_ms(self) -> Int? {
+  pause_limit_ms = @player.pause_limit_ms()
+  if @player.is_downloading() {
+    min(pause_limit_ms else @give_up_ms, @give_up_ms)
+  } else {
+    pause_limit_ms
+  }
+}
+
 fn Viewer.refresh(edit self) {
   @followed = database.state().find_same(@name, @followed.id) else fail Refusal.missing
 }
@@ -248,9 +258,9 @@ fn send_footage(edit connection: listener.Connection, id: MatchId, index: Size, 
 // Waits until the viewer sends something, their player moves on, or the match changes.
 fn Viewer.wait(edit self, edit connection: listener.Connection, now_ms: Int) {
   var until_ms = @player.next_change_ms(now_ms)
-  if @player.is_downloading() {
-    if now_ms >= @give_up_ms { fail Refusal.stalled }
-    until_ms = min(until_ms else @give_up_ms, @give_up_ms)
+  if @stall_ms() is some(stall_ms) {
+    if now_ms >= stall_ms { fail Refusal.stalled }
+    until_ms = min(until_ms else stall_ms, stall_ms)
   }
 
   news = database.watch(saved => saved.find(@name) != @followed)
@@ -265,8 +275,15 @@ fn Viewer.wait(edit self, edit connection: listener.Connection, now_ms: Int) {
 fn Viewer.hear(edit self, input: [u8]) {
   for byte in input {
     if byte == '\n' {
-      index = request.parse_receipt(@partial_line) else fail Refusal.bad
-      if not @player.finish_download(index, @now_ms()) { fail Refusal.bad }
+      match request.parse_button(@partial_line) {
+        some(:pause) => @player.pause(@now_ms())
+        some(:play) => @player.play(@now_ms())
+        none => {
+          index = request.parse_receipt(@partial_line) else fail Refusal.bad
+          if not @player.finish_download(index, @now_ms()) { fail Refusal.bad }
+        }
+      }
+
       @partial_line.clear()
     } else {
       if @partial_line.size == max_line_size { fail Refusal.bad }
