@@ -843,6 +843,141 @@ test "a paused fan is told at once when the match is deleted" {
   })
 }
 
+test "a PAUSE that's sent along with the WATCH follows its answer" {
+  with_highlights(() => {
+    expect act_out("WATCH final 700000\nPAUSE\n", "600000 PLAY")
+      .starts_with("0: JOIN 700000; PLAN 2,4,6,8,10,14; 2; 600000: 4; 601000: 6; ")
+  })
+}
+
+const large_size = 2_000_000
+
+// A fan confirms a goal of a second, and then reads nothing of the large segment that follows it.
+// So the server is held up in sending that. `scenario` gets the time of the WATCH too.
+fn with_large_download(
+  scenario: fn(edit listener.Connection, MonotonicTime) fails listener.EndReason,
+) {
+  video = "x".repeat(large_size)
+  with_server(() => {
+    open_match(["1000 0 - 1-0"])
+    expect send("camera", "SEGMENT final 1 1000 9 - - {video.size} {checksum(video)}\n{video}")
+      == "OK\n"
+    expect send("camera", upload(2, "1000 0 - -") + "END final\n") == "OK\nOK\n"
+
+    socket = net.connect("127.0.0.1", scenarios.port)
+    var fan = listener.wrap_outgoing(socket.id(), 2h)
+    began = Clock.monotonic()
+    fan.send("WATCH final 60000\n")
+    while fan.read_line(1_024) != "<video 0>" {}
+    fan.send("GOT 0\n")
+    expect fan.read_line(1_024).starts_with("SEGMENT 1 ")
+    scenario(edit fan, began)
+  })
+}
+
+fn send_at(edit fan: listener.Connection, time: MonotonicTime, text: Str) {
+  wait(time - Clock.monotonic())
+  fan.send(text)
+  fan.flush()
+}
+
+test "a pause counts from when it arrives, though the server is held up in a download" {
+  set_time_limit(120s)
+  (first, second) = each(("", "PAUSE\n"), ("PAU", "SE\r\n"), ("PLAY\n".repeat(1_000), "PAUSE\n"))
+  is_over_first = each(true, false)
+  with_large_download((fan, began) => {
+    send_at(edit fan, began + 200ms, first)
+    send_at(edit fan, began + 500ms, second)
+    if is_over_first { send_at(edit fan, began + 2_500ms, "PLAY\n") } else { wait(1s) }
+
+    expect fan.read_exact(large_size).all(byte => byte == 'x')
+    fan.send("GOT 1\n")
+    if not is_over_first {
+      expect is_quiet_for(edit fan, 2_500 - ms_since(began))
+      fan.send("PLAY\n")
+    }
+
+    for line in ["SCORE 0 1-0", "LIVE 2"] {
+      expect fan.read_line(1_024) == line and rounded(ms_since(began)) == 3_000
+    }
+  })
+}
+
+test "a GOT or a bad line that comes in a download is only answered after it" {
+  set_time_limit(120s)
+  (line, reply) = each(
+    ("GOT 1\n", "LIVE 2"),
+    ("GOT 1\nGOT 1\n", "ERR bad"),
+    ("PAUSE 2\n", "ERR bad"),
+    ("x".repeat(10_000), "ERR bad"),
+  )
+  with_large_download((fan, began) => {
+    send_at(edit fan, began + 500ms, line)
+    wait(2s)
+    expect fan.read_exact(large_size).all(byte => byte == 'x')
+    expect fan.read_line(1_024) == "SCORE 0 1-0" and fan.read_line(1_024) == reply
+  })
+}
+
+test "a fan who has stopped sending still gets the download that's under way" {
+  set_time_limit(120s)
+  with_large_download((fan, _) => {
+    Net.shutdown(fan.socket)
+    wait(1s)
+    expect fan.read_exact(large_size).all(byte => byte == 'x')
+  })
+}
+
+test "a pause whose hour runs out in a download ends the stream after it" {
+  set_time_limit(120s)
+  with_large_download((fan, began) => {
+    send_at(edit fan, began + 500ms, "PAUSE\n")
+    for _ in 0..16 {
+      wait(4m)
+      _ = fan.read_exact(100_000)
+    }
+
+    send_at(edit fan, began + 65m, "PLAY\n")
+    expect fan.read_exact(large_size - 1_600_000).all(byte => byte == 'x')
+    expect fan.read_line(1_024) == "ERR stalled"
+  })
+}
+
+// A scene has no memory limit, so this main makes room for an upload from its 10th second to its
+// 20th.
+fn main_short_of_memory() {
+  options = cli.read<Options>("catchup")
+  publishers = config.tokens_from_env("PUBLISHERS")
+  with saved_state.Store = saved_state_disk.open(database), Timelines = timelines.Cache.new() {
+    tasks.cancel_when(
+      () => database.upkeep().run(() => serve(options, publishers)),
+      () => {
+        _ = tasks.sleep(10s)
+        room = Timelines.pause()
+        _ = tasks.sleep(10s)
+        _ = take room
+        _ = tasks.sleep(forever)
+      },
+    )
+  }
+}
+
+test "a pause counts from when it arrives, though turns are waiting for memory" {
+  scenarios.run(
+    () => {
+      main_short_of_memory() catch _ { return 1 }
+      0
+    },
+    settings: ["PUBLISHERS=studio:{token}", "--listen", "127.0.0.1:8090"],
+    () => {
+      open_match(["30000 0 - 1-0"])
+      expect send("camera", "END final\n") == "OK\n"
+      expect act_out("WATCH final 0\n", "11000 PLAY, 12000 PAUSE, 15000 PLAY")
+        == "0: JOIN 0; LIVE 0; 0; 33000: SCORE 0 1-0; END"
+    },
+  )
+}
+
 // ## Whole matches
 
 // Publishes the first `recorded` segments at once, and the rest as they happen. Meanwhile a fan

@@ -63,8 +63,10 @@ pub fn make_room(upload_size: Size) -> Pause? {
   if needed > (try runtime.read(:memory_limit)) / 8 * 5 { Timelines.pause() } else { none }
 }
 
+pub fn has_room() -> Bool { not Timelines.is_paused() }
+
 // Call this before a turn, since building a timeline takes memory even if it isn't kept.
-pub fn wait_for_room() { _ = pause_ended.wait_until(() => not Timelines.is_paused()) }
+pub fn wait_for_room() { _ = pause_ended.wait_until(has_room) }
 
 // The store's word, for tags that were read from it earlier: it still has them, unless their match
 // has been deleted. state_rules.stet has every write keep them.

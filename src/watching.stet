@@ -1,8 +1,10 @@
-// Streams a match to one viewer. catch_up.stet decides what to send, and player.stet when.
+// Streams a match to one viewer. catch_up.stet decides what to send, and player.stet when. Whatever
+// may hold the stream up is done in `Inbox.listen_during`, so that no pause goes unheard.
 import server/listener
 import server/store
 import ./catch_up { CatchUp }
 import ./history { History }
+import ./inbox { Inbox }
 import ./lead_up { has_lead_ups }
 import ./notices { Notice, part_size }
 import ./player { Player, ScoreUpdate }
@@ -22,7 +24,7 @@ type Viewer {
   catch_up: CatchUp,
   player: Player = Player.new(),
   give_up_ms: Int = 0,  // when the download in progress has to be confirmed by
-  partial_line: List<u8> = [],  // what has arrived of the viewer's next line
+  inbox: Inbox = Inbox.new(),
   last_tags: ProofOnly<List<Segment>> = proof_only([]),  // what the last turn went by
 }
   claim has_lead_ups(@last_tags, @catch_up.shown)
@@ -74,7 +76,11 @@ pub fn run(
     invariant viewer.catch_up.shown.size >= first
 
     now_ms = viewer.now_ms()
-    for update in viewer.player.take_scores(now_ms) { connection.send(notices.for_score(update)) }
+    for update in viewer.player.take_scores(now_ms) {
+      viewer.inbox.listen_during(edit viewer.player, edit connection, viewer.began, output => {
+        output.send(notices.for_score(update))
+      })
+    }
 
     viewer.refresh()
     if viewer.has_turn() and viewer.player.wants_segment(now_ms) {
@@ -85,11 +91,16 @@ pub fn run(
       viewer.wait(edit connection, now_ms)
     }
 
-    timelines.wait_for_room()
+    viewer.wait_for_room(edit connection)
   }
 }
 
-fn Viewer.now_ms(self) -> Int { (Clock.monotonic() - @began).ms() }
+fn Viewer.now_ms(self) -> Int { inbox.ms_since(@began) }
+
+fn Viewer.wait_for_room(edit self, edit connection: listener.Connection) {
+  if timelines.has_room() { return }
+  @inbox.listen_during(edit @player, edit connection, @began, _ => timelines.wait_for_room())
+}
 
 fn Viewer.has_turn(self) -> Bool { @catch_up.has_turn(@followed.segment_count) }
 
@@ -117,8 +128,12 @@ fn Viewer.resume(edit self, edit connection: listener.Connection, take told: His
   if score is some(update) { connection.send(notices.for_score(update)) }
   @began = Clock.monotonic()  // so that checking a long history can't make them late
 
-  @announce(edit connection, joining else return)
-  timelines.wait_for_room()
+  var notice = joining else return
+  @inbox.listen_during(edit @player, edit connection, @began, output => {
+    announce(edit output, @name, @followed.id, edit notice)
+  })
+
+  @wait_for_room(edit connection)
 }
 
 // Returns the viewer's latest score, and their lines if they're live at once. Like `decide`, it
@@ -182,11 +197,14 @@ fn Viewer.send_turn(edit self, edit connection: listener.Connection, now_ms: Int
   // It comes after all that they had passed.
   claim before send_footage(_, _, index, _) { index >= (old @catch_up).shown.size }
 
-  (notice, next) = @decide(now_ms)
-  (index, playing) = next else return @announce(edit connection, notice)
-  @player.begin_download(index, playing, now_ms)
-  @announce(edit connection, notice)
-  send_footage(edit connection, @followed.id, index, playing)
+  var (notice, next) = @decide(now_ms)
+  if next is some((index, playing)) { @player.begin_download(index, playing, now_ms) }
+
+  @inbox.listen_during(edit @player, edit connection, @began, output => {
+    announce(edit output, @name, @followed.id, edit notice)
+    if next is some((index, playing)) { send_footage(edit output, @followed.id, index, playing) }
+  })
+
   @give_up_ms = @now_ms() + stall_timeout.ms()
 }
 
@@ -218,8 +236,14 @@ fn Viewer.decide(edit self, now_ms: Int) -> (Notice, (Size, Segment)?) {
 }
 
 // Sends a turn's lines, a part at a time.
-fn Viewer.announce(self, edit connection: listener.Connection, take notice: Notice) {
-  var part = take notice.opening, skips = take notice.skips
+fn announce(
+  edit connection: listener.Connection,
+  name: MatchName,
+  id: MatchId,
+  edit notice: Notice,
+) {
+  edit part = notice.opening
+  edit skips = notice.skips
   for at in 0..notice.plan.size {
     part.add(notices.for_planned(notice.plan, at))
     if part.size >= part_size { send_part(edit connection, edit part) }
@@ -227,7 +251,7 @@ fn Viewer.announce(self, edit connection: listener.Connection, take notice: Noti
 
   // The timeline is fetched for each part, so that it isn't held while one is sent.
   while not skips.is_written() {
-    skips.write(edit part, timelines.latest(@name, @followed.id) else fail Refusal.missing)
+    skips.write(edit part, timelines.latest(name, id) else fail Refusal.missing)
     if part.size >= part_size {
       send_part(edit connection, edit part)
       timelines.wait_for_room()
@@ -263,31 +287,22 @@ fn Viewer.wait(edit self, edit connection: listener.Connection, now_ms: Int) {
     until_ms = min(until_ms else stall_ms, stall_ms)
   }
 
+  if @inbox.has_lines() { return @take_receipts() }
+
   news = database.watch(saved => saved.find(@name) != @followed)
   timeout = until_ms.map(at_ms => Duration.from_ms(at_ms - @now_ms())) else forever
   connection.mark_idle()
   if connection.wait_for_input_or(news.key, timeout, () => news.is_due()) is :input {
-    @hear(connection.read_some(max_line_size))
+    input = connection.read_some(max_line_size)
+    @inbox.hear(edit @player, input, @now_ms())
+    @take_receipts()
   }
 }
 
-// Takes in what has arrived. Waiting here for the rest of a line would hold up the stream.
-fn Viewer.hear(edit self, input: [u8]) {
-  for byte in input {
-    if byte == '\n' {
-      match request.parse_button(@partial_line) {
-        some(:pause) => @player.pause(@now_ms())
-        some(:play) => @player.play(@now_ms())
-        none => {
-          index = request.parse_receipt(@partial_line) else fail Refusal.bad
-          if not @player.finish_download(index, @now_ms()) { fail Refusal.bad }
-        }
-      }
-
-      @partial_line.clear()
-    } else {
-      if @partial_line.size == max_line_size { fail Refusal.bad }
-      @partial_line.push(byte)
-    }
+// Any line but PAUSE or PLAY has to confirm the download in progress.
+fn Viewer.take_receipts(edit self) {
+  for line in @inbox.take_lines() {
+    index = request.parse_receipt(line else fail Refusal.bad) else fail Refusal.bad
+    if not @player.finish_download(index, @now_ms()) { fail Refusal.bad }
   }
 }
