@@ -23,6 +23,9 @@ pub data Fan {
   deadline: Bounds,
   now_ms: Int = 0,
   download_began_ms: Int = 0,
+  paused_at_ms: Int? = none,
+  unpaused_at_ms: Int = 0,
+  drift_ms: Int = 0,  // how far the server may be out, in timing the pauses so far
   is_live: Bool = false,
   plan: List<Int> = [],  // what is left of the last PLAN
   passed: Int,           // how many segments had been played or skipped when this turn began
@@ -75,7 +78,14 @@ pub fn judge(recorded: Recording, segments: [Segment], publications: [Publicatio
 fn number(text: Str) -> Int { text.to_int() else panic("{text} isn't a number") }
 
 fn Fan.hear(edit self, line: Str) {
+  // Nothing new comes in a pause, unless it crossed with the PAUSE.
+  if @paused_at_ms is some(at_ms) and @now_ms > at_ms + slack_ms {
+    expect line.words().list() is ["PLAY"] | ["GOT", _] | ["<video", _] | ["END"]
+  }
+
   match line.words().list() {
+    ["PAUSE"] => @paused_at_ms = @now_ms
+    ["PLAY"] => @end_pause()
     ["JOIN", at_ms] => @hear_joining_time(number(at_ms), is_late: false)
     ["LATE", at_ms] => @hear_joining_time(number(at_ms), is_late: true)
     ["PLAN", runs] => @hear_plan(runs)
@@ -89,6 +99,19 @@ fn Fan.hear(edit self, line: Str) {
     ["<video", _] => {}
     else => panic("the server sent {line}")
   }
+}
+
+// All that was still to happen on the screen is put off.
+fn Fan.end_pause(edit self) {
+  at_ms = @paused_at_ms.take() else panic("a PAUSE comes first")
+  unsure_ms = at_ms - slack_ms - @drift_ms
+  for edit showing in @showings {
+    if showing.begins_ms >= unsure_ms { showing.begins_ms += @now_ms - at_ms }
+    if showing.ends_ms >= unsure_ms { showing.ends_ms += @now_ms - at_ms }
+  }
+
+  @unpaused_at_ms = @now_ms
+  @drift_ms += 1
 }
 
 fn Fan.start_ms(self, index: Int) -> Int {
@@ -146,10 +169,13 @@ fn Fan.hear_segment(edit self, index: Int, line: Str) {
   expect @played.all(earlier => earlier < index)
   expect @segments[index].needs.all(need => @played.has(need))
 
-  // It comes when the one before has arrived and begins to play, or else when it's published.
-  due_ms = @showings.last()?.begins_ms else 0
+  // It comes when the one before has arrived and begins to play, or else when it's published or a
+  // pause ends.
+  due_ms = max(@showings.last()?.begins_ms else 0, @unpaused_at_ms)
   expect @watched_count + @showings.size == @played.size
-  expect due_ms <= @now_ms <= max(due_ms + slack_ms, @published[index].high_ms)
+  expect due_ms - @drift_ms
+    <= @now_ms
+    <= max(due_ms + slack_ms + @drift_ms, @published[index].high_ms)
 
   if @is_live {
     expect @possible_counts().any(count => not @is_far_behind(count))
@@ -166,14 +192,14 @@ fn Fan.hear_segment(edit self, index: Int, line: Str) {
 }
 
 fn Fan.finish_download(edit self, index: Int) {
-  begins_ms = max(@screen_busy_ms(), @now_ms)
+  begins_ms = max(@screen_busy_ms(), @paused_at_ms else @now_ms)
   ends_ms = begins_ms + @segments[index].duration_ms
   @showings.push(Showing { index, download_ms: @now_ms - @download_began_ms, begins_ms, ends_ms })
 }
 
 fn Fan.hear_score(edit self, index: Int, score: Str) {
   expect @showings.first_where(showing => showing.index == index) is some(seen)
-    and seen.ends_ms <= @now_ms <= seen.ends_ms + slack_ms
+    and seen.ends_ms - @drift_ms <= @now_ms <= seen.ends_ms + slack_ms + @drift_ms
   expect score == @score_of(index)
   @scores.push(index)
 }
@@ -193,7 +219,7 @@ fn Fan.hear_skipped(edit self, first: Int, last: Int, line: Str) {
 fn Fan.hear_live(edit self, index: Int) {
   expect (@played + @skipped).sorted() == List.filled_by(index, i => i)
   joining_ms = max(@screen_busy_ms(), @now_ms)
-  expect joining_ms <= @told_ms + slack_ms
+  expect joining_ms <= @told_ms + slack_ms + @drift_ms
   @joined_ms = @joined_ms else joining_ms
 
   // Joining drops the rest of the plan.
@@ -213,7 +239,8 @@ fn Fan.hear_live(edit self, index: Int) {
 }
 
 fn Fan.judge_match(self) {
-  expect @joined_ms is not none and @screen_busy_ms() <= @now_ms
+  expect @joined_ms is not none and @screen_busy_ms() <= @now_ms + @drift_ms
+  if @paused_at_ms is some(at_ms) { expect @screen_busy_ms() <= at_ms + slack_ms + @drift_ms }
   expect @watched_count + @showings.size == @played.size
   expect (@played + @skipped).sorted() == List.filled_by(@segments.size, i => i)
   expect @scores == @played[@watched_count..].filter(index => @segments[index].score is not none)
@@ -286,9 +313,10 @@ fn Fan.joining_time(self, coming: [Int]) -> Bounds {
 // This goes by the best of the last three downloads, with every measured time out by `error_ms`.
 fn Fan.played_by_ms(self, footage_ms: Int, error_ms: Int) -> Int {
   percents = @showings.last_items(3)
-    .map(seen => (seen.download_ms + error_ms) * 100 / (seen.ends_ms - seen.begins_ms))
+    .map(seen => (seen.download_ms + error_ms) * 100 / @segments[seen.index].duration_ms)
   percent = if percents is [a, b, c] { min(a, min(b, c)) } else { 0 }
-  download_ms = @showings.last().map(seen => (seen.ends_ms - seen.begins_ms) * percent / 100) else 0
-  begins_ms = max(@screen_busy_ms(), @now_ms + download_ms) + error_ms
+  download_ms =
+    @showings.last().map(seen => @segments[seen.index].duration_ms * percent / 100) else 0
+  begins_ms = max(@screen_busy_ms(), @now_ms + download_ms) + error_ms + error_ms.sign() * @drift_ms
   begins_ms + (footage_ms * max(percent, 100)).ceil_div(100)
 }

@@ -7,7 +7,7 @@ import server/scenarios {
   write_bytes,
 }
 import ./audience { Publication }
-import ./recording { Drop, is_quiet_for, Ticket }
+import ./recording { Break, Drop, is_quiet_for, Ticket }
 import ./samples { checksum, clip, delivery, footage_of, goal, tags_of, upload }
 import ./segment { Segment }
 
@@ -1179,6 +1179,37 @@ test "whatever the match and the drops, fans who resume together get what the ru
   with_server(() => {
     fans = play_match(segments, recorded.size, often + [Ticket { deadline_ms, delays, drops }])
     for fan in fans { expect fan.missed.all(index => index >= recorded.size) }
+  })
+}
+
+test "whatever the match and the pauses, fans who pause together get what the rules promise" (
+  recorded: [samples.Sketch],
+  coming: [samples.Sketch],
+  deadline_seconds: u8,
+  drawn_breaks: [(u8, u8)],
+  stalls: [u8],
+) {
+  set_time_limit(120s)
+  sketches = recorded + coming
+  segments = List.filled_by(sketches.size, index => sketches[index].segment_at(index))
+  deadline_ms = Int(deadline_seconds) * 1_000
+  delays = stalls.map(quarters => 250ms * Int(quarters))
+  breaks = drawn_breaks.map(((playing, paused)) => Break {
+    playing: 50ms * (1 + Int(playing)),
+    paused: 250ms * (1 + Int(paused)),
+  })
+
+  often = List.filled(8, Break { playing: 3s, paused: 7s })
+  tickets = [
+    Ticket { deadline_ms },
+    Ticket { deadline_ms, breaks: often },
+    Ticket { deadline_ms, breaks, delays },
+    Ticket { deadline_ms, breaks, drops: [Drop { line_count: 12, away: 1s }] },
+  ]
+  with_server(() => {
+    for fan in play_match(segments, recorded.size, tickets) {
+      expect fan.missed.all(index => index >= recorded.size)
+    }
   })
 }
 

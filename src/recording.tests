@@ -9,7 +9,7 @@ import ./samples { checksum, footage_of }
 // How long every download takes, before any delay.
 const download_ms = 100
 
-// A line from the server, or one of the fan's GOTs. `at_ms` counts from the WATCH or RESUME.
+// A line from the server, or one of the fan's own. `at_ms` counts from the WATCH or RESUME.
 pub data Event { at_ms: Int, line: Text }
 
 // What passed on one connection.
@@ -27,13 +27,30 @@ fn Recording.note(edit self, line: Str) { @events.push(Event { at_ms: @now_ms(),
 // The connection drops once this many lines have passed, and the fan comes back after a while.
 pub data Drop { line_count: Size, away: Duration }
 
+// The fan plays for a while, and then pauses for a while.
+pub data Break { playing: Duration, paused: Duration }
+
 // The fan's downloads on each connection are held up by `delays` in turn. Of each GOT, up to
-// `early_bytes` get through before the delay, but never the line's end.
+// `early_bytes` get through before the delay, but never the line's end. They take their `breaks` on
+// the connection after the last drop.
 pub data Ticket {
   deadline_ms: Int,
   delays: List<Duration> = [],
   early_bytes: Size = 0,
   drops: List<Drop> = [],
+  breaks: List<Break> = [],
+}
+
+fn presses_for(breaks: [Break]) -> List<Event> {
+  var presses = List<Event>(), at_ms = 0
+  for each_break in breaks {
+    at_ms += each_break.playing.ms()
+    presses.push(Event { at_ms, line: "PAUSE" })
+    at_ms += each_break.paused.ms()
+    presses.push(Event { at_ms, line: "PLAY" })
+  }
+
+  presses
 }
 
 // Watches "final" to its end, and returns a recording of each connection.
@@ -80,12 +97,25 @@ fn record(ticket: Ticket, watched: [Int], line_count: Size?) -> Recording {
   var connection = listener.wrap_outgoing(socket.id(), 10m)
   var recorded = Recording { began: Clock.monotonic(), deadline_ms, watched: copy watched }
   var receipt: Event? = none, download_count = 0
+  var presses = presses_for(if line_count is none { ticket.breaks } else { [] })
   connection.send(request_line(deadline_ms, watched))
   loop {
+    is_footage_next = recorded.events.last()?.line.starts_with("SEGMENT ") == true
+    if presses.first() is some(press)
+        and not is_footage_next
+        and press.at_ms <= (receipt?.at_ms else press.at_ms)
+        and is_quiet_for(edit connection, press.at_ms - recorded.now_ms()) {
+      connection.send("{press.line}\n")
+      recorded.note(press.line)
+      presses.remove(0)
+      continue
+    }
+
     if receipt is some(due) and is_quiet_for(edit connection, due.at_ms - recorded.now_ms()) {
       connection.send("{due.line[min(early_bytes, due.line.size)..]}\n")
       recorded.note(due.line)
       receipt = none
+      continue
     }
 
     line = connection.read_line(100_000).utf8_lossy()
