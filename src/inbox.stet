@@ -23,6 +23,15 @@ fn Inbox.is_full(self) -> Bool { @lines.size > 1 }
 
 // Takes in what has arrived. Waiting here for the rest of a line would hold up the stream.
 pub fn Inbox.hear(edit self, edit player: Player, input: [u8], now_ms: Int) {
+  // The picture only stops for a PAUSE, and only carries on for a PLAY.
+  claim before Player.pause(_, at_ms) {
+    last request.parse_button returned some(:pause) and at_ms == now_ms
+  }
+
+  claim before Player.play(_, at_ms) {
+    last request.parse_button returned some(:play) and at_ms == now_ms
+  }
+
   for byte in input {
     if byte == '\n' {
       line = replace(edit @partial_line, [])

@@ -38,6 +38,13 @@ pub type Player {
 
   claim every update in @updates { has_watched(@receipts, update, update.due_ms) }
 
+// How much of the time until `now_ms` the viewer hasn't spent paused. The claims of `new`, `pause`
+// and `play` say how that moves.
+spec fn screen_time(player: Player, now_ms: Int) -> Int {
+  pausing_ms = if player.paused_at_ms is some(at_ms) { now_ms - at_ms } else { 0 }
+  now_ms - player.past_pauses_ms - pausing_ms
+}
+
 // The screen time by which the viewer has seen all of these segments, one at a time, and none
 // before it arrived.
 pub spec fn played_by_ms(receipts: [Receipt]) -> Int {
@@ -68,6 +75,7 @@ spec fn download_percent(receipts: [Receipt], at: Int) -> Int {
 
 pub fn Player.new() -> Player {
   claim result.receipts.is_empty() and not result.is_downloading()
+  claim not result.is_paused() and every now_ms: Int { screen_time(result, now_ms) == now_ms }
 
   Player {}
 }
@@ -76,17 +84,36 @@ pub fn Player.is_downloading(self) -> Bool { @download is not none }
 
 pub fn Player.is_paused(self) -> Bool { @paused_at_ms is not none }
 
-fn Player.screen_ms(self, now_ms: Int) -> Int { (@paused_at_ms else now_ms) - @past_pauses_ms }
+fn Player.screen_ms(self, now_ms: Int) -> Int {
+  claim result == screen_time(self, now_ms)
+
+  (@paused_at_ms else now_ms) - @past_pauses_ms
+}
 
 // When the pause in progress will have lasted too long.
 pub fn Player.pause_limit_ms(self) -> Int? { @paused_at_ms.map(at_ms => at_ms + max_pause_ms) }
 
 pub fn Player.pause(edit self, now_ms: Int) {
+  // The picture stops where it is. Nothing else changes, and a second PAUSE changes nothing.
+  claim every later_ms: Int { screen_time(self, later_ms) == screen_time(old self, now_ms) }
+  claim @paused_at_ms == ((old @paused_at_ms) else now_ms)
+  claim identical(self, Player { ..old self, paused_at_ms: @paused_at_ms })
+
   if not @is_paused() { @paused_at_ms = now_ms }
 }
 
 // Ends a pause, unless it has already lasted too long.
 pub fn Player.play(edit self, now_ms: Int) {
+  // Within the hour, the picture carries on from the same spot, and nothing else changes.
+  claim if old @paused_at_ms is some(at_ms) and now_ms - at_ms < 60 * 60 * 1_000 {
+    identical(self, Player { ..old self, paused_at_ms: none, past_pauses_ms: @past_pauses_ms })
+      and every later_ms: Int {
+        screen_time(self, later_ms) == screen_time(old self, now_ms) + later_ms - now_ms
+      }
+  } else {
+    identical(self, old self)
+  }
+
   if @paused_at_ms is some(at_ms) and now_ms - at_ms < max_pause_ms {
     @past_pauses_ms += now_ms - at_ms
     @paused_at_ms = none
@@ -97,13 +124,15 @@ pub fn Player.play(edit self, now_ms: Int) {
 // ahead than it has to be.
 pub fn Player.wants_segment(self, now_ms: Int) -> Bool {
   claim result
-    == (not @is_paused() and @download is none and @screen_ms(now_ms) >= last_begins_ms(@receipts))
+    == (not @is_paused()
+      and @download is none
+      and screen_time(self, now_ms) >= last_begins_ms(@receipts))
 
   not @is_paused() and not @is_downloading() and @screen_ms(now_ms) >= @last_start_ms
 }
 
 pub fn Player.has_played_everything(self, now_ms: Int) -> Bool {
-  claim result == (@download is none and @screen_ms(now_ms) >= played_by_ms(@receipts))
+  claim result == (@download is none and screen_time(self, now_ms) >= played_by_ms(@receipts))
 
   not @is_downloading() and @screen_ms(now_ms) >= @last_end_ms
 }
@@ -120,7 +149,7 @@ pub fn Player.next_change_ms(self, now_ms: Int) -> Int? {
 // stall doesn't mean that the connection is slow.
 pub fn Player.pace(self, now_ms: Int) -> Pace {
   spec count = @receipts.size
-  spec free_ms = now_ms + max(played_by_ms(@receipts) - @screen_ms(now_ms), 0)
+  spec free_ms = now_ms + max(played_by_ms(@receipts) - screen_time(self, now_ms), 0)
   spec best = min(
     download_percent(@receipts, count - 3),
     min(download_percent(@receipts, count - 2), download_percent(@receipts, count - 1)),
@@ -176,6 +205,9 @@ pub fn Player.finish_download(edit self, index: Size, now_ms: Int) -> Bool {
         ]
   }
 
+  // It neither begins nor ends a pause.
+  claim @paused_at_ms == old @paused_at_ms and @past_pauses_ms == old @past_pauses_ms
+
   // Its score is due just when it has played.
   claim if result and (old @download)?.segment.score is some(score) {
     @updates == old @updates + [ScoreUpdate { index, score, due_ms: @last_end_ms }]
@@ -214,12 +246,12 @@ pub fn Player.finish_download(edit self, index: Size, now_ms: Int) -> Bool {
 
 // Removes and returns the scores whose footage has finished playing.
 pub fn Player.take_scores(edit self, now_ms: Int) -> List<ScoreUpdate> {
-  claim every update in result { has_watched(@receipts, update, @screen_ms(now_ms)) }
+  claim every update in result { has_watched(@receipts, update, screen_time(self, now_ms)) }
   claim identical(self, Player { ..old self, updates: @updates })
 
   // None is dropped, or kept once it's due.
-  claim result == (old @updates).filter(update => update.due_ms <= @screen_ms(now_ms))
-  claim @updates == (old @updates).filter(update => update.due_ms > @screen_ms(now_ms))
+  claim result == (old @updates).filter(update => update.due_ms <= screen_time(self, now_ms))
+  claim @updates == (old @updates).filter(update => update.due_ms > screen_time(self, now_ms))
 
   screen_ms = @screen_ms(now_ms)
   due = @updates.filter(update => update.due_ms <= screen_ms)

@@ -49,6 +49,12 @@ pub fn run(
   spec first = (old history)?.watched.size else 0
   claim before send_footage(_, _, index, _) { index >= first }
 
+  // No turn begins for a viewer who is paused, and footage only comes with a turn.
+  claim before Viewer.send_turn(given, _, _) { not given.player.is_paused() }
+  claim never uses send_footage except [Viewer.send_turn]
+  claim never uses Player.pause except [Inbox.hear]
+  claim never uses Player.play except [Inbox.hear]
+
   // The player is only told times that the clock gave, and downloads that the viewer confirmed.
   claim before Player.take_scores(_, at_ms) { last Viewer.now_ms returned at_ms }
   claim before Viewer.send_turn(_, _, at_ms) { last Viewer.now_ms returned at_ms }
