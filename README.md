@@ -1,6 +1,6 @@
 # Catching Up to Live
 
-A TCP server that paces a late viewer through a match's recorded segments, and chooses what to skip so that they reach the live edge on time. A publisher uploads each segment with its importance and the earlier segments that it needs. A viewer says how soon they want to be live, and the server plans again before every segment, as the match grows and downloads stall.
+A TCP server that paces a late viewer through a match's recorded segments, and chooses what to skip so that they reach the live edge on time. A publisher uploads each segment with its importance and the earlier segments that it needs. A viewer says how soon they want to be live, and the server plans again before every segment, as the match grows, downloads stall and the viewer pauses.
 
 ## Running it
 
@@ -57,6 +57,21 @@ After `WATCH` or `RESUME`, the server sends these. `time` counts from that reque
 
 NOTES.md says how segments are chosen.
 
+### Pausing
+After `WATCH` or `RESUME`, a player may send these as well as `GOT`, any number of times, while catching up or live.
+
+| Line | Meaning |
+|-|-|
+| `PAUSE` | The fan's picture has stopped. While paused, it changes nothing. |
+| `PLAY` | It carries on from the same spot. While playing, it changes nothing. |
+
+Neither gets a reply. Either gets `ERR bad` if it has more words, or comes before the request to watch. **Send each as it happens,** even partway through a download, since scores are timed by them.
+- No new segment is sent to a paused fan, and a `SCORE` or `END` waits for its footage to play. After `PLAY`, the next segment comes when the one before begins to play, or at once if that has begun.
+- **Keep reading, and send `GOT` as usual.** A download that's under way carries on, as does one that crossed with the `PAUSE`. It's timed as ever, and is still due within five minutes. The pause itself never counts as a slow connection.
+- The match doesn't wait, and nor does the deadline. Times count from the request, pauses included, and the server plans again with the next segment. So a pause can cost highlights or bring a `LATE`, and a live fan whose backlog has passed ten seconds plus the match's longest segment catches up again.
+- Once a single pause has lasted an hour, the fan gets `ERR stalled`, and can come back by `RESUME`.
+- A pause belongs to its connection, and isn't saved. Every connection begins by playing, so reconnect when the fan wants to carry on, or else send `PAUSE` again.
+
 ### Carrying on after a drop
 The server remembers nothing about a fan, so a player has to **keep two things** for the match, over all of its connections:
 - The index of every segment that has played to its end. A `GOT` isn't enough, so leave out one that was only downloaded or was cut short.
@@ -86,7 +101,7 @@ The first of these refusals that applies is the only line sent.
 - Segments play in match order, none twice, and each after all of its lead-up.
 - The required moments are just the score changes, the segments of importance 9 and the newest segment. One that can still be played is never skipped, and nor is its lead-up.
 - The joining time is the viewer's deadline, unless the required moments and their lead-up alone run past it, and then it's when those end. Every change to it is announced. A deadline only moves for a live viewer who falls behind, and couldn't begin another segment by then.
-- That time goes by what's queued on the viewer's screen, and by the best of their last three downloads. It's a forecast, which a new goal or a stall can change.
+- That time goes by what's queued on the viewer's screen, and by the best of their last three downloads. It's a forecast, which a new goal, a stall or a pause can change.
 - Until they join, the viewer's plan begins with what plays next, has the required moments and all lead-up, and ends by the joining time. Every change to it is announced.
 - While the match is growing, a highlight leaves time for a goal or a segment of importance 9 that is still the newest, if that can be played.
 - They're told as they join, which is on the newest segment or just after it. By then the list of skipped segments has each one that didn't play, once, and no others.
@@ -101,9 +116,11 @@ The first of these refusals that applies is the only line sent.
 **Proved from one turn to the next,** taking the word of the store and the cache that they keep what they're given:
 - Each turn goes by just the saved tags of the match that the viewer began with, and those begin with the last turn's. So they still fit what the viewer has seen. That's also checked before each turn, in case the store or the cache breaks its word.
 
-**Proved of timing,** for a player that plays each segment once it's confirmed and the one before has ended:
+**Proved of timing,** for a player that plays each segment once it's confirmed and the one before has ended, except while it's paused:
 - A score isn't released until its segment, and all that was queued ahead of it, has had time to play.
-- The player is ready for another segment just when the last has been confirmed and has begun to play. That no footage is sent sooner is checked for every segment.
+- The player is ready for another segment just when it isn't paused, and the last has been confirmed and has begun to play. That no footage is sent sooner is checked for every segment.
+- A pause stops the picture where it is, and a `PLAY` within the hour carries on from there. Neither changes how a download is timed, and a repeat of either changes nothing.
+- The picture only stops for a line that's read as `PAUSE`, and only carries on for one that's read as `PLAY`. No segment is chosen for a viewer while the server has them as paused.
 
 **Proved of every write,** and checked on each one too:
 - A segment's tags and footage never change, and are only removed once its match has been deleted. Its footage is saved or removed whole, along with it.
@@ -117,13 +134,14 @@ It's proved as well that no write is made for a client until the token check has
 
 **Only tested:**
 - That each request calls for the right write, and that the lines sent say what was decided, including the choice between `JOIN` and `LATE`.
-- That segments and scores are sent as soon as they're due.
+- That segments and scores are sent as soon as they're due, after a pause too.
+- That every `PAUSE` and `PLAY` is heard when it arrives, even in a download, and that an hour's pause ends with `ERR stalled`.
 - Reading footage back for a viewer, that the store and the cache keep their word, and that confirmed segments survive a crash.
 - How good the highlights are, and that the time kept for a passage of play is enough.
 - Parsing, the token check itself, `MATCHES`, and that sweeping frees all of a deleted match.
 - That a crowd of viewers leaves publishers their connections, and enough memory and processor time for an upload.
 
-The tests include whole simulated matches with several fans, some of whom drop and resume. Each fan works out for themselves what the rules allow, and checks the lines that they get and when those come. There are also crashes during an upload and a `DELETE`, and a run of the built server at the largest sizes, under a memory limit, with crowds that stop partway through the longest request, plan and list. One more script is too slow for the gate, so run it by hand, in an empty folder:
+The tests include whole simulated matches with several fans, some of whom pause, or drop and resume. Each fan works out for themselves what the rules allow, and checks the lines that they get and when those come. There are also crashes during an upload and a `DELETE`, and a run of the built server at the largest sizes, under a memory limit, with crowds that stop partway through the longest request, plan and list, or keep pressing `PAUSE` and `PLAY`. One more script is too slow for the gate, so run it by hand, in an empty folder:
 
     stet build && stet build slow/short_of_memory.stet -o tmp/short_of_memory
     PROGRAM=…/tmp/main PORT=9000 …/tmp/short_of_memory
@@ -132,6 +150,7 @@ The tests include whole simulated matches with several fans, some of whom drop a
 - **talk.stet** handles a connection, with **request.stet** to parse it. It hands over to **publishing.stet** or **watching.stet**.
 - **state.stet** has the saved tables, **state_rules.stet** has the rules for changing them, and **footage.stet** checks an upload.
 - **timelines.stet** caches each match's tags, so that its viewers share one copy. It gives that memory up to an upload that needs it.
+- **inbox.stet** takes in a viewer's lines, and listens for a pause even while the server is sending.
 - **history.stet** checks what a fan who resumes has watched, and finds their latest score.
 - **catch_up.stet** decides each turn, from **plan.stet**, **lead_up.stet** and **highlights.stet**. **player.stet** times segments and scores, and **notices.stet** writes the lines, a part at a time. None of these waits or reads a clock.
 - **recording.tests** watches a simulated match, and **audience.tests** judges what it was sent.
