@@ -97,6 +97,8 @@ The first of these refusals that applies is the only line sent.
 | `ERR needs` | A listed segment needs one that isn't listed. |
 
 ## What's proved, and what's tested
+The proofs about viewers cover what the server decides, from the lines that it has read so far. That it reads and sends them in time is only tested, and on a busy server it can fail to. REVIEWS.md has the cases.
+
 **Proved of each decision** about what a viewer gets next, for any match, deadline and stall:
 - Segments play in match order, none twice, and each after all of its lead-up.
 - The required moments are just the score changes, the segments of importance 9 and the newest segment. One that can still be played is never skipped, and nor is its lead-up.
@@ -109,18 +111,18 @@ The first of these refusals that applies is the only line sent.
 
 **Proved of resuming,** taking the fan's word for what they have watched:
 - A history is accepted just when its last segment is in the match with that SHA-256, and it has all of its lead-up. Otherwise the reason is `conflict` or `needs`, in that order.
-- The fan carries on from just that history, so the proofs above cover their turns. They're never sent footage at or before the last segment that they watched.
+- The fan carries on from just that history, so the proofs above cover them too. They're never sent footage at or before the last segment that they watched.
 - The score that's chosen to send again is that of the last listed segment that has one. That it's sent, and first, is only tested.
 - They're live at once just when their backlog is within the allowance. They then join right after their last segment, with nothing more skipped. Either way, their list starts from segment 0.
 
-**Proved from one turn to the next,** taking the word of the store and the cache that they keep what they're given:
-- Each turn goes by just the saved tags of the match that the viewer began with, and those begin with the last turn's. So they still fit what the viewer has seen. That's also checked before each turn, in case the store or the cache breaks its word.
+**Proved from one decision to the next,** taking the word of the store and the cache that they keep what they're given:
+- A viewer stays with the match that they began with, even if a new one takes its name. Between decisions it can only gain segments, so what they have seen still has its lead-up. That lead-up is also checked before each decision.
 
 **Proved of timing,** for a player that plays each segment once it's confirmed and the one before has ended, except while it's paused:
-- A score isn't released until its segment, and all that was queued ahead of it, has had time to play.
+- A score isn't released until its segment, and all that was queued ahead of it, has had time to play. Paused time doesn't count, from when the server reads the `PAUSE`.
 - The player is ready for another segment just when it isn't paused, and the last has been confirmed and has begun to play. That no footage is sent sooner is checked for every segment.
-- A pause stops the picture where it is, and a `PLAY` within the hour carries on from there. Neither changes how a download is timed, and a repeat of either changes nothing.
-- The picture only stops for a line that's read as `PAUSE`, and only carries on for one that's read as `PLAY`. No segment is chosen for a viewer while the server has them as paused.
+- While the server has a viewer as paused, it counts their picture as stopped, and chooses no segment for them. If the pause ends within the hour, they carry on from the same spot. A pause doesn't change how a download is timed, and a repeated `PAUSE` or `PLAY` changes nothing.
+- No line but `PAUSE` begins a pause, and none but `PLAY` ends one. That each does take effect is only tested.
 
 **Proved of every write,** and checked on each one too:
 - A segment's tags and footage never change, and are only removed once its match has been deleted. Its footage is saved or removed whole, along with it.
@@ -128,12 +130,13 @@ The first of these refusals that applies is the only line sent.
 
 It's also proved that an upload passes its check just when its size and SHA-256 match. The next segment of a live match is then saved with the bytes that were sent, provided that it needs only earlier ones. These proofs take the store's word that it keeps what it's given.
 
-It's proved as well that no write is made for a client until the token check has accepted them. With `--publish`, no write is made for a client of the `--listen` port, and no token is checked there. Ending or deleting a match does just that, and no write changes another match's status or count. A segment that's sent again is accepted just when its tags are the same.
+It's proved as well that no write is made for a client until the token check has accepted them. With `--publish`, no write is made for a client of the `--listen` port, and no token is checked there. Ending a match marks it as ended, deleting one frees its name, and no write changes another match's status or count. A segment that's sent again is accepted just when its tags are the same.
 
 **Checked as the server runs.** The search for optional highlights isn't proved. That they fit the time and have their lead-up is checked on every plan, and the proofs above rely on that check.
 
 **Only tested:**
-- That each request calls for the right write, and that the lines sent say what was decided, including the choice between `JOIN` and `LATE`.
+- That each request calls for the right write, and that decisions go by the deadline that was asked for, and by whether the match has really ended.
+- That the lines sent say what was decided, including the choice between `JOIN` and `LATE`, and which skips are `MISSED`.
 - That segments and scores are sent as soon as they're due, after a pause too.
 - That every `PAUSE` and `PLAY` is heard when it arrives, even in a download, and that an hour's pause ends with `ERR stalled`.
 - Reading footage back for a viewer, that the store and the cache keep their word, and that confirmed segments survive a crash.
