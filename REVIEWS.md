@@ -42,3 +42,44 @@ README.md or NOTES.md allows each of these, but it could hurt a user. All were t
 - An empty match, one deleted and replaced in a pause, malformed histories, the limits of lines and numbers, footage that looks like requests, repeated writes and a write with no token.
 - Eight publishers of 16 MiB at once in 256 MiB, and newcomers to a full house of paused and stalled fans.
 - Six kills during uploads, after which all 1,742 confirmed segments were there, and the 1,741 that were read back were intact. A second server on the same data exits with 3, and a server whose table file was cut short exits with 4.
+
+## 2027-01-09, at 86e9769
+This review looked where the first didn't: fans beside several publishers, footage of a real size, damaged files, slow links and growing matches. There are three more bugs, and none needs a crowd. The setup and the terms are as above. A *busy publisher* has a match of its own, and sends it segments of 16 MiB of random bytes, each as soon as the last is answered.
+
+### Bug 4: two publishers stop a lone fan's picture, and can make them late
+**Input.** With `STET_MEMORY=256M`, the store has two largest matches, which nobody is watching, and bug 2's match `h`. The only fan sends `WATCH h 15000`. A second later, two busy publishers begin, and carry on for about 20 s.
+
+**Right answer.** Segments 0 to 6 with no break, and `LIVE 29` at 12000 (rule 5). NOTES.md says that play only stops if saving an upload outlasts a segment. These segments last 2 s, and no confirmed upload took over 1.1 s. The fan does get that answer beside one busy publisher, or with no memory limit.
+
+**What it did.** The picture stopped in five of six tries, and in four the fan lost highlights. At worst they got segment 2 at 2001, and then nothing until `LATE 16801` and `SKIPPED 3 28`. With four busy publishers and only `h` in the store, one fan in three got `LATE 25738`.
+
+### Bug 5: uploads that overlap are cut off, with no fans at all
+**Input.** With `STET_MEMORY=256M` and a new store, publish one ordinary match, with 2,700 segments of 1 MB. Then two busy publishers run for 20 s, and reconnect if they're cut off.
+
+**Right answer.** `OK` each time. README.md says that 256 MiB is enough for uploads of 16 MiB, even beside a full house and two of the largest matches. It allows 32 publishers there.
+
+**What it did.** It reset the connection, with no reply, on 17 of 119 uploads, and on 20 of 142 in a second try. It logged `task stopped: Memory`. None failed with one publisher, or before the first match was saved, which may be why the first review saw none. These fail in the same way:
+- With two largest matches saved, four publishers each send 16 MiB at the same moment, every 2 s. That lost 5 of 40, in both tries.
+- In a new store, four uploads hang after 15 of their 16 MiB, as on a dead link. A fifth publisher's 16 MiB is then reset.
+
+### Bug 6: after one damaged byte of footage, every `DELETE` fails
+**Input.** Publish `p`, with 60 segments of 2 MiB, and `other`, with one of five bytes. Stop the server, and flip one bit of the footage of `p`'s segment 3, in its `.table` file under DATA/store. Start it again, and send `DELETE p`, `DELETE other` and `DELETE nosuch`, each on a new connection.
+
+**Right answer.** `OK` for the last two, which have nothing to do with the damage. For the first, `OK`, or else `ERR down`, which README.md gives for a store that failed.
+
+**What it did.** In both tries, each connection was reset with no reply, and the log showed a panic with `damaged_row`. A `DELETE` before `DELETE p` works, but every later one failed, after a restart too. Uploads still went through, so the disk only fills: 2,000 MiB that was published and deleted afterward was still there 15 s later. `stet doc DISK` warns that a damaged file soon stops writes, so part of this may be the store's.
+
+### For the owner to decide
+- **A damaged segment can't be mended, and traps its fans.** Before bug 6's `DELETE`, a fan was cut off at segment 3, and again on each `RESUME`. No wrong footage was sent. But a publisher who sent that segment again got `OK`, and it stayed damaged. README.md says nothing of backups.
+- **The first review's lost goal came up by chance too.** In random growing matches, whose segments may need one up to five back, 35 of 1,500 fans were told `MISSED` for a goal, and never got its score.
+
+### Tried, with nothing found
+- An hour in real time: `ERR stalled` at 3600509, also with a second `PAUSE` halfway. A pause of 3,599 s carried on, as did two of half an hour back to back. A publisher was kept for 3,590 s of silence, and dropped by 3,610 s.
+- Those 1,500 fans, some of whom paused, resumed or were slow. A separate client checked order, lead-up, footage, skips, scores and joining times. In the first batches, which began 300 fans at once, 23 joined over 60 ms late. None did once they were spread out and timed from their first line.
+- Links from just fast enough to seven times too slow, 50,000 segments of 20 ms, and 50,000 of a minute that each need the one before.
+- Stores of 10 GB, with four matches uploaded at once, 800 fans of 1 MB segments from a cold cache, a restart, and a `DELETE` beside a fan and a publisher. Deleting everything gave the space back.
+- 8,000 live fans beside a fast upload of another match, a flood of pipelined `MATCHES`, pipelined uploads that took 150 s, and a publisher who half-closes.
+- One core, 32 MiB, a full house with only 256 file descriptors, SIGTERM during an upload and a download, and a write that fails, which no fan saw.
+- DATA behind a link, or removed while in use, which brings `ERR down`. The server won't start if a file is missing, or the journal is damaged or was cut short after a clean stop. If its tail is cut off after a kill, the server logs that and starts without those segments.
+
+A disk that's really full wasn't tried.
