@@ -69,6 +69,13 @@ This review looked where the first didn't: fans beside several publishers, foota
 
 **What it did.** In both tries, each connection was reset with no reply, and the log showed a panic with `damaged_row`. A `DELETE` before `DELETE p` works, but every later one failed, after a restart too. Uploads still went through, so the disk only fills: 2,000 MiB that was published and deleted afterward was still there 15 s later. `stet doc DISK` warns that a damaged file soon stops writes, so part of this may be the store's.
 
+### Bug 3 also turns the gate red, about one time in five
+**Input.** Run `stet test --thorough --scripts` again and again. At line 45 of test/resume.stet, the server has 256 MiB and two matches of 50,000 segments, and 224 fans each leave a `RESUME` of 256 KiB unfinished. A publisher then uploads 16 MiB and deletes it, three times.
+
+**Right answer.** `OK` each time (rule 9), which is all that the script asks.
+
+**What it did.** It reset an upload in 7 of 32 runs, and once in CI. Each time it logged `task stopped: Memory`, and in the seven it had 192 or 193 MB in use, and the task had about 50 MB and asked for 20 MB more. The last 18 runs also logged which upload was under way, and both of their failures were on the third. Four of the seven failed again when stet ran the script alone, though it passed 24 of 24 runs by hand on `stet build`'s program. So a green gate doesn't show that bug 3 is fixed.
+
 ### For the owner to decide
 - **A damaged segment can't be mended, and traps its fans.** Before bug 6's `DELETE`, a fan was cut off at segment 3, and again on each `RESUME`. No wrong footage was sent. But a publisher who sent that segment again got `OK`, and it stayed damaged. README.md says nothing of backups.
 - **The first review's lost goal came up by chance too.** In random growing matches, whose segments may need one up to five back, 35 of 1,500 fans were told `MISSED` for a goal, and never got its score.
