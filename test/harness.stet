@@ -4,12 +4,13 @@ import codec
 import error
 import exec
 import net
+import settings
 import sha256
 import tasks
 import server/listener { Connection }
 
 pub const token = "0123456789abcdef0123456789abcdef"
-const max_footage_size = 16 << 20
+pub const max_footage_size = 16 << 20
 pub const max_segments = 50_000
 pub const max_matches = 10_000
 
@@ -18,8 +19,22 @@ pub const max_connections = 256  // with that much memory
 
 pub data Ports { viewers: net.Port, publishers: net.Port }
 
+pub fn free_ports() -> Ports {
+  viewers = settings.port("PORT") else panic("PORT isn't set")
+  Ports {
+    viewers,
+    publishers: net.Port.of(viewers.number() + 1) else panic("PORT is the last one"),
+  }
+}
+
 // The connection is open for as long as its socket is kept.
 pub data Client { socket: net.Conn, connection: Connection }
+
+pub fn connect(port: net.Port) -> Client {
+  socket = net.connect("127.0.0.1", port)
+  connection = listener.wrap_outgoing(socket.id(), 60s)
+  Client { socket, connection }
+}
 
 pub fn largest_footage() -> List<u8> { List.filled_by(max_footage_size, i => u8(i % 251)) }
 
@@ -98,6 +113,50 @@ pub fn upload(edit camera: Connection, heading: Str, footage: [u8]) {
   checksum = codec.hex(sha256.sha256(footage))
   camera.send(concat(["SEGMENT {heading} {footage.size} {checksum}\n", footage]))
   if read_line(edit camera) != "OK" { panic("segment {heading} was refused") }
+}
+
+// Publishes the densest match as "m0", "m1" and so on, with segments of two seconds.
+pub fn publish_largest(port: net.Port, count: Size) {
+  tags = List.filled_by(max_segments, index => "2000{densest_match_tags(index).trim_prefix("100")}")
+  tasks.each_index(count, number => {
+    as_publisher(port, camera => publish(edit camera, "m{number}", tags, "video"))
+  })
+}
+
+// Runs `work` while a crowd is spread evenly over that many of the largest matches.
+pub fn beside_crowd(
+  port: net.Port,
+  crowd_size: Size,
+  match_count: Size,
+  work: fn() fails listener.EndReason | error.Error,
+) {
+  tasks.cancel_when(work, () => tasks.each_index(crowd_size, number => {
+    var fan = connect(port) catch e { panic("a fan can't connect: {e}") }
+    fan.connection.send("WATCH m{number % match_count} 600000\n") catch e { panic("{e}") }
+    confirm_until_canceled(edit fan.connection)
+  }))
+}
+
+// Sends each upload as soon as the last is answered, for that long, and then deletes them.
+pub fn keep_uploading(port: net.Port, name: Str, footage: [u8], time: Duration) {
+  end = Clock.monotonic() + time
+  as_publisher(port, camera => {
+    ask(edit camera, "OPEN {name}", "OK 0")
+    var index = 0
+    while Clock.monotonic() < end {
+      upload(edit camera, "{name} {index} 2000 1 - -", footage)
+      index += 1
+    }
+
+    ask(edit camera, "DELETE {name}", "OK")
+  })
+}
+
+// Sends only the first `sent` bytes of an upload, as over a link that has died.
+pub fn hang_in_upload(edit camera: Connection, heading: Str, footage: [u8], sent: Size) {
+  camera.send("SEGMENT {heading} {footage.size} {codec.hex(sha256.sha256(footage))}\n")
+  camera.send(footage[..sent])
+  camera.flush()
 }
 
 pub fn upload_and_delete(port: net.Port, footage: [u8]) {

@@ -2,9 +2,8 @@
 import net
 import settings
 import tasks
-import server/listener { Connection }
 import ./harness {
-  as_publisher, ask, Client, confirm_until_canceled, densest_match_tags, largest_footage,
+  as_publisher, ask, Client, confirm_until_canceled, connect, densest_match_tags, largest_footage,
   max_connections, max_matches, max_segments, open_most_matches, Ports, publish, read_line, receive,
   token, upload, upload_and_delete, with_server,
 }
@@ -108,10 +107,4 @@ fn fill_port(port: net.Port, request: Str, reply: Str) -> List<Client> {
 
   if crowd.size != max_connections * 7 / 8 { panic("{crowd.size} viewers were let in") }
   crowd
-}
-
-fn connect(port: net.Port) -> Client {
-  socket = net.connect("127.0.0.1", port)
-  connection = listener.wrap_outgoing(socket.id(), 60s)
-  Client { socket, connection }
 }
