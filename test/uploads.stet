@@ -1,8 +1,10 @@
 // Checks that the largest uploads go through in 256 MiB, and that a fan doesn't notice them.
+import random
 import tasks
+import server/listener { Connection }
 import ./harness {
-  as_publisher, ask, beside_crowd, Client, connect, free_ports, hang_in_upload, keep_uploading,
-  largest_footage, max_connections, Ports, publish, publish_largest, token, upload_and_delete,
+  as_publisher, ask, beside_crowd, Client, connect, expect_line, free_ports, hang_in_upload, keep_uploading,
+  largest_footage, max_connections, Ports, publish, publish_largest, token, upload, upload_and_delete,
   with_server,
 }
 import ./pictures { publish_short_match, watch_short_match }
@@ -40,6 +42,8 @@ fn main() {
       }),
     )
   })
+
+  with_server(ports, () => fill_both_ports(ports, largest))
 }
 
 // Four uploads hang. That holds up no other, even for one of their matches.
@@ -62,4 +66,61 @@ fn upload_beside_hung(ports: Ports, largest: [u8]) {
 
   if Clock.monotonic() - began > 30s { panic("the uploads waited for those that hang") }
   hung.clear()
+}
+
+// Every place is taken, by fans who hold as much memory as they can and publishers who each do
+// something different. Every request gets its OK, and the last fan gets a steady picture.
+fn fill_both_ports(ports: Ports, largest: [u8]) {
+  watching_count = 20
+  var strangers = List<Client>()
+  for _ in watching_count + 1..max_connections * 7 / 8 {
+    var stranger = connect(ports.viewers)
+    stranger.connection.send("RESUME".pad_end(256 << 10))
+    strangers.push(stranger)
+  }
+
+  beside_crowd(ports.viewers, watching_count, 2, () => {
+    _ = tasks.all(
+      () => watch_short_match(ports.viewers),
+      () => tasks.each_index(max_connections / 8, number => {
+        as_publisher(ports.publishers, camera => publish_at_random(edit camera, number, largest))
+      }),
+    )
+  })
+
+  strangers.clear()
+}
+
+type Move = upload | upload_twice | upload_slowly | start_afresh | hang
+
+fn publish_at_random(edit camera: Connection, seed: Int, largest: [u8]) {
+  name = "drawn-{seed}"
+  end = Clock.monotonic() + 10s
+  var rng = random.new(seed), index = 0
+  ask(edit camera, "OPEN {name}", "OK 0")
+  while tasks.sleep(Duration.from_ms(rng.below(1_000))) is :woke and Clock.monotonic() < end {
+    size = if rng.below(3) == 0 { largest.size } else { 1 + rng.below(1 << (14 + rng.below(11))) }
+    heading = "{name} {index} 2000 1 - -"
+    index += 1
+    match rng.choice(Move.all) else panic("there are moves") {
+      :upload => upload(edit camera, heading, largest[..size])
+      :upload_twice => for _ in 0..2 { upload(edit camera, heading, largest[..size]) }
+      :upload_slowly => {
+        sent = rng.below(size)
+        hang_in_upload(edit camera, heading, largest[..size], sent)
+        _ = tasks.sleep(2s)
+        camera.send(largest[sent..size])
+        expect_line(edit camera, "OK")
+      }
+      :start_afresh => {
+        ask(edit camera, "DELETE {name}", "OK")
+        ask(edit camera, "OPEN {name}", "OK 0")
+        index = 0
+      }
+      :hang => {
+        hang_in_upload(edit camera, heading, largest[..size], rng.below(size))
+        _ = tasks.sleep(end - Clock.monotonic())
+      }
+    }
+  }
 }
