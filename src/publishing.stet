@@ -4,7 +4,7 @@ import server/rules
 import server/saved_state
 import ./footage
 import ./request { Command }
-import ./state { database, State }
+import ./state { database, part_size, State }
 import ./timelines
 
 pub fn run(edit connection: listener.Connection, command: Command) {
@@ -21,6 +21,13 @@ pub fn run(edit connection: listener.Connection, command: Command) {
     :segment(name, index, tags) => {
       upload = footage.verify(tags, connection.read_exact(tags.size))
       pause = timelines.make_room(tags.size)
+      for count in 0..tags.size.ceil_div(part_size) - 1 {
+        database.change(
+          rules.no_caller(),
+          (state, _) => state.save_part(name, index, upload, count),
+        )
+      }
+
       database.change(rules.no_caller(), (state, _) => state.publish(name, index, upload))
       _ = take pause
       connection.send("OK\n")

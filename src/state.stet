@@ -13,6 +13,10 @@ const name_bytes = ascii_set("abcdefghijklmnopqrstuvwxyz0123456789-_")
 // Footage is saved in chunks, so that a slow viewer holds one chunk in memory and not a segment.
 const chunk_size = 64 << 10
 
+// A change takes several copies of what it writes, so footage is saved a part at a time.
+const chunks_per_part = 32
+pub const part_size = chunks_per_part * chunk_size
+
 // A deleted match is removed about this many chunks at a time, so that uploads can go on meanwhile.
 const chunks_per_sweep = 256
 
@@ -101,7 +105,41 @@ pub fn State.open(edit self, name: MatchName) -> Size {
   0
 }
 
-// Adds a match's next segment. Sending one again does nothing, so a publisher can safely retry.
+// Returns the match that this is the next segment of, or none if it has been published already.
+inline fn State.match_to_add_to(self, name: MatchName, index: Index, tags: Segment) -> Match? {
+  found = @matches.get(name) else fail Refusal.missing
+  if @segments.get((found.id, index)) is some(published) {
+    if published != tags { fail Refusal.conflict }
+    return none
+  }
+
+  if found.status is not :live { fail Refusal.ended }
+  if index != found.segment_count { fail Refusal.gap }
+  if tags.needs.any(need => need >= index) { fail Refusal.needs }
+  found
+}
+
+// Saves the next part of an upload, given that many before it, so that `publish` has less to write.
+// It's refused as `publish` would be. If the segment is never published, its parts stay until
+// another takes its index or the match is deleted.
+pub fn State.save_part(
+  edit self,
+  name: MatchName,
+  index: Index,
+  upload: footage.Checked,
+  parts_before: Size,
+) {
+  // No viewer can tell.
+  claim identical(@matches, old @matches) and identical(@segments, old @segments)
+
+  found = @match_to_add_to(name, index, upload.segment) else return
+  first = parts_before * chunks_per_part
+  end = min(first + chunks_per_part, chunk_count(upload.segment))
+  save_footage(edit @chunks, found.id, index, upload.bytes, first, end)
+}
+
+// Adds a match's next segment, with whatever of its footage hasn't been saved. Sending one again
+// does nothing, so a publisher can safely retry.
 pub fn State.publish(edit self, name: MatchName, index: Index, upload: footage.Checked) {
   claim keeps_others(old @matches, @matches, name)
 
@@ -130,47 +168,59 @@ pub fn State.publish(edit self, name: MatchName, index: Index, upload: footage.C
       and now.segment_count == index + 1
       and now.length_ms == was.length_ms + upload.segment.duration_ms
       and every number in 0..chunk_count(upload.segment) {
-        is_part(@chunks.row((now.id, index, number)), upload.bytes, number)
+        is_chunk(@chunks.row((now.id, index, number)), upload.bytes, number)
       }
   }
 
-  var found = @matches.get(name) else fail Refusal.missing
-  if @segments.get((found.id, index)) is some(published) {
-    if published != upload.segment { fail Refusal.conflict }
-    return
-  }
-
-  if found.status is not :live { fail Refusal.ended }
-  if index != found.segment_count { fail Refusal.gap }
-  if upload.segment.needs.any(need => need >= index) { fail Refusal.needs }
-
+  var found = @match_to_add_to(name, index, upload.segment) else return
   found.segment_count += 1
   found.length_ms += upload.segment.duration_ms
   @matches.put(name, found)
   @segments.insert((found.id, index), upload.segment)
-  save_footage(edit @chunks, found.id, index, upload.bytes)
+
+  count = chunk_count(upload.segment)
+  remove_leftovers(edit @chunks, found.id, index, count)
+  save_footage(edit @chunks, found.id, index, upload.bytes, 0, count)
 }
 
-// The chunk is the part of `bytes` that has this number.
-spec fn is_part(chunk: Chunk?, bytes: [u8], number: Int) -> Bool {
+// The chunk is the piece of `bytes` that has this number.
+spec fn is_chunk(chunk: Chunk?, bytes: [u8], number: Int) -> Bool {
   start = number * chunk_size
   0 <= start < bytes.size
     and chunk is some(saved)
     and saved.bytes == bytes[start..min(start + chunk_size, bytes.size)]
 }
 
-fn save_footage(edit chunks: Chunks, id: MatchId, index: Int, bytes: [u8]) {
+// Saves the chunks from `first` up to `end`, apart from any that are there already.
+fn save_footage(edit chunks: Chunks, id: MatchId, index: Int, bytes: [u8], first: Size, end: Size) {
+  proved require end <= bytes.size.ceil_div(chunk_size)
   claim every key: ChunkKey {
-    if key.0 == id and key.1 == index and 0 <= key.2 < bytes.size.ceil_div(chunk_size) {
-      is_part(chunks.row(key), bytes, key.2)
+    if key.0 == id and key.1 == index and first <= key.2 < end {
+      is_chunk(chunks.row(key), bytes, key.2)
     } else {
       chunks.row(key) == (old chunks).row(key)
     }
   }
 
-  for number in 0..bytes.size.ceil_div(chunk_size) {
-    part = bytes[number * chunk_size..].first_items(chunk_size)
-    chunks.put((id, index, number), Chunk { bytes: copy part })
+  for number in first..end {
+    piece = bytes[number * chunk_size..].first_items(chunk_size)
+    if chunks.get((id, index, number))?.bytes != piece {
+      chunks.put((id, index, number), Chunk { bytes: copy piece })
+    }
+  }
+}
+
+// Removes the chunks from `first` on that an unfinished upload saved. They have no gaps.
+fn remove_leftovers(edit chunks: Chunks, id: MatchId, index: Int, first: Size) {
+  claim every key: ChunkKey {
+    chunks.row(key) == (old chunks).row(key)
+      or (key.0 == id and key.1 == index and key.2 >= first and chunks.row(key) is none)
+  }
+
+  var number: Int = first
+  while chunks.has((id, index, number)) {
+    chunks.remove((id, index, number))
+    number += 1
   }
 }
 
@@ -227,6 +277,10 @@ pub fn State.sweep(edit self) -> Bool {
     remove_footage(edit @chunks, id, left, count)
     @segments.remove((id, left))
     removed_chunks += count
+  }
+
+  if not @segments.has((id, remains.segment_count)) {
+    remove_leftovers(edit @chunks, id, remains.segment_count, 0)
   }
 
   if left == 0 { @deleted.remove(id) } else { @deleted.put(id, Remains { segment_count: left }) }

@@ -53,10 +53,10 @@ test "a segment can't be edited, or removed from a match that hasn't been delete
 }
 
 test "the footage of a segment that stays can't be edited, removed or added to" {
-  rule = "footage never changes, and comes and goes with its segment"
+  rule = "a segment's footage never changes, and goes only with it"
   expect rule_broken_by(saved => saved.chunks.remove((each(1, 2), 1, 0))) == rule
 
-  key = each((1, 0, 0), (1, 0, 1), (1, 2, 0))
+  key = each((1, 0, 0), (1, 0, 1))
   expect rule_broken_by(saved => saved.chunks.put(key, chunk_of("VIDEO"))) == rule
 }
 
@@ -67,13 +67,25 @@ test "a new segment's chunks have to fit its size" {
     saved.chunks.put((1, 2, number), chunk_of(video))
   })
 
-  expect broken == "footage never changes, and comes and goes with its segment"
+  expect broken == "a segment's footage never changes, and goes only with it"
 }
 
 test "a segment can't come without its footage, or leave it behind" {
   rule = "a segment's footage is saved or removed whole"
   expect rule_broken_by(saved => saved.segments.put((1, 2), saved.first_tags())) == rule
   expect rule_broken_by(saved => saved.segments.remove((2, 1))) == rule
+}
+
+test "a segment can't take up a chunk that was saved ahead for one of another size" {
+  var before = State {}
+  before.add_clips("final", 2)
+  before.chunks.put((1, 2, 0), chunk_of(each("vide", "videos")))
+
+  var after = copy before, tx = fake_tx("", Clock.now())
+  after.segments.put((1, 2), after.first_tags())
+  run_rules(before, after, edit tx)
+  expect tx.broken_rule is some(broken)
+    and "{broken.text()}" == "a segment's footage is saved or removed whole"
 }
 
 fn State.edit_final(edit self, change: fn(edit Match)) { expect @matches.update("final", change) }
@@ -149,4 +161,37 @@ test "footage is read back whole and swept away, on either side of a chunk's end
   expect read_back == video
   saved.delete("final")
   expect saved.sweep() and saved.chunks.size() == 0
+}
+
+fn upload_of(size: Size, byte: u8) -> footage.Checked {
+  video = List.filled(size, byte)
+  footage.verify(Segment { ..clip(1), size, sha256: sha256.sha256(video) }, video)
+}
+
+test "an unfinished upload's parts give way to the segment that's published, or go with the match" {
+  set_time_limit(120s)
+  var saved = State {}
+  saved.add_clips("final", each(0, 1))
+  index = saved.open("final")
+  saved.save_part("final", index, upload_of(part_size + 1, 'a'), 0)
+  expect saved.open("final") == index and saved.chunks.size() == index + chunks_per_part
+
+  if each(true, false) {
+    other = upload_of(chunk_size + 1, 'b')
+    saved.publish("final", index, other)
+    expect saved.chunks.size() == index + 2
+    expect saved.chunk(1, index, 0) == other.bytes[..chunk_size]
+  }
+
+  saved.delete("final")
+  expect saved.sweep() and saved.chunks.size() == 0
+}
+
+test "no part is saved of a segment that's refused, or that has been published" {
+  var saved = State {}
+  saved.add_clips("final", 1)
+  upload = upload_of(5, 'a')
+  expect saved.save_part("final", 0, upload, 0) fails :conflict
+  expect saved.save_part("final", 2, upload, 0) fails :gap
+  expect saved.chunks.size() == 1 and saved.chunk(1, 0, 0) == copy "video".bytes
 }

@@ -11,7 +11,7 @@ pub State is saved_state.Stored {
     proved require kept_segments
 
     kept_footage = tx.keeps_rule(
-      "footage never changes, and comes and goes with its segment",
+      "a segment's footage never changes, and goes only with it",
       footage_is_fixed(before, after),
     )
     proved require kept_footage
@@ -41,30 +41,43 @@ fn segments_are_fixed(before: State, after: State) -> Bool {
   })
 }
 
+// Chunks may be saved ahead of their segment, and until it comes they may change or go.
 fn footage_is_fixed(before: State, after: State) -> Bool {
   after.chunks.all_changes(before.chunks, ((id, index, number), _, now) => {
-    chunk = now else return not after.segments.has((id, index))
-    tags = after.segments.get((id, index)) else return false
-    not before.segments.has((id, index))
-      and 0 <= number < chunk_count(tags)
-      and chunk.bytes.size == min(chunk_size, tags.size - number * chunk_size)
+    if before.segments.has((id, index)) {
+      return now is none and not after.segments.has((id, index))
+    }
+
+    chunk = now else return true
+    tags = after.segments.get((id, index)) else return true
+    0 <= number < chunk_count(tags) and chunk.bytes.size == size_of_chunk(tags, number)
   })
+}
+
+fn size_of_chunk(tags: Segment, number: Int) -> Int {
+  min(chunk_size, tags.size - number * chunk_size)
 }
 
 fn footage_is_whole(before: State, after: State) -> Bool {
   after.segments.all_changes(before.segments, ((id, index), was, now) => {
     tags = now else was else return true
-    each_chunk_is(after.chunks, id, index, chunk_count(tags), is_saved: now is not none)
+    each_chunk_is(after.chunks, id, index, tags, is_saved: now is not none)
   })
 }
 
-// Whether a segment's `count` chunks are all saved, or else all gone.
-fn each_chunk_is(chunks: Chunks, id: MatchId, index: Int, count: Size, is_saved: Bool) -> Bool {
-  claim result
-    == every number in 0..count { (chunks.row((id, index, number)) is not none) == is_saved }
+// Whether a segment's chunks are all saved, at their right sizes, or else all gone.
+fn each_chunk_is(chunks: Chunks, id: MatchId, index: Int, tags: Segment, is_saved: Bool) -> Bool {
+  claim result == every number in 0..chunk_count(tags) {
+    if chunks.row((id, index, number)) is some(chunk) {
+      is_saved and chunk.bytes.size == size_of_chunk(tags, number)
+    } else {
+      not is_saved
+    }
+  }
 
-  for number in 0..count {
-    if chunks.has((id, index, number)) != is_saved { return false }
+  for number in 0..chunk_count(tags) {
+    wanted = if is_saved { some(size_of_chunk(tags, number)) } else { none }
+    if chunks.get((id, index, number))?.bytes.size != wanted { return false }
   }
 
   true

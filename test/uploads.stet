@@ -3,9 +3,9 @@ import random
 import tasks
 import server/listener { Connection }
 import ./harness {
-  as_publisher, ask, beside_crowd, Client, connect, expect_line, free_ports, hang_in_upload, keep_uploading,
-  largest_footage, max_connections, Ports, publish, publish_largest, token, upload, upload_and_delete,
-  with_server,
+  as_publisher, ask, beside_crowd, Client, connect, expect_line, free_ports, hang_in_upload,
+  keep_uploading, largest_footage, max_connections, Ports, publish, publish_largest, token, upload,
+  upload_and_delete, with_server,
 }
 import ./pictures { publish_short_match, watch_short_match }
 
