@@ -148,6 +148,72 @@ test "a confirmed segment survives a power failure, and one that can't be saved 
   })
 }
 
+// The size, checksum and footage of a segment that's saved in two parts.
+fn large_details(fill: Str) -> Text {
+  video = fill.repeat(state.part_size + 1)
+  "{video.size} {checksum(video)}\n{video}"
+}
+
+fn send_large(connection: Str, details: Str) -> Text {
+  write_bytes(connection, "SEGMENT final 0 10000 1 - - {details}", 10m).bytes().utf8_lossy()
+}
+
+test "large uploads for one index take turns, and a wait doesn't count against their minute" {
+  set_time_limit(120s)
+  details = ["a", "b", "a"].map(fill => large_details(fill))
+  with_server(() => {
+    open_match([])
+    for i in 0..3 { sign_in("camera-{i}") }
+    set_disk_fault(:slow(20s))
+    began = Clock.monotonic()
+    replies = tasks.map_index(3, i => {
+      wait(1s * i)
+      send_large("camera-{i}", details[i])
+    })
+
+    expect replies == ["OK\n", "ERR conflict\n", "OK\n"] and seconds_since(began) >= 40
+    set_disk_fault(:ok)
+    expect fan_sends("WATCH final 0\n") == "JOIN 0\nLIVE 0\nSEGMENT 0 0 10000 {details[0]}"
+  })
+}
+
+test "a large upload that's cut short by a crash or a full disk leaves its index to another" {
+  set_time_limit(120s)
+  (first, second) = (large_details("a"), large_details("b"))
+  with_server(() => {
+    open_match([])
+    if each(true, false) {
+      set_disk_fault(:slow(2s))
+      _ = tasks.all(
+        () => send_large("camera", first),
+        () => {
+          wait(1s)
+          kill()
+        },
+      )
+    } else {
+      set_disk_fault(:full)
+      expect send_large("camera", first) == "ERR down\n"
+    }
+
+    set_disk_fault(:ok)
+    start([])
+    expect reopen_match() == "OK 0\n" and send_large("editor", second) == "OK\n"
+    expect fan_sends("WATCH final 0\n") == "JOIN 0\nLIVE 0\nSEGMENT 0 0 10000 {second}"
+  })
+}
+
+test "a large upload that trickles in still has only a minute" {
+  with_server(() => {
+    open_match([])
+    expect send("camera", "SEGMENT final 0 10000 1 - - 1000000 {checksum("x")}\n") == ""
+    for seconds in [20, 40, 60] {
+      wait(20s)
+      expect write_bytes("camera", "x".repeat(70_000), 1ms).is_closed() == (seconds == 60)
+    }
+  })
+}
+
 test "a match that takes several sweeps can be deleted, and its name used again" {
   with_server(() => {
     open_match(List.filled(300, "2000 1 - -"))

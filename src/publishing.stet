@@ -1,11 +1,21 @@
 // Carries out a publisher's commands. Each gets its reply only once it's safely on disk.
+import runtime
 import server/listener
 import server/rules
 import server/saved_state
+import server/slots
 import ./footage
 import ./request { Command }
-import ./state { database, part_size, State }
+import ./segment { FootageSize, Index }
+import ./spool
+import ./state { database, MatchName, part_size, State }
 import ./timelines
+
+// Uploads that are being saved share an eighth of the memory limit, or this much if there's none.
+const default_upload_memory = 256 << 20
+
+// Saving a part takes about this many more copies of it.
+const copies_to_save = 5
 
 pub fn run(edit connection: listener.Connection, command: Command) {
   // A DELETE goes on until a sweep finds nothing left.
@@ -19,17 +29,11 @@ pub fn run(edit connection: listener.Connection, command: Command) {
       connection.send("OK {next_index}\n")
     }
     :segment(name, index, tags) => {
-      upload = footage.verify(tags, connection.read_exact(tags.size))
-      pause = timelines.make_room(tags.size)
-      for count in 0..tags.size.ceil_div(part_size) - 1 {
-        database.change(
-          rules.no_caller(),
-          (state, _) => state.save_part(name, index, upload, count),
-        )
-      }
+      arrived = spool.receive(edit connection, tags.size)
+      alone_with(name, () => with_memory_for(tags.size, () => {
+        save(name, index, footage.verify(tags, arrived.bytes()))
+      }))
 
-      database.change(rules.no_caller(), (state, _) => state.publish(name, index, upload))
-      _ = take pause
       connection.send("OK\n")
     }
     :end(name) => {
@@ -37,9 +41,33 @@ pub fn run(edit connection: listener.Connection, command: Command) {
       connection.send("OK\n")
     }
     :delete(name) => {
-      database.change(rules.no_caller(), (state, _) => state.delete(name))
+      alone_with(name, () => database.change(rules.no_caller(), (state, _) => state.delete(name)))
       while database.change(rules.no_caller(), (state, _) => state.sweep()) {}
       connection.send("OK\n")
     }
   }
+}
+
+fn save(name: MatchName, index: Index, upload: footage.Checked) {
+  pause = timelines.make_room(upload.segment.size)
+  for count in 0..upload.segment.size.ceil_div(part_size) - 1 {
+    database.change(rules.no_caller(), (state, _) => state.save_part(name, index, upload, count))
+  }
+
+  database.change(rules.no_caller(), (state, _) => state.publish(name, index, upload))
+  _ = take pause
+}
+
+// A match's uploads and deletions take turns. Otherwise one could undo the parts that an upload has
+// saved, which would then have to write them all again in one change.
+fn alone_with<E>(name: MatchName, work: fn() fails E) fails E | listener.EndReason {
+  slots.run_when_free("match {name}", () => 1, forever, work) else fail listener.EndReason.aborted
+}
+
+// Waits until there's memory to save an upload. It has all arrived, so its minute isn't running.
+fn with_memory_for<E>(size: FootageSize, work: fn() fails E) fails E | listener.EndReason {
+  needed = size + copies_to_save * min(size, part_size)
+  available = runtime.read(:memory_limit).map(limit => limit / 8) else default_upload_memory
+  slots.run_when_free_by_size("uploads", needed, available, forever, work)
+    else fail listener.EndReason.aborted
 }

@@ -1,5 +1,6 @@
 // Handles one connection: it reads each request, and decides whether the client may make it.
 import error
+import io
 import net
 import server/auth_throttle
 import server/config
@@ -58,8 +59,8 @@ pub fn handle_connection(
     match e {
       listener.EndReason(reason) => fail reason
       Refusal(reason) => connection.send("ERR {reason.name}\n")
-      error.Error(failure) => {
-        Log.line("the store failed: {failure}")
+      error.Error(_) | io.Error(_) => {
+        Log.line("the store failed: {e}")
         connection.send("ERR down\n")
       }
     }
