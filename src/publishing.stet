@@ -23,6 +23,9 @@ pub fn run(edit connection: listener.Connection, command: Command) {
     last saved_state.Database<State>.change<Bool> returned false
   }
 
+  // A publisher has no hold on the tags that viewers' turns go by.
+  claim never uses timelines.Timelines
+
   match command {
     :open(name) => {
       next_index = database.change(rules.no_caller(), (state, _) => state.open(name))
