@@ -13,6 +13,8 @@ A TCP server that paces a late viewer through a match's recorded segments, and c
 
 To limit its memory, set `STET_MEMORY`, as in `STET_MEMORY=1G`. Each MiB allows one connection, and the largest matches need 256 MiB. Every saved match's tags stay in memory, and take up to 6 MiB. With a full house and uploads of 16 MiB, 256 MiB is enough for two of the very largest, and 384 MiB for seven. Beyond that, raise the limit or delete old matches, or large uploads may fail.
 
+An upload of over 64 KiB is kept in a nameless file in `DATA` until it has been saved, so allow 16 MiB of disk for each publisher. Uploads are saved as many at a time as fit in an eighth of the memory, and the rest wait their turn.
+
 With one port, a full house of viewers keeps publishers out. To prevent that, give them their own:
 
     PUBLISHERS=… tmp/main --listen :9000 --publish 127.0.0.1:9001
@@ -125,7 +127,7 @@ The proofs about viewers cover what the server decides, from the lines that it h
 - No line but `PAUSE` begins a pause, and none but `PLAY` ends one. That each does take effect is only tested.
 
 **Proved of every write,** and checked on each one too:
-- A segment's tags and footage never change, and are only removed once its match has been deleted. Its footage is saved or removed whole, along with it.
+- A segment's tags and footage never change, and are only removed once its match has been deleted. A segment is only published with all of its footage, and is removed with all of it.
 - A match's count moves just with the segments that are added to it, and a new match never gets an earlier one's id.
 
 It's also proved that an upload passes its check just when its size and SHA-256 match. The next segment of a live match is then saved with the bytes that were sent, provided that it needs only earlier ones. These proofs take the store's word that it keeps what it's given.
@@ -151,8 +153,8 @@ The tests include whole simulated matches with several fans, some of whom pause,
 
 ## The code
 - **talk.stet** handles a connection, with **request.stet** to parse it. It hands over to **publishing.stet** or **watching.stet**.
-- **state.stet** has the saved tables, **state_rules.stet** has the rules for changing them, and **footage.stet** checks an upload.
-- **timelines.stet** caches each match's tags, so that its viewers share one copy. It gives that memory up to an upload that needs it.
+- **state.stet** has the saved tables, **state_rules.stet** has the rules for changing them, **spool.stet** takes in an upload, and **footage.stet** checks it.
+- **timelines.stet** caches each match's tags, so that its viewers share one copy.
 - **inbox.stet** takes in a viewer's lines, and listens for a pause even while the server is sending.
 - **history.stet** checks what a fan who resumes has watched, and finds their latest score.
 - **catch_up.stet** decides each turn, from **plan.stet**, **lead_up.stet** and **highlights.stet**. **player.stet** times segments and scores, and **notices.stet** writes the lines, a part at a time. None of these waits or reads a clock.

@@ -1009,41 +1009,6 @@ test "a pause whose hour runs out in a download ends the stream after it" {
   })
 }
 
-// A scene has no memory limit, so this main makes room for an upload from its 10th second to its
-// 20th.
-fn main_short_of_memory() {
-  options = cli.read<Options>("catchup")
-  publishers = config.tokens_from_env("PUBLISHERS")
-  with saved_state.Store = saved_state_disk.open(database), Timelines = timelines.Cache.new() {
-    tasks.cancel_when(
-      () => database.upkeep().run(() => serve(options, publishers)),
-      () => {
-        _ = tasks.sleep(10s)
-        room = Timelines.pause()
-        _ = tasks.sleep(10s)
-        _ = take room
-        _ = tasks.sleep(forever)
-      },
-    )
-  }
-}
-
-test "a pause counts from when it arrives, though turns are waiting for memory" {
-  scenarios.run(
-    () => {
-      main_short_of_memory() catch _ { return 1 }
-      0
-    },
-    settings: ["PUBLISHERS=studio:{token}", "--listen", "127.0.0.1:8090"],
-    () => {
-      open_match(["30000 0 - 1-0"])
-      expect send("camera", "END final\n") == "OK\n"
-      expect act_out("WATCH final 0\n", "11000 PLAY, 12000 PAUSE, 15000 PLAY")
-        == "0: JOIN 0; LIVE 0; 0; 33000: SCORE 0 1-0; END"
-    },
-  )
-}
-
 // ## Whole matches
 
 // Publishes the first `recorded` segments at once, and the rest as they happen. Meanwhile a fan

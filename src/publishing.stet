@@ -52,13 +52,11 @@ pub fn run(edit connection: listener.Connection, command: Command) {
 }
 
 fn save(name: MatchName, index: Index, upload: footage.Checked) {
-  pause = timelines.make_room(upload.segment.size)
   for count in 0..upload.segment.size.ceil_div(part_size) - 1 {
     database.change(rules.no_caller(), (state, _) => state.save_part(name, index, upload, count))
   }
 
   database.change(rules.no_caller(), (state, _) => state.publish(name, index, upload))
-  _ = take pause
 }
 
 // A match's uploads and deletions take turns. Otherwise one could undo the parts that an upload has

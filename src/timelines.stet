@@ -4,7 +4,6 @@
 import bytes
 import lru
 import runtime
-import tasks
 import server/saved_state
 import ./segment { Segment, Timeline }
 import ./state { database, MatchId, MatchName, State }
@@ -12,16 +11,8 @@ import ./state { database, MatchId, MatchName, State }
 // Room for about 600 matches of two hours. With a memory limit, the cache gets an eighth of that.
 const default_cache_size = 256 << 20
 
-// Saving an upload takes about this many more copies of it.
-const copies_to_save = 5
-
-const pause_ended = tasks.Notify.new()
-
-pub locked port Timelines = Cache { get, put, pause, resume, is_paused }
-pub type Cache { by_match: lru.Lru<MatchId, Frozen<Timeline>>, pause_count: Int = 0 }
-
-// The cache stays empty, and viewers' turns wait, until this is dropped.
-pub unique type Pause {} cleanup Timelines.resume()
+pub locked port Timelines = Cache { get, put }
+pub type Cache { by_match: lru.Lru<MatchId, Frozen<Timeline>> }
 
 pub fn Cache.new() -> Cache {
   max_weight = runtime.read(:memory_limit).map(limit => limit / 8) else default_cache_size
@@ -40,33 +31,8 @@ fn Cache.put(edit self, id: MatchId, take timeline: Frozen<Timeline>, weight: In
       or (entry.key == id and identical(entry.value, old timeline))
   }
 
-  if not @is_paused() { _ = @by_match.put(id, timeline, weight) }
+  _ = @by_match.put(id, timeline, weight)
 }
-
-fn Cache.pause(edit self) -> Pause {
-  @by_match.clear()
-  @pause_count += 1
-  Pause {}
-}
-
-fn Cache.resume(edit self) {
-  @pause_count -= 1
-  pause_ended.wake_all()
-}
-
-fn Cache.is_paused(self) -> Bool { @pause_count > 0 }
-
-// Gives the cache's memory to an upload that might not fit beside it. The runtime stops large tasks
-// at six eighths of the limit, and viewers could add an eighth while it's being saved.
-pub fn make_room(upload_size: Size) -> Pause? {
-  needed = (try runtime.read(:memory)) + copies_to_save * upload_size
-  if needed > (try runtime.read(:memory_limit)) / 8 * 5 { Timelines.pause() } else { none }
-}
-
-pub fn has_room() -> Bool { not Timelines.is_paused() }
-
-// Call this before a turn, since building a timeline takes memory even if it isn't kept.
-pub fn wait_for_room() { _ = pause_ended.wait_until(has_room) }
 
 // The store's word, for tags that were read from it earlier: it still has them, unless their match
 // has been deleted. state_rules.stet has every write keep them.

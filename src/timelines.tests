@@ -49,25 +49,3 @@ test "a turn gets just its match's tags, though the match leaves the cache betwe
     }
   }
 }
-
-test "the cache stays empty, and turns wait, until the last of several uploads has been saved"
-    with Timelines = Cache.new() {
-  Timelines.put(1, Frozen.of(Timeline.new()), 1)
-  began = Clock.monotonic()
-  _ = tasks.all(
-    () => {
-      _ = tasks.sleep(500ms)
-      Timelines.put(2, Frozen.of(Timeline.new()), 1)
-      wait_for_room()
-      expect (Clock.monotonic() - began).seconds() == 2
-    },
-    () => tasks.map([1s, 2s], saving => {
-      _pause = Timelines.pause()
-      tasks.sleep(saving)
-    }),
-  )
-
-  expect Timelines.get(1) is none and Timelines.get(2) is none
-  Timelines.put(2, Frozen.of(Timeline.new()), 1)
-  expect Timelines.get(2) is not none
-}

@@ -62,7 +62,6 @@ pub fn run(
     last Viewer.now_ms returned at_ms and last request.parse_receipt returned got and got == index
   }
 
-  timelines.wait_for_room()  // before their clock starts, so that it can't make them late
   followed = database.state().find(name) else fail Refusal.missing
   var viewer = Viewer {
     name,
@@ -96,17 +95,10 @@ pub fn run(
     } else {
       viewer.wait(edit connection, now_ms)
     }
-
-    viewer.wait_for_room(edit connection)
   }
 }
 
 fn Viewer.now_ms(self) -> Int { inbox.ms_since(@began) }
-
-fn Viewer.wait_for_room(edit self, edit connection: listener.Connection) {
-  if timelines.has_room() { return }
-  @inbox.listen_during(edit @player, edit connection, @began, _ => timelines.wait_for_room())
-}
 
 fn Viewer.has_turn(self) -> Bool { @catch_up.has_turn(@followed.segment_count) }
 
@@ -138,8 +130,6 @@ fn Viewer.resume(edit self, edit connection: listener.Connection, take told: His
   @inbox.listen_during(edit @player, edit connection, @began, output => {
     announce(edit output, @name, @followed.id, edit notice)
   })
-
-  @wait_for_room(edit connection)
 }
 
 // Returns the viewer's latest score, and their lines if they're live at once. Like `decide`, it
@@ -258,10 +248,7 @@ fn announce(
   // The timeline is fetched for each part, so that it isn't held while one is sent.
   while not skips.is_written() {
     skips.write(edit part, timelines.latest(name, id) else fail Refusal.missing)
-    if part.size >= part_size {
-      send_part(edit connection, edit part)
-      timelines.wait_for_room()
-    }
+    if part.size >= part_size { send_part(edit connection, edit part) }
   }
 
   connection.send(part + notice.closing)
