@@ -53,14 +53,21 @@ pub fn resume_request(name: Str, deadline_ms: Int, watched: Str) -> Text {
   "RESUME {name} {deadline_ms} {watched} {codec.hex(sha256.sha256("video"))}"
 }
 
-pub fn start_server(port: net.Port, publishers_port: net.Port? = none) -> exec.Child {
+pub fn start_server(
+  port: net.Port,
+  publishers_port: net.Port? = none,
+  memory: Str? = memory_limit,
+) -> exec.Child {
   program = Env.get("PROGRAM") else panic("PROGRAM isn't set")
   var arguments: List<Text> = ["--listen", "127.0.0.1:{port}"]
   if publishers_port is some(other) { arguments.append(["--publish", "127.0.0.1:{other}"]) }
   command = exec.any_program(program, arguments)
-  publishers = exec.Variable { name: "PUBLISHERS", value: "studio:{token}" }
-  memory = exec.Variable { name: "STET_MEMORY", value: memory_limit }
-  how = exec.Start { output: :pipe, error: :inherit, env: [publishers, memory] }
+  var env: List<exec.Variable> = [exec.Variable { name: "PUBLISHERS", value: "studio:{token}" }]
+  if memory is some(limit) {
+    env.push(exec.Variable { name: "STET_MEMORY", value: limit })
+  }
+
+  how = exec.Start { output: :pipe, error: :inherit, env }
   :started(server) = exec.start(command, how) else panic("the server didn't start")
   var output = Exec.stream(server, :output) else panic("the server has no output")
   var printed = List<u8>()
