@@ -1,5 +1,7 @@
 // Checks that a pause holds back scores and segments, though the server is slow to read it.
+import exec
 import net
+import random
 import tasks
 import ./harness {
   as_publisher, ask, connect, free_ports, Ports, publish, publish_largest, read_line, start_server,
@@ -28,8 +30,39 @@ fn main() {
     upload(edit camera, "l 0 500 0 - -", "video")
   })
 
+  press_at_random(server, ports.viewers)
   pause_as_crowd_asks(ports)
   stop_server(server)
+}
+
+// Whatever holds a server up, it's no worse than being stopped. Fans press before, during and after
+// that, and some press twice in a row. Each ends by playing, so they all get both scores.
+fn press_at_random(server: exec.Child, port: net.Port) {
+  (_, score_counts) = tasks.all(
+    () => {
+      for (running, stopped) in [(1_200ms, 1_500ms), (700ms, 1_200ms), (500ms, 100ms)] {
+        _ = tasks.sleep(running)
+        :done = Exec.signal(server, :stop, false) else panic("the server can't be stopped")
+        _ = tasks.sleep(stopped)
+        :done = Exec.signal(server, :cont, false) else panic("the server can't carry on")
+      }
+    },
+    () => tasks.map_index(200, seed => {
+      var rng = random.new(seed)
+      times_ms = List.filled_by(2 + rng.below(5), _ => 800 + rng.below(4_500)).sorted()
+      presses = List.filled_by(times_ms.size, at => {
+        if at == times_ms.size - 1 or rng.below(3) == 0 {
+          play(times_ms[at])
+        } else {
+          pause(times_ms[at])
+        }
+      })
+
+      watch(port, "WATCH g 60000", presses)
+    }),
+  )
+
+  if score_counts.any(count => count != 2) { panic("a fan didn't get both scores") }
 }
 
 // A thousand fans who are already connected ask for the largest match, just as three others pause.
