@@ -6,7 +6,7 @@ None.
 ## Rules that must always hold
 1. I see segments in match order, and none twice.
 2. I never see a segment without having seen its lead-up.
-3. I never get a score before I've had time to watch the footage that it belongs to. Time that I'm paused doesn't count.
+3. I never get a score before I've had time to watch the footage that it belongs to. Time that I'm paused doesn't count. That holds however busy the server is.
 4. No required moment is skipped to save time, and nor is its lead-up.
 5. I'm live by the time that I asked for, or else I'm told the later time. Only required moments, my own connection or my own pauses can make me late.
 6. When I reach live, I'm told exactly what I skipped.
@@ -17,7 +17,7 @@ None.
 11. After I resume, I'm never sent a segment at or before the last one I watched, and I've seen the lead-up of each that I am sent.
 12. When I resume, I'm told the latest score that I've watched, and never one that I haven't.
 13. A drop that leaves my backlog within the allowance skips nothing that I could play.
-14. While I'm paused, no new segment is sent to me, and after `PLAY` my stream carries on.
+14. While I'm paused, no new segment is sent to me, however busy the server is, and after `PLAY` my stream carries on.
 15. If I never pause, I get just what I would if there were no pause button.
 16. In the memory that README.md asks for, my upload is never cut off because of other publishers or fans.
 
@@ -30,10 +30,10 @@ None.
 - Spare time goes to the most important segments first, each with its lead-up, and to the earlier of two equals. Importance 0 plays only as a lead-up or live, so a viewer may join early.
 - While a match is growing, the spare time is shared between the backlog and what's still to happen, in proportion to their lengths. The longest passage of play so far, less its last segment and up to a minute, is kept in hand as well, and so is the time to play the newest segment, if it's a goal or of importance 9.
 - If a great many highlights have long lead-ups that don't fit, the search stops following lead-ups, and adds only highlights that need nothing more.
-- Footage plays at its normal speed, except between `PAUSE` and `PLAY`. Each counts from when it reaches the server, even partway through a download. Holding back a `GOT` counts as a stall, paused or not.
-- A download is under way from the first of the lines that come with its segment, such as a `PLAN` or a list of skips, so a `PAUSE` doesn't stop it after that. A `WATCH` is answered before a `PAUSE` that's sent along with it.
+- Footage plays at its normal speed, except between `PAUSE` and `PLAY`. Each counts from when it reaches the server, even partway through a download. If the server can't tell just when that was, it takes the pause to be as long as it can have been, which also puts off the next segment and `END`. Holding back a `GOT` counts as a stall, paused or not.
+- A download is under way from the first of the lines that come with its segment, such as a `PLAN` or a list of skips, so a `PAUSE` doesn't stop it after that. A `WATCH` is answered before a `PAUSE` that's sent along with it, which is one that arrives before the server has read the `WATCH`, or within 100 ms after.
 - A pause holds back a `SCORE` or `END` only if its footage hasn't finished playing. So a paused viewer who has seen everything gets `END` when the match ends. New joining times, plans and skips wait for the next segment.
-- A pause's hour counts from its first `PAUSE`. If it runs out partway through a download, `ERR stalled` follows the footage, even if a `PLAY` has come since.
+- A pause's hour counts from when the server reads its first `PAUSE`. If it runs out partway through a download, `ERR stalled` follows the footage, even if a `PLAY` has come since.
 - A viewer is live once they're sent the newest segment, which may be up to one segment before they see it. In a match that has ended, that's the last segment.
 - A stall is replanned for when its `GOT` arrives, since the joining time can't be known before. After five minutes without the whole line, the viewer is dropped.
 - Three downloads in a row that take longer than their footage make a slow connection, and plans then allow for its speed.

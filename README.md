@@ -69,6 +69,7 @@ After `WATCH` or `RESUME`, a player may send these as well as `GOT`, any number 
 
 Neither gets a reply. Either gets `ERR bad` if it has more words, or comes before the request to watch. **Send each as it happens,** even partway through a download, since scores are timed by them.
 - No new segment is sent to a paused fan, and a `SCORE` or `END` waits for its footage to play. After `PLAY`, the next segment comes when the one before begins to play, or at once if that has begun.
+- **On a busy server a score may come late, but never early.** The server reads all that a fan has sent before each score and segment. A `PAUSE` that it reads late counts from the earliest that it can have arrived, and a `PLAY` from when it's read. So the rest of that connection's scores and segments come later, by about as long as the server was behind. If more lines had arrived after the `PAUSE`, or the system isn't Linux, that can be as much as all the time that it was busy since the fan's last line or segment.
 - **Keep reading, and send `GOT` as usual.** A download that's under way carries on, as does one that crossed with the `PAUSE`. It's timed as ever, and is still due within five minutes. The pause itself never counts as a slow connection.
 - The match doesn't wait, and nor does the deadline. Times count from the request, pauses included, and the server plans again with the next segment. So a pause can cost highlights or bring a `LATE`, and a live fan whose backlog has passed ten seconds plus the match's longest segment catches up again.
 - Once a single pause has lasted an hour, the fan gets `ERR stalled`, and can come back by `RESUME`.
@@ -155,7 +156,7 @@ The tests include whole simulated matches with several fans, some of whom pause,
 - **talk.stet** handles a connection, with **request.stet** to parse it. It hands over to **publishing.stet** or **watching.stet**.
 - **state.stet** has the saved tables, **state_rules.stet** has the rules for changing them, **spool.stet** takes in an upload, and **footage.stet** checks it.
 - **timelines.stet** caches each match's tags, so that its viewers share one copy.
-- **inbox.stet** takes in a viewer's lines, and listens for a pause even while the server is sending.
+- **inbox.stet** takes in a viewer's lines, and listens for a pause even while the server is sending. **attention.stet** measures how late it can have read one.
 - **history.stet** checks what a fan who resumes has watched, and finds their latest score.
 - **catch_up.stet** decides each turn, from **plan.stet**, **lead_up.stet** and **highlights.stet**. **player.stet** times segments and scores, and **notices.stet** writes the lines, a part at a time. None of these waits or reads a clock.
 - **recording.tests** watches a simulated match, and **audience.tests** judges what it was sent.

@@ -1,15 +1,36 @@
-// Takes in a viewer's lines. PAUSE and PLAY count from when they arrive, even while the server is
-// held up in sending, or a score could come before the picture had got that far. Any other line
-// waits until the stream is ready for it.
+// Takes in a viewer's lines. A busy server reads them late, so a PAUSE counts from the earliest
+// that it can have arrived, and a PLAY from when it's read. A score can then be late, but never
+// ahead of the picture. Any other line waits until the stream is ready for it.
 import net
+import runtime
 import tasks
 import server/listener
+import ./attention
 import ./player { Player }
 import ./request { max_line_size }
+
+// The system times a connection's latest input to within this.
+const tick_ms = 10
+
+// A line that follows the request this closely was sent along with it.
+const along_ms = 100
+
+// A viewer owes one GOT at most, so a second line is as bad as any more would be.
+const max_lines = 2
 
 pub type Inbox {
   partial_line: List<u8> = [],  // what has arrived of the next line
   lines: List<List<u8>?> = [],  // those that are waiting, with none for one that was too long
+  heard_ms: Int = 0,            // No PAUSE that's still to be heard counts from before this.
+  is_answered: Bool = false,    // whether the answer to their request has begun
+}
+
+// What's known of when some input arrived.
+data Arrival {
+  read_ms: Int,
+  free_ms: Int,  // how long the core was free to read it, before it came
+  age_ms: Int?,  // how long ago the connection's newest input came, which only Linux says
+  is_all: Bool,  // whether this input ends with that
 }
 
 pub fn Inbox.new() -> Inbox { Inbox {} }
@@ -18,34 +39,116 @@ pub fn Inbox.has_lines(self) -> Bool { not @lines.is_empty() }
 
 pub fn Inbox.take_lines(edit self) -> List<List<u8>?> { replace(edit @lines, []) }
 
-// A viewer owes one GOT at most, so there's no need to listen beyond a second line.
-fn Inbox.is_full(self) -> Bool { @lines.size > 1 }
-
 // Takes in what has arrived. Waiting here for the rest of a line would hold up the stream.
-pub fn Inbox.hear(edit self, edit player: Player, input: [u8], now_ms: Int) {
-  // The picture only stops for a PAUSE, and only carries on for a PLAY.
-  claim before Player.pause(_, at_ms) {
-    last request.parse_button returned some(:pause) and at_ms == now_ms
+fn Inbox.hear(edit self, edit player: Player, input: [u8], arrival: Arrival) {
+  // The picture only stops for a PAUSE, and only carries on for a PLAY, once that has been read.
+  claim before Player.pause(_, _, at_ms) {
+    last request.parse_button returned some(:pause) and at_ms == arrival.read_ms
   }
 
   claim before Player.play(_, at_ms) {
-    last request.parse_button returned some(:play) and at_ms == now_ms
+    last request.parse_button returned some(:play) and at_ms == arrival.read_ms
   }
 
-  for byte in input {
+  latest_ms = arrival.read_ms - (arrival.age_ms else 0)
+  @heard_ms = max(@heard_ms, min(@heard_ms + arrival.free_ms, latest_ms))
+  for at, byte in input {
     if byte == '\n' {
+      if arrival.age_ms is not none and arrival.is_all and at == input.size - 1 {
+        @heard_ms = max(@heard_ms, latest_ms - tick_ms)
+      }
+
       line = replace(edit @partial_line, [])
       match request.parse_button(line) {
-        some(:pause) => player.pause(now_ms)
-        some(:play) => player.play(now_ms)
-        none => @lines.push(line)
+        some(:pause) => player.pause(@heard_ms, arrival.read_ms)
+        some(:play) => {
+          if player.is_paused() { @heard_ms = arrival.read_ms }  // so that no time counts twice
+          player.play(arrival.read_ms)
+        }
+        none => @keep(line)
       }
     } else if @partial_line.size < max_line_size {
       @partial_line.push(byte)
     } else {
       @partial_line.clear()
-      @lines.push(none)
+      @keep(none)
     }
+  }
+
+  if arrival.is_all { @heard_ms = arrival.read_ms }
+}
+
+fn Inbox.keep(edit self, take line: List<u8>?) {
+  if @lines.size < max_lines { @lines.push(line) }
+}
+
+// Call this just after a read. `has_more` is whether the connection has buffered more.
+fn arrival_now(
+  socket: net.ConnId,
+  began: MonotonicTime,
+  free: Duration,
+  has_more: Bool,
+) -> Arrival {
+  read_ms = ms_since(began)
+  age_ms = runtime.read(:since_received_ms)
+  is_all = not has_more and Net.peek(socket) is :quiet
+  Arrival { read_ms, free_ms: free.ms(), age_ms, is_all }
+}
+
+// Takes in some of what the connection has already read, after a wait with that much free time.
+pub fn Inbox.hear_buffered(
+  edit self,
+  edit player: Player,
+  edit connection: listener.Connection,
+  began: MonotonicTime,
+  free: Duration = 0s,
+) {
+  input = connection.read_some(max_line_size)
+  @hear(
+    edit player,
+    input,
+    arrival_now(connection.socket, began, free, connection.buffered_size() > 0),
+  )
+}
+
+// Takes in all that has arrived, and returns a time before which no line is left unheard. But a
+// request is answered before what was sent along with it.
+pub fn Inbox.hear_all(
+  edit self,
+  edit player: Player,
+  edit connection: listener.Connection,
+  began: MonotonicTime,
+) -> Int {
+  // It reads the clock, and then finds nothing more to read.
+  claim if succeeds and old @is_answered {
+    last ms_since returned result
+      and last Net.read_some returned outcome
+      and outcome is :ok(0) | :closed | :broken
+  }
+
+  loop {
+    invariant if old @is_answered { @is_answered }
+
+    now_ms = ms_since(began)
+    if not @is_answered and now_ms - (runtime.read(:since_received_ms) else 0) <= along_ms {
+      return now_ms
+    }
+
+    if connection.buffered_size() > 0 {
+      @hear_buffered(edit player, edit connection, began)
+      continue
+    }
+
+    // If the viewer has gone, the connection's next read finds that out.
+    var input = List<u8>()
+    _ = Net.read_some(connection.socket, edit input, max_line_size)
+    if input.is_empty() {
+      @heard_ms = now_ms
+      return now_ms
+    }
+
+    @hear(edit player, input, arrival_now(connection.socket, began, 0s, has_more: false))
+    if not tasks.yield_now() { fail listener.EndReason.aborted }
   }
 }
 
@@ -57,12 +160,11 @@ pub fn Inbox.listen_during<E>(
   edit connection: listener.Connection,
   began: MonotonicTime,
   work: fn(edit listener.Connection) fails E,
-) fails E {
+) fails E | listener.EndReason {
+  @is_answered = true
+
   // What the connection has already read comes first.
-  while connection.buffered_size() > 0 and not @is_full() {
-    @hear(edit player, connection.buffered().first_items(max_line_size), ms_since(began))
-    connection.skip(max_line_size)
-  }
+  while connection.buffered_size() > 0 { @hear_buffered(edit player, edit connection, began) }
 
   socket = connection.socket
   var heard = (copy self, copy player)
@@ -76,10 +178,11 @@ pub fn Inbox.listen_during<E>(
 
 // Listens until it's canceled. If the viewer has gone, the connection's next read finds that out.
 fn Inbox.listen(edit self, edit player: Player, socket: net.ConnId, began: MonotonicTime) {
-  while not @is_full() and tasks.yield_now() {
+  while tasks.yield_now() {
     var input = List<u8>()
-    if Net.read(socket, edit input, max_line_size) is not :ok(_) { break }
-    @hear(edit player, input, ms_since(began))
+    (:ok(_), free) =
+      attention.free_time_in(() => Net.read(socket, edit input, max_line_size)) else break
+    @hear(edit player, input, arrival_now(socket, began, free, has_more: false))
   }
 
   _ = tasks.sleep(forever)

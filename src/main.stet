@@ -12,6 +12,7 @@ import server/config
 import server/listener
 import server/saved_state
 import server/saved_state_disk
+import ./attention { Attention }
 import ./state { database }
 import ./talk { Clients }
 import ./timelines { Timelines }
@@ -50,17 +51,22 @@ fn serve_port(address: net.Address, clients: Clients, publishers: config.Tokens)
   claim if clients is :viewers { saved_state.Database.change never called }
   claim never uses Timelines.put except [timelines.latest]
 
-  has_listened = listener.serve(
-    address.host,
-    address.port,
-    talk.options(clients),
-    port => match clients {
-      :publishers => Console.line("publishing on {address.line_with_port(port)}")
-      :everyone | :viewers => Console.line("listening on {address.line_with_port(port)}")
-    },
-    connection => talk.handle_connection(edit connection, clients, publishers),
-    talk.send_goodbye,
-  )
+  // allow(per-core-state): It measures this core alone.
+  has_listened = with Attention = attention.Pulse.new() {
+    listener.serve(
+      address.host,
+      address.port,
+      talk.options(clients),
+      port => match clients {
+        :publishers => Console.line("publishing on {address.line_with_port(port)}")
+        :everyone | :viewers => Console.line("listening on {address.line_with_port(port)}")
+      },
+      connection => talk.handle_connection(edit connection, clients, publishers),
+      talk.send_goodbye,
+      background: () => if clients is not :publishers { attention.keep_pulse() },
+    )
+  }
+
   if not has_listened { tasks.quit(1) }
 }
 

@@ -803,6 +803,13 @@ test "a pause that the plan has time for only puts it off, and a second PAUSE or
   })
 }
 
+test "a PAUSE and a PLAY that come together put nothing off, on a server that's free to hear them" {
+  with_highlights(() => {
+    expect act_out("WATCH final 9500\n", "900 PAUSE\nPLAY, 1500 PAUSE\nPLAY\nPAUSE\nPLAY")
+      .starts_with("0: JOIN 9500; PLAN 2,4,6,8,10,14; 2; 4; 1000: 6; 2000: 8; 3000: 10; ")
+  })
+}
+
 test "a pause can cost highlights" {
   with_highlights(() => {
     expect act_out("WATCH final 6500\n", two_second_pause)

@@ -23,7 +23,7 @@ pub data Receipt { index: Size, segment: Segment, began_ms: Int, at_ms: Int, scr
 pub type Player {
   download: Download? = none,
   paused_at_ms: Int? = none,
-  past_pauses_ms: Int = 0,  // how long the pauses that are over lasted in all
+  past_pauses_ms: Int = 0,  // how long they have been paused, apart from the time since then
   last_start_ms: Int = 0,   // the screen time at which the last segment that arrived begins to play
   last_end_ms: Int = 0,
   download_percents: [Int; 3] = [0; 3],  // the last three downloads' times, against their durations
@@ -93,13 +93,23 @@ fn Player.screen_ms(self, now_ms: Int) -> Int {
 // When the pause in progress will have lasted too long.
 pub fn Player.pause_limit_ms(self) -> Int? { @paused_at_ms.map(at_ms => at_ms + max_pause_ms) }
 
-pub fn Player.pause(edit self, now_ms: Int) {
-  // The picture stops where it is. Nothing else changes, and a second PAUSE changes nothing.
-  claim every later_ms: Int { screen_time(self, later_ms) == screen_time(old self, now_ms) }
-  claim @paused_at_ms == ((old @paused_at_ms) else now_ms)
-  claim identical(self, Player { ..old self, paused_at_ms: @paused_at_ms })
+// Begins a pause that was heard at `now_ms`, and may have begun as early as `since_ms`.
+pub fn Player.pause(edit self, since_ms: Int, now_ms: Int) {
+  // The picture stops where it was then. Nothing else changes, and a second PAUSE changes nothing.
+  claim every later_ms: Int {
+    screen_time(self, later_ms) == screen_time(old self, since_ms)
+  }
 
-  if not @is_paused() { @paused_at_ms = now_ms }
+  claim @paused_at_ms == ((old @paused_at_ms) else now_ms)
+  claim identical(self, Player {
+    ..old self,
+    paused_at_ms: @paused_at_ms,
+    past_pauses_ms: @past_pauses_ms,
+  })
+
+  if @is_paused() { return }
+  @past_pauses_ms += now_ms - since_ms
+  @paused_at_ms = now_ms
 }
 
 // Ends a pause, unless it has already lasted too long.

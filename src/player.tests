@@ -53,8 +53,8 @@ test "a pause puts off the next segment, the score and the end by just as long a
   player.fetch(0, goal(), 0, 0)
   player.fetch(1, clip(1), 0, 0)
   player.play(1_000)
-  player.pause(4_000)
-  player.pause(30_000)
+  player.pause(4_000, 4_000)
+  player.pause(30_000, 30_000)
   expect not player.wants_segment(50_000) and not player.has_played_everything(50_000)
   expect player.take_scores(50_000).is_empty() and player.next_change_ms(5_000) is none
 
@@ -73,7 +73,7 @@ test "a segment that arrives in a pause begins after it, and its download is tim
   for index in 0..3 {
     began_ms = index * 100_000
     player.begin_download(index, clip(1), began_ms)
-    player.pause(began_ms + 50)
+    player.pause(began_ms + 50, began_ms + 50)
     expect player.finish_download(index, began_ms + download_ms)
     player.play(began_ms + 80_000)
   }
@@ -85,9 +85,18 @@ test "a segment that arrives in a pause begins after it, and its download is tim
 test "a pause can't be ended once it has lasted an hour" {
   (lasted_ms, is_over) = each((3_599_999, true), (3_600_000, false))
   var player = Player.new()
-  player.pause(500)
-  player.pause(600)
+  player.pause(500, 500)
+  player.pause(600, 600)
   expect player.pause_limit_ms() == 3_600_500
   player.play(500 + lasted_ms)
   expect player.wants_segment(500 + lasted_ms) == is_over
+}
+
+test "a pause that's heard late holds a score back from when it began, and still has its hour" {
+  var player = Player.new()
+  player.fetch(0, goal(), 0, 0)
+  player.pause(9_000, 12_000)
+  expect player.take_scores(12_000).is_empty() and player.pause_limit_ms() == 3_612_000
+  player.play(13_000)
+  expect player.take_scores(13_999).is_empty() and player.take_scores(14_000).size == 1
 }

@@ -1,7 +1,8 @@
-// Streams a match to one viewer. catch_up.stet decides what to send, and player.stet when. Whatever
-// may hold the stream up is done in `Inbox.listen_during`, so that no pause goes unheard.
+// Streams a match to one viewer. catch_up.stet decides what to send, and player.stet when. All that
+// they have sent is heard before each score and segment, and during whatever is slow to send.
 import server/listener
 import server/store
+import ./attention
 import ./catch_up { CatchUp }
 import ./history { History }
 import ./inbox { Inbox }
@@ -55,9 +56,11 @@ pub fn run(
   claim never uses Player.pause except [Inbox.hear]
   claim never uses Player.play except [Inbox.hear]
 
-  // The player is only told times that the clock gave, and downloads that the viewer confirmed.
-  claim before Player.take_scores(_, at_ms) { last Viewer.now_ms returned at_ms }
-  claim before Viewer.send_turn(_, _, at_ms) { last Viewer.now_ms returned at_ms }
+  // Scores and turns go by a time up to which the viewer has been heard.
+  claim before Player.take_scores(_, at_ms) { last Inbox.hear_all returned at_ms }
+  claim before Viewer.send_turn(_, _, at_ms) { last Inbox.hear_all returned at_ms }
+
+  // A download ends when the viewer confirms it, by the clock.
   claim before Player.finish_download(_, index, at_ms) {
     last Viewer.now_ms returned at_ms and last request.parse_receipt returned got and got == index
   }
@@ -80,7 +83,7 @@ pub fn run(
     invariant viewer.name == name and viewer.followed.id == followed.id
     invariant viewer.catch_up.shown.size >= first
 
-    now_ms = viewer.now_ms()
+    now_ms = viewer.hear_all(edit connection)
     for update in viewer.player.take_scores(now_ms) {
       viewer.inbox.listen_during(edit viewer.player, edit connection, viewer.began, output => {
         output.send(notices.for_score(update))
@@ -99,6 +102,10 @@ pub fn run(
 }
 
 fn Viewer.now_ms(self) -> Int { inbox.ms_since(@began) }
+
+inline fn Viewer.hear_all(edit self, edit connection: listener.Connection) -> Int {
+  @inbox.hear_all(edit @player, edit connection, @began)
+}
 
 fn Viewer.has_turn(self) -> Bool { @catch_up.has_turn(@followed.segment_count) }
 
@@ -183,7 +190,12 @@ fn Viewer.send_turn(edit self, edit connection: listener.Connection, now_ms: Int
       and chosen.play == index
       and last timelines.latest returned some(timeline)
       and timeline.segments.get(index) == tags
-      and at_ms == now_ms
+      and last Inbox.hear_all returned at_ms
+  }
+
+  // Nothing is sent until the viewer has been heard since the turn was decided.
+  claim before announce {
+    after CatchUp.take_turn returned _ { Inbox.hear_all returned _ }
   }
 
   claim before send_footage(_, id, index, tags) {
@@ -193,42 +205,56 @@ fn Viewer.send_turn(edit self, edit connection: listener.Connection, now_ms: Int
   // It comes after all that they had passed.
   claim before send_footage(_, _, index, _) { index >= (old @catch_up).shown.size }
 
-  var (notice, next) = @decide(now_ms)
-  if next is some((index, playing)) { @player.begin_download(index, playing, now_ms) }
+  Decision { catch_up, tags, notice, next } = take @decide(now_ms)
 
+  // A viewer who has paused meanwhile gets a new turn when they play.
+  sent_ms = @hear_all(edit connection)
+  if not @player.wants_segment(sent_ms) { return }
+  (@catch_up, @last_tags) = (catch_up, tags)
+  if next is some((index, playing)) { @player.begin_download(index, playing, sent_ms) }
+
+  var unsent = notice
   @inbox.listen_during(edit @player, edit connection, @began, output => {
-    announce(edit output, @name, @followed.id, edit notice)
+    announce(edit output, @name, @followed.id, edit unsent)
     if next is some((index, playing)) { send_footage(edit output, @followed.id, index, playing) }
   })
 
   @give_up_ms = @now_ms() + stall_timeout.ms()
 }
 
-// Takes a turn, and returns its lines and the segment to play. It lets go of the timeline before
-// any of that is sent.
-fn Viewer.decide(edit self, now_ms: Int) -> (Notice, (Size, Segment)?) {
+// A turn's lines and the segment to play, and where they would leave the viewer.
+data Decision {
+  catch_up: CatchUp,
+  tags: ProofOnly<List<Segment>>,
+  notice: Notice,
+  next: (Size, Segment)?,
+}
+
+// Works out a turn. It lets go of the timeline before any of that is sent.
+fn Viewer.decide(self, now_ms: Int) -> Decision {
   // If the store and the cache keep what they're given, a turn's tags begin with the last turn's.
   // So they fit what the viewer has seen, and take_turn's check of that can't fail.
   claim before CatchUp.take_turn(viewer, given, _, _) {
-    if timelines.cache_keeps(old @name, old @followed.id)
-        and timelines.store_keeps(old @name, old @followed.id, old @last_tags) {
-      (old @last_tags).is_prefix_of(given.segments) and has_lead_ups(given.segments, viewer.shown)
+    if timelines.cache_keeps(@name, @followed.id)
+        and timelines.store_keeps(@name, @followed.id, @last_tags) {
+      @last_tags.is_prefix_of(given.segments) and has_lead_ups(given.segments, viewer.shown)
     }
   }
 
   // This turn's tags are then the saved ones, so the store's word covers them at the next.
-  claim if succeeds and timelines.cache_keeps(old @name, old @followed.id) {
-    timelines.is_saved(old @name, old @followed.id, @last_tags)
+  claim if succeeds and timelines.cache_keeps(@name, @followed.id) {
+    timelines.is_saved(@name, @followed.id, result.tags)
   }
 
   timeline = timelines.latest(@name, @followed.id) else fail Refusal.missing
 
+  var after = copy @catch_up
+
   // allow(slow-guard): It checks the viewer's history once, and a turn goes through that anyway.
-  turn = @catch_up.take_turn(timeline, @player.pace(now_ms), is_growing: @followed.status is :live)
-  @last_tags = proof_only(timeline.segments)
-  notice = notices.for_turn(@catch_up, timeline, turn)
-  index = turn.play else return (notice, none)
-  (notice, (index, timeline.segments[index]))
+  turn = after.take_turn(timeline, @player.pace(now_ms), is_growing: @followed.status is :live)
+  notice = notices.for_turn(after, timeline, turn)
+  next = turn.play.map(index => (index, timeline.segments[index]))
+  Decision { catch_up: after, tags: proof_only(timeline.segments), notice, next }
 }
 
 // Sends a turn's lines, a part at a time.
@@ -285,9 +311,12 @@ fn Viewer.wait(edit self, edit connection: listener.Connection, now_ms: Int) {
   news = database.watch(saved => saved.find(@name) != @followed)
   timeout = until_ms.map(at_ms => Duration.from_ms(at_ms - @now_ms())) else forever
   connection.mark_idle()
-  if connection.wait_for_input_or(news.key, timeout, () => news.is_due()) is :input {
-    input = connection.read_some(max_line_size)
-    @inbox.hear(edit @player, input, @now_ms())
+  (outcome, free) = attention.free_time_in(() => {
+    connection.wait_for_input_or(news.key, timeout, () => news.is_due())
+  })
+
+  if outcome is :input {
+    @inbox.hear_buffered(edit @player, edit connection, @began, free)
     @take_receipts()
   }
 }
