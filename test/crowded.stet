@@ -1,0 +1,17 @@
+// Checks that a crowd on seven of the largest matches doesn't hold up a newcomer, in 384 MiB.
+import tasks
+import ./harness { beside_crowd, free_ports, publish_largest, start_server, stop_server }
+import ./pictures { publish_short_match, watch_short_match }
+
+fn main() {
+  ports = free_ports()
+  server = start_server(ports.viewers, ports.publishers, memory: "384M")
+  publish_short_match(ports.publishers)
+  publish_largest(ports.publishers, 7)
+  beside_crowd(ports.viewers, 320, 7, () => {
+    _ = tasks.sleep(5s)
+    watch_short_match(ports.viewers)
+  })
+
+  stop_server(server)
+}
