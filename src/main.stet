@@ -6,6 +6,7 @@
 import cli
 import cores
 import net
+import runtime
 import system
 import tasks
 import server/config
@@ -76,7 +77,8 @@ fn main() {
   system.private_file_modes()  // so that this machine's other users can't read what it saves
   options = cli.read<Options>("catchup")
   publishers = config.tokens_from_env("PUBLISHERS")
-  with saved_state.Store = saved_state_disk.open(database), Timelines = timelines.Cache.new() {
+  cache = timelines.Cache.new(runtime.read(:memory_limit))
+  with saved_state.Store = saved_state_disk.open(database), Timelines = cache {
     database.upkeep().run(() => serve(options, publishers))
   }
 }

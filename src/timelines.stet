@@ -3,7 +3,6 @@
 // reused.
 import bytes
 import lru
-import runtime
 import server/saved_state
 import ./segment { Segment, Timeline }
 import ./state { database, MatchId, MatchName, State }
@@ -14,8 +13,8 @@ const default_cache_size = 256 << 20
 pub locked port Timelines = Cache { get, put }
 pub type Cache { by_match: lru.Lru<MatchId, Frozen<Timeline>> }
 
-pub fn Cache.new() -> Cache {
-  max_weight = runtime.read(:memory_limit).map(limit => limit / 8) else default_cache_size
+pub fn Cache.new(memory_limit: Int?) -> Cache {
+  max_weight = memory_limit.map(limit => limit / 8) else default_cache_size
   Cache { by_match: lru.Lru.new(max_entries: Size.max_items(), max_weight) }
 }
 

@@ -49,3 +49,19 @@ test "a turn gets just its match's tags, though the match leaves the cache betwe
     }
   }
 }
+
+test "the cache holds as many of the very largest matches as README.md says that the memory does" {
+  set_time_limit(120s)
+  var largest = Timeline.new()
+  for index in 0..segment.max_segments {
+    largest.push(clip(1, List.filled_by(min(index, segment.max_needs), need => need)))
+  }
+
+  timeline = Frozen.of(largest)
+  weight = bytes.memory_size(timeline) else panic("tags can be measured")
+  for (mebibytes, count) in [(256, 2), (384, 7)] {
+    var cache = Cache.new(mebibytes << 20)
+    for id in 0..count { cache.put(id, timeline, weight) }
+    expect cache.by_match.size() == count
+  }
+}

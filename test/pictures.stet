@@ -20,9 +20,9 @@ const quiet_lines: List<Text> = [
   "END",
 ]
 
-pub fn publish_short_match(port: net.Port) {
+pub fn publish_short_match(port: net.Port, footage: [u8] = "video") {
   as_publisher(port, camera => {
-    publish(edit camera, "h", List.filled(30, "{segment_ms} 5 - -"), "video")
+    publish(edit camera, "h", List.filled(30, "{segment_ms} 5 - -"), footage)
   })
 }
 
@@ -34,18 +34,19 @@ pub fn watch_short_match(port: net.Port) {
   fan.connection.send("WATCH h 15000\n")
   for expected in quiet_lines {
     var line = read_line(edit fan.connection)
+    var is_segment = false
+    if line.words().list() is ["SEGMENT", index, _, _, size, _] {
+      _ = fan.connection.read_exact(size.to_int() else panic("it's a size"))
+      fan.connection.send("GOT {index}\n")
+      (line, is_segment) = (copy index, true)
+    }
+
     now_ms = (Clock.monotonic() - began).ms()
     if expected != "END" and now_ms > (played_by_ms else 1_000) {
       panic("the picture stopped, since {line} came at {now_ms}")
     }
 
-    if line.words().list() is ["SEGMENT", index, ..] {
-      _ = fan.connection.read_exact("video".size)
-      fan.connection.send("GOT {index}\n")
-      played_by_ms = (played_by_ms else now_ms) + segment_ms
-      line = copy index
-    }
-
+    if is_segment { played_by_ms = (played_by_ms else now_ms) + segment_ms }
     if line != expected { panic("expected {expected}, but got {line} at {now_ms}") }
   }
 }

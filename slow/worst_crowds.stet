@@ -1,0 +1,60 @@
+// Checks that no crowd stops a fan's picture, at each of README.md's memory figures. It takes over
+// a minute and all of the cores, so the gate leaves it out. README.md says how to run it.
+import net
+import random
+import tasks
+import /test/harness {
+  as_publisher, confirm_until_canceled, connect, free_ports, keep_uploading, largest_footage,
+  max_segments, publish, resume_request, start_server, stop_server,
+}
+import /test/pictures { publish_short_match, watch_short_match }
+
+fn main() {
+  ports = free_ports()
+  largest = largest_footage()
+  tags = List.filled_by(max_segments, heaviest_tags)
+  var published_count = 0
+  for (mebibytes, match_count) in [(256, 2), (384, 7)] {
+    server = start_server(ports.viewers, ports.publishers, memory: "{mebibytes}M")
+    if published_count == 0 { publish_short_match(ports.publishers, largest) }
+    first = replace(edit published_count, match_count)
+    tasks.each_index(match_count - first, number => as_publisher(ports.publishers, camera => {
+      publish(edit camera, "m{first + number}", tags, "video")
+    }))
+
+    tasks.cancel_when(
+      () => {
+        _ = tasks.sleep(3s)
+        _ = tasks.all(
+          () => watch_short_match(ports.viewers),
+          () => keep_uploading(ports.publishers, "busy", largest, 12s),
+        )
+      },
+      () => tasks.each_index(mebibytes * 7 / 8 - 1, seed => {
+        watch_at_random(ports.viewers, seed, match_count) catch e { panic("a fan can't ask: {e}") }
+      }),
+    )
+
+    stop_server(server)
+  }
+}
+
+// Nearly every segment has the most needs, and they're so short that each fan's turns never stop.
+fn heaviest_tags(index: Int) -> Text {
+  if index < 32 { return "10 1 - -" }
+  "10 {1 + index % 8} {List.filled_by(32, need => "{need}").join(",")} -"
+}
+
+fn watch_at_random(port: net.Port, seed: Int, match_count: Int) {
+  var rng = random.new(seed), fan = connect(port)
+  name = "m{rng.below(match_count)}"
+  deadline_ms = 1 << (17 + rng.below(15))
+  request = if rng.below(2) == 0 {
+    "WATCH {name} {deadline_ms}"
+  } else {
+    resume_request(name, deadline_ms, "0-{rng.below(max_segments / 2)}")
+  }
+
+  fan.connection.send("{request}\n")
+  confirm_until_canceled(edit fan.connection)
+}
