@@ -2,7 +2,7 @@
 //
 // A viewer's history is `shown`, which has an entry for each segment that they have passed: true if
 // it was played, and false if it was skipped. A selection has an entry for every segment.
-import ./segment { Index, is_required_moment, Segment, Timeline }
+import ./segment { is_required_moment, Need, Segment, Timeline }
 
 // Each selected segment has its lead-up selected too.
 pub spec fn has_lead_ups(segments: [Segment], selection: [Bool]) -> Bool {
@@ -107,7 +107,7 @@ pub fn essentials(timeline: Timeline, shown: [Bool]) -> List<Bool> {
   selection
 }
 
-fn select(edit selection: [Bool], indexes: [Index]) {
+fn select(edit selection: [Bool], indexes: [Need]) {
   claim every at in 0..selection.size {
     selection[at] == ((old selection)[at] or any index in indexes { index == at })
   }

@@ -1,7 +1,7 @@
 // The lines that a client may send.
 import codec
 import ./history { History }
-import ./segment { DurationMs, FootageSize, Importance, Index, Needs, Score, Segment }
+import ./segment { DurationMs, FootageSize, Importance, Index, Need, Needs, Score, Segment }
 import ./state { MatchName }
 
 pub const max_line_size = 1_024
@@ -89,9 +89,9 @@ fn parse_watched(text: Str) -> List<Bool>? {
 
 // Reads a list such as "3,7", or "-" for an empty one.
 fn parse_needs(text: Str) -> Needs? {
-  var needs = List<Index>()
+  var needs = List<Need>()
   if text != "-" {
-    for part in text.split(',') { needs.push(try parse_index(part)) }
+    for part in text.split(',') { needs.push(u16(try parse_index(part))) }
   }
 
   Needs.of(needs)

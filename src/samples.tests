@@ -1,7 +1,7 @@
 // Segments for the tests of other modules.
 import codec
 import sha256
-import ./segment { Importance, Index, Needs, Score, Segment, Timeline }
+import ./segment { Importance, Need, Needs, Score, Segment, Timeline }
 
 // Each segment's footage is a line that names it.
 pub fn footage_of(index: Int) -> Text { "<video {index}>\n" }
@@ -16,12 +16,13 @@ pub fn upload(index: Int, tags: Str) -> Text {
 }
 
 // A segment of ten seconds.
-pub fn clip(importance: Importance, needs: Needs = []) -> Segment {
+pub fn clip(importance: Importance, earlier: [Int] = []) -> Segment {
+  needs: Needs = earlier.map(index => Need(index))
   Segment { duration_ms: 10_000, importance, needs, score: none, size: 1, sha256: [0; 32] }
 }
 
 // A segment of ten seconds that is required only because the score changes.
-pub fn goal(needs: Needs = []) -> Segment {
+pub fn goal(needs: [Int] = []) -> Segment {
   Segment { ..clip(0, needs), score: Score { home: 1, away: 0 } }
 }
 
@@ -51,7 +52,7 @@ pub data Sketch {
 }
 
 pub fn Sketch.segment_at(self, index: Int) -> Segment {
-  var needs = List<Index>()
+  var needs = List<Int>()
   if @near is some(back) and back <= index { needs.push(index - back) }
   if @far is some(back) and back * 3 <= index { needs.push(index - back * 3) }
   score = if @luck % 8 == 7 { some(Score { home: u16(index), away: 0 }) } else { none }

@@ -13,7 +13,10 @@ pub type Index = Int where 0 <= it < max_segments
 pub type DurationMs = Int where 1 <= it <= max_duration_ms
 pub type Importance = Int where 0 <= it <= top_importance
 pub type FootageSize = Int where 1 <= it <= max_footage_size
-pub type Needs = List<Index> where it.size <= max_needs
+
+// A timeline may hold 1.6 million of these, so they're kept small.
+pub type Need = u16 where it < max_segments
+pub type Needs = List<Need> where it.size <= max_needs
 
 pub data Score { home: u16, away: u16 }
 

@@ -7,14 +7,20 @@ import server/saved_state
 import ./segment { Segment, Timeline }
 import ./state { database, MatchId, MatchName, State }
 
-// Room for about 600 matches of two hours. With a memory limit, the cache gets an eighth of that.
+// Room for about 600 matches of two hours. That's only if there's no memory limit.
 const default_cache_size = 256 << 20
+
+// What uploads, the store and a full house take in the least memory that README.md asks for.
+const other_memory = 192 << 20
 
 pub locked port Timelines = Cache { get, put }
 pub type Cache { by_match: lru.Lru<MatchId, Frozen<Timeline>> }
 
+// There has to be room for every match that the memory is meant to hold. If their fans need even
+// one more than fits, each turn rebuilds a timeline that the last has just pushed out.
 pub fn Cache.new(memory_limit: Int?) -> Cache {
-  max_weight = memory_limit.map(limit => limit / 8) else default_cache_size
+  max_weight =
+    memory_limit.map(limit => max(limit / 8, (limit - other_memory) / 3)) else default_cache_size
   Cache { by_match: lru.Lru.new(max_entries: Size.max_items(), max_weight) }
 }
 
