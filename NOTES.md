@@ -20,6 +20,7 @@ None.
 14. While I'm paused, no new segment is sent to me, however busy the server is, and after `PLAY` my stream carries on.
 15. If I never pause, I get just what I would if there were no pause button.
 16. In the memory that README.md asks for, my upload is never cut off because of other publishers or fans.
+17. In that memory, other fans and publishers don't stop my picture, or make me late.
 
 ## Other rules that a user would notice
 - A segment is "checked" when its bytes match the publisher's SHA-256 and its tags make sense. The video itself isn't decoded.
@@ -43,7 +44,8 @@ None.
 - A resumed viewer's backlog begins after the last segment that they listed. If it's within the allowance they're live from there, even if the next one can't be played. Its skip then comes after `LIVE`, like any live viewer's.
 - Only the last listed segment's SHA-256 is compared, so a new match with the same name and the same footage there counts as the same match.
 - No fan is cut off to make room for another client. So without a publishers' port, a publisher who connects to a full server gets `ERR busy`.
-- No fan is turned away because matches pile up. So rules 9 and 16 hold only with as much memory as README.md asks for. With less, a large upload can fail beside a full house, and has to be sent again.
+- No fan is turned away because matches pile up. So rules 9, 16 and 17 hold only with as much memory as README.md asks for. With less, a large upload can fail beside a full house, and has to be sent again, and pictures can stop.
+- The fans of a match of over 5,000 segments have their turns worked out one at a time, which takes a few milliseconds each at the largest size. So a crowd that asks for more than that slows its own match's fans, and no others.
 - An upload that has arrived may wait its turn to be saved, behind others for the same match or for memory. That doesn't count against its minute. It never waits for one that is still arriving, and no viewer waits for any.
 - If a crash or a failed write interrupts a large upload, what was saved of it takes up disk space until that index is published or the match is deleted.
 - Any publisher may change any match. A request has a minute to arrive, footage included. A publisher may be silent for an hour, and a client that is neither publishing nor watching for a minute.

@@ -251,7 +251,7 @@ spec fn end_ms(pace: Pace, footage_ms: Int) -> Int {
 }
 
 // `after` is `before`, then some skipped segments, and then `play` if there is one.
-spec fn moves_on(before: [Bool], after: [Bool], play: Size?) -> Bool {
+pub spec fn moves_on(before: [Bool], after: [Bool], play: Size?) -> Bool {
   before.size <= after.size
     and (every index in 0..before.size { after[index] == before[index] })
     and (every index in before.size..after.size {

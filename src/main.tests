@@ -916,6 +916,26 @@ test "a paused fan is told at once when the match is deleted" {
   })
 }
 
+test "fans of a long match who ask together take turns, and each is answered before their PAUSE" {
+  set_time_limit(120s)
+  count = 5_001
+  with_server(() => {
+    sign_in("camera")
+    expect send("camera", "OPEN final\n") == "OK 0\n"
+    for batch in List.filled_by(count, index => upload(index, "1000 5 - -")).chunks(200) {
+      expect write_bytes("camera", batch.join(""), 1m).bytes() == "OK\n".repeat(batch.size)
+    }
+
+    expect send("camera", "END final\n") == "OK\n"
+    seen = tasks.map_index(3, _ => act_out("WATCH final 4500\nPAUSE\n", "1000 PLAY"))
+    expect seen.all(lines => {
+      lines
+        == "0: JOIN 4500; PLAN 0-3; 0; 1000: PLAN 1-2; 1; 2000: 2; "
+          + "3000: {skips([(3, count - 2)])}; LIVE 5000; 5000; 5000: END"
+    })
+  })
+}
+
 test "a PAUSE that's sent along with the WATCH follows its answer" {
   with_highlights(() => {
     expect act_out("WATCH final 700000\nPAUSE\n", "600000 PLAY")

@@ -1,6 +1,8 @@
 // Streams a match to one viewer. catch_up.stet decides what to send, and player.stet when. All that
 // they have sent is heard before each score and segment, and during whatever is slow to send.
+import cores
 import server/listener
+import server/slots
 import server/store
 import ./attention
 import ./catch_up { CatchUp }
@@ -11,12 +13,15 @@ import ./notices { Notice, part_size }
 import ./player { Player, ScoreUpdate }
 import ./refusal { Refusal }
 import ./request { max_line_size }
-import ./segment { Segment }
+import ./segment { Segment, Timeline }
 import ./state { database, Match, MatchId, MatchName }
 import ./timelines
 
 // How long a download may make no progress, or go unconfirmed, before the viewer is dropped.
 const stall_timeout = 5m
+
+// A turn goes through the whole match, which takes under a millisecond with this many segments.
+const max_short_match = 5_000
 
 type Viewer {
   name: MatchName,
@@ -166,7 +171,7 @@ fn Viewer.take_up(edit self, take told: History) -> (ScoreUpdate?, Notice?) {
     timelines.is_saved(old @name, old @followed.id, @last_tags)
   }
 
-  timeline = timelines.latest(@name, @followed.id) else fail Refusal.missing
+  timeline = @timeline()
   told.check(timeline)
 
   (resumed, joining) = CatchUp.resume(@catch_up.deadline_ms, timeline, told.watched)
@@ -186,8 +191,8 @@ fn Viewer.send_turn(edit self, edit connection: listener.Connection, now_ms: Int
 
   // The segment that the turn chose is the one that's timed, and the one whose footage is read.
   claim before Player.begin_download(_, index, tags, at_ms) {
-    last CatchUp.take_turn returned chosen
-      and chosen.play == index
+    last Viewer.decide returned chosen
+      and chosen.next == (index, tags)
       and last timelines.latest returned some(timeline)
       and timeline.segments.get(index) == tags
       and last Inbox.hear_all returned at_ms
@@ -195,7 +200,7 @@ fn Viewer.send_turn(edit self, edit connection: listener.Connection, now_ms: Int
 
   // Nothing is sent until the viewer has been heard since the turn was decided.
   claim before announce {
-    after CatchUp.take_turn returned _ { Inbox.hear_all returned _ }
+    after Viewer.decide returned _ { Inbox.hear_all returned _ }
   }
 
   claim before send_footage(_, id, index, tags) {
@@ -205,12 +210,13 @@ fn Viewer.send_turn(edit self, edit connection: listener.Connection, now_ms: Int
   // It comes after all that they had passed.
   claim before send_footage(_, _, index, _) { index >= (old @catch_up).shown.size }
 
-  Decision { catch_up, tags, notice, next } = take @decide(now_ms)
+  decision = @decide(now_ms)
 
   // A viewer who has paused meanwhile gets a new turn when they play.
   sent_ms = @hear_all(edit connection)
   if not @player.wants_segment(sent_ms) { return }
-  (@catch_up, @last_tags) = (catch_up, tags)
+  Decision { catch_up: moved_on, tags, notice, next } = take decision
+  (@catch_up, @last_tags) = (moved_on, tags)
   if next is some((index, playing)) { @player.begin_download(index, playing, sent_ms) }
 
   var unsent = notice
@@ -230,6 +236,13 @@ data Decision {
   next: (Size, Segment)?,
 }
 
+// The segment to play is the one that the turn added to what they had been shown.
+spec fn Decision.follows(self, shown: [Bool]) -> Bool {
+  catch_up.moves_on(shown, @catch_up.shown, @next?.0)
+    and has_lead_ups(@tags, @catch_up.shown)
+    and if @next is some((index, playing)) { @tags.get(index) == playing }
+}
+
 // Works out a turn. It lets go of the timeline before any of that is sent.
 fn Viewer.decide(self, now_ms: Int) -> Decision {
   // If the store and the cache keep what they're given, a turn's tags begin with the last turn's.
@@ -246,7 +259,29 @@ fn Viewer.decide(self, now_ms: Int) -> Decision {
     timelines.is_saved(@name, @followed.id, result.tags)
   }
 
-  timeline = timelines.latest(@name, @followed.id) else fail Refusal.missing
+  claim if succeeds {
+    result.follows(@catch_up.shown)
+      and last timelines.latest returned some(timeline)
+      and result.tags == timeline.segments
+  }
+
+  if @followed.segment_count <= max_short_match { return @decide_from(@timeline(), now_ms) }
+
+  // A long match's turns are worked out one at a time, on another thread. So its crowd doesn't hold
+  // up other matches' viewers, and keeps only one old version of its timeline alive.
+  slots.run_when_free("turns {@followed.id}", () => 1, forever, () => {
+    timeline = @timeline()
+    cores.compute(() => @decide_from(timeline, now_ms)) else fail listener.EndReason.aborted
+  }) else fail listener.EndReason.aborted
+}
+
+inline fn Viewer.timeline(self) -> Frozen<Timeline> {
+  timelines.latest(@name, @followed.id) else fail Refusal.missing
+}
+
+fn Viewer.decide_from(self, timeline: Timeline, now_ms: Int) -> Decision {
+  claim result.tags == timeline.segments and result.follows(@catch_up.shown)
+  claim last CatchUp.take_turn returned chosen and chosen.play == result.next?.0
 
   var after = copy @catch_up
 
