@@ -21,6 +21,7 @@ pub type Clients = everyone | viewers | publishers
 const common_options: listener.Options = listener.Options {
   request_read_timeout: 60s,
   shutdown_timeout: 4s,
+  queues_new_callers: false,  // or a crowd that keeps the core busy would keep newcomers waiting
   // a chunk of footage, and a history and plan of the longest match
   memory_per_connection: 512 << 10,
 }
