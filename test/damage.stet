@@ -1,0 +1,60 @@
+// Checks that damage to one match's saved footage doesn't stop another from being deleted.
+import io
+import random
+import ./harness {
+  as_publisher, ask, expect_line, free_ports, Ports, publish, read_line, upload, with_server,
+}
+
+const segment_size = 2 << 20
+
+fn main() {
+  ports = free_ports()
+  with_server(ports, () => as_publisher(ports.publishers, camera => {
+    ask(edit camera, "OPEN p", "OK 0")
+    for index in 0..60 {
+      upload(edit camera, "p {index} 2000 1 - -", footage_of(index))
+    }
+
+    publish(edit camera, "other", ["2000 1 - -"], "video")
+  }))
+
+  damage(footage_of(3)[100_000..])
+  with_server(ports, () => {
+    as_publisher(ports.publishers, camera => {
+      camera.send("DELETE p\n")
+      reply = read_line(edit camera)
+      if reply != "OK" and reply != "ERR down" { panic("DELETE p got {reply}") }
+    })
+
+    delete(ports, ["other", "nosuch"])
+    as_publisher(ports.publishers, camera => ask(edit camera, "MATCHES", "OK 0"))
+  })
+
+  with_server(ports, () => delete(ports, ["other", "nosuch"]))
+}
+
+fn delete(ports: Ports, names: [Str]) {
+  for name in names {
+    as_publisher(ports.publishers, camera => ask(edit camera, "DELETE {name}", "OK"))
+  }
+}
+
+// This is random, since the store would compress a pattern, and then it couldn't be found on disk.
+fn footage_of(seed: Int) -> List<u8> {
+  var rng = random.new(seed)
+  List.filled_by(segment_size, _ => u8(rng.below(256)))
+}
+
+// Flips a bit of this footage's first byte, in the store's files.
+fn damage(footage: [u8]) {
+  var is_found = false
+  for file in io.list_names("data/store").filter(file => file.ends_with(".table")) {
+    var contents = io.read("data/store/{file}")
+    found = contents.find_bytes(footage[..32]) else continue
+    contents[found] ^= 1
+    io.save("data/store/{file}", contents)
+    is_found = true
+  }
+
+  if not is_found { panic("the footage isn't in a table's file") }
+}
