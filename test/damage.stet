@@ -2,13 +2,22 @@
 import io
 import random
 import ./harness {
-  as_publisher, ask, expect_line, free_ports, Ports, publish, read_line, upload, with_server,
+  as_publisher, ask, expect_line, free_ports, hang_in_upload, largest_footage, Ports, publish,
+  read_line, upload, with_server,
 }
 
 const segment_size = 2 << 20
 
 fn main() {
   ports = free_ports()
+  delete_after_damage(ports)
+  for seed in 0..6 {
+    io.remove_tree("data")
+    damage_at_random(ports, seed)
+  }
+}
+
+fn delete_after_damage(ports: Ports) {
   with_server(ports, () => as_publisher(ports.publishers, camera => {
     ask(edit camera, "OPEN p", "OK 0")
     for index in 0..60 {
@@ -31,6 +40,44 @@ fn main() {
   })
 
   with_server(ports, () => delete(ports, ["other", "nosuch"]))
+}
+
+// Wherever damage falls, even in a block that two matches share, each can be deleted, in any order.
+// An upload gets an answer, though the store may refuse it.
+fn damage_at_random(ports: Ports, seed: Int) {
+  var rng = random.new(seed), names: List<Str> = ["a", "b", "c", "d"]
+  var footages = List<List<u8>>()
+  with_server(ports, () => as_publisher(ports.publishers, camera => {
+    // The server won't start if a block of the store's own rows is damaged, so keep those apart.
+    publish(edit camera, "spacer", ["2000 1 - -"], footage_of(-1))
+    for name in names {
+      ask(edit camera, "OPEN {name}", "OK 0")
+      for index in 0..1 + rng.below(3) {
+        footage = copy footage_of(rng.below(1 << 30))[..64 + rng.below(32 << (5 * rng.below(4)))]
+        upload(edit camera, "{name} {index} 2000 1 - -", footage)
+        footages.push(footage)
+      }
+    }
+
+    // The store keeps its latest writes in its journal, and this pushes them out.
+    publish(edit camera, "filler", List.filled(3, "2000 1 - -"), largest_footage())
+  }))
+
+  rng.shuffle(edit footages)
+  for footage in footages[..2] { damage(footage[rng.below(32)..]) }
+
+  rng.shuffle(edit names)
+  with_server(ports, () => {
+    for name in names {
+      delete(ports, [name, "nosuch"])
+      as_publisher(ports.publishers, camera => {
+        ask(edit camera, "OPEN {name}", "OK 0")
+        hang_in_upload(edit camera, "{name} 0 2000 1 - -", "video", "video".size)
+        reply = read_line(edit camera)
+        if reply != "OK" and reply != "ERR down" { panic("an upload got {reply}") }
+      })
+    }
+  })
 }
 
 fn delete(ports: Ports, names: [Str]) {
