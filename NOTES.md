@@ -21,6 +21,7 @@ None.
 15. If I never pause, I get just what I would if there were no pause button.
 16. In the memory that README.md asks for, my upload is never cut off because of other publishers or fans.
 17. In that memory, other fans and publishers don't stop my picture, or make me late.
+18. Damage to one match's footage doesn't stop another from being deleted. A write that the store can't carry out gets `ERR down`, and never a reset.
 
 ## Other rules that a user would notice
 - A segment is "checked" when its bytes match the publisher's SHA-256 and its tags make sense. The video itself isn't decoded.
@@ -49,4 +50,5 @@ None.
 - An upload that has arrived may wait its turn to be saved, behind others for the same match or for memory. That doesn't count against its minute. It never waits for one that is still arriving, and no viewer waits for any.
 - If a crash or a failed write interrupts a large upload, what was saved of it takes up disk space until that index is published or the match is deleted.
 - Any publisher may change any match. A request has a minute to arrive, footage included. A publisher may be silent for an hour, and a client that is neither publishing nor watching for a minute.
-- Deleting a match sends its viewers `ERR missing`, even between two lines of a long list of skips, or just disconnects those who are partway through a download. If a crash interrupts it, the next `DELETE` frees the rest of its space.
+- Deleting a match sends its viewers `ERR missing`, even between two lines of a long list of skips, or just disconnects those who are partway through a download. If a crash or a failed write interrupts it, the next `DELETE` frees the rest of its space.
+- A `DELETE` gets `OK` once the match is gone, even if damage keeps some of its space from being freed, or an earlier match's can't be.

@@ -23,6 +23,15 @@ The server prints `listening on HOST:PORT` and `publishing on HOST:PORT` as each
 
 Anyone who can connect may watch. There's no TLS, so publish over a network that you trust.
 
+### If saved footage is damaged
+The store finds damage when it reads it, and logs `damaged_row` or `NAME.table is damaged`. The server doesn't repair it.
+- **Fans** are cut off at a damaged segment, and never sent wrong footage. Sending that segment again gets `OK`, but doesn't mend it.
+- **Any match can still be deleted,** the damaged one too, and its name used again.
+- **Some space may not come back.** A deleted match keeps its segments from the first to a little past the damage, on disk, and their tags in memory. Each `DELETE` tries them again, and logs that it can't free them. The store also can't merge the damaged file, so it may keep footage of other deleted matches.
+- **Writes may stop.** Once enough is waiting to be merged, the store refuses them, and they get `ERR down`. A restart doesn't help. If the damage is to the store's own rows, the server won't start.
+
+To get a sound server again, stop it, and replace the damaged file in `DATA/store` with the file of that name from a backup. Start it, and send any `DELETE` to free the space. If no backup has that file, start with a new, empty `DATA`, and publish the matches again.
+
 ## The protocol
 A message is a line of words, of up to 1 KiB for any request but `RESUME`, and times are in milliseconds. A refusal is `ERR reason`, and closes the connection. src/refusal.stet explains each reason but `down`, which means that the store failed and a write may or may not have been saved. Every write is safe to send again.
 

@@ -1,5 +1,6 @@
 // Carries out a publisher's commands. Each gets its reply only once it's safely on disk.
 import runtime
+import tasks
 import server/listener
 import server/rules
 import server/saved_state
@@ -8,7 +9,7 @@ import ./footage
 import ./request { Command }
 import ./segment { FootageSize, Index }
 import ./spool
-import ./state { database, MatchName, part_size, State }
+import ./state { database, MatchId, MatchName, part_size, State }
 import ./timelines
 
 // Uploads that are being saved share an eighth of the memory limit, or this much if there's none.
@@ -18,17 +19,15 @@ const default_upload_memory = 256 << 20
 const copies_to_save = 5
 
 pub fn run(edit connection: listener.Connection, command: Command) {
-  // A DELETE goes on until a sweep finds nothing left.
-  claim if succeeds and command is :delete(_) {
-    last saved_state.Database<State>.change<Bool> returned false
-  }
-
   // A publisher has no hold on the tags that viewers' turns go by.
   claim never uses timelines.Timelines
 
+  // The store stops a task that meets a damaged row, and the publisher still has to be answered.
+  claim never uses saved_state.Database.change except [write]
+
   match command {
     :open(name) => {
-      next_index = database.change(rules.no_caller(), (state, _) => state.open(name))
+      next_index = write((state, _) => state.open(name))
       connection.send("OK {next_index}\n")
     }
     :segment(name, index, tags) => {
@@ -40,28 +39,51 @@ pub fn run(edit connection: listener.Connection, command: Command) {
       connection.send("OK\n")
     }
     :end(name) => {
-      database.change(rules.no_caller(), (state, _) => state.end(name))
+      write((state, _) => state.end(name))
       connection.send("OK\n")
     }
     :delete(name) => {
-      alone_with(name, () => database.change(rules.no_caller(), (state, _) => state.delete(name)))
-      while database.change(rules.no_caller(), (state, _) => state.sweep()) {}
+      sweep_all(alone_with(name, () => write((state, _) => state.delete(name))))
       connection.send("OK\n")
     }
   }
+}
+
+// Makes a change, and fails with a `tasks.StopReport` if that's stopped.
+fn write<T: Copy + Owned, E: Copy + Owned>(change: saved_state.Edit<State, T, E>) -> T {
+  tasks.isolated(() => database.change(rules.no_caller(), change))
+}
+
+// Frees what it can of every deleted match, and leaves the rest to the next DELETE. It only fails
+// if the store can't write for the one that has just been deleted.
+fn sweep_all(deleted: MatchId?) {
+  for id in database.state().unswept_ids() {
+    sweep(id) catch e {
+      is_damage = e is tasks.StopReport(report) and report.code == tasks.damaged_row_code
+      if id == deleted and not is_damage { fail e }
+      Log.line("can't free all of a deleted match's footage: {e}")
+    }
+  }
+}
+
+fn sweep(id: MatchId) {
+  // It goes on until a sweep finds nothing left.
+  claim if succeeds { last write<Bool> returned false }
+
+  while write((state, _) => state.sweep(id)) {}
 }
 
 fn save(name: MatchName, index: Index, upload: footage.Checked) {
   for count in 0..upload.segment.size.ceil_div(part_size) - 1 {
-    database.change(rules.no_caller(), (state, _) => state.save_part(name, index, upload, count))
+    write((state, _) => state.save_part(name, index, upload, count))
   }
 
-  database.change(rules.no_caller(), (state, _) => state.publish(name, index, upload))
+  write((state, _) => state.publish(name, index, upload))
 }
 
 // A match's uploads and deletions take turns. Otherwise one could undo the parts that an upload has
 // saved, which would then have to write them all again in one change.
-fn alone_with<E>(name: MatchName, work: fn() fails E) fails E | listener.EndReason {
+fn alone_with<R, E>(name: MatchName, work: fn() -> R fails E) -> R fails E | listener.EndReason {
   slots.run_when_free("match {name}", () => 1, forever, work) else fail listener.EndReason.aborted
 }
 

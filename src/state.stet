@@ -242,20 +242,25 @@ pub fn State.end(edit self, name: MatchName) {
   if not @matches.update(name, found => found.status = :ended) { fail Refusal.missing }
 }
 
-// Frees the match's name at once, and leaves its segments to `sweep`.
-pub fn State.delete(edit self, name: MatchName) {
+// The deleted matches that still have something to sweep.
+pub fn State.unswept_ids(self) -> List<MatchId> { @deleted.all().keys() }
+
+// Frees the match's name at once, and leaves its segments to `sweep`. Returns its id, if it had
+// one.
+pub fn State.delete(edit self, name: MatchName) -> MatchId? {
   claim keeps_others(old @matches, @matches, name) and @matches.row(name) is none
 
-  found = @matches.get(name) else return
+  found = try @matches.get(name)
   @matches.remove(name)
   @deleted.insert(found.id, Remains { segment_count: found.segment_count })
+  found.id
 }
 
-// Removes some of what deleted matches have left. Returns false if there was nothing.
-pub fn State.sweep(edit self) -> Bool {
+// Removes some of what a deleted match has left. Returns false if there was nothing.
+pub fn State.sweep(edit self, id: MatchId) -> Bool {
   claim every name: MatchName { @matches.row(name) == (old @matches).row(name) }
 
-  [(id, remains)] = @deleted.all().limit(1).to_list() else return false
+  remains = @deleted.get(id) else return false
   var left = remains.segment_count, removed_chunks = 0
   while left > 0 and removed_chunks < chunks_per_sweep {
     invariant left <= remains.segment_count

@@ -13,10 +13,11 @@ test "sweeping removes all of a deleted match, in batches, and nothing of anothe
   var saved = State {}
   saved.add_clips("final", 300)
   saved.add_clips("derby", 2)
-  saved.delete("final")
+  _ = saved.delete("final")
 
-  expect saved.sweep() and saved.segments.size() == 46
-  expect saved.sweep() and not saved.sweep()
+  expect saved.unswept_ids() == [1] and not saved.sweep(2)
+  expect saved.sweep(1) and saved.segments.size() == 46
+  expect saved.sweep(1) and not saved.sweep(1)
   expect saved.segments.size() == 2 and saved.chunks.size() == 2
   expect saved.find("derby") is some(derby) and saved.chunk(derby.id, 1, 0) == copy "video".bytes
 }
@@ -25,7 +26,7 @@ test "there's no room for a match over the limit until one is deleted" {
   var saved = State {}
   for number in 0..max_matches { _ = saved.open("match-{number}") }
   expect saved.open("final") fails :full
-  saved.delete("match-0")
+  _ = saved.delete("match-0")
   expect saved.open("final") == 0
 }
 
@@ -35,7 +36,7 @@ fn rule_broken_by(change: fn(edit State)) -> Text? {
   var before = State {}
   before.add_clips("final", 2)
   before.add_clips("derby", 2)
-  before.delete("derby")
+  _ = before.delete("derby")
 
   var after = copy before, tx = fake_tx("", Clock.now())
   change(edit after)
@@ -139,7 +140,7 @@ test "the rules allow several fair changes in one" {
     saved.add_clips("final", 4)
     saved.add_clips("cup", 2)
     saved.end("final")
-    expect saved.sweep()
+    expect saved.sweep(2)
   })
 
   expect broken is none
@@ -159,8 +160,8 @@ test "footage is read back whole and swept away, on either side of a chunk's end
   }
 
   expect read_back == video
-  saved.delete("final")
-  expect saved.sweep() and saved.chunks.size() == 0
+  _ = saved.delete("final")
+  expect saved.sweep(1) and saved.chunks.size() == 0
 }
 
 fn upload_of(size: Size, byte: u8) -> footage.Checked {
@@ -183,8 +184,8 @@ test "an unfinished upload's parts give way to the segment that's published, or 
     expect saved.chunk(1, index, 0) == other.bytes[..chunk_size]
   }
 
-  saved.delete("final")
-  expect saved.sweep() and saved.chunks.size() == 0
+  _ = saved.delete("final")
+  expect saved.sweep(1) and saved.chunks.size() == 0
 }
 
 test "no part is saved of a segment that's refused, or that has been published" {

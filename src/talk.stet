@@ -2,6 +2,7 @@
 import error
 import io
 import net
+import tasks
 import server/auth_throttle
 import server/config
 import server/listener
@@ -60,7 +61,7 @@ pub fn handle_connection(
     match e {
       listener.EndReason(reason) => fail reason
       Refusal(reason) => connection.send("ERR {reason.name}\n")
-      error.Error(_) | io.Error(_) => {
+      error.Error(_) | io.Error(_) | tasks.StopReport(_) => {
         Log.line("the store failed: {e}")
         connection.send("ERR down\n")
       }

@@ -38,7 +38,7 @@ test "a turn gets just its match's tags, though the match leaves the cache betwe
         }
         :replace(fixture) => {
           id = open(fixture.name)
-          database.change(rules.no_caller(), (state, _) => state.delete(fixture.name))
+          _ = database.change(rules.no_caller(), (state, _) => state.delete(fixture.name))
           expect open(fixture.name) != id and latest(fixture.name, id) is none
         }
         :take_turn(fixture) => {
