@@ -207,6 +207,9 @@ fn Viewer.send_turn(edit self, edit connection: listener.Connection, now_ms: Int
     id == old @followed.id and last Player.begin_download(_, index, tags, _) returned _
   }
 
+  // They never go back.
+  claim @catch_up.shown.size >= old @catch_up.shown.size
+
   // It comes after all that they had passed.
   claim before send_footage(_, _, index, _) { index >= (old @catch_up).shown.size }
 
@@ -270,9 +273,14 @@ fn Viewer.decide(self, now_ms: Int) -> Decision {
   // A long match's turns are worked out one at a time, on another thread. So its crowd doesn't hold
   // up other matches' viewers, and keeps only one old version of its timeline alive.
   slots.run_when_free("turns {@followed.id}", () => 1, forever, () => {
-    timeline = @timeline()
-    cores.compute(() => @decide_from(timeline, now_ms)) else fail listener.EndReason.aborted
+    @decide_elsewhere(@timeline(), now_ms)
   }) else fail listener.EndReason.aborted
+}
+
+fn Viewer.decide_elsewhere(self, timeline: Timeline, now_ms: Int) -> Decision {
+  claim if succeeds { result.tags == timeline.segments and result.follows(@catch_up.shown) }
+
+  cores.compute(() => @decide_from(timeline, now_ms)) else fail listener.EndReason.aborted
 }
 
 inline fn Viewer.timeline(self) -> Frozen<Timeline> {
