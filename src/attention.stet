@@ -28,13 +28,7 @@ pub fn keep_pulse() {
   while tasks.sleep(beat_period) is :woke { Attention.beat(Clock.monotonic()) }
 }
 
-// Runs `wait`, and also returns how much of that time the core was surely free.
-pub fn free_time_in<R, E>(wait: fn() -> R fails E) -> (R, Duration) fails E {
-  before = free_time()
-  outcome = wait()
-  (outcome, max(free_time() - before, 0s))
-}
-
-fn free_time() -> Duration {
+// Between two readings of this, the core was surely free for their difference.
+pub fn free_time() -> Duration {
   1us * (runtime.read(:idle_micros) else 0) - Attention.missed(Clock.monotonic())
 }

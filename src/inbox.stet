@@ -21,14 +21,14 @@ const max_lines = 2
 pub type Inbox {
   partial_line: List<u8> = [],  // what has arrived of the next line
   lines: List<List<u8>?> = [],  // those that are waiting, with none for one that was too long
-  heard_ms: Int = 0,            // No PAUSE that's still to be heard counts from before this.
-  is_answered: Bool = false,    // whether the answer to their request has begun
+  heard_ms: Int = 0,  // No PAUSE that's still to be heard counts from before this.
+  free_ms: Int = 0,  // how long since then the core was free to read input, and none came
+  is_answered: Bool = false,  // whether the answer to their request has begun
 }
 
 // What's known of when some input arrived.
 data Arrival {
   read_ms: Int,
-  free_ms: Int,  // how long the core was free to read it, before it came
   age_ms: Int?,  // how long ago the connection's newest input came, which only Linux says
   is_all: Bool,  // whether this input ends with that
 }
@@ -51,7 +51,7 @@ fn Inbox.hear(edit self, edit player: Player, input: [u8], arrival: Arrival) {
   }
 
   latest_ms = arrival.read_ms - (arrival.age_ms else 0)
-  @heard_ms = max(@heard_ms, min(@heard_ms + arrival.free_ms, latest_ms))
+  @heard_ms = max(@heard_ms, min(@heard_ms + replace(edit @free_ms, 0), latest_ms))
   for at, byte in input {
     if byte == '\n' {
       if arrival.age_ms is not none and arrival.is_all and at == input.size - 1 {
@@ -83,32 +83,30 @@ fn Inbox.keep(edit self, take line: List<u8>?) {
 }
 
 // Call this just after a read. `has_more` is whether the connection has buffered more.
-fn arrival_now(
-  socket: net.ConnId,
-  began: MonotonicTime,
-  free: Duration,
-  has_more: Bool,
-) -> Arrival {
+fn arrival_now(socket: net.ConnId, began: MonotonicTime, has_more: Bool) -> Arrival {
   read_ms = ms_since(began)
   age_ms = runtime.read(:since_received_ms)
   is_all = not has_more and Net.peek(socket) is :quiet
-  Arrival { read_ms, free_ms: free.ms(), age_ms, is_all }
+  Arrival { read_ms, age_ms, is_all }
 }
 
-// Takes in some of what the connection has already read, after a wait with that much free time.
+// Runs a wait that any input would end. However it ends, none came while the core was free.
+pub fn Inbox.wait_for_input<R, E>(edit self, wait: fn() -> R fails E) -> R fails E {
+  before = attention.free_time()
+  outcome = wait()
+  @free_ms += max(attention.free_time() - before, 0s).ms()
+  outcome
+}
+
+// Takes in some of what the connection has already read.
 pub fn Inbox.hear_buffered(
   edit self,
   edit player: Player,
   edit connection: listener.Connection,
   began: MonotonicTime,
-  free: Duration = 0s,
 ) {
   input = connection.read_some(max_line_size)
-  @hear(
-    edit player,
-    input,
-    arrival_now(connection.socket, began, free, connection.buffered_size() > 0),
-  )
+  @hear(edit player, input, arrival_now(connection.socket, began, connection.buffered_size() > 0))
 }
 
 // Takes in all that has arrived, and returns a time before which no line is left unheard. But a
@@ -143,11 +141,11 @@ pub fn Inbox.hear_all(
     var input = List<u8>()
     _ = Net.read_some(connection.socket, edit input, max_line_size)
     if input.is_empty() {
-      @heard_ms = now_ms
+      (@heard_ms, @free_ms) = (now_ms, 0)
       return now_ms
     }
 
-    @hear(edit player, input, arrival_now(connection.socket, began, 0s, has_more: false))
+    @hear(edit player, input, arrival_now(connection.socket, began, has_more: false))
     if not tasks.yield_now() { fail listener.EndReason.aborted }
   }
 }
@@ -180,9 +178,8 @@ pub fn Inbox.listen_during<E>(
 fn Inbox.listen(edit self, edit player: Player, socket: net.ConnId, began: MonotonicTime) {
   while tasks.yield_now() {
     var input = List<u8>()
-    (:ok(_), free) =
-      attention.free_time_in(() => Net.read(socket, edit input, max_line_size)) else break
-    @hear(edit player, input, arrival_now(socket, began, free, has_more: false))
+    if @wait_for_input(() => Net.read(socket, edit input, max_line_size)) is not :ok(_) { break }
+    @hear(edit player, input, arrival_now(socket, began, has_more: false))
   }
 
   _ = tasks.sleep(forever)

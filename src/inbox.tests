@@ -2,7 +2,7 @@ import ./samples { goal }
 
 // A goal of ten seconds began to play at 0. Returns when its score is due.
 fn due_ms_after(reads: [(Str, Arrival)]) -> Int? {
-  var inbox = Inbox.new(), player = Player.new()
+  var inbox = Inbox { free_ms: 2_000 }, player = Player.new()
   player.begin_download(0, goal(), 0)
   expect player.finish_download(0, 0)
   for (input, arrival) in reads { inbox.hear(edit player, input, arrival) }
@@ -10,9 +10,9 @@ fn due_ms_after(reads: [(Str, Arrival)]) -> Int? {
 }
 
 // The core was free until 2000, and then held up until 5000. The newest input came at 4000.
-const late = Arrival { read_ms: 5_000, free_ms: 2_000, age_ms: 1_000, is_all: true }
+const late = Arrival { read_ms: 5_000, age_ms: 1_000, is_all: true }
 
-const play_at_6000 = ("PLAY\n", Arrival { read_ms: 6_000, free_ms: 1_000, age_ms: 0, is_all: true })
+const play_at_6000 = ("PLAY\n", Arrival { read_ms: 6_000, age_ms: 0, is_all: true })
 
 test "a PAUSE that's read late counts from when it arrived, if the system can tell" {
   expect due_ms_after([(each("PAUSE\n", "PLAY\nPAUSE\n"), late), play_at_6000]) == 12_000 + tick_ms

@@ -834,6 +834,14 @@ test "a PAUSE and a PLAY that come together put nothing off, on a server that's 
   })
 }
 
+test "a PAUSE that comes just as a segment is due lasts no longer for that" {
+  script = "{each(995..1_005)} PAUSE, 1500 PLAY"
+  with_highlights(() => {
+    (_, seen) = act_out("WATCH final 9500\n", script).cut_text("6; ")
+    expect seen is some(rest) and (rest.starts_with("2500: 8; ") or rest.starts_with("2510: 8; "))
+  })
+}
+
 test "a pause can cost highlights" {
   with_highlights(() => {
     expect act_out("WATCH final 6500\n", two_second_pause)

@@ -4,7 +4,6 @@ import cores
 import server/listener
 import server/slots
 import server/store
-import ./attention
 import ./catch_up { CatchUp }
 import ./history { History }
 import ./inbox { Inbox }
@@ -278,7 +277,9 @@ fn Viewer.decide(self, now_ms: Int) -> Decision {
 }
 
 fn Viewer.decide_elsewhere(self, timeline: Timeline, now_ms: Int) -> Decision {
-  claim if succeeds { result.tags == timeline.segments and result.follows(@catch_up.shown) }
+  claim if succeeds {
+    result.tags == timeline.segments and result.follows(@catch_up.shown)
+  }
 
   cores.compute(() => @decide_from(timeline, now_ms)) else fail listener.EndReason.aborted
 }
@@ -354,12 +355,12 @@ fn Viewer.wait(edit self, edit connection: listener.Connection, now_ms: Int) {
   news = database.watch(saved => saved.find(@name) != @followed)
   timeout = until_ms.map(at_ms => Duration.from_ms(at_ms - @now_ms())) else forever
   connection.mark_idle()
-  (outcome, free) = attention.free_time_in(() => {
+  outcome = @inbox.wait_for_input(() => {
     connection.wait_for_input_or(news.key, timeout, () => news.is_due())
   })
 
   if outcome is :input {
-    @inbox.hear_buffered(edit @player, edit connection, @began, free)
+    @inbox.hear_buffered(edit @player, edit connection, @began)
     @take_receipts()
   }
 }
