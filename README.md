@@ -11,7 +11,7 @@ A TCP server that paces a late viewer through a match's recorded segments, and c
 
     python3 demo.py 9000 change-this-secret-token
 
-To limit its memory, set `STET_MEMORY`, as in `STET_MEMORY=1G`. Each MiB allows one connection, and the largest matches need 256 MiB. Every saved match's tags stay in memory, and take up to 6 MiB. With a full house and uploads of 16 MiB, 256 MiB is enough for two of the very largest, and 384 MiB for seven. Beyond that, raise the limit or delete old matches, or large uploads may fail.
+To limit its memory, set `STET_MEMORY`, as in `STET_MEMORY=1G`. Each MiB allows one connection, and the largest matches need 256 MiB. Every saved match's tags stay in memory, and take up to 6 MiB. With a full house and uploads of 16 MiB, 256 MiB is enough for two of the very largest, and 384 MiB for seven. Beyond that, raise the limit or delete old matches, or large uploads may fail and pictures may stop. All fans share one thread for their footage, and each turn in a match of over 5,000 segments takes a few milliseconds on another. So a crowd whose segments last only milliseconds can still slow its own match, and very large downloads in others.
 
 An upload of over 64 KiB is kept in a nameless file in `DATA` until it has been saved, so allow 16 MiB of disk for each publisher. Uploads are saved as many at a time as fit in an eighth of the memory, and the rest wait their turn.
 
@@ -109,7 +109,7 @@ The first of these refusals that applies is the only line sent.
 | `ERR needs` | A listed segment needs one that isn't listed. |
 
 ## What's proved, and what's tested
-The proofs about viewers cover what the server decides, from the lines that it has read so far. That it reads and sends them in time is only tested, and on a busy server it can fail to. REVIEWS.md has the cases.
+The proofs about viewers cover what the server decides, from the lines that it has read so far. That it sends them in time is only tested.
 
 **Proved of each decision** about what a viewer gets next, for any match, deadline and stall:
 - Segments play in match order, none twice, and each after all of its lead-up.
@@ -131,7 +131,8 @@ The proofs about viewers cover what the server decides, from the lines that it h
 - A viewer stays with the match that they began with, even if a new one takes its name. Between decisions it can only gain segments, so what they have seen still has its lead-up. That lead-up is also checked before each decision.
 
 **Proved of timing,** for a player that plays each segment once it's confirmed and the one before has ended, except while it's paused:
-- A score isn't released until its segment, and all that was queued ahead of it, has had time to play. Paused time doesn't count, from when the server reads the `PAUSE`.
+- A score isn't released until its segment, and all that was queued ahead of it, has had time to play. Paused time doesn't count, from when the server takes the `PAUSE` to have arrived until it reads the `PLAY`. That the first is early enough is only tested.
+- Once a request has had its first answer, scores and segments go by a time after which the server found nothing more to read from that viewer. It looks again between deciding on a segment and sending it.
 - The player is ready for another segment just when it isn't paused, and the last has been confirmed and has begun to play. That no footage is sent sooner is checked for every segment.
 - While the server has a viewer as paused, it counts their picture as stopped, and chooses no segment for them. If the pause ends within the hour, they carry on from the same spot. A pause doesn't change how a download is timed, and a repeated `PAUSE` or `PLAY` changes nothing.
 - No line but `PAUSE` begins a pause, and none but `PLAY` ends one. That each does take effect is only tested.
@@ -150,16 +151,17 @@ It's proved as well that no write is made for a client until the token check has
 - That each request calls for the right write, and that decisions go by the deadline that was asked for, and by whether the match has really ended.
 - That the lines sent say what was decided, including the choice between `JOIN` and `LATE`, and which skips are `MISSED`.
 - That segments and scores are sent as soon as they're due, after a pause too.
-- That every `PAUSE` and `PLAY` is heard when it arrives, even in a download, and that an hour's pause ends with `ERR stalled`.
+- That every `PAUSE` and `PLAY` is heard, even in a download or by a server that has been stopped for a while, and that an hour's pause ends with `ERR stalled`.
 - Reading footage back for a viewer, that the store and the cache keep their word, and that confirmed segments survive a crash.
 - How good the highlights are, and that the time kept for a passage of play is enough.
 - Parsing, the token check itself, `MATCHES`, and that sweeping frees all of a deleted match.
-- That a crowd of viewers leaves publishers their connections, and enough memory and processor time for an upload.
+- That a crowd of viewers leaves publishers their connections, and that in the memory asked for, no upload is cut off and no fan's picture stops.
+- That matches can be deleted after footage is damaged, and that a write which the store stops gets `ERR down`.
 
-The tests include whole simulated matches with several fans, some of whom pause, or drop and resume. Each fan works out for themselves what the rules allow, and checks the lines that they get and when those come. There are also crashes during an upload and a `DELETE`, and a run of the built server at the largest sizes, under a memory limit, with crowds that stop partway through the longest request, plan and list, or keep pressing `PAUSE` and `PLAY`. One more script is too slow for the gate, so run it by hand, in an empty folder:
+The tests include whole simulated matches with several fans, some of whom pause, or drop and resume. Each fan works out for themselves what the rules allow, and checks the lines that they get and when those come. There are also crashes during an upload and a `DELETE`, and a run of the built server at the largest sizes, under a memory limit, with crowds that stop partway through the longest request, plan and list, or keep pressing `PAUSE` and `PLAY`. Other scripts fill both ports with publishers and fans, stop the server while fans press, and damage its files. Those in slow/ are too slow for the gate, so run each by hand, in an empty folder:
 
-    stet build && stet build slow/short_of_memory.stet -o tmp/short_of_memory
-    PROGRAM=…/tmp/main PORT=9000 …/tmp/short_of_memory
+    stet build && stet build slow/NAME.stet -o tmp/NAME
+    PROGRAM=…/tmp/main PORT=9000 …/tmp/NAME
 
 ## The code
 - **talk.stet** handles a connection, with **request.stet** to parse it. It hands over to **publishing.stet** or **watching.stet**.

@@ -1,5 +1,7 @@
 # Reviews
 
+Bugs 1 to 6 below have been fixed. What's listed for the owner to decide is still open.
+
 ## 2027-01-08, at e59bd4b
 There are three bugs, and each needs a busy server. All were seen in the built program, with `--publish`, over loopback on four cores. Fans confirm each segment at once, and times are in ms from the fan's request.
 
