@@ -46,7 +46,7 @@ None.
 - Only the last listed segment's SHA-256 is compared, so a new match with the same name and the same footage there counts as the same match.
 - No fan is cut off to make room for another client. So without a publishers' port, a publisher who connects to a full server gets `ERR busy`.
 - No fan is turned away because matches pile up. So rules 9, 16 and 17 hold only with as much memory as README.md asks for. With less, a large upload can fail beside a full house, and has to be sent again, and pictures can stop.
-- The fans of a match of over 5,000 segments have their turns worked out one at a time, which takes a few milliseconds each at the largest size. So a crowd that asks for more turns than that allows slows only its own match's fans. Shorter matches' turns share the thread that sends all footage.
+- Fans wait in line for their turns: one line for each match of over 5,000 segments, and one for all shorter matches. A turn takes a few milliseconds at the largest size. The wait doesn't count as part of a download.
 - An upload that has arrived may wait its turn to be saved, behind others for the same match or for memory. That doesn't count against its minute. It never waits for one that is still arriving, and no viewer waits for any.
 - If a crash or a failed write interrupts a large upload, what was saved of it takes up disk space until that index is published or the match is deleted.
 - Any publisher may change any match. A request has a minute to arrive, footage included. A publisher may be silent for an hour, and a client that is neither publishing nor watching for a minute.

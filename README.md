@@ -11,7 +11,7 @@ A TCP server that paces a late viewer through a match's recorded segments, and c
 
     python3 demo.py 9000 change-this-secret-token
 
-To limit its memory, set `STET_MEMORY`, as in `STET_MEMORY=1G`. Each MiB allows one connection, and the largest matches need 256 MiB. Every saved match's tags stay in memory, and take up to 6 MiB. With a full house and uploads of 16 MiB, 256 MiB is enough for two of the very largest, and 384 MiB for seven. Beyond that, raise the limit or delete old matches, or large uploads may fail and pictures may stop. All fans share one thread for their footage, and each turn in a match of over 5,000 segments takes a few milliseconds on another. So a crowd whose segments last only milliseconds can still slow its own match, and very large downloads in others.
+To limit its memory, set `STET_MEMORY`, as in `STET_MEMORY=1G`. Each MiB allows one connection, and the largest matches need 256 MiB. Every saved match's tags stay in memory, and take up to 6 MiB. With a full house and uploads of 16 MiB, 256 MiB is enough for two of the very largest, and 384 MiB for seven. Beyond that, raise the limit or delete old matches, or large uploads may fail and pictures may stop. Fans also take turns at the processor. A full house of one of the largest matches can wait about a second for a turn, so its segments should last longer than that.
 
 An upload of over 64 KiB is kept in a nameless file in `DATA` until it has been saved, so allow 16 MiB of disk for each publisher. Uploads are saved as many at a time as fit in an eighth of the memory, and the rest wait their turn.
 

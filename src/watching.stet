@@ -1,6 +1,7 @@
 // Streams a match to one viewer. catch_up.stet decides what to send, and player.stet when. All that
 // they have sent is heard before each score and segment, and during whatever is slow to send.
 import cores
+import tasks
 import server/listener
 import server/slots
 import server/store
@@ -21,6 +22,7 @@ const stall_timeout = 5m
 
 // A turn goes through the whole match, which takes under a millisecond with this many segments.
 const max_short_match = 5_000
+const short_turns_at_once = 8
 
 type Viewer {
   name: MatchName,
@@ -267,13 +269,19 @@ fn Viewer.decide(self, now_ms: Int) -> Decision {
       and result.tags == timeline.segments
   }
 
-  if @followed.segment_count <= max_short_match { return @decide_from(@timeline(), now_ms) }
-
-  // A long match's turns are worked out one at a time, on another thread. So its crowd doesn't hold
-  // up other matches' viewers, and keeps only one old version of its timeline alive.
-  slots.run_when_free("turns {@followed.id}", () => 1, forever, () => {
-    @decide_elsewhere(@timeline(), now_ms)
-  }) else fail listener.EndReason.aborted
+  if @followed.segment_count <= max_short_match {
+    // After every few of these, the core gets on with footage and newcomers.
+    slots.run_when_free("turns", () => short_turns_at_once, forever, () => {
+      _ = tasks.sleep(0s)
+      @decide_from(@timeline(), now_ms)
+    }) else fail listener.EndReason.aborted
+  } else {
+    // A long match's turns are worked out one at a time, on another thread. So its crowd doesn't
+    // hold up other matches' viewers, and keeps only one old version of its timeline alive.
+    slots.run_when_free("turns {@followed.id}", () => 1, forever, () => {
+      @decide_elsewhere(@timeline(), now_ms)
+    }) else fail listener.EndReason.aborted
+  }
 }
 
 fn Viewer.decide_elsewhere(self, timeline: Timeline, now_ms: Int) -> Decision {
