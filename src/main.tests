@@ -6,7 +6,6 @@ import server/scenarios {
   checkpoint, connect_to, kill, power_loss, run_command, send_sigterm, set_disk_fault, start, wait,
   write_bytes,
 }
-import server/scenarios_disk { disk_store_rows }
 import ./audience { Publication }
 import ./recording { Break, Drop, is_quiet_for, Ticket }
 import ./samples { checksum, clip, delivery, footage_of, goal, tags_of, upload }
@@ -224,26 +223,11 @@ test "a match that takes several sweeps can be deleted, and its name used again"
   })
 }
 
-test "a DELETE frees what an earlier one left, and says so if the store can't write" {
+test "a DELETE that the store can't write gets ERR down" {
   with_server(() => {
-    open_match(List.filled(300, "2000 1 - -"))
-    set_disk_fault(:slow(2s))
-    _ = tasks.all(
-      () => write_bytes("camera", "DELETE final\n", 1m),
-      () => {
-        wait(3s)
-        kill()
-      },
-    )
-    set_disk_fault(:ok)
-    start([])
-    expect not disk_store_rows("segments").is_empty()
-
-    sign_in("editor")
-    expect send("editor", "DELETE derby\nOPEN derby\n") == "OK\nOK 0\n"
-    expect disk_store_rows("segments").is_empty()
+    open_match(["2000 1 - -"])
     set_disk_fault(:error)
-    expect send("editor", "DELETE derby\n") == "ERR down\n"
+    expect send("camera", "DELETE final\n") == "ERR down\n"
   })
 }
 

@@ -1,6 +1,7 @@
 // Checks that damage to one match's saved footage doesn't stop another from being deleted.
 import io
 import random
+import tasks
 import ./harness {
   as_publisher, ask, expect_line, free_ports, hang_in_upload, largest_footage, Ports, publish,
   read_line, upload, with_server,
@@ -27,7 +28,7 @@ fn delete_after_damage(ports: Ports) {
     publish(edit camera, "other", ["2000 1 - -"], "video")
   }))
 
-  damage(footage_of(3)[100_000..])
+  (file, at) = damage(footage_of(3)[100_000..])
   with_server(ports, () => {
     as_publisher(ports.publishers, camera => {
       camera.send("DELETE p\n")
@@ -40,6 +41,17 @@ fn delete_after_damage(ports: Ports) {
   })
 
   with_server(ports, () => delete(ports, ["other", "nosuch"]))
+
+  // Once the file is sound again, any DELETE frees what was left.
+  flip(file, at)
+  with_server(ports, () => {
+    delete(ports, ["nosuch"])
+    began = Clock.monotonic()
+    while (io.list_names("data/store") catch e { panic("{e}") }).has(file) {
+      if Clock.monotonic() - began > 30s { panic("the damaged match's space wasn't freed") }
+      _ = tasks.sleep(100ms)
+    }
+  })
 }
 
 // Wherever damage falls, even in a block that two matches share, each can be deleted, in any order.
@@ -64,7 +76,7 @@ fn damage_at_random(ports: Ports, seed: Int) {
   }))
 
   rng.shuffle(edit footages)
-  for footage in footages[..2] { damage(footage[rng.below(32)..]) }
+  for footage in footages[..2] { _ = damage(footage[rng.below(32)..]) }
 
   rng.shuffle(edit names)
   with_server(ports, () => {
@@ -92,16 +104,19 @@ fn footage_of(seed: Int) -> List<u8> {
   List.filled_by(segment_size, _ => u8(rng.below(256)))
 }
 
-// Flips a bit of this footage's first byte, in the store's files.
-fn damage(footage: [u8]) {
-  var is_found = false
+// Flips a bit of this footage's first byte in the store's files, and returns where that is.
+fn damage(footage: [u8]) -> (Text, Int) {
   for file in io.list_names("data/store").filter(file => file.ends_with(".table")) {
-    var contents = io.read("data/store/{file}")
-    found = contents.find_bytes(footage[..32]) else continue
-    contents[found] ^= 1
-    io.save("data/store/{file}", contents)
-    is_found = true
+    at = io.read("data/store/{file}").find_bytes(footage[..32]) else continue
+    flip(file, at)
+    return (file, at)
   }
 
-  if not is_found { panic("the footage isn't in a table's file") }
+  panic("the footage isn't in a table's file")
+}
+
+fn flip(file: Str, at: Int) {
+  var contents = io.read("data/store/{file}")
+  contents[at] ^= 1
+  io.save("data/store/{file}", contents)
 }
