@@ -132,7 +132,7 @@ The proofs about viewers cover what the server decides, from the lines that it h
 
 **Proved of timing,** for a player that plays each segment once it's confirmed and the one before has ended, except while it's paused:
 - A score isn't released until its segment, and all that was queued ahead of it, has had time to play. Paused time doesn't count, from when the server takes the `PAUSE` to have arrived until it reads the `PLAY`. That the first is early enough is only tested.
-- Once a request has had its first answer, scores and segments go by a time after which the server found nothing more to read from that viewer. It looks again between deciding on a segment and sending it.
+- Once a request has had its first answer, scores and segments go by a time after which the server found nothing more to read from that viewer. It looks again between deciding on a segment and sending it. That the exception lasts only until that answer is tested, and not proved.
 - The player is ready for another segment just when it isn't paused, and the last has been confirmed and has begun to play. That no footage is sent sooner is checked for every segment.
 - While the server has a viewer as paused, it counts their picture as stopped, and chooses no segment for them. If the pause ends within the hour, they carry on from the same spot. A pause doesn't change how a download is timed, and a repeated `PAUSE` or `PLAY` changes nothing.
 - No line but `PAUSE` begins a pause, and none but `PLAY` ends one. That each does take effect is only tested.

@@ -19,6 +19,8 @@ const default_upload_memory = 256 << 20
 const copies_to_save = 5
 
 pub fn run(edit connection: listener.Connection, command: Command) {
+  claim if succeeds and command is :delete(_) { sweep_all returned _ }
+
   // A publisher has no hold on the tags that viewers' turns go by.
   claim never uses timelines.Timelines
 
