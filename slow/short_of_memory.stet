@@ -9,8 +9,8 @@ import /test/harness {
   max_segments, publish, start_server, stop_server, upload_and_delete,
 }
 
-// The cache has room for two, which is also all that README.md promises in this much memory.
-const match_count = 4
+// The cache has room for five of these, and README.md only promises two in this much memory.
+const match_count = 6
 
 fn main() {
   port = settings.port("PORT") else panic("PORT isn't set")
