@@ -5,7 +5,7 @@ import random
 import tasks
 import /test/harness {
   as_publisher, confirm_until_canceled, connect, free_ports, keep_uploading, largest_footage,
-  max_segments, publish, resume_request, start_server, stop_server,
+  max_segments, publish, resume_request, with_server,
 }
 import /test/pictures { publish_short_match, watch_short_match }
 
@@ -15,27 +15,28 @@ fn main() {
   tags = List.filled_by(max_segments, heaviest_tags)
   var published_count = 0
   for (mebibytes, match_count) in [(256, 2), (384, 7)] {
-    server = start_server(ports.viewers, ports.publishers, memory: "{mebibytes}M")
-    if published_count == 0 { publish_short_match(ports.publishers, largest) }
-    first = replace(edit published_count, match_count)
-    tasks.each_index(match_count - first, number => as_publisher(ports.publishers, camera => {
-      publish(edit camera, "m{first + number}", tags, "video")
-    }))
+    with_server(ports, memory: "{mebibytes}M", () => {
+      if published_count == 0 { publish_short_match(ports.publishers, largest) }
+      first = replace(edit published_count, match_count)
+      tasks.each_index(match_count - first, number => as_publisher(ports.publishers, camera => {
+        publish(edit camera, "m{first + number}", tags, "video")
+      }))
 
-    tasks.cancel_when(
-      () => {
-        _ = tasks.sleep(3s)
-        _ = tasks.all(
-          () => watch_short_match(ports.viewers),
-          () => keep_uploading(ports.publishers, "busy", largest, 12s),
-        )
-      },
-      () => tasks.each_index(mebibytes * 7 / 8 - 1, seed => {
-        watch_at_random(ports.viewers, seed, match_count) catch e { panic("a fan can't ask: {e}") }
-      }),
-    )
-
-    stop_server(server)
+      tasks.cancel_when(
+        () => {
+          _ = tasks.sleep(3s)
+          _ = tasks.all(
+            () => watch_short_match(ports.viewers),
+            () => keep_uploading(ports.publishers, "busy", largest, 12s),
+          )
+        },
+        () => tasks.each_index(mebibytes * 7 / 8 - 1, seed => {
+          watch_at_random(ports.viewers, seed, match_count) catch e {
+            panic("a fan can't ask: {e}")
+          }
+        }),
+      )
+    })
   }
 }
 

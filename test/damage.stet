@@ -3,8 +3,8 @@ import io
 import random
 import tasks
 import ./harness {
-  as_publisher, ask, expect_line, free_ports, hang_in_upload, largest_footage, Ports, publish,
-  read_line, upload, with_server,
+  as_publisher, ask, free_ports, largest_footage, Ports, publish, read_line, try_upload, upload,
+  with_server,
 }
 
 const segment_size = 2 << 20
@@ -84,8 +84,7 @@ fn damage_at_random(ports: Ports, seed: Int) {
       delete(ports, [name, "nosuch"])
       as_publisher(ports.publishers, camera => {
         ask(edit camera, "OPEN {name}", "OK 0")
-        hang_in_upload(edit camera, "{name} 0 2000 1 - -", "video", "video".size)
-        reply = read_line(edit camera)
+        reply = try_upload(edit camera, "{name} 0 2000 1 - -", "video")
         if reply != "OK" and reply != "ERR down" { panic("an upload got {reply}") }
       })
     }

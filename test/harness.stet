@@ -9,14 +9,15 @@ import sha256
 import tasks
 import server/listener { Connection }
 
-pub const token = "0123456789abcdef0123456789abcdef"
+const token = "0123456789abcdef0123456789abcdef"
 pub const max_footage_size = 16 << 20
 pub const max_segments = 50_000
 pub const max_matches = 10_000
 
-const memory_limit = "256M"
+const default_memory = "256M"
 pub const max_connections = 256  // with that much memory
 
+// If these are the same, the server has no port for publishers alone.
 pub data Ports { viewers: net.Port, publishers: net.Port }
 
 pub fn free_ports() -> Ports {
@@ -30,8 +31,9 @@ pub fn free_ports() -> Ports {
 // The connection is open for as long as its socket is kept.
 pub data Client { socket: net.Conn, connection: Connection }
 
-pub fn connect(port: net.Port) -> Client {
-  socket = net.connect("127.0.0.1", port)
+pub fn connect(port: net.Port) -> Client { client_on(net.connect("127.0.0.1", port)) }
+
+pub fn client_on(take socket: net.Conn) -> Client {
   connection = listener.wrap_outgoing(socket.id(), 60s)
   Client { socket, connection }
 }
@@ -53,14 +55,14 @@ pub fn resume_request(name: Str, deadline_ms: Int, watched: Str) -> Text {
   "RESUME {name} {deadline_ms} {watched} {codec.hex(sha256.sha256("video"))}"
 }
 
-pub fn start_server(
-  port: net.Port,
-  publishers_port: net.Port? = none,
-  memory: Str? = memory_limit,
-) -> exec.Child {
+// Use `with_server`, unless the script has to send the process a signal.
+pub fn start_server(ports: Ports, memory: Str? = default_memory) -> exec.Child {
   program = Env.get("PROGRAM") else panic("PROGRAM isn't set")
-  var arguments: List<Text> = ["--listen", "127.0.0.1:{port}"]
-  if publishers_port is some(other) { arguments.append(["--publish", "127.0.0.1:{other}"]) }
+  var arguments: List<Text> = ["--listen", "127.0.0.1:{ports.viewers}"]
+  if ports.publishers != ports.viewers {
+    arguments.append(["--publish", "127.0.0.1:{ports.publishers}"])
+  }
+
   command = exec.any_program(program, arguments)
   var env: List<exec.Variable> = [exec.Variable { name: "PUBLISHERS", value: "studio:{token}" }]
   if memory is some(limit) {
@@ -83,8 +85,12 @@ pub fn stop_server(take server: exec.Child) {
 }
 
 // Each crowd gets a new process, so that the last one doesn't still hold places. The data stays.
-pub fn with_server(ports: Ports, work: fn() fails listener.EndReason | error.Error) {
-  server = start_server(ports.viewers, ports.publishers)
+pub fn with_server(
+  ports: Ports,
+  memory: Str? = default_memory,
+  work: fn() fails listener.EndReason | error.Error,
+) {
+  server = start_server(ports, memory)
   work()
   stop_server(server)
 }
@@ -101,11 +107,15 @@ pub fn expect_line(edit connection: Connection, expected: Str) {
   if reply != expected { panic("expected {expected}, but got {reply}") }
 }
 
+pub fn sign_in(port: net.Port) -> Client {
+  var camera = connect(port)
+  ask(edit camera.connection, "AUTH {token}", "OK")
+  camera
+}
+
 pub fn as_publisher(port: net.Port, work: fn(edit Connection) fails listener.EndReason) {
-  socket = net.connect("127.0.0.1", port)
-  var camera = listener.wrap_outgoing(socket.id(), 60s)
-  ask(edit camera, "AUTH {token}", "OK")
-  work(edit camera)
+  var camera = sign_in(port)
+  work(edit camera.connection)
 }
 
 // Publishes a whole match, in which every segment has the same footage.
@@ -117,9 +127,17 @@ pub fn publish(edit camera: Connection, name: Str, tags: [Text], footage: [u8]) 
 
 // `heading` is the match, the index and the tags.
 pub fn upload(edit camera: Connection, heading: Str, footage: [u8]) {
-  checksum = codec.hex(sha256.sha256(footage))
-  camera.send(concat(["SEGMENT {heading} {footage.size} {checksum}\n", footage]))
-  if read_line(edit camera) != "OK" { panic("segment {heading} was refused") }
+  if try_upload(edit camera, heading, footage) != "OK" { panic("segment {heading} was refused") }
+}
+
+// Returns the reply.
+pub fn try_upload(edit camera: Connection, heading: Str, footage: [u8]) -> Text {
+  camera.send(concat([upload_line(heading, footage), footage]))
+  read_line(edit camera)
+}
+
+fn upload_line(heading: Str, footage: [u8]) -> Text {
+  "SEGMENT {heading} {footage.size} {codec.hex(sha256.sha256(footage))}\n"
 }
 
 // Publishes the densest match as "m0", "m1" and so on, with segments of two seconds.
@@ -161,7 +179,7 @@ pub fn keep_uploading(port: net.Port, name: Str, footage: [u8], time: Duration) 
 
 // Sends only the first `sent` bytes of an upload, as over a link that has died.
 pub fn hang_in_upload(edit camera: Connection, heading: Str, footage: [u8], sent: Size) {
-  camera.send("SEGMENT {heading} {footage.size} {codec.hex(sha256.sha256(footage))}\n")
+  camera.send(upload_line(heading, footage))
   camera.send(footage[..sent])
   camera.flush()
 }

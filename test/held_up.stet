@@ -22,7 +22,7 @@ fn play(at_ms: Int) -> Press { Press { at_ms, line: "PLAY" } }
 
 fn main() {
   ports = free_ports()
-  server = start_server(ports.viewers, ports.publishers, memory: none)
+  server = start_server(ports, memory: none)
   publish_largest(ports.publishers, 1)
   as_publisher(ports.publishers, camera => {
     publish(edit camera, "g", ["2000 0 - 1-0", "2000 0 - 2-0", "2000 0 - -"], "video")

@@ -1,17 +1,14 @@
 // Checks PAUSE and PLAY on the built server, with the largest footage and a memory limit.
 import net
-import settings
 import tasks
 import server/listener { Connection }
 import ./harness {
-  as_publisher, ask, expect_line, largest_footage, max_connections, Ports, read_line, receive,
-  resume_request, upload, upload_and_delete, with_server,
+  as_publisher, ask, connect, expect_line, free_ports, largest_footage, max_connections, read_line,
+  receive, resume_request, upload, upload_and_delete, with_server,
 }
 
 fn main() {
-  port = settings.port("PORT") else panic("PORT isn't set")
-  next_port = net.Port.of(port.number() + 1) else panic("PORT is the last one")
-  ports = Ports { viewers: port, publishers: next_port }
+  ports = free_ports()
   largest = largest_footage()
 
   with_server(ports, () => {
@@ -22,7 +19,7 @@ fn main() {
       ask(edit camera, "OPEN live", "OK 0")
     })
 
-    pause_in_download(port, largest)
+    pause_in_download(ports.viewers, largest)
   })
 
   // A full house keeps pressing, half of it while held up in the largest download.
@@ -30,7 +27,7 @@ fn main() {
     tasks.cancel_when(
       () => tasks.each_index(max_connections * 7 / 8, number => {
         request = if number % 2 == 0 { resume_request("final", 0, "0") } else { "WATCH live 0" }
-        press_until_canceled(port, request)
+        press_until_canceled(ports.viewers, request)
       }),
       () => {
         _ = tasks.sleep(1s)
@@ -44,8 +41,8 @@ fn main() {
 
 // The whole pause comes while the fan is reading nothing, and still puts off their score.
 fn pause_in_download(port: net.Port, footage: [u8]) {
-  socket = net.connect("127.0.0.1", port)
-  var fan = listener.wrap_outgoing(socket.id(), 60s)
+  var client = connect(port)
+  edit fan = client.connection
   ask(edit fan, "WATCH final 60000", "JOIN 60000")
   expect_line(edit fan, "PLAN 0")
   began = Clock.monotonic()
@@ -69,8 +66,8 @@ fn press(edit fan: Connection, lines: Str) {
 }
 
 fn press_until_canceled(port: net.Port, request: Str) {
-  socket = net.connect("127.0.0.1", port)
-  var fan = listener.wrap_outgoing(socket.id(), 60s)
+  var client = connect(port)
+  edit fan = client.connection
   presses = "PAUSE\nPLAY\n".repeat(1_000)
   {
     fan.send("{request}\n")

@@ -1,21 +1,18 @@
 // Checks RESUME on the built server, with the longest histories and a memory limit.
 import net
-import settings
 import sockets { Sockets }
 import tasks
 import server/listener
 import ./harness {
-  as_publisher, ask, Client, densest_match_tags, every_other_segment, expect_line, largest_footage,
-  max_connections, max_segments, Ports, publish, read_line, receive, resume_request,
-  upload_and_delete, with_server,
+  as_publisher, ask, Client, client_on, connect, densest_match_tags, every_other_segment,
+  expect_line, free_ports, largest_footage, max_connections, max_segments, Ports, publish,
+  read_line, receive, resume_request, upload_and_delete, with_server,
 }
 
 const max_resume_size = 256 << 10
 
 fn main() {
-  port = settings.port("PORT") else panic("PORT isn't set")
-  next_port = net.Port.of(port.number() + 1) else panic("PORT is the last one")
-  ports = Ports { viewers: port, publishers: next_port }
+  ports = free_ports()
 
   with_server(ports, () => {
     _ = tasks.all(
@@ -27,7 +24,7 @@ fn main() {
       }),
     )
 
-    resume_with_most_skips(port)
+    resume_with_most_skips(ports.viewers)
   })
 
   // A full house stops reading in the longest plan.
@@ -60,8 +57,8 @@ fn skipped_line(index: Int) -> Text {
 }
 
 fn resume_with_most_skips(port: net.Port) {
-  socket = net.connect("127.0.0.1", port)
-  var fan = listener.wrap_outgoing(socket.id(), 60s)
+  var client = connect(port)
+  edit fan = client.connection
   ask(edit fan, resume_request("plain", 0, every_other_segment()), "JOIN 0")
   for index in 1..49_998 by 2 { expect_line(edit fan, skipped_line(index)) }
 
@@ -103,6 +100,5 @@ fn connect_narrowly(port: net.Port) -> Client {
   :done =
     Sockets.set_option(socket, :segment_size, :number(536)) else panic("can't set the packet size")
   :connected = Sockets.connect(socket, "127.0.0.1", port) else panic("can't connect")
-  connection = listener.wrap_outgoing(socket.id(), 60s)
-  Client { socket, connection }
+  client_on(socket)
 }

@@ -2,22 +2,22 @@
 // memory limit and the largest sizes.
 import exec
 import net
-import settings
 import tasks
-import server/listener
 import ./harness {
-  as_publisher, ask, densest_match_tags, largest_footage, max_matches, max_segments,
-  open_most_matches, publish, read_line, start_server, stop_server, upload_and_delete,
+  as_publisher, ask, Client, connect, densest_match_tags, free_ports, largest_footage, max_matches,
+  max_segments, open_most_matches, Ports, publish, read_line, start_server, upload_and_delete,
+  with_server,
 }
 
 // This is nearly all of the server's connections.
 const crowd_size = 250
 
 fn main() {
-  port = settings.port("PORT") else panic("PORT isn't set")
+  port = free_ports().viewers
+  one_port = Ports { viewers: port, publishers: port }
   largest = largest_footage()
 
-  first_server = start_server(port)
+  first_server = start_server(one_port)
   as_publisher(port, camera => publish(edit camera, "largest", ["100 1 - 1-0"], largest))
 
   // Publishers who work together share their waits for the disk.
@@ -32,44 +32,42 @@ fn main() {
 
   _ = exec.stop(first_server, :kill, 10s)
 
-  server = start_server(port)
-  _ = tasks.map_index(10, _ => {
-    lines = watch(port, "largest", 0, largest)
-    if lines != ["JOIN 0", "LIVE 0", "SCORE 0 1-0", "END"] { panic("the largest gave {lines}") }
+  with_server(one_port, () => {
+    _ = tasks.map_index(10, _ => {
+      lines = watch(port, "largest", 0, largest)
+      if lines != ["JOIN 0", "LIVE 0", "SCORE 0 1-0", "END"] { panic("the largest gave {lines}") }
+    })
+
+    // The two goals and their fouls take 400 ms, and the last segment 100 ms more.
+    _ = tasks.map_index(100, _ => {
+      began = Clock.monotonic()
+      lines = watch(port, "longest", 0, "video").filter(line => not line.starts_with("LATE "))
+      if lines.sorted() != longest_match_lines.sorted() { panic("the longest gave {lines}") }
+      if Clock.monotonic() - began < 500ms { panic("the segments weren't paced") }
+    })
+
+    // A crowd makes each request that needs no token, on the data that makes it cost the most.
+    upload_in_crowd(port, largest, "WATCH densest 60000", "JOIN 60000")
+    upload_in_crowd(port, largest, "WATCH densest 4294967295", "JOIN 4294967295")
+
+    as_publisher(port, camera => {
+      for name in ["largest", "longest", "densest"] { ask(edit camera, "DELETE {name}", "OK") }
+      ask(edit camera, "MATCHES", "OK 0")
+    })
+
+    open_most_matches(port)
+    upload_in_crowd(port, largest, "MATCHES\n".repeat(20) + "MATCHES", "OK {max_matches - 1}")
   })
-
-  // The two goals and their fouls take 400 ms, and the last segment 100 ms more.
-  _ = tasks.map_index(100, _ => {
-    began = Clock.monotonic()
-    lines = watch(port, "longest", 0, "video").filter(line => not line.starts_with("LATE "))
-    if lines.sorted() != longest_match_lines.sorted() { panic("the longest gave {lines}") }
-    if Clock.monotonic() - began < 500ms { panic("the segments weren't paced") }
-  })
-
-  // A crowd makes each request that needs no token, on the data that makes it cost the most.
-  upload_in_crowd(port, largest, "WATCH densest 60000", "JOIN 60000")
-  upload_in_crowd(port, largest, "WATCH densest 4294967295", "JOIN 4294967295")
-
-  as_publisher(port, camera => {
-    for name in ["largest", "longest", "densest"] { ask(edit camera, "DELETE {name}", "OK") }
-    ask(edit camera, "MATCHES", "OK 0")
-  })
-
-  open_most_matches(port)
-  upload_in_crowd(port, largest, "MATCHES\n".repeat(20) + "MATCHES", "OK {max_matches - 1}")
-
-  stop_server(server)
 }
 
 // A crowd sends `request`, and stops reading after `reply`. None of them may be turned away, and a
 // publisher must still be able to upload the footage.
 fn upload_in_crowd(port: net.Port, footage: [u8], request: Str, reply: Str) {
-  var crowd = List<net.Conn>()
+  var crowd = List<Client>()
   for _ in 0..crowd_size {
-    socket = net.connect("127.0.0.1", port)
-    var stranger = listener.wrap_outgoing(socket.id(), 60s)
-    ask(edit stranger, request, reply)
-    crowd.push(socket)
+    var stranger = connect(port)
+    ask(edit stranger.connection, request, reply)
+    crowd.push(stranger)
   }
 
   upload_and_delete(port, footage)
@@ -98,8 +96,8 @@ const longest_match_lines: List<Text> = [
 
 // Watches to the end, checks each segment's footage, and returns the other lines.
 fn watch(port: net.Port, name: Str, deadline_ms: Int, footage: [u8]) -> List<Text> {
-  socket = net.connect("127.0.0.1", port)
-  var fan = listener.wrap_outgoing(socket.id(), 60s), lines = List<Text>()
+  var client = connect(port), lines = List<Text>()
+  edit fan = client.connection
   fan.send("WATCH {name} {deadline_ms}\n")
   while lines.last() != "END" {
     line = read_line(edit fan)

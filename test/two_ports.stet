@@ -1,17 +1,14 @@
 // Checks that no crowd on the viewers' port of the built server keeps a publisher from theirs.
 import net
-import settings
 import tasks
 import ./harness {
-  as_publisher, ask, Client, confirm_until_canceled, connect, densest_match_tags, largest_footage,
-  max_connections, max_matches, max_segments, open_most_matches, Ports, publish, read_line, receive,
-  token, upload, upload_and_delete, with_server,
+  as_publisher, ask, Client, confirm_until_canceled, connect, densest_match_tags, expect_line,
+  free_ports, largest_footage, max_connections, max_matches, max_segments, open_most_matches, Ports,
+  publish, read_line, receive, sign_in, upload, upload_and_delete, with_server,
 }
 
 fn main() {
-  port = settings.port("PORT") else panic("PORT isn't set")
-  next_port = net.Port.of(port.number() + 1) else panic("PORT is the last one")
-  ports = Ports { viewers: port, publishers: next_port }
+  ports = free_ports()
   largest = largest_footage()
 
   with_server(ports, () => publish_to_full_house(ports, largest))
@@ -44,17 +41,11 @@ fn publish_to_full_house(ports: Ports, footage: [u8]) {
 
   var fans = fill_port(ports.viewers, "WATCH m 0", "JOIN 0")
   for edit fan in fans {
-    if read_line(edit fan.connection) != "LIVE 0" { panic("a fan isn't live") }
+    expect_line(edit fan.connection, "LIVE 0")
     receive(edit fan.connection, 0, "video")
   }
 
-  var cameras = List<Client>()
-  for _ in 0..max_connections / 8 {
-    var camera = connect(ports.publishers)
-    ask(edit camera.connection, "AUTH {token}", "OK")
-    cameras.push(camera)
-  }
-
+  var cameras = List.filled_by(max_connections / 8, _ => sign_in(ports.publishers))
   ask(edit cameras[0].connection, "OPEN m", "OK 1")
   upload(edit cameras[0].connection, "m 1 1000 0 - -", footage)
   for edit fan in fans {

@@ -4,8 +4,8 @@ import tasks
 import server/listener { Connection }
 import ./harness {
   as_publisher, ask, beside_crowd, Client, connect, expect_line, free_ports, hang_in_upload,
-  keep_uploading, largest_footage, max_connections, Ports, publish, publish_largest, token, upload,
-  upload_and_delete, with_server,
+  keep_uploading, largest_footage, max_connections, Ports, publish, publish_largest, sign_in,
+  upload, upload_and_delete, with_server,
 }
 import ./pictures { publish_short_match, watch_short_match }
 
@@ -50,8 +50,7 @@ fn main() {
 fn upload_beside_hung(ports: Ports, largest: [u8]) {
   var hung = List<Client>()
   for number in 0..4 {
-    var camera = connect(ports.publishers)
-    ask(edit camera.connection, "AUTH {token}", "OK")
+    var camera = sign_in(ports.publishers)
     ask(edit camera.connection, "OPEN hung-{number}", "OK 0")
     hang_in_upload(edit camera.connection, "hung-{number} 0 2000 1 - -", largest, 15 << 20)
     hung.push(camera)
