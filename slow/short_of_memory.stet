@@ -2,25 +2,25 @@
 // takes about a minute, so the gate leaves it out. README.md says how to run it.
 import tasks
 import /test/harness {
-  as_publisher, confirm_until_canceled, connect, densest_match_tags, free_ports, largest_footage,
-  max_connections, max_segments, publish, upload_and_delete, with_server,
+  confirm_until_canceled, connect, free_ports, max_connections, publish_copies, upload_and_delete,
+  with_server,
 }
+import /test/samples { full_size_footage, highlights_match }
 
 // The cache has room for five of these, and README.md only promises two in this much memory.
 const match_count = 6
 
 fn main() {
   ports = free_ports()
-  largest = largest_footage()
+  full_size = full_size_footage()
+
+  with_server(
+    ports,
+    () => publish_copies(ports.publishers, highlights_match(duration_ms: 100), match_count),
+  )
 
   with_server(ports, () => {
-    tasks.each_index(match_count, number => as_publisher(ports.publishers, camera => {
-      publish(edit camera, "m{number}", List.filled_by(max_segments, densest_match_tags), "video")
-    }))
-  })
-
-  with_server(ports, () => {
-    upload_and_delete(ports.publishers, largest)
+    upload_and_delete(ports.publishers, full_size)
 
     // Every fan's turn needs tags that have left the cache. None of them may be cut off.
     tasks.cancel_when(
@@ -34,7 +34,7 @@ fn main() {
       () => {
         for _ in 0..20 {
           _ = tasks.sleep(1s)
-          upload_and_delete(ports.publishers, largest) catch e { panic("an upload failed: {e}") }
+          upload_and_delete(ports.publishers, full_size) catch e { panic("an upload failed: {e}") }
         }
       },
     )

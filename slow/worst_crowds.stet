@@ -4,30 +4,29 @@ import net
 import random
 import tasks
 import /test/harness {
-  as_publisher, confirm_until_canceled, connect, free_ports, keep_uploading, largest_footage,
-  max_segments, publish, resume_request, with_server,
+  confirm_until_canceled, connect, free_ports, keep_uploading, publish_copies, resume_request,
+  with_server,
 }
 import /test/pictures { publish_short_match, watch_short_match }
+import /test/samples { full_size_footage, max_segments, most_needs_match }
 
 fn main() {
   ports = free_ports()
-  largest = largest_footage()
-  tags = List.filled_by(max_segments, heaviest_tags)
+  full_size = full_size_footage()
+  tags = most_needs_match()
   var published_count = 0
   for (mebibytes, match_count) in [(256, 2), (384, 7)] {
     with_server(ports, memory: "{mebibytes}M", () => {
-      if published_count == 0 { publish_short_match(ports.publishers, largest) }
+      if published_count == 0 { publish_short_match(ports.publishers, full_size) }
       first = replace(edit published_count, match_count)
-      tasks.each_index(match_count - first, number => as_publisher(ports.publishers, camera => {
-        publish(edit camera, "m{first + number}", tags, "video")
-      }))
+      publish_copies(ports.publishers, tags, match_count - first, first)
 
       tasks.cancel_when(
         () => {
           _ = tasks.sleep(3s)
           _ = tasks.all(
             () => watch_short_match(ports.viewers),
-            () => keep_uploading(ports.publishers, "busy", largest, 12s),
+            () => keep_uploading(ports.publishers, "busy", full_size, 12s),
           )
         },
         () => tasks.each_index(mebibytes * 7 / 8 - 1, seed => {
@@ -38,12 +37,6 @@ fn main() {
       )
     })
   }
-}
-
-// Nearly every segment has the most needs, and they're so short that each fan's turns never stop.
-fn heaviest_tags(index: Int) -> Text {
-  if index < 32 { return "10 1 - -" }
-  "10 {1 + index % 8} {List.filled_by(32, need => "{need}").join(",")} -"
 }
 
 fn watch_at_random(port: net.Port, seed: Int, match_count: Int) {

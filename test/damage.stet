@@ -3,9 +3,9 @@ import io
 import random
 import tasks
 import ./harness {
-  as_publisher, ask, free_ports, largest_footage, Ports, publish, read_line, try_upload, upload,
-  with_server,
+  as_publisher, ask, free_ports, Ports, publish, read_line, try_upload, upload, with_server,
 }
+import ./samples { full_size_footage }
 
 const segment_size = 2 << 20
 
@@ -72,7 +72,7 @@ fn damage_at_random(ports: Ports, seed: Int) {
     }
 
     // The store keeps its latest writes in its journal, and this pushes them out.
-    publish(edit camera, "filler", List.filled(3, "2000 1 - -"), largest_footage())
+    publish(edit camera, "filler", List.filled(3, "2000 1 - -"), full_size_footage())
   }))
 
   rng.shuffle(edit footages)

@@ -10,8 +10,6 @@ import tasks
 import server/listener { Connection }
 
 const token = "0123456789abcdef0123456789abcdef"
-pub const max_footage_size = 16 << 20
-pub const max_segments = 50_000
 pub const max_matches = 10_000
 
 const default_memory = "256M"
@@ -37,18 +35,6 @@ pub fn client_on(take socket: net.Conn) -> Client {
   connection = listener.wrap_outgoing(socket.id(), 60s)
   Client { socket, connection }
 }
-
-pub fn largest_footage() -> List<u8> { List.filled_by(max_footage_size, i => u8(i % 251)) }
-
-// Every other segment is a highlight with the most needs, which also makes the longest PLAN.
-pub fn densest_match_tags(index: Int) -> Text {
-  if index % 2 == 1 { return "100 0 - -" }
-  needs = List.filled_by(min(32, index / 2), back => "{index - 2 * (back + 1)}")
-  "100 1 {if needs.is_empty() { "-" } else { needs.join(",") }} -"
-}
-
-// The history that makes the longest list of skips.
-pub fn every_other_segment() -> Text { List.filled_by(max_segments / 2, i => "{2 * i}").join(",") }
 
 // Resumes a match whose footage is "video".
 pub fn resume_request(name: Str, deadline_ms: Int, watched: Str) -> Text {
@@ -125,6 +111,14 @@ pub fn publish(edit camera: Connection, name: Str, tags: [Text], footage: [u8]) 
   ask(edit camera, "END {name}", "OK")
 }
 
+// Publishes that many copies of a match, as "m0", "m1" and so on. Publishers who work together
+// share their waits for the disk.
+pub fn publish_copies(port: net.Port, tags: [Text], count: Size, first: Size = 0) {
+  tasks.each_index(count, number => {
+    as_publisher(port, camera => publish(edit camera, "m{first + number}", tags, "video"))
+  })
+}
+
 // `heading` is the match, the index and the tags.
 pub fn upload(edit camera: Connection, heading: Str, footage: [u8]) {
   if try_upload(edit camera, heading, footage) != "OK" { panic("segment {heading} was refused") }
@@ -140,15 +134,7 @@ fn upload_line(heading: Str, footage: [u8]) -> Text {
   "SEGMENT {heading} {footage.size} {codec.hex(sha256.sha256(footage))}\n"
 }
 
-// Publishes the densest match as "m0", "m1" and so on, with segments of two seconds.
-pub fn publish_largest(port: net.Port, count: Size) {
-  tags = List.filled_by(max_segments, index => "2000{densest_match_tags(index).trim_prefix("100")}")
-  tasks.each_index(count, number => {
-    as_publisher(port, camera => publish(edit camera, "m{number}", tags, "video"))
-  })
-}
-
-// Runs `work` while a crowd is spread evenly over that many of the largest matches.
+// Runs `work` while a crowd is spread evenly over the first `match_count` of `publish_copies`.
 pub fn beside_crowd(
   port: net.Port,
   crowd_size: Size,

@@ -4,9 +4,10 @@ import net
 import random
 import tasks
 import ./harness {
-  as_publisher, ask, connect, free_ports, Ports, publish, publish_largest, read_line, start_server,
+  as_publisher, ask, connect, free_ports, Ports, publish, publish_copies, read_line, start_server,
   stop_server, upload,
 }
+import ./samples { highlights_match }
 
 // The system only tells the server when a line arrived to within one of its ticks.
 const tick_ms = 10
@@ -23,7 +24,7 @@ fn play(at_ms: Int) -> Press { Press { at_ms, line: "PLAY" } }
 fn main() {
   ports = free_ports()
   server = start_server(ports, memory: none)
-  publish_largest(ports.publishers, 1)
+  publish_copies(ports.publishers, highlights_match(duration_ms: 2_000), 1)
   as_publisher(ports.publishers, camera => {
     publish(edit camera, "g", ["2000 0 - 1-0", "2000 0 - 2-0", "2000 0 - -"], "video")
     ask(edit camera, "OPEN l", "OK 0")
@@ -65,7 +66,8 @@ fn press_at_random(server: exec.Child, port: net.Port) {
   if score_counts.any(count => count != 2) { panic("a fan didn't get both scores") }
 }
 
-// A thousand fans who are already connected ask for the largest match, just as three others pause.
+// A thousand fans who are already connected ask for a match of 50,000 segments, just as three
+// others pause.
 fn pause_as_crowd_asks(ports: Ports) {
   var crowd = List.filled_by(1_000, _ => connect(ports.viewers))
   _ = tasks.sleep(2s)

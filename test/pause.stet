@@ -1,28 +1,29 @@
-// Checks PAUSE and PLAY on the built server, with the largest footage and a memory limit.
+// Checks PAUSE and PLAY on the built server, with full-size footage and a memory limit.
 import net
 import tasks
 import server/listener { Connection }
 import ./harness {
-  as_publisher, ask, connect, expect_line, free_ports, largest_footage, max_connections, read_line,
-  receive, resume_request, upload, upload_and_delete, with_server,
+  as_publisher, ask, connect, expect_line, free_ports, max_connections, read_line, receive,
+  resume_request, upload, upload_and_delete, with_server,
 }
+import ./samples { full_size_footage }
 
 fn main() {
   ports = free_ports()
-  largest = largest_footage()
+  full_size = full_size_footage()
 
   with_server(ports, () => {
     as_publisher(ports.publishers, camera => {
       ask(edit camera, "OPEN final", "OK 0")
       upload(edit camera, "final 0 3000 0 - 1-0", "video")
-      upload(edit camera, "final 1 1000 0 - -", largest)
+      upload(edit camera, "final 1 1000 0 - -", full_size)
       ask(edit camera, "OPEN live", "OK 0")
     })
 
-    pause_in_download(ports.viewers, largest)
+    pause_in_download(ports.viewers, full_size)
   })
 
-  // A full house keeps pressing, half of it while held up in the largest download.
+  // A full house keeps pressing, half of it while held up in a full-size download.
   with_server(ports, () => {
     tasks.cancel_when(
       () => tasks.each_index(max_connections * 7 / 8, number => {
@@ -32,7 +33,7 @@ fn main() {
       () => {
         _ = tasks.sleep(1s)
         for _ in 0..3 {
-          upload_and_delete(ports.publishers, largest) catch e { panic("an upload failed: {e}") }
+          upload_and_delete(ports.publishers, full_size) catch e { panic("an upload failed: {e}") }
         }
       },
     )

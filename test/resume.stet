@@ -4,10 +4,10 @@ import sockets { Sockets }
 import tasks
 import server/listener
 import ./harness {
-  as_publisher, ask, Client, client_on, connect, densest_match_tags, every_other_segment,
-  expect_line, free_ports, largest_footage, max_connections, max_segments, Ports, publish,
-  read_line, receive, resume_request, upload_and_delete, with_server,
+  as_publisher, ask, Client, client_on, connect, expect_line, free_ports, max_connections, Ports,
+  publish, read_line, receive, resume_request, upload_and_delete, with_server,
 }
+import ./samples { every_other_segment, full_size_footage, highlights_match, max_segments }
 
 const max_resume_size = 256 << 10
 
@@ -20,7 +20,7 @@ fn main() {
         publish(edit camera, "plain", List.filled(max_segments, "1000 0 - -"), "video")
       }),
       () => as_publisher(ports.publishers, camera => {
-        publish(edit camera, "densest", List.filled_by(max_segments, densest_match_tags), "video")
+        publish(edit camera, "highlights", highlights_match(duration_ms: 100), "video")
       }),
     )
 
@@ -30,7 +30,7 @@ fn main() {
   // A full house stops reading in the longest plan.
   longest_plan = "PLAN {every_other_segment().trim_prefix("0,")}"
   with_server(ports, () => {
-    request = "{resume_request("densest", 4_294_967_295, "0")}\n"
+    request = "{resume_request("highlights", 4_294_967_295, "0")}\n"
     var crowd = upload_beside_crowd(ports, request, "JOIN 4294967295")
     for edit fan in crowd {
       if fan.connection.read_line(1 << 20) != longest_plan { panic("a fan got the wrong plan") }
@@ -78,7 +78,7 @@ fn read_until_missing(edit fan: listener.Connection) {
   panic("the server wasn't held up in the list")
 }
 
-// Fans fill the viewers' port, and stop reading after `reply`. The largest uploads have to go
+// Fans fill the viewers' port, and stop reading after `reply`. Full-size uploads have to go
 // through.
 fn upload_beside_crowd(ports: Ports, request: Str, reply: Str) -> List<Client> {
   crowd = tasks.map_index(max_connections * 7 / 8, _ => {
@@ -88,7 +88,7 @@ fn upload_beside_crowd(ports: Ports, request: Str, reply: Str) -> List<Client> {
     fan
   })
 
-  for _ in 0..3 { upload_and_delete(ports.publishers, largest_footage()) }
+  for _ in 0..3 { upload_and_delete(ports.publishers, full_size_footage()) }
   crowd
 }
 

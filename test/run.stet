@@ -4,10 +4,10 @@ import exec
 import net
 import tasks
 import ./harness {
-  as_publisher, ask, Client, connect, densest_match_tags, free_ports, largest_footage, max_matches,
-  max_segments, open_most_matches, Ports, publish, read_line, start_server, upload_and_delete,
-  with_server,
+  as_publisher, ask, Client, connect, free_ports, max_matches, open_most_matches, Ports, publish,
+  read_line, start_server, upload_and_delete, with_server,
 }
+import ./samples { full_size_footage, highlights_match, max_segments }
 
 // This is nearly all of the server's connections.
 const crowd_size = 250
@@ -15,48 +15,54 @@ const crowd_size = 250
 fn main() {
   port = free_ports().viewers
   one_port = Ports { viewers: port, publishers: port }
-  largest = largest_footage()
+  full_size = full_size_footage()
 
   first_server = start_server(one_port)
-  as_publisher(port, camera => publish(edit camera, "largest", ["100 1 - 1-0"], largest))
+  as_publisher(port, camera => publish(edit camera, "one-segment", ["100 1 - 1-0"], full_size))
 
   // Publishers who work together share their waits for the disk.
   _ = tasks.all(
     () => as_publisher(port, camera => {
-      publish(edit camera, "longest", List.filled_by(max_segments, longest_match_tags), "video")
+      publish(edit camera, "two-goals", two_goals_match(), "video")
     }),
     () => as_publisher(port, camera => {
-      publish(edit camera, "densest", List.filled_by(max_segments, densest_match_tags), "video")
+      publish(edit camera, "highlights", highlights_match(duration_ms: 100), "video")
     }),
   )
 
+  // All that was confirmed has to outlast this.
   _ = exec.stop(first_server, :kill, 10s)
 
   with_server(one_port, () => {
     _ = tasks.map_index(10, _ => {
-      lines = watch(port, "largest", 0, largest)
-      if lines != ["JOIN 0", "LIVE 0", "SCORE 0 1-0", "END"] { panic("the largest gave {lines}") }
+      lines = watch(port, "one-segment", 0, full_size)
+      if lines != ["JOIN 0", "LIVE 0", "SCORE 0 1-0", "END"] {
+        panic("the match of one segment gave {lines}")
+      }
     })
 
     // The two goals and their fouls take 400 ms, and the last segment 100 ms more.
     _ = tasks.map_index(100, _ => {
       began = Clock.monotonic()
-      lines = watch(port, "longest", 0, "video").filter(line => not line.starts_with("LATE "))
-      if lines.sorted() != longest_match_lines.sorted() { panic("the longest gave {lines}") }
+      lines = watch(port, "two-goals", 0, "video").filter(line => not line.starts_with("LATE "))
+      if lines.sorted() != two_goals_lines.sorted() { panic("the match of two goals gave {lines}") }
       if Clock.monotonic() - began < 500ms { panic("the segments weren't paced") }
     })
 
     // A crowd makes each request that needs no token, on the data that makes it cost the most.
-    upload_in_crowd(port, largest, "WATCH densest 60000", "JOIN 60000")
-    upload_in_crowd(port, largest, "WATCH densest 4294967295", "JOIN 4294967295")
+    upload_in_crowd(port, full_size, "WATCH highlights 60000", "JOIN 60000")
+    upload_in_crowd(port, full_size, "WATCH highlights 4294967295", "JOIN 4294967295")
 
     as_publisher(port, camera => {
-      for name in ["largest", "longest", "densest"] { ask(edit camera, "DELETE {name}", "OK") }
+      for name in ["one-segment", "two-goals", "highlights"] {
+        ask(edit camera, "DELETE {name}", "OK")
+      }
+
       ask(edit camera, "MATCHES", "OK 0")
     })
 
     open_most_matches(port)
-    upload_in_crowd(port, largest, "MATCHES\n".repeat(20) + "MATCHES", "OK {max_matches - 1}")
+    upload_in_crowd(port, full_size, "MATCHES\n".repeat(20) + "MATCHES", "OK {max_matches - 1}")
   })
 }
 
@@ -74,15 +80,15 @@ fn upload_in_crowd(port: net.Port, footage: [u8], request: Str, reply: Str) {
   crowd.clear()
 }
 
-fn longest_match_tags(index: Int) -> Text {
-  match index {
+fn two_goals_match() -> List<Text> {
+  List.filled_by(max_segments, index => match index {
     20_000 => "100 0 19990 1-0"
     40_000 => "100 0 39999 1-1"
     else => "100 {index % 9} - -"
-  }
+  })
 }
 
-const longest_match_lines: List<Text> = [
+const two_goals_lines: List<Text> = [
   "PLAN 19990,20000,39999-40000",
   "SCORE 20000 1-0",
   "SKIPPED 0 19989 0 1999000",

@@ -2,33 +2,39 @@
 import net
 import tasks
 import ./harness {
-  as_publisher, ask, Client, confirm_until_canceled, connect, densest_match_tags, expect_line,
-  free_ports, largest_footage, max_connections, max_matches, max_segments, open_most_matches, Ports,
-  publish, read_line, receive, sign_in, upload, upload_and_delete, with_server,
+  as_publisher, ask, Client, confirm_until_canceled, connect, expect_line, free_ports,
+  max_connections, max_matches, open_most_matches, Ports, publish, read_line, receive, sign_in,
+  upload, upload_and_delete, with_server,
 }
+import ./samples { full_size_footage, highlights_match }
 
 fn main() {
   ports = free_ports()
-  largest = largest_footage()
+  full_size = full_size_footage()
 
-  with_server(ports, () => publish_to_full_house(ports, largest))
+  with_server(ports, () => publish_to_full_house(ports, full_size))
 
   // A crowd makes each request that it may, on the data that makes it cost the most.
   with_server(ports, () => as_publisher(ports.publishers, camera => {
-    publish(edit camera, "densest", List.filled_by(max_segments, densest_match_tags), "video")
+    publish(edit camera, "highlights", highlights_match(duration_ms: 100), "video")
   }))
 
   for deadline_ms in [60_000, 4_294_967_295] {
     with_server(ports, () => {
-      upload_beside_crowd(ports, largest, "WATCH densest {deadline_ms}", "JOIN {deadline_ms}")
+      upload_beside_crowd(ports, full_size, "WATCH highlights {deadline_ms}", "JOIN {deadline_ms}")
     })
   }
 
-  with_server(ports, () => upload_beside_busy_crowd(ports, largest))
+  with_server(ports, () => upload_beside_busy_crowd(ports, full_size))
   with_server(ports, () => {
-    as_publisher(ports.publishers, camera => ask(edit camera, "DELETE densest", "OK"))
+    as_publisher(ports.publishers, camera => ask(edit camera, "DELETE highlights", "OK"))
     open_most_matches(ports.publishers)
-    upload_beside_crowd(ports, largest, "MATCHES\n".repeat(20) + "MATCHES", "OK {max_matches - 1}")
+    upload_beside_crowd(
+      ports,
+      full_size,
+      "MATCHES\n".repeat(20) + "MATCHES",
+      "OK {max_matches - 1}",
+    )
   })
 }
 
@@ -63,11 +69,11 @@ fn upload_beside_crowd(ports: Ports, footage: [u8], request: Str, reply: Str) {
   crowd.clear()
 }
 
-// Fans of the densest match confirm every segment, which asks for more planning than a core can do.
-// An upload still has to take about as long as usual, or its match would fall behind.
+// Fans of the match of highlights confirm every segment, which asks for more planning than a core
+// can do. An upload still has to take about as long as usual, or its match would fall behind.
 fn upload_beside_busy_crowd(ports: Ports, footage: [u8]) {
   usual = time_upload(ports.publishers, footage)
-  var crowd = fill_port(ports.viewers, "WATCH densest 4294967295", "JOIN 4294967295")
+  var crowd = fill_port(ports.viewers, "WATCH highlights 4294967295", "JOIN 4294967295")
   tasks.cancel_when(
     () => tasks.each(edit crowd, (_, edit fan) => confirm_until_canceled(edit fan.connection)),
     () => {

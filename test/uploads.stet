@@ -1,26 +1,27 @@
-// Checks that the largest uploads go through in 256 MiB, and that a fan doesn't notice them.
+// Checks that full-size uploads go through in 256 MiB, and that a fan doesn't notice them.
 import random
 import tasks
 import server/listener { Connection }
 import ./harness {
   as_publisher, ask, beside_crowd, Client, connect, expect_line, free_ports, hang_in_upload,
-  keep_uploading, largest_footage, max_connections, Ports, publish, publish_largest, sign_in,
-  upload, upload_and_delete, with_server,
+  keep_uploading, max_connections, Ports, publish, publish_copies, sign_in, upload,
+  upload_and_delete, with_server,
 }
 import ./pictures { publish_short_match, watch_short_match }
+import ./samples { full_size_footage, highlights_match }
 
 fn main() {
   ports = free_ports()
-  largest = largest_footage()
+  full_size = full_size_footage()
 
   with_server(ports, () => {
-    upload_beside_hung(ports, largest)
+    upload_beside_hung(ports, full_size)
     publish_short_match(ports.publishers)
-    publish_largest(ports.publishers, 2)
+    publish_copies(ports.publishers, highlights_match(duration_ms: 2_000), 2)
     beside_crowd(ports.viewers, 210, 2, () => {
       for _ in 0..20 {
         _ = tasks.sleep(200ms)
-        upload_and_delete(ports.publishers, largest)
+        upload_and_delete(ports.publishers, full_size)
       }
     })
   })
@@ -28,7 +29,7 @@ fn main() {
   for count in [4, max_connections / 8] {
     with_server(ports, () => tasks.each_index(count, number => {
       as_publisher(ports.publishers, camera => {
-        publish(edit camera, "together-{count}-{number}", ["2000 1 - -"], largest)
+        publish(edit camera, "together-{count}-{number}", ["2000 1 - -"], full_size)
       })
     }))
   }
@@ -38,28 +39,32 @@ fn main() {
       () => watch_short_match(ports.viewers),
       () => tasks.each_index(2, number => {
         _ = tasks.sleep(1s)
-        keep_uploading(ports.publishers, "busy-{number}", largest, 11s)
+        keep_uploading(ports.publishers, "busy-{number}", full_size, 11s)
       }),
     )
   })
 
-  with_server(ports, () => fill_both_ports(ports, largest))
+  with_server(ports, () => fill_both_ports(ports, full_size))
 }
 
 // Four uploads hang. That holds up no other, even for one of their matches.
-fn upload_beside_hung(ports: Ports, largest: [u8]) {
+fn upload_beside_hung(ports: Ports, full_size: [u8]) {
   var hung = List<Client>()
   for number in 0..4 {
     var camera = sign_in(ports.publishers)
     ask(edit camera.connection, "OPEN hung-{number}", "OK 0")
-    hang_in_upload(edit camera.connection, "hung-{number} 0 2000 1 - -", largest, 15 << 20)
+    hang_in_upload(edit camera.connection, "hung-{number} 0 2000 1 - -", full_size, 15 << 20)
     hung.push(camera)
   }
 
   began = Clock.monotonic()
-  for (name, size) in [("fifth", largest.size), ("sixth", 1_000_000), ("hung-0", largest.size)] {
+  for (name, size) in [
+    ("fifth", full_size.size),
+    ("sixth", 1_000_000),
+    ("hung-0", full_size.size),
+  ] {
     as_publisher(ports.publishers, camera => {
-      publish(edit camera, name, ["2000 1 - -"], largest[..size])
+      publish(edit camera, name, ["2000 1 - -"], full_size[..size])
     })
   }
 
@@ -69,7 +74,7 @@ fn upload_beside_hung(ports: Ports, largest: [u8]) {
 
 // Every place is taken, by fans who hold as much memory as they can and publishers who each do
 // something different. Every request gets its OK, and the last fan gets a steady picture.
-fn fill_both_ports(ports: Ports, largest: [u8]) {
+fn fill_both_ports(ports: Ports, full_size: [u8]) {
   watching_count = 20
   var strangers = List<Client>()
   for _ in watching_count + 1..max_connections * 7 / 8 {
@@ -82,7 +87,7 @@ fn fill_both_ports(ports: Ports, largest: [u8]) {
     _ = tasks.all(
       () => watch_short_match(ports.viewers),
       () => tasks.each_index(max_connections / 8, number => {
-        as_publisher(ports.publishers, camera => publish_at_random(edit camera, number, largest))
+        as_publisher(ports.publishers, camera => publish_at_random(edit camera, number, full_size))
       }),
     )
   })
@@ -92,23 +97,23 @@ fn fill_both_ports(ports: Ports, largest: [u8]) {
 
 type Move = upload | upload_twice | upload_slowly | start_afresh | hang
 
-fn publish_at_random(edit camera: Connection, seed: Int, largest: [u8]) {
+fn publish_at_random(edit camera: Connection, seed: Int, full_size: [u8]) {
   name = "drawn-{seed}"
   end = Clock.monotonic() + 10s
   var rng = random.new(seed), index = 0
   ask(edit camera, "OPEN {name}", "OK 0")
   while tasks.sleep(Duration.from_ms(rng.below(1_000))) is :woke and Clock.monotonic() < end {
-    size = if rng.below(3) == 0 { largest.size } else { 1 + rng.below(1 << (14 + rng.below(11))) }
+    size = if rng.below(3) == 0 { full_size.size } else { 1 + rng.below(1 << (14 + rng.below(11))) }
     heading = "{name} {index} 2000 1 - -"
     index += 1
     match rng.choice(Move.all) else panic("there are moves") {
-      :upload => upload(edit camera, heading, largest[..size])
-      :upload_twice => for _ in 0..2 { upload(edit camera, heading, largest[..size]) }
+      :upload => upload(edit camera, heading, full_size[..size])
+      :upload_twice => for _ in 0..2 { upload(edit camera, heading, full_size[..size]) }
       :upload_slowly => {
         sent = rng.below(size)
-        hang_in_upload(edit camera, heading, largest[..size], sent)
+        hang_in_upload(edit camera, heading, full_size[..size], sent)
         _ = tasks.sleep(2s)
-        camera.send(largest[sent..size])
+        camera.send(full_size[sent..size])
         expect_line(edit camera, "OK")
       }
       :start_afresh => {
@@ -117,7 +122,7 @@ fn publish_at_random(edit camera: Connection, seed: Int, largest: [u8]) {
         index = 0
       }
       :hang => {
-        hang_in_upload(edit camera, heading, largest[..size], rng.below(size))
+        hang_in_upload(edit camera, heading, full_size[..size], rng.below(size))
         _ = tasks.sleep(end - Clock.monotonic())
       }
     }
