@@ -3,9 +3,9 @@
 import net
 import random
 import tasks
+import /test/crowds { confirm_until_canceled }
 import /test/harness {
-  confirm_until_canceled, connect, free_ports, keep_uploading, publish_copies, resume_request,
-  with_server,
+  connect, free_ports, keep_uploading, publish_copies, resume_request, with_server,
 }
 import /test/pictures { publish_short_match, watch_short_match }
 import /test/samples { full_size_footage, max_segments, most_needs_match }

@@ -134,20 +134,6 @@ fn upload_line(heading: Str, footage: [u8]) -> Text {
   "SEGMENT {heading} {footage.size} {codec.hex(sha256.sha256(footage))}\n"
 }
 
-// Runs `work` while a crowd is spread evenly over the first `match_count` of `publish_copies`.
-pub fn beside_crowd(
-  port: net.Port,
-  crowd_size: Size,
-  match_count: Size,
-  work: fn() fails listener.EndReason | error.Error,
-) {
-  tasks.cancel_when(work, () => tasks.each_index(crowd_size, number => {
-    var fan = connect(port) catch e { panic("a fan can't connect: {e}") }
-    fan.connection.send("WATCH m{number % match_count} 600000\n") catch e { panic("{e}") }
-    confirm_until_canceled(edit fan.connection)
-  }))
-}
-
 // Sends each upload as soon as the last is answered, for that long, and then deletes them.
 pub fn keep_uploading(port: net.Port, name: Str, footage: [u8], time: Duration) {
   end = Clock.monotonic() + time
@@ -184,20 +170,6 @@ pub fn open_most_matches(port: net.Port) {
       ask(edit camera, "OPEN {number.zero_pad(64)}", "OK 0")
     }
   }))
-}
-
-// Confirms each segment of a match whose footage is "video".
-pub fn confirm_until_canceled(edit fan: Connection) {
-  {
-    loop {
-      if fan.read_line(1 << 20).utf8_lossy().words().list() is ["SEGMENT", index, ..] {
-        _ = fan.read_exact("video".size)
-        fan.send("GOT {index}\n")
-      }
-    }
-  } catch e {
-    if not tasks.is_canceled() { panic("a fan was cut off: {e}") }
-  }
 }
 
 pub fn receive(edit fan: Connection, index: Int, footage: [u8]) {

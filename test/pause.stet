@@ -2,9 +2,10 @@
 import net
 import tasks
 import server/listener { Connection }
+import ./crowds { full_house }
 import ./harness {
-  as_publisher, ask, connect, expect_line, free_ports, max_connections, read_line, receive,
-  resume_request, upload, upload_and_delete, with_server,
+  as_publisher, ask, connect, expect_line, free_ports, read_line, receive, resume_request, upload,
+  upload_and_delete, with_server,
 }
 import ./samples { full_size_footage }
 
@@ -26,7 +27,7 @@ fn main() {
   // A full house keeps pressing, half of it while held up in a full-size download.
   with_server(ports, () => {
     tasks.cancel_when(
-      () => tasks.each_index(max_connections * 7 / 8, number => {
+      () => tasks.each_index(full_house, number => {
         request = if number % 2 == 0 { resume_request("final", 0, "0") } else { "WATCH live 0" }
         press_until_canceled(ports.viewers, request)
       }),

@@ -3,11 +3,12 @@ import net
 import sockets { Sockets }
 import tasks
 import server/listener
+import ./crowds { full_house, stall, upload_beside }
 import ./harness {
-  as_publisher, ask, Client, client_on, connect, expect_line, free_ports, max_connections, Ports,
-  publish, read_line, receive, resume_request, upload_and_delete, with_server,
+  as_publisher, ask, Client, client_on, connect, expect_line, free_ports, publish, read_line,
+  receive, resume_request, with_server,
 }
-import ./samples { every_other_segment, full_size_footage, highlights_match, max_segments }
+import ./samples { every_other_segment, highlights_match, max_segments }
 
 const max_resume_size = 256 << 10
 
@@ -31,7 +32,8 @@ fn main() {
   longest_plan = "PLAN {every_other_segment().trim_prefix("0,")}"
   with_server(ports, () => {
     request = "{resume_request("highlights", 4_294_967_295, "0")}\n"
-    var crowd = upload_beside_crowd(ports, request, "JOIN 4294967295")
+    var crowd = narrow_crowd(ports.viewers, request, "JOIN 4294967295")
+    upload_beside(crowd, ports.publishers, upload_count: 3)
     for edit fan in crowd {
       if fan.connection.read_line(1 << 20) != longest_plan { panic("a fan got the wrong plan") }
     }
@@ -39,14 +41,16 @@ fn main() {
 
   // Another never ends the longest line.
   with_server(ports, () => {
-    _ = upload_beside_crowd(ports, "MATCHES\n{"RESUME".pad_end(max_resume_size)}", "OK 2")
+    crowd = narrow_crowd(ports.viewers, "MATCHES\n{"RESUME".pad_end(max_resume_size)}", "OK 2")
+    upload_beside(crowd, ports.publishers, upload_count: 3)
   })
 
   // The last sends the longest line and more behind it, and stops reading in the longest list.
   with_server(ports, () => {
     longest_line = resume_request("plain", 0, every_other_segment()).pad_end(max_resume_size)
     request = "{longest_line}\n{"GOT 49999\n".repeat(6_000)}"
-    var crowd = upload_beside_crowd(ports, request, "JOIN 0")
+    var crowd = narrow_crowd(ports.viewers, request, "JOIN 0")
+    upload_beside(crowd, ports.publishers, upload_count: 3)
     as_publisher(ports.publishers, camera => ask(edit camera, "DELETE plain", "OK"))
     for edit fan in crowd { read_until_missing(edit fan.connection) }
   })
@@ -78,18 +82,9 @@ fn read_until_missing(edit fan: listener.Connection) {
   panic("the server wasn't held up in the list")
 }
 
-// Fans fill the viewers' port, and stop reading after `reply`. Full-size uploads have to go
-// through.
-fn upload_beside_crowd(ports: Ports, request: Str, reply: Str) -> List<Client> {
-  crowd = tasks.map_index(max_connections * 7 / 8, _ => {
-    var fan = connect_narrowly(ports.viewers)
-    fan.connection.send(request)
-    expect_line(edit fan.connection, reply)
-    fan
-  })
-
-  for _ in 0..3 { upload_and_delete(ports.publishers, full_size_footage()) }
-  crowd
+// A full house comes all at once, and stalls after `reply`.
+fn narrow_crowd(port: net.Port, input: Str, reply: Str) -> List<Client> {
+  tasks.map_index(full_house, _ => stall(connect_narrowly(port), input, reply))
 }
 
 // With the usual buffers, the system would take all of a reply off the server's hands.

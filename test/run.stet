@@ -3,9 +3,10 @@
 import exec
 import net
 import tasks
+import ./crowds { stalled_crowd, upload_beside }
 import ./harness {
-  as_publisher, ask, Client, connect, free_ports, max_matches, open_most_matches, Ports, publish,
-  read_line, start_server, upload_and_delete, with_server,
+  as_publisher, ask, connect, free_ports, max_matches, open_most_matches, Ports, publish, read_line,
+  start_server, with_server,
 }
 import ./samples { full_size_footage, highlights_match, max_segments }
 
@@ -50,8 +51,10 @@ fn main() {
     })
 
     // A crowd makes each request that needs no token, on the data that makes it cost the most.
-    upload_in_crowd(port, full_size, "WATCH highlights 60000", "JOIN 60000")
-    upload_in_crowd(port, full_size, "WATCH highlights 4294967295", "JOIN 4294967295")
+    for deadline_ms in [60_000, 4_294_967_295] {
+      request = "WATCH highlights {deadline_ms}"
+      upload_beside(stalled_crowd(port, crowd_size, request, "JOIN {deadline_ms}"), port)
+    }
 
     as_publisher(port, camera => {
       for name in ["one-segment", "two-goals", "highlights"] {
@@ -62,22 +65,9 @@ fn main() {
     })
 
     open_most_matches(port)
-    upload_in_crowd(port, full_size, "MATCHES\n".repeat(20) + "MATCHES", "OK {max_matches - 1}")
+    request = "MATCHES\n".repeat(20) + "MATCHES"
+    upload_beside(stalled_crowd(port, crowd_size, request, "OK {max_matches - 1}"), port)
   })
-}
-
-// A crowd sends `request`, and stops reading after `reply`. None of them may be turned away, and a
-// publisher must still be able to upload the footage.
-fn upload_in_crowd(port: net.Port, footage: [u8], request: Str, reply: Str) {
-  var crowd = List<Client>()
-  for _ in 0..crowd_size {
-    var stranger = connect(port)
-    ask(edit stranger.connection, request, reply)
-    crowd.push(stranger)
-  }
-
-  upload_and_delete(port, footage)
-  crowd.clear()
 }
 
 fn two_goals_match() -> List<Text> {

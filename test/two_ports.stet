@@ -1,10 +1,11 @@
 // Checks that no crowd on the viewers' port of the built server keeps a publisher from theirs.
 import net
 import tasks
+import ./crowds { confirm_until_canceled, full_house, stall, stalled_crowd, upload_beside }
 import ./harness {
-  as_publisher, ask, Client, confirm_until_canceled, connect, expect_line, free_ports,
-  max_connections, max_matches, open_most_matches, Ports, publish, read_line, receive, sign_in,
-  upload, upload_and_delete, with_server,
+  as_publisher, ask, Client, connect, expect_line, free_ports, max_connections, max_matches,
+  open_most_matches, Ports, publish, read_line, receive, sign_in, upload, upload_and_delete,
+  with_server,
 }
 import ./samples { full_size_footage, highlights_match }
 
@@ -21,20 +22,17 @@ fn main() {
 
   for deadline_ms in [60_000, 4_294_967_295] {
     with_server(ports, () => {
-      upload_beside_crowd(ports, full_size, "WATCH highlights {deadline_ms}", "JOIN {deadline_ms}")
+      crowd = overfill_port(ports.viewers, "WATCH highlights {deadline_ms}", "JOIN {deadline_ms}")
+      upload_beside(crowd, ports.publishers)
     })
   }
 
-  with_server(ports, () => upload_beside_busy_crowd(ports, full_size))
+  with_server(ports, () => time_upload_in_busy_crowd(ports, full_size))
   with_server(ports, () => {
     as_publisher(ports.publishers, camera => ask(edit camera, "DELETE highlights", "OK"))
     open_most_matches(ports.publishers)
-    upload_beside_crowd(
-      ports,
-      full_size,
-      "MATCHES\n".repeat(20) + "MATCHES",
-      "OK {max_matches - 1}",
-    )
+    request = "MATCHES\n".repeat(20) + "MATCHES"
+    upload_beside(overfill_port(ports.viewers, request, "OK {max_matches - 1}"), ports.publishers)
   })
 }
 
@@ -62,16 +60,15 @@ fn publish_to_full_house(ports: Ports, footage: [u8]) {
 }
 
 // A crowd fills the viewers' port, and more hang around it without a word.
-fn upload_beside_crowd(ports: Ports, footage: [u8], request: Str, reply: Str) {
-  var crowd = fill_port(ports.viewers, request, reply)
-  for _ in 0..max_connections { crowd.push(connect(ports.viewers)) }
-  upload_and_delete(ports.publishers, footage)
-  crowd.clear()
+fn overfill_port(port: net.Port, request: Str, reply: Str) -> List<Client> {
+  var crowd = fill_port(port, request, reply)
+  for _ in 0..max_connections { crowd.push(connect(port)) }
+  crowd
 }
 
 // Fans of the match of highlights confirm every segment, which asks for more planning than a core
 // can do. An upload still has to take about as long as usual, or its match would fall behind.
-fn upload_beside_busy_crowd(ports: Ports, footage: [u8]) {
+fn time_upload_in_busy_crowd(ports: Ports, footage: [u8]) {
   usual = time_upload(ports.publishers, footage)
   var crowd = fill_port(ports.viewers, "WATCH highlights 4294967295", "JOIN 4294967295")
   tasks.cancel_when(
@@ -90,18 +87,9 @@ fn time_upload(port: net.Port, footage: [u8]) -> Duration {
   Clock.monotonic() - began
 }
 
-// Clients send `request` until one is turned away. The rest stop reading after `reply`.
+// A full house stalls after `reply`, and the next to come has to be turned away.
 fn fill_port(port: net.Port, request: Str, reply: Str) -> List<Client> {
-  var crowd = List<Client>()
-  loop {
-    var stranger = connect(port)
-    stranger.connection.send("{request}\n")
-    line = read_line(edit stranger.connection)
-    if line == "ERR busy" { break }
-    if line != reply { panic("expected {reply}, but got {line}") }
-    crowd.push(stranger)
-  }
-
-  if crowd.size != max_connections * 7 / 8 { panic("{crowd.size} viewers were let in") }
+  crowd = stalled_crowd(port, full_house, request, reply)
+  _ = stall(connect(port), "{request}\n", "ERR busy")
   crowd
 }

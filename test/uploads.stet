@@ -2,10 +2,10 @@
 import random
 import tasks
 import server/listener { Connection }
+import ./crowds { beside_watching_crowd, full_house }
 import ./harness {
-  as_publisher, ask, beside_crowd, Client, connect, expect_line, free_ports, hang_in_upload,
-  keep_uploading, max_connections, Ports, publish, publish_copies, sign_in, upload,
-  upload_and_delete, with_server,
+  as_publisher, ask, Client, connect, expect_line, free_ports, hang_in_upload, keep_uploading,
+  max_connections, Ports, publish, publish_copies, sign_in, upload, upload_and_delete, with_server,
 }
 import ./pictures { publish_short_match, watch_short_match }
 import ./samples { full_size_footage, highlights_match }
@@ -18,7 +18,7 @@ fn main() {
     upload_beside_hung(ports, full_size)
     publish_short_match(ports.publishers)
     publish_copies(ports.publishers, highlights_match(duration_ms: 2_000), 2)
-    beside_crowd(ports.viewers, 210, 2, () => {
+    beside_watching_crowd(ports.viewers, 210, 2, () => {
       for _ in 0..20 {
         _ = tasks.sleep(200ms)
         upload_and_delete(ports.publishers, full_size)
@@ -77,13 +77,13 @@ fn upload_beside_hung(ports: Ports, full_size: [u8]) {
 fn fill_both_ports(ports: Ports, full_size: [u8]) {
   watching_count = 20
   var strangers = List<Client>()
-  for _ in watching_count + 1..max_connections * 7 / 8 {
+  for _ in watching_count + 1..full_house {
     var stranger = connect(ports.viewers)
     stranger.connection.send("RESUME".pad_end(256 << 10))
     strangers.push(stranger)
   }
 
-  beside_crowd(ports.viewers, watching_count, 2, () => {
+  beside_watching_crowd(ports.viewers, watching_count, 2, () => {
     _ = tasks.all(
       () => watch_short_match(ports.viewers),
       () => tasks.each_index(max_connections / 8, number => {
