@@ -76,7 +76,7 @@ test "a segment that fails a check isn't published" {
     (upload(1, "2000 1 0,2 -"), "needs"),
     (upload(2, "2000 1 - -"), "gap"),
     (upload(0, "2000 2 - -"), "conflict"),
-    (upload(1, "2000 1 - -").replace("final", "friendly"), "missing"),
+    (upload(1, "2000 1 - -", name: "friendly"), "missing"),
   )
   with_server(() => {
     open_match(["2000 1 - -"])
@@ -148,19 +148,16 @@ test "a confirmed segment survives a power failure, and one that can't be saved 
   })
 }
 
-// The size, checksum and footage of a segment that's saved in two parts.
-fn large_details(fill: Str) -> Text {
-  video = fill.repeat(state.part_size + 1)
-  "{video.size} {checksum(video)}\n{video}"
-}
+// Footage that's saved in two parts.
+fn large_footage(fill: Str) -> Text { fill.repeat(state.part_size + 1) }
 
-fn send_large(connection: Str, details: Str) -> Text {
-  write_bytes(connection, "SEGMENT final 0 10000 1 - - {details}", 10m).bytes().utf8_lossy()
+fn send_large(connection: Str, video: Str) -> Text {
+  write_bytes(connection, upload(0, "10000 1 - -", video), 10m).bytes().utf8_lossy()
 }
 
 test "large uploads for one index take turns, and a wait doesn't count against their minute" {
   set_time_limit(120s)
-  details = ["a", "b", "a"].map(fill => large_details(fill))
+  videos = ["a", "b", "a"].map(fill => large_footage(fill))
   with_server(() => {
     open_match([])
     for i in 0..3 { sign_in("camera-{i}") }
@@ -168,18 +165,18 @@ test "large uploads for one index take turns, and a wait doesn't count against t
     began = Clock.monotonic()
     replies = tasks.map_index(3, i => {
       wait(1s * i)
-      send_large("camera-{i}", details[i])
+      send_large("camera-{i}", videos[i])
     })
 
     expect replies == ["OK\n", "ERR conflict\n", "OK\n"] and seconds_since(began) >= 40
     set_disk_fault(:ok)
-    expect fan_sends("WATCH final 0\n") == "JOIN 0\nLIVE 0\nSEGMENT 0 0 10000 {details[0]}"
+    expect fan_sends("WATCH final 0\n") == "JOIN 0\nLIVE 0\n{delivery(0, footage: videos[0])}"
   })
 }
 
 test "a large upload that's cut short by a crash or a full disk leaves its index to another" {
   set_time_limit(120s)
-  (first, second) = (large_details("a"), large_details("b"))
+  (first, second) = (large_footage("a"), large_footage("b"))
   with_server(() => {
     open_match([])
     if each(true, false) {
@@ -199,7 +196,7 @@ test "a large upload that's cut short by a crash or a full disk leaves its index
     set_disk_fault(:ok)
     start([])
     expect reopen_match() == "OK 0\n" and send_large("editor", second) == "OK\n"
-    expect fan_sends("WATCH final 0\n") == "JOIN 0\nLIVE 0\nSEGMENT 0 0 10000 {second}"
+    expect fan_sends("WATCH final 0\n") == "JOIN 0\nLIVE 0\n{delivery(0, footage: second)}"
   })
 }
 
@@ -524,27 +521,24 @@ test "viewers get their own match's tags, and not those of one that was watched 
     expect send("early", "WATCH final 0\n").starts_with("JOIN 0\nLIVE 0\nSEGMENT 0 0 5000 ")
 
     (before, name) = each(("END final", "derby"), ("DELETE final", "final"))
-    expect send(
-      "camera",
-      "{before}\nOPEN {name}\n{upload(0, "10000 1 - -").replace("final", name)}",
-    ) == "OK\nOK 0\nOK\n"
+    expect send("camera", "{before}\nOPEN {name}\n{upload(0, "10000 1 - -", name: name)}")
+      == "OK\nOK 0\nOK\n"
     expect fan_sends("WATCH {name} 0\n") == "JOIN 0\nLIVE 0\n{delivery(0)}"
   })
 }
 
 test "a viewer who is held up in a deleted match gets nothing of the one that takes its name" {
   video = "x".repeat(each(65_536, 1_000_000))  // They are held up in its last chunk, or its first.
-  details = "{video.size} {checksum(video)}\n{video}"
   with_server(() => {
     open_match([])
     expect fan_sends("WATCH final 0\n") == "JOIN 0\nLIVE 0\n"
-    expect send("camera", "SEGMENT final 0 10000 1 - - {details}") == "OK\n"
+    expect send("camera", upload(0, "10000 1 - -", video)) == "OK\n"
     expect send("camera", "DELETE final\nOPEN final\n{upload(0, "10000 1 - -")}")
       == "OK\nOK 0\nOK\n"
 
     // They get all of the footage and the reason, or else just the start of the footage.
     reply = write_bytes("fan", "", 1s)
-    whole = "SEGMENT 0 0 10000 {details}"
+    whole = delivery(0, footage: video)
     expect reply.is_closed()
     if video.size == 65_536 {
       expect reply.bytes() == "{whole}ERR missing\n"
@@ -721,9 +715,7 @@ test "a fan can't resume in another match that has taken the name" {
     expect fan_sends(resume(1_500, "2-3,8", 8)).starts_with("SCORE 3 1-0\n")
     expect send("camera", "DELETE final\nOPEN final\n") == "OK\nOK 0\n"
     for index in 0..30 {
-      video = "<replay {index}>"
-      details = "{thirty_seconds_tags(index)} {video.size} {checksum(video)}"
-      expect send("camera", "SEGMENT final {index} {details}\n{video}") == "OK\n"
+      expect send("camera", upload(index, thirty_seconds_tags(index), "<replay {index}>")) == "OK\n"
     }
 
     expect send("rival", resume(1_500, "2-3,8", 8)) == "ERR conflict\n"
@@ -969,8 +961,7 @@ fn with_large_download(
   video = "x".repeat(large_size)
   with_server(() => {
     open_match(["1000 0 - 1-0"])
-    expect send("camera", "SEGMENT final 1 1000 9 - - {video.size} {checksum(video)}\n{video}")
-      == "OK\n"
+    expect send("camera", upload(1, "1000 9 - -", video)) == "OK\n"
     expect send("camera", upload(2, "1000 0 - -") + "END final\n") == "OK\nOK\n"
 
     socket = net.connect("127.0.0.1", scenarios.port)
@@ -1183,27 +1174,6 @@ test "the rules hold when the shortest segments are mixed with the longest" {
   })
 }
 
-test "whatever the match and the stalls, fans who watch together get what the rules promise" (
-  recorded: [samples.Sketch],
-  coming: [samples.Sketch],
-  deadline_seconds: u8,
-  stalls: [u8],
-  cut: u8,
-) {
-  set_time_limit(120s)
-  sketches = recorded + coming
-  segments = List.filled_by(sketches.size, index => sketches[index].segment_at(index))
-  deadline_ms = Int(deadline_seconds) * 1_000
-  delays = stalls.map(quarters => 250ms * Int(quarters))
-  with_server(() => {
-    stalling = Ticket { deadline_ms, delays, early_bytes: cut % 7 }
-    fans = play_match(segments, recorded.size, [Ticket { deadline_ms }, stalling])
-
-    // Only a goal that hadn't been published yet can lose its lead-up.
-    for fan in fans { expect fan.missed.all(index => index >= recorded.size) }
-  })
-}
-
 test "a live fan who keeps dropping sees everything, unless they stay away for too long" {
   set_time_limit(120s)
   segments = List.filled_by(30, index => {
@@ -1226,23 +1196,47 @@ test "a live fan who keeps dropping sees everything, unless they stay away for t
   })
 }
 
-test "whatever the match and the drops, fans who resume together get what the rules promise" (
-  recorded: [samples.Sketch],
-  coming: [samples.Sketch],
+// A match of which some is `recorded` when the fans come, with their deadline and one's stalls.
+data DrawnMatch {
+  recorded: List<samples.Sketch>,
+  coming: List<samples.Sketch>,
   deadline_seconds: u8,
-  drawn_drops: [(u8, u8)],
-  stalls: [u8],
+  stalls: List<u8>,
+}
+
+fn DrawnMatch.deadline_ms(self) -> Int { Int(@deadline_seconds) * 1_000 }
+fn DrawnMatch.delays(self) -> List<Duration> { @stalls.map(quarters => 250ms * Int(quarters)) }
+
+fn DrawnMatch.play(self, tickets: [Ticket]) {
+  sketches = @recorded + @coming
+  segments = List.filled_by(sketches.size, index => sketches[index].segment_at(index))
+  with_server(() => {
+    // Only a goal that hadn't been published yet can lose its lead-up.
+    for fan in play_match(segments, @recorded.size, tickets) {
+      expect fan.missed.all(index => index >= @recorded.size)
+    }
+  })
+}
+
+test "whatever the match and the stalls, fans who watch together get what the rules promise" (
+  drawn: DrawnMatch,
+  cut: u8,
 ) {
   set_time_limit(120s)
-  sketches = recorded + coming
-  segments = List.filled_by(sketches.size, index => sketches[index].segment_at(index))
-  deadline_ms = Int(deadline_seconds) * 1_000
+  (deadline_ms, delays) = (drawn.deadline_ms(), drawn.delays())
+  drawn.play([Ticket { deadline_ms }, Ticket { deadline_ms, delays, early_bytes: cut % 7 }])
+}
+
+test "whatever the match and the drops, fans who resume together get what the rules promise" (
+  drawn: DrawnMatch,
+  drawn_drops: [(u8, u8)],
+) {
+  set_time_limit(120s)
+  (deadline_ms, delays) = (drawn.deadline_ms(), drawn.delays())
   drops = drawn_drops.map(((lines, quarters)) => Drop {
     line_count: 1 + lines % 32,
     away: 250ms * Int(quarters),
   })
-
-  delays = stalls.map(quarters => 250ms * Int(quarters))
 
   // A fan needs about a dozen lines to finish a segment, so these two resume again and again.
   often = [0s, 25s].map(away => Ticket {
@@ -1250,41 +1244,27 @@ test "whatever the match and the drops, fans who resume together get what the ru
     drops: List.filled(4, Drop { line_count: 12, away }),
   })
 
-  with_server(() => {
-    fans = play_match(segments, recorded.size, often + [Ticket { deadline_ms, delays, drops }])
-    for fan in fans { expect fan.missed.all(index => index >= recorded.size) }
-  })
+  drawn.play(often + [Ticket { deadline_ms, delays, drops }])
 }
 
 test "whatever the match and the pauses, fans who pause together get what the rules promise" (
-  recorded: [samples.Sketch],
-  coming: [samples.Sketch],
-  deadline_seconds: u8,
+  drawn: DrawnMatch,
   drawn_breaks: [(u8, u8)],
-  stalls: [u8],
 ) {
   set_time_limit(120s)
-  sketches = recorded + coming
-  segments = List.filled_by(sketches.size, index => sketches[index].segment_at(index))
-  deadline_ms = Int(deadline_seconds) * 1_000
-  delays = stalls.map(quarters => 250ms * Int(quarters))
+  (deadline_ms, delays) = (drawn.deadline_ms(), drawn.delays())
   breaks = drawn_breaks.map(((playing, paused)) => Break {
     playing: 50ms * (1 + Int(playing)),
     paused: 250ms * (1 + Int(paused)),
   })
 
   often = List.filled(8, Break { playing: 3s, paused: 7s })
-  tickets = [
+  drawn.play([
     Ticket { deadline_ms },
     Ticket { deadline_ms, breaks: often },
     Ticket { deadline_ms, breaks, delays },
     Ticket { deadline_ms, breaks, drops: [Drop { line_count: 12, away: 1s }] },
-  ]
-  with_server(() => {
-    for fan in play_match(segments, recorded.size, tickets) {
-      expect fan.missed.all(index => index >= recorded.size)
-    }
-  })
+  ])
 }
 
 // This runs many times, each with a different fault inside `simulate`: a crash, a power loss, a
@@ -1292,13 +1272,12 @@ test "whatever the match and the pauses, fans who pause together get what the ru
 test "whatever fails, a segment is saved whole or not at all, and a confirmed one is kept" {
   set_time_limit(120s)
   video = List.filled_by(14_000, i => "{i.zero_pad(5)}").join("")  // This takes two chunks.
-  details = "{video.size} {checksum(video)}\n{video}"
   with_server(() => {
     open_match([])
-    reply = simulate(() => send("camera", "SEGMENT final 0 10000 1 - - {details}"))
+    reply = simulate(() => send("camera", upload(0, "10000 1 - -", video)))
 
     seen = fan_sends("WATCH final 0\n")
-    was_saved = seen == "JOIN 0\nLIVE 0\nSEGMENT 0 0 10000 {details}"
+    was_saved = seen == "JOIN 0\nLIVE 0\n{delivery(0, footage: video)}"
     was_dropped = seen == "JOIN 0\nLIVE 0\n"
     expect was_saved or (was_dropped and reply != "OK\n")
   })
@@ -1309,8 +1288,7 @@ test "whatever fails in a DELETE, the match is whole or gone, and another keeps 
   whole = "JOIN 0\nLIVE 0\n{delivery(0)}"
   with_server(() => {
     open_match(["10000 1 - -"])
-    expect send("camera", "OPEN derby\n{upload(0, "10000 1 - -").replace("final", "derby")}")
-      == "OK 0\nOK\n"
+    expect send("camera", "OPEN derby\n{upload(0, "10000 1 - -", name: "derby")}") == "OK 0\nOK\n"
     reply = simulate(() => send("camera", "DELETE final\n"))
     power_loss()
     start([])

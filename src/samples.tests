@@ -1,6 +1,7 @@
 // Segments for the tests of other modules.
 import codec
 import sha256
+import ./footage { Checked, verify }
 import ./segment { Importance, Need, Needs, Score, Segment, Timeline }
 
 // Each segment's footage is a line that names it.
@@ -8,11 +9,12 @@ pub fn footage_of(index: Int) -> Text { "<video {index}>\n" }
 
 pub fn checksum(footage: Str) -> Text { codec.hex(sha256.sha256(footage)) }
 
-// The request that publishes a segment of "final". `tags` is its duration, importance, needs and
-// score.
-pub fn upload(index: Int, tags: Str) -> Text {
-  footage = footage_of(index)
-  "SEGMENT final {index} {tags} {footage.size} {checksum(footage)}\n{footage}"
+// How a SEGMENT ends, whoever sends it: the size, the checksum and then the footage.
+fn details(footage: Str) -> Text { "{footage.size} {checksum(footage)}\n{footage}" }
+
+// The request that publishes a segment. `tags` is its duration, importance, needs and score.
+pub fn upload(index: Int, tags: Str, footage: Str? = none, name: Str = "final") -> Text {
+  "SEGMENT {name} {index} {tags} {details(footage else footage_of(index))}"
 }
 
 // A segment of ten seconds.
@@ -24,6 +26,11 @@ pub fn clip(importance: Importance, earlier: [Int] = []) -> Segment {
 // A segment of ten seconds that is required only because the score changes.
 pub fn goal(needs: [Int] = []) -> Segment {
   Segment { ..clip(0, needs), score: Score { home: 1, away: 0 } }
+}
+
+// These tags, with the size and checksum of `video`, as the store takes them.
+pub fn checked(tags: Segment, video: [u8]) -> Checked {
+  verify(Segment { ..tags, size: video.size, sha256: sha256.sha256(video) }, copy video)
 }
 
 pub fn timeline_of(segments: [Segment]) -> Timeline {
@@ -60,9 +67,8 @@ pub fn Sketch.segment_at(self, index: Int) -> Segment {
 }
 
 // What a viewer is sent for a segment, in a match whose segments are all of one length.
-pub fn delivery(index: Int, duration_ms: Int = 10_000) -> Text {
-  footage = footage_of(index)
-  "SEGMENT {index} {index * duration_ms} {duration_ms} {footage.size} {checksum(footage)}\n{footage}"
+pub fn delivery(index: Int, duration_ms: Int = 10_000, footage: Str? = none) -> Text {
+  "SEGMENT {index} {index * duration_ms} {duration_ms} {details(footage else footage_of(index))}"
 }
 
 // A segment's tags, as `upload` takes them.

@@ -1,12 +1,10 @@
-import sha256
 import server/saved_state { fake_tx, run_rules }
-import ./samples { clip }
+import ./samples { checked, clip }
 
 fn State.add_clips(edit self, name: MatchName, count: Size) {
   _ = @open(name)
-  video = copy "video".bytes
-  tags = Segment { ..clip(1), size: video.size, sha256: sha256.sha256(video) }
-  for index in 0..count { @publish(name, index, footage.verify(tags, video)) }
+  upload = checked(clip(1), "video")
+  for index in 0..count { @publish(name, index, upload) }
 }
 
 test "sweeping removes all of a deleted match, in batches, and nothing of another" {
@@ -37,7 +35,10 @@ fn rule_broken_by(change: fn(edit State)) -> Text? {
   before.add_clips("final", 2)
   before.add_clips("derby", 2)
   _ = before.delete("derby")
+  rule_broken_from(before, change)
+}
 
+fn rule_broken_from(before: State, change: fn(edit State)) -> Text? {
   var after = copy before, tx = fake_tx("", Clock.now())
   change(edit after)
   run_rules(before, after, edit tx)
@@ -81,12 +82,8 @@ test "a segment can't take up a chunk that was saved ahead for one of another si
   var before = State {}
   before.add_clips("final", 2)
   before.chunks.put((1, 2, 0), chunk_of(each("vide", "videos")))
-
-  var after = copy before, tx = fake_tx("", Clock.now())
-  after.segments.put((1, 2), after.first_tags())
-  run_rules(before, after, edit tx)
-  expect tx.broken_rule is some(broken)
-    and "{broken.text()}" == "a segment's footage is saved or removed whole"
+  expect rule_broken_from(before, saved => saved.segments.put((1, 2), saved.first_tags()))
+    == "a segment's footage is saved or removed whole"
 }
 
 fn State.edit_final(edit self, change: fn(edit Match)) { expect @matches.update("final", change) }
@@ -149,13 +146,13 @@ test "the rules allow several fair changes in one" {
 test "footage is read back whole and swept away, on either side of a chunk's end" {
   size = each(1, 65_535, 65_536, 65_537, 131_072)
   video = List.filled_by(size, at => u8(at % 251))
-  tags = Segment { ..clip(1), size, sha256: sha256.sha256(video) }
+  upload = checked(clip(1), video)
   var saved = State {}
   _ = saved.open("final")
-  saved.publish("final", 0, footage.verify(tags, video))
+  saved.publish("final", 0, upload)
 
   var read_back = List<u8>()
-  for number in 0..chunk_count(tags) {
+  for number in 0..chunk_count(upload.segment) {
     read_back.append(saved.chunk(1, 0, number) else panic("chunk {number} is missing"))
   }
 
@@ -164,10 +161,7 @@ test "footage is read back whole and swept away, on either side of a chunk's end
   expect saved.sweep(1) and saved.chunks.size() == 0
 }
 
-fn upload_of(size: Size, byte: u8) -> footage.Checked {
-  video = List.filled(size, byte)
-  footage.verify(Segment { ..clip(1), size, sha256: sha256.sha256(video) }, video)
-}
+fn upload_of(size: Size, byte: u8) -> footage.Checked { checked(clip(1), List.filled(size, byte)) }
 
 test "an unfinished upload's parts give way to the segment that's published, or go with the match" {
   set_time_limit(120s)

@@ -1,9 +1,7 @@
-import sha256
 import server/rules
 import server/saved_state_disk
 import server/scenarios
-import ./footage
-import ./samples { clip }
+import ./samples { checked, clip }
 import ./segment { DurationMs }
 
 with scenarios
@@ -12,11 +10,9 @@ type Fixture = final | derby
 type Step = publish(Fixture, DurationMs) | replace(Fixture) | take_turn(Fixture)
 
 fn publish(name: MatchName, duration_ms: DurationMs) -> Segment {
-  video = copy "video".bytes
-  tags = Segment { ..clip(0), duration_ms, size: video.size, sha256: sha256.sha256(video) }
-  upload = footage.verify(tags, video)
+  upload = checked(Segment { ..clip(0), duration_ms }, "video")
   database.change(rules.no_caller(), (state, _) => state.publish(name, state.open(name), upload))
-  tags
+  upload.segment
 }
 
 fn open(name: MatchName) -> MatchId {
