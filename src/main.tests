@@ -9,6 +9,7 @@ import server/scenarios {
 import ./audience { Publication }
 import ./recording { Break, Drop, is_quiet_for, Ticket }
 import ./samples { checksum, clip, delivery, footage_of, goal, tags_of, upload }
+import ./scripted_fan { act_out, ms_since, rounded, skips }
 import ./segment { Segment }
 
 with scenarios
@@ -574,36 +575,6 @@ fn with_thirty_seconds(has_ended: Bool = true, scenario: fn()) {
   })
 }
 
-// Sends a request, confirms each segment at once, and returns all that comes until the END. A
-// segment stands as its index. Each of this match's scores has to wait for a second of play.
-fn follow(request: Str) -> Text {
-  socket = net.connect("127.0.0.1", scenarios.port)
-  var fan = listener.wrap_outgoing(socket.id(), 1m)
-  var lines = List<Text>(), confirmed = Map<Text, MonotonicTime>()
-  fan.send(request)
-  while lines.last() != "END" {
-    line = fan.read_line(1_024).utf8_lossy()
-    words = line.words().list()
-    if words is ["SEGMENT", index, ..] {
-      expect "{line}\n{fan.read_line(100).utf8_lossy()}\n"
-        == delivery(index.to_int() else panic("it's an index"), 1_000)
-      fan.send("GOT {index}\n")
-      confirmed[index] = Clock.monotonic()
-      lines.push(index)
-    } else {
-      if words is ["SCORE", index, _] and not lines.is_empty() {
-        expect confirmed.get(index) is some(got) and Clock.monotonic() - got >= 1s
-      }
-
-      lines.push(line)
-    }
-  }
-
-  lines.join("; ")
-}
-
-const early_skips = "SKIPPED 0 1 0 2000; SKIPPED 4 7 4000 8000; SKIPPED 9 11 9000 12000"
-
 test "a fan who resumes gets their score again, and catches up from where they were" {
   (watched, is_restarted) = each(("2-3,8", false), ("2,3,8", false), ("2-3,8", true))
   with_thirty_seconds(scenario: () => {
@@ -612,20 +583,23 @@ test "a fan who resumes gets their score again, and catches up from where they w
       start([])
     }
 
-    expect follow(resume(1_500, watched, 8))
-      == "SCORE 3 1-0; JOIN 1500; PLAN 12; 12; {early_skips}; SKIPPED 13 28 13000 29000; "
-        + "MISSED 15; LIVE 29; 29; SCORE 12 2-0; END"
+    expect act_out(resume(1_500, watched, 8)).untimed()
+      == "SCORE 3 1-0; JOIN 1500; PLAN 12; 12; "
+        + "{skips([(0, 1), (4, 7), (9, 11), (13, 28)])}; MISSED 15; LIVE 29; 29; SCORE 12 2-0; END"
   })
 }
 
 test "a fan who resumes is told the later time, or gets the highlights that are still to come" {
   with_thirty_seconds(scenario: () => {
-    expect follow(resume(0, "2-3,8", 8)).starts_with("SCORE 3 1-0; LATE 1000; PLAN 12; 12; ")
-    expect follow(resume(9_000, "2-3,8", 8))
-      == "SCORE 3 1-0; JOIN 9000; PLAN 12,20; 12; 20; SCORE 12 2-0; {early_skips}; "
-        + "SKIPPED 13 19 13000 20000; MISSED 15; SKIPPED 21 28 21000 29000; LIVE 29; 29; END"
+    expect act_out(resume(0, "2-3,8", 8))
+      .untimed()
+      .starts_with("SCORE 3 1-0; LATE 1000; PLAN 12; 12; ")
+    expect act_out(resume(9_000, "2-3,8", 8)).untimed()
+      == "SCORE 3 1-0; JOIN 9000; PLAN 12,20; 12; 20; SCORE 12 2-0; "
+        + "{skips([(0, 1), (4, 7), (9, 11), (13, 19)])}; MISSED 15; {skips([(21, 28)])}; "
+        + "LIVE 29; 29; END"
 
-    before_the_goal = follow(resume(0, "2", 2))
+    before_the_goal = act_out(resume(0, "2", 2)).untimed()
     expect before_the_goal.starts_with("LATE 5000; PLAN 3,6,8,12,15; 3; ")
     expect before_the_goal.count("SCORE 3 1-0") == 1
   })
@@ -635,23 +609,23 @@ test "a fan who resumes with a backlog of just the allowance is live at once" {
   deadline_ms = each(0, 600_000)
   rest = List.filled_by(12, i => "{18 + i}").join("; ")
   with_thirty_seconds(scenario: () => {
-    expect follow(resume(deadline_ms, "2-3,8,12,17", 17))
-      == "SCORE 12 2-0; JOIN {deadline_ms}; {early_skips}; SKIPPED 13 16 13000 17000; MISSED 15; "
-        + "LIVE 18; {rest}; END"
+    expect act_out(resume(deadline_ms, "2-3,8,12,17", 17)).untimed()
+      == "SCORE 12 2-0; JOIN {deadline_ms}; {skips([(0, 1), (4, 7), (9, 11), (13, 16)])}; "
+        + "MISSED 15; LIVE 18; {rest}; END"
   })
 }
 
 test "a fan who resumes with any more backlog catches up" {
   with_thirty_seconds(scenario: () => {
-    expect follow(resume(0, "2-3,8,12,16", 16))
-      == "SCORE 12 2-0; JOIN 0; {early_skips}; SKIPPED 13 15 13000 16000; MISSED 15; "
-        + "SKIPPED 17 28 17000 29000; LIVE 29; 29; END"
+    expect act_out(resume(0, "2-3,8,12,16", 16)).untimed()
+      == "SCORE 12 2-0; JOIN 0; {skips([(0, 1), (4, 7), (9, 11), (13, 15)])}; MISSED 15; "
+        + "{skips([(17, 28)])}; LIVE 29; 29; END"
   })
 }
 
 test "a fan who resumes after the last segment gets the end" {
   with_thirty_seconds(scenario: () => {
-    expect follow(resume(0, "0-29", 29)) == "SCORE 15 2-1; JOIN 0; LIVE 30; END"
+    expect act_out(resume(0, "0-29", 29)).untimed() == "SCORE 15 2-1; JOIN 0; LIVE 30; END"
   })
 }
 
@@ -738,58 +712,6 @@ fn with_highlights(scenario: fn()) {
   })
 }
 
-// Sends a request, and then each line of a script such as "500 PAUSE, 2500 PLAY" at its time. A
-// segment is confirmed at once, unless the script has its GOT. Returns all that comes until the END
-// or an ERR, with the time wherever that has moved on. A segment stands as its index.
-fn act_out(request: Str, script: Str) -> Text {
-  var cues = script.split_text(", ").map(cue => {
-    (time, line) = cue.cut(' ')
-    (time.to_int() else panic("a cue has a time"), line else panic("a cue has a line"))
-  })
-
-  socket = net.connect("127.0.0.1", scenarios.port)
-  var fan = listener.wrap_outgoing(socket.id(), 2h), seen = List<Text>(), last_ms = -1
-  began = Clock.monotonic()
-  fan.send(request)
-  loop {
-    while cues.first() is some((at_ms, cue)) and is_quiet_for(edit fan, at_ms - ms_since(began)) {
-      fan.send("{cue}\n")
-      cues.remove(0)
-    }
-
-    line = fan.read_line(1_024).utf8_lossy()
-    now_ms = rounded(ms_since(began))
-    time = if now_ms == last_ms { "" } else { "{now_ms}: " }
-    last_ms = now_ms
-    match line.words().list() {
-      ["SEGMENT", index, _, _, size, _] => {
-        _ = fan.read_exact(size.to_int() else panic("it's a size"))
-        if not cues.any(((_, cue)) => cue == "GOT {index}") { fan.send("GOT {index}\n") }
-        seen.push("{time}{index}")
-      }
-      [word, told] if word == "JOIN" or word == "LATE" => {
-        seen.push("{time}{word} {rounded(told.to_int() else panic("it's a time"))}")
-      }
-      else => seen.push("{time}{line}")
-    }
-
-    if line == "END" or line.starts_with("ERR ") { return seen.join("; ") }
-  }
-}
-
-fn ms_since(moment: MonotonicTime) -> Int { (Clock.monotonic() - moment).ms() }
-
-// Leaves out the network's delay. The server's clock starts up to 2 ms after the fan's, and lines
-// take a few more to go back and forth.
-fn rounded(time_ms: Int) -> Int { (time_ms + 2) / 10 * 10 }
-
-// The list of skips with these first and last indexes, in a match whose segments last a second.
-fn skips(ranges: [(Int, Int)]) -> Text {
-  ranges
-    .map(((first, last)) => "SKIPPED {first} {last} {first * 1_000} {(last + 1) * 1_000}")
-    .join("; ")
-}
-
 const two_second_pause = "500 PAUSE, 2500 PLAY"
 
 test "a pause that the plan has time for only puts it off, and a second PAUSE or PLAY does nothing" {
@@ -797,7 +719,7 @@ test "a pause that the plan has time for only puts it off, and a second PAUSE or
   script = each(two_second_pause, "200 PLAY, 500 PAUSE, 1500 PAUSE, 2500 PLAY")
   list = skips([(first_skip, 1), (3, 3), (5, 5), (7, 7), (9, 9), (11, 13), (15, 28)])
   with_highlights(() => {
-    expect act_out(request, script)
+    expect act_out(request, script).timed()
       == "0: JOIN 9500; PLAN 2,4,6,8,10,14; 2; 4; 3000: 6; 4000: 8; 5000: 10; 6000: 14; "
         + "7000: {list}; LIVE 29; 29; 9000: END"
   })
@@ -806,6 +728,7 @@ test "a pause that the plan has time for only puts it off, and a second PAUSE or
 test "a PAUSE and a PLAY that come together put nothing off, on a server that's free to hear them" {
   with_highlights(() => {
     expect act_out("WATCH final 9500\n", "900 PAUSE\nPLAY, 1500 PAUSE\nPLAY\nPAUSE\nPLAY")
+      .timed()
       .starts_with("0: JOIN 9500; PLAN 2,4,6,8,10,14; 2; 4; 1000: 6; 2000: 8; 3000: 10; ")
   })
 }
@@ -813,23 +736,22 @@ test "a PAUSE and a PLAY that come together put nothing off, on a server that's 
 test "a PAUSE that comes just as a segment is due lasts no longer for that" {
   script = "{each(995..1_005)} PAUSE, 1500 PLAY"
   with_highlights(() => {
-    (_, seen) = act_out("WATCH final 9500\n", script).cut_text("6; ")
+    (_, seen) = act_out("WATCH final 9500\n", script).timed().cut_text("6; ")
     expect seen is some(rest) and (rest.starts_with("2500: 8; ") or rest.starts_with("2510: 8; "))
   })
 }
 
 test "a pause can cost highlights" {
   with_highlights(() => {
-    expect act_out("WATCH final 6500\n", two_second_pause)
+    expect act_out("WATCH final 6500\n", two_second_pause).timed()
       == "0: JOIN 6500; PLAN 2,4,6,8,10,14; 2; 4; 3000: PLAN 6,14; 6; 4000: 14; "
-        + "5000: SKIPPED 0 1 0 2000; SKIPPED 3 3 3000 4000; SKIPPED 5 5 5000 6000; "
-        + "SKIPPED 7 13 7000 14000; SKIPPED 15 28 15000 29000; LIVE 29; 29; 7000: END"
+        + "5000: {skips([(0, 1), (3, 3), (5, 5), (7, 13), (15, 28)])}; LIVE 29; 29; 7000: END"
   })
 }
 
 test "a pause can make a fan late" {
   with_highlights(() => {
-    expect act_out("WATCH final 3500\n", two_second_pause)
+    expect act_out("WATCH final 3500\n", two_second_pause).timed()
       == "0: JOIN 3500; PLAN 2,4,14; 2; 4; 3000: LATE 5000; 14; "
         + "4000: {skips([(0, 1), (3, 3), (5, 13), (15, 28)])}; LIVE 29; 29; 6000: END"
   })
@@ -838,6 +760,7 @@ test "a pause can make a fan late" {
 test "a segment that's confirmed in a pause begins to play at the PLAY" {
   with_highlights(() => {
     expect act_out("WATCH final 9500\n", "100 PAUSE, 200 GOT 2, 1200 PLAY")
+      .timed()
       .starts_with("0: JOIN 9500; PLAN 2,4,6,8,10,14; 2; 1200: 4; 2200: 6; ")
   })
 }
@@ -845,7 +768,7 @@ test "a segment that's confirmed in a pause begins to play at the PLAY" {
 test "the end waits for a pause" {
   with_highlights(() => {
     // The second LATE is for the time that the first download took.
-    expect act_out("WATCH final 0\n", "1500 PAUSE, 3500 PLAY")
+    expect act_out("WATCH final 0\n", "1500 PAUSE, 3500 PLAY").timed()
       == "0: LATE 1000; PLAN 14; 14; LATE 1000; {skips([(0, 13), (15, 28)])}; LIVE 29; 29; "
         + "4000: END"
   })
@@ -859,7 +782,8 @@ test "a score waits for a pause, unless its footage has finished" {
   with_server(() => {
     open_match(["1000 0 - 1-0", "1000 0 - 2-0"])
     expect send("camera", "END final\n") == "OK\n"
-    expect act_out("WATCH final 1500\n", script) == "0: JOIN 1500; PLAN 0; 0; LIVE 1; 1; {rest}"
+    expect act_out("WATCH final 1500\n", script).timed()
+      == "0: JOIN 1500; PLAN 0; 0; LIVE 1; 1; {rest}"
   })
 }
 
@@ -867,7 +791,7 @@ test "a live fan who pauses stays live within the allowance, and catches up agai
   one_a_second = List.filled_by(10, i => "{4_000 + i * 1_000}: {3 + i}").join("; ")
   (newest, rest) = each(
     (12, "3000: 1; 2; {one_a_second}; 15000: END"),
-    (13, "3000: JOIN 3000; SKIPPED 1 12 1000 13000; LIVE 13; 13; 4000: END"),
+    (13, "3000: JOIN 3000; {skips([(1, 12)])}; LIVE 13; 13; 4000: END"),
     (0, "2000: END"),  // They have seen everything, so the pause has nothing to hold back.
   )
   uploads = List.filled_by(newest, i => upload(i + 1, "1000 0 - -")).join("")
@@ -878,7 +802,7 @@ test "a live fan who pauses stays live within the allowance, and catches up agai
         wait(2s)
         expect send("camera", "{uploads}END final\n") == "OK\n".repeat(newest + 1)
       },
-      () => act_out("WATCH final 0\n", "1500 PAUSE, 3000 PLAY"),
+      () => act_out("WATCH final 0\n", "1500 PAUSE, 3000 PLAY").timed(),
     )
 
     expect seen == "0: JOIN 0; LIVE 0; 0; {rest}"
@@ -888,7 +812,7 @@ test "a live fan who pauses stays live within the allowance, and catches up agai
 test "PAUSE and PLAY take no more words, and only follow a request to watch" {
   word = each("PAUSE", "PLAY")
   with_highlights(() => {
-    expect act_out("WATCH final 9500\n", "500 {word} 2").ends_with("; 2; 4; 500: ERR bad")
+    expect act_out("WATCH final 9500\n", "500 {word} 2").timed().ends_with("; 2; 4; 500: ERR bad")
     for connection in ["stranger", "camera"] { expect send(connection, "{word}\n") == "ERR bad\n" }
   })
 }
@@ -903,10 +827,11 @@ test "a single pause may last up to an hour, and a GOT is still due in five minu
   )
   with_highlights(() => {
     expect act_out("WATCH final 9500\n", script)
+      .timed()
       .starts_with("0: JOIN 9500; PLAN 2,4,6,8,10,14; 2; {rest}")
 
     // The pause went with its connection.
-    expect follow(resume(0, "14", 14)).ends_with("LIVE 29; 29; END")
+    expect act_out(resume(0, "14", 14)).untimed().ends_with("LIVE 29; 29; END")
   })
 }
 
@@ -917,7 +842,7 @@ test "a paused fan is told at once when the match is deleted" {
         wait(1m)
         expect send("camera", "DELETE final\n") == "OK\n"
       },
-      () => act_out("WATCH final 9500\n", "500 PAUSE"),
+      () => act_out("WATCH final 9500\n", "500 PAUSE").timed(),
     )
 
     expect seen.ends_with("; 2; 4; 60000: ERR missing")
@@ -935,7 +860,7 @@ test "fans of a long match who ask together take turns, and each is answered bef
     }
 
     expect send("camera", "END final\n") == "OK\n"
-    seen = tasks.map_index(3, _ => act_out("WATCH final 4500\nPAUSE\n", "1000 PLAY"))
+    seen = tasks.map_index(3, _ => act_out("WATCH final 4500\nPAUSE\n", "1000 PLAY").timed())
     expect seen.all(lines => {
       lines
         == "0: JOIN 4500; PLAN 0-3; 0; 1000: PLAN 1-2; 1; 2000: 2; "
@@ -947,6 +872,7 @@ test "fans of a long match who ask together take turns, and each is answered bef
 test "a PAUSE that's sent along with the WATCH follows its answer" {
   with_highlights(() => {
     expect act_out("WATCH final 700000\nPAUSE\n", "600000 PLAY")
+      .timed()
       .starts_with("0: JOIN 700000; PLAN 2,4,6,8,10,14; 2; 600000: 4; 601000: 6; ")
   })
 }
