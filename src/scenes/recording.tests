@@ -4,7 +4,7 @@ import net
 import tasks
 import server/listener
 import server/scenarios
-import ./samples { checksum, footage_of }
+import /src/samples { checksum, footage_of }
 
 // How long every download takes, before any delay.
 const download_ms = 100

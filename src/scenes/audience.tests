@@ -1,8 +1,8 @@
 // A fan who goes through the recording of a connection, and judges what they were sent by the
 // rules in NOTES.md and README.md. It calls none of the server's code.
 import ./recording { Recording }
-import ./samples { checksum, footage_of }
-import ./segment { Segment }
+import /src/samples { checksum, footage_of }
+import /src/segment { Segment }
 
 // A line takes about a millisecond to cross a scene's network, so the fan's times and the server's
 // can differ by this much.

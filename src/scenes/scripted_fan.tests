@@ -3,7 +3,7 @@ import net
 import server/listener
 import server/scenarios
 import ./recording { Event, is_quiet_for }
-import ./samples { delivery }
+import /src/samples { delivery }
 
 // The lines that came, in which a segment stands as its index.
 pub type Transcript { events: List<Event> }
