@@ -24,6 +24,14 @@ test "a malformed address exits with 2, and one that's in use with 1" {
   })
 }
 
+test "a second server exits with 3 on the same data, and with 2 if a publisher has no token" {
+  (settings, exit_code) = each(("DATA=data", 3), ("DATA=other PUBLISHERS=studio", 2))
+  with_server(() => {
+    expect run_command("{settings} --listen 127.0.0.1:9002").exit_code == exit_code
+    expect send("fan", "MATCHES\n") == "OK 0\n"
+  })
+}
+
 test "a shutdown doesn't wait for an idle client" {
   with_server(() => {
     sign_in("camera")
@@ -41,6 +49,18 @@ test "a bad line closes the connection, and the lines after it aren't run" {
     reply = write_bytes("stranger", "{each("HELLO", "x".repeat(2_000))}\nOPEN final\n", 1s)
     expect reply.bytes() == "ERR bad\n"
     expect reply.is_closed()
+  })
+}
+
+test "a silent client is dropped after a minute, with no line, but a publisher isn't" {
+  with_server(() => {
+    sign_in("camera")
+    early = write_bytes("stranger", "", 59s)
+    expect early.bytes() == "" and not early.is_closed()
+    late = write_bytes("stranger", "", 4s)
+    expect late.bytes() == "" and late.is_closed()
+    wait(4s)
+    expect send("camera", "OPEN final\n") == "OK 0\n"
   })
 }
 

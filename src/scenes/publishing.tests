@@ -4,6 +4,7 @@ import tasks
 import server/listener
 import server/scenarios { set_disk_fault, wait, write_bytes }
 import /src/samples { checksum, delivery, upload }
+import ./scripted_fan { act_out }
 import ./stage {
   fan_sends, large_footage, open_match, reopen_match, seconds_since, send, send_large, sign_in,
   with_server, with_two_ports,
@@ -53,6 +54,14 @@ test "a segment that fails a check isn't published" {
   })
 }
 
+test "a publisher who sends a wrong token is turned away, though they have sent a right one" {
+  with_server(() => {
+    sign_in("camera")
+    reply = write_bytes("camera", "AUTH wrong\n", 1s)
+    expect reply.bytes() == "ERR denied\n" and reply.is_closed()
+  })
+}
+
 test "a match that has ended takes no new segments" {
   with_server(() => {
     open_match(["2000 1 - -"])
@@ -74,6 +83,37 @@ test "when two publishers send different segments for one index, only one succee
 }
 
 // ## Large uploads
+
+// Footage of this size in which no two stretches are alike, and whose last byte is "x".
+fn counting_footage(size: Size) -> Text {
+  List.filled_by(size / 8 + 1, number => number.zero_pad(8)).join("").first_bytes(size - 1) + "x"
+}
+
+test "footage on either side of 64 KiB and of 2 MiB is checked to its last bit, and kept as it is" {
+  set_time_limit(120s)
+  videos = [65_536, 65_537, 2_097_152, 2_097_153].map(size => counting_footage(size))
+  with_server(() => {
+    for index, video in videos {
+      request = upload(index, "100 9 - -", video)
+      sign_in("careless-{index}")
+      expect send("careless-{index}", "OPEN final\n") == "OK {index}\n"
+      expect send("careless-{index}", request.trim_suffix("x") + "y") == "ERR checksum\n"
+
+      sign_in("camera")
+      expect send("camera", "OPEN final\n") == "OK {index}\n" and send("camera", request) == "OK\n"
+    }
+
+    expect send("camera", "END final\n") == "OK\n"
+    seen = act_out("WATCH final 60000\n", expected: index => delivery(index, 100, videos[index]))
+    expect seen.timed() == "0: JOIN 60000; PLAN 0-2; 0; 1; 100: 2; 200: LIVE 3; 3; 400: END"
+
+    // That the match has ended doesn't matter to a segment that it has.
+    expect send("camera", upload(3, "100 9 - -", videos[3])) == "OK\n"
+    expect send("camera", upload(3, "100 9 - -", large_footage("a"))) == "ERR conflict\n"
+    sign_in("editor")
+    expect send("editor", "END nosuch\n") == "ERR missing\n"
+  })
+}
 
 test "large uploads for one index take turns, and a wait doesn't count against their minute" {
   set_time_limit(120s)

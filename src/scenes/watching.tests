@@ -47,6 +47,26 @@ test "a goal whose lead-up was already skipped is reported as missed, without it
   })
 }
 
+test "needs may be out of order and repeated, and their own needs are played too" {
+  tags = ["100 0 - -", "100 0 - -", "100 0 - -", "100 0 2,0,2 -", "100 0 - -", "100 0 3 1-0"]
+  with_server(() => {
+    open_match(tags)
+    expect send("camera", "END final\n") == "OK\n"
+    expect act_out("WATCH final 60000\n", expected: index => delivery(index, 100)).timed()
+      == "0: JOIN 60000; PLAN 0,2-3; 0; 2; 100: 3; "
+        + "200: SKIPPED 1 1 100 200; SKIPPED 4 4 400 500; LIVE 5; 5; 400: SCORE 5 1-0; END"
+  })
+}
+
+test "a match that ended with no segments is over at once, and can't be resumed" {
+  with_server(() => {
+    open_match([])
+    expect send("camera", "END final\n") == "OK\n"
+    expect act_out("WATCH final 5000\n").timed() == "0: JOIN 5000; LIVE 0; END"
+    expect fan_sends("RESUME final 0 0 {"0".repeat(64)}\n") == "ERR conflict\n"
+  })
+}
+
 // ## Turns
 
 test "a viewer's turns go by the same tags when nothing is published between them" {
