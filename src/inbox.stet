@@ -6,40 +6,27 @@ import runtime
 import tasks
 import server/listener
 import ./attention
+import ./earliest { Arrival, Earliest }
+import ./lines { Lines }
 import ./player { Player }
 import ./request { max_line_size }
-
-// The system times a connection's latest input to within this.
-const tick_ms = 10
 
 // A line that follows the request this closely was sent along with it.
 const along_ms = 100
 
-// A viewer owes one GOT at most, so a second line is as bad as any more would be.
-const max_lines = 2
-
 pub type Inbox {
-  partial_line: List<u8> = [],  // what has arrived of the next line
-  lines: List<List<u8>?> = [],  // those that are waiting, with none for one that was too long
-  heard_ms: Int = 0,  // No PAUSE that's still to be heard counts from before this.
-  free_ms: Int = 0,  // how long since then the core was free to read input, and none came
+  lines: Lines = Lines.new(),
+  earliest: Earliest = Earliest.new(),
   is_answered: Bool = false,  // whether the answer to their request has begun
-}
-
-// What's known of when some input arrived.
-data Arrival {
-  read_ms: Int,
-  age_ms: Int?,  // how long ago the connection's newest input came, which only Linux says
-  is_all: Bool,  // whether this input ends with that
 }
 
 pub fn Inbox.new() -> Inbox { Inbox {} }
 
-pub fn Inbox.has_lines(self) -> Bool { not @lines.is_empty() }
+pub fn Inbox.has_lines(self) -> Bool { @lines.has_waiting() }
 
-pub fn Inbox.take_lines(edit self) -> List<List<u8>?> { replace(edit @lines, []) }
+pub fn Inbox.take_lines(edit self) -> List<List<u8>?> { @lines.take_waiting() }
 
-// Takes in what has arrived. Waiting here for the rest of a line would hold up the stream.
+// Presses the buttons in some input, and holds its other lines.
 fn Inbox.hear(edit self, edit player: Player, input: [u8], arrival: Arrival) {
   // The picture only stops for a PAUSE, and only carries on for a PLAY, once that has been read.
   claim before Player.pause(_, _, at_ms) {
@@ -50,36 +37,23 @@ fn Inbox.hear(edit self, edit player: Player, input: [u8], arrival: Arrival) {
     last request.parse_button returned some(:play) and at_ms == arrival.read_ms
   }
 
-  latest_ms = arrival.read_ms - (arrival.age_ms else 0)
-  @heard_ms = max(@heard_ms, min(@heard_ms + replace(edit @free_ms, 0), latest_ms))
+  @earliest.note_read(arrival)
   for at, byte in input {
-    if byte == '\n' {
-      if arrival.age_ms is not none and arrival.is_all and at == input.size - 1 {
-        @heard_ms = max(@heard_ms, latest_ms - tick_ms)
+    line = @lines.add(byte) else continue
+    match request.parse_button(line) {
+      some(:pause) => {
+        since_ms = @earliest.pause_ms(arrival, ends_input: at == input.size - 1)
+        player.pause(since_ms, arrival.read_ms)
       }
-
-      line = replace(edit @partial_line, [])
-      match request.parse_button(line) {
-        some(:pause) => player.pause(@heard_ms, arrival.read_ms)
-        some(:play) => {
-          if player.is_paused() { @heard_ms = arrival.read_ms }  // so that no time counts twice
-          player.play(arrival.read_ms)
-        }
-        none => @keep(line)
+      some(:play) => {
+        if player.is_paused() { @earliest.note_pause_end(arrival.read_ms) }
+        player.play(arrival.read_ms)
       }
-    } else if @partial_line.size < max_line_size {
-      @partial_line.push(byte)
-    } else {
-      @partial_line.clear()
-      @keep(none)
+      none => @lines.hold(line)
     }
   }
 
-  if arrival.is_all { @heard_ms = arrival.read_ms }
-}
-
-fn Inbox.keep(edit self, take line: List<u8>?) {
-  if @lines.size < max_lines { @lines.push(line) }
+  if arrival.is_all { @earliest.note_quiet(arrival.read_ms) }
 }
 
 // Call this just after a read. `has_more` is whether the connection has buffered more.
@@ -94,7 +68,7 @@ fn arrival_now(socket: net.ConnId, began: MonotonicTime, has_more: Bool) -> Arri
 pub fn Inbox.wait_for_input<R, E>(edit self, wait: fn() -> R fails E) -> R fails E {
   before = attention.free_time()
   outcome = wait()
-  @free_ms += max(attention.free_time() - before, 0s).ms()
+  @earliest.note_free_time(max(attention.free_time() - before, 0s))
   outcome
 }
 
@@ -141,7 +115,7 @@ pub fn Inbox.hear_all(
     var input = List<u8>()
     _ = Net.read_some(connection.socket, edit input, max_line_size)
     if input.is_empty() {
-      (@heard_ms, @free_ms) = (now_ms, 0)
+      @earliest.note_quiet(now_ms)
       return now_ms
     }
 

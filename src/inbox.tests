@@ -1,8 +1,10 @@
+import ./earliest { tick_ms }
 import ./samples { goal }
 
 // A goal of ten seconds began to play at 0. Returns when its score is due.
 fn due_ms_after(reads: [(Str, Arrival)]) -> Int? {
-  var inbox = Inbox { free_ms: 2_000 }, player = Player.new()
+  var inbox = Inbox.new(), player = Player.new()
+  inbox.earliest.note_free_time(2s)
   player.begin_download(0, goal(), 0)
   expect player.finish_download(0, 0)
   for (input, arrival) in reads { inbox.hear(edit player, input, arrival) }
