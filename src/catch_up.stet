@@ -84,6 +84,9 @@ fn is_far_behind(timeline: Timeline, first: Size) -> Bool {
   timeline.backlog_ms(first) > live_slack_ms + timeline.longest_segment_ms
 }
 
+// Whether their request has had its first answer, which is a joining time.
+pub fn CatchUp.is_answered(self) -> Bool { @told_join_ms is not none }
+
 // Whether there's anything to decide. A live viewer has to wait for the next segment.
 pub fn CatchUp.has_turn(self, segment_count: Size) -> Bool {
   claim result == not (@is_live and @shown.size >= segment_count)

@@ -1,6 +1,6 @@
-// Takes in a viewer's lines. A busy server reads them late, so a PAUSE counts from the earliest
-// that it can have arrived, and a PLAY from when it's read. A score can then be late, but never
-// ahead of the picture. Any other line waits until the stream is ready for it.
+// Listens to a viewer, and keeps the server's picture of their player up to date. A PAUSE counts
+// from the earliest that it can have arrived, and a PLAY from when it's read. Any other line waits
+// until the stream is ready for it.
 import net
 import runtime
 import tasks
@@ -15,19 +15,114 @@ import ./request { max_line_size }
 const along_ms = 100
 
 pub type Inbox {
+  began: MonotonicTime,  // All of a viewer's times count from this.
+  pub player: Player = Player.new(),
   lines: Lines = Lines.new(),
   earliest: Earliest = Earliest.new(),
-  is_answered: Bool = false,  // whether the answer to their request has begun
 }
 
-pub fn Inbox.new() -> Inbox { Inbox {} }
+// Starts the viewer's clock.
+pub fn Inbox.new() -> Inbox { Inbox { began: Clock.monotonic() } }
+
+pub fn Inbox.now_ms(self) -> Int { (Clock.monotonic() - @began).ms() }
 
 pub fn Inbox.has_lines(self) -> Bool { @lines.has_waiting() }
 
 pub fn Inbox.take_lines(edit self) -> List<List<u8>?> { @lines.take_waiting() }
 
+// Whether all that has arrived by `now_ms` was sent along with the request.
+pub fn came_with_request(now_ms: Int) -> Bool { now_ms - (input_age_ms() else 0) <= along_ms }
+
+// Hears all that has arrived, and returns a time before which no line is left unheard.
+pub fn Inbox.hear_all(edit self, edit connection: listener.Connection) -> Int {
+  // It reads the clock, and then finds nothing more to read.
+  claim if succeeds {
+    last Inbox.now_ms returned result
+      and last Net.read_some returned outcome
+      and outcome is :ok(0) | :closed | :broken
+  }
+
+  loop {
+    @empty_buffer(edit connection)
+    now_ms = @now_ms()
+    if not @hear_socket(connection.socket, should_wait: false) {
+      @earliest.note_quiet(now_ms)
+      return now_ms
+    }
+
+    if not tasks.yield_now() { fail listener.EndReason.aborted }
+  }
+}
+
+// Goes on listening during `work`, which may write to the connection, but mustn't read from it.
+pub fn Inbox.listen_during<E>(
+  edit self,
+  edit connection: listener.Connection,
+  work: fn(edit listener.Connection) fails E,
+) fails E | listener.EndReason {
+  @empty_buffer(edit connection)
+  socket = connection.socket
+  tasks.cancel_when_with(
+    edit self,
+    () => work(edit connection),
+    (edit inbox) => {
+      while tasks.yield_now() and inbox.hear_socket(socket, should_wait: true) {}
+      _ = tasks.sleep(forever)  // or `work` would be canceled when the viewer stops sending
+    },
+  )
+}
+
+// Runs a wait that any input would end. However it ends, none came while the core was free.
+pub fn Inbox.wait_for_input<R, E>(edit self, wait: fn() -> R fails E) -> R fails E {
+  before = attention.free_time()
+  outcome = wait()
+  @earliest.note_free_time(max(attention.free_time() - before, 0s))
+  outcome
+}
+
+// ## Reading
+// Input comes from the connection's buffer or straight from its socket, and `take_in` times both.
+
+// What the connection has already read comes before anything on its socket.
+fn Inbox.empty_buffer(edit self, edit connection: listener.Connection) {
+  while connection.buffered_size() > 0 { @hear_buffered(edit connection) }
+}
+
+// Hears some of what the connection has already read.
+pub fn Inbox.hear_buffered(edit self, edit connection: listener.Connection) {
+  input = connection.read_some(max_line_size)
+  @take_in(input, connection.socket, has_more: connection.buffered_size() > 0)
+}
+
+// Hears some of what the socket has, and returns false if there was nothing. If the viewer has
+// gone, the connection's next read finds that out.
+fn Inbox.hear_socket(edit self, socket: net.ConnId, should_wait: Bool) -> Bool {
+  var input = List<u8>()
+  if should_wait {
+    :ok(_) = @wait_for_input(() => Net.read(socket, edit input, max_line_size)) else return false
+  } else {
+    _ = Net.read_some(socket, edit input, max_line_size)
+    if input.is_empty() { return false }
+  }
+
+  @take_in(input, socket, has_more: false)
+  true
+}
+
+// Times input that has just been read, and hears it. `has_more` is whether more is buffered.
+fn Inbox.take_in(edit self, input: [u8], socket: net.ConnId, has_more: Bool) {
+  read_ms = @now_ms()
+  age_ms = input_age_ms()
+  is_all = not has_more and Net.peek(socket) is :quiet
+  @hear(input, Arrival { read_ms, age_ms, is_all })
+}
+
+// How long ago the viewer's newest input came. The runtime answers for the newest socket of this
+// task, or else of its nearest parent. That's the viewer's, so long as their task opens no other.
+fn input_age_ms() -> Int? { runtime.read(:since_received_ms) }
+
 // Presses the buttons in some input, and holds its other lines.
-fn Inbox.hear(edit self, edit player: Player, input: [u8], arrival: Arrival) {
+fn Inbox.hear(edit self, input: [u8], arrival: Arrival) {
   // The picture only stops for a PAUSE, and only carries on for a PLAY, once that has been read.
   claim before Player.pause(_, _, at_ms) {
     last request.parse_button returned some(:pause) and at_ms == arrival.read_ms
@@ -43,11 +138,11 @@ fn Inbox.hear(edit self, edit player: Player, input: [u8], arrival: Arrival) {
     match request.parse_button(line) {
       some(:pause) => {
         since_ms = @earliest.pause_ms(arrival, ends_input: at == input.size - 1)
-        player.pause(since_ms, arrival.read_ms)
+        @player.pause(since_ms, arrival.read_ms)
       }
       some(:play) => {
-        if player.is_paused() { @earliest.note_pause_end(arrival.read_ms) }
-        player.play(arrival.read_ms)
+        if @player.is_paused() { @earliest.note_pause_end(arrival.read_ms) }
+        @player.play(arrival.read_ms)
       }
       none => @lines.hold(line)
     }
@@ -55,108 +150,3 @@ fn Inbox.hear(edit self, edit player: Player, input: [u8], arrival: Arrival) {
 
   if arrival.is_all { @earliest.note_quiet(arrival.read_ms) }
 }
-
-// Call this just after a read. `has_more` is whether the connection has buffered more.
-fn arrival_now(socket: net.ConnId, began: MonotonicTime, has_more: Bool) -> Arrival {
-  read_ms = ms_since(began)
-  age_ms = runtime.read(:since_received_ms)
-  is_all = not has_more and Net.peek(socket) is :quiet
-  Arrival { read_ms, age_ms, is_all }
-}
-
-// Runs a wait that any input would end. However it ends, none came while the core was free.
-pub fn Inbox.wait_for_input<R, E>(edit self, wait: fn() -> R fails E) -> R fails E {
-  before = attention.free_time()
-  outcome = wait()
-  @earliest.note_free_time(max(attention.free_time() - before, 0s))
-  outcome
-}
-
-// Takes in some of what the connection has already read.
-pub fn Inbox.hear_buffered(
-  edit self,
-  edit player: Player,
-  edit connection: listener.Connection,
-  began: MonotonicTime,
-) {
-  input = connection.read_some(max_line_size)
-  @hear(edit player, input, arrival_now(connection.socket, began, connection.buffered_size() > 0))
-}
-
-// Takes in all that has arrived, and returns a time before which no line is left unheard. But a
-// request is answered before what was sent along with it.
-pub fn Inbox.hear_all(
-  edit self,
-  edit player: Player,
-  edit connection: listener.Connection,
-  began: MonotonicTime,
-) -> Int {
-  // It reads the clock, and then finds nothing more to read.
-  claim if succeeds and old @is_answered {
-    last ms_since returned result
-      and last Net.read_some returned outcome
-      and outcome is :ok(0) | :closed | :broken
-  }
-
-  loop {
-    invariant if old @is_answered { @is_answered }
-
-    now_ms = ms_since(began)
-    if not @is_answered and now_ms - (runtime.read(:since_received_ms) else 0) <= along_ms {
-      return now_ms
-    }
-
-    if connection.buffered_size() > 0 {
-      @hear_buffered(edit player, edit connection, began)
-      continue
-    }
-
-    // If the viewer has gone, the connection's next read finds that out.
-    var input = List<u8>()
-    _ = Net.read_some(connection.socket, edit input, max_line_size)
-    if input.is_empty() {
-      @earliest.note_quiet(now_ms)
-      return now_ms
-    }
-
-    @hear(edit player, input, arrival_now(connection.socket, began, has_more: false))
-    if not tasks.yield_now() { fail listener.EndReason.aborted }
-  }
-}
-
-// Goes on listening during `work`, which may write to the connection, but mustn't read from it.
-// The player's times count from `began`.
-pub fn Inbox.listen_during<E>(
-  edit self,
-  edit player: Player,
-  edit connection: listener.Connection,
-  began: MonotonicTime,
-  work: fn(edit listener.Connection) fails E,
-) fails E | listener.EndReason {
-  @is_answered = true
-
-  // What the connection has already read comes first.
-  while connection.buffered_size() > 0 { @hear_buffered(edit player, edit connection, began) }
-
-  socket = connection.socket
-  var heard = (copy self, copy player)
-  tasks.cancel_when_with(
-    edit heard,
-    () => work(edit connection),
-    (edit both) => both.0.listen(edit both.1, socket, began),
-  )
-  (self, player) = take heard
-}
-
-// Listens until it's canceled. If the viewer has gone, the connection's next read finds that out.
-fn Inbox.listen(edit self, edit player: Player, socket: net.ConnId, began: MonotonicTime) {
-  while tasks.yield_now() {
-    var input = List<u8>()
-    if @wait_for_input(() => Net.read(socket, edit input, max_line_size)) is not :ok(_) { break }
-    @hear(edit player, input, arrival_now(socket, began, has_more: false))
-  }
-
-  _ = tasks.sleep(forever)
-}
-
-pub fn ms_since(began: MonotonicTime) -> Int { (Clock.monotonic() - began).ms() }

@@ -3,12 +3,12 @@ import ./samples { goal }
 
 // A goal of ten seconds began to play at 0. Returns when its score is due.
 fn due_ms_after(reads: [(Str, Arrival)]) -> Int? {
-  var inbox = Inbox.new(), player = Player.new()
+  var inbox = Inbox.new()
   inbox.earliest.note_free_time(2s)
-  player.begin_download(0, goal(), 0)
-  expect player.finish_download(0, 0)
-  for (input, arrival) in reads { inbox.hear(edit player, input, arrival) }
-  player.next_change_ms(reads.last()?.1.read_ms else 0)
+  inbox.player.begin_download(0, goal(), 0)
+  expect inbox.player.finish_download(0, 0)
+  for (input, arrival) in reads { inbox.hear(input, arrival) }
+  inbox.player.next_change_ms(reads.last()?.1.read_ms else 0)
 }
 
 // The core was free until 2000, and then held up until 5000. The newest input came at 4000.

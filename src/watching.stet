@@ -27,11 +27,9 @@ const short_turns_at_once = 8
 type Viewer {
   name: MatchName,
   followed: Match,  // the match as it was last read
-  began: MonotonicTime,
   catch_up: CatchUp,
-  player: Player = Player.new(),
   give_up_ms: Int = 0,  // when the download in progress has to be confirmed by
-  inbox: Inbox = Inbox.new(),
+  inbox: Inbox,
   last_tags: ProofOnly<List<Segment>> = proof_only([]),  // what the last turn went by
 }
   claim has_lead_ups(@last_tags, @catch_up.shown)
@@ -57,27 +55,22 @@ pub fn run(
   claim before send_footage(_, _, index, _) { index >= first }
 
   // No turn begins for a viewer who is paused, and footage only comes with a turn.
-  claim before Viewer.send_turn(given, _, _) { not given.player.is_paused() }
+  claim before Viewer.send_turn(given, _, _) { not given.inbox.player.is_paused() }
   claim never uses send_footage except [Viewer.send_turn]
   claim never uses Player.pause except [Inbox.hear]
   claim never uses Player.play except [Inbox.hear]
 
   // Scores and turns go by a time up to which the viewer has been heard.
-  claim before Player.take_scores(_, at_ms) { last Inbox.hear_all returned at_ms }
-  claim before Viewer.send_turn(_, _, at_ms) { last Inbox.hear_all returned at_ms }
+  claim before Player.take_scores(_, at_ms) { last Viewer.hear returned at_ms }
+  claim before Viewer.send_turn(_, _, at_ms) { last Viewer.hear returned at_ms }
 
   // A download ends when the viewer confirms it, by the clock.
   claim before Player.finish_download(_, index, at_ms) {
-    last Viewer.now_ms returned at_ms and last request.parse_receipt returned got and got == index
+    last Inbox.now_ms returned at_ms and last request.parse_receipt returned got and got == index
   }
 
   followed = database.state().find(name) else fail Refusal.missing
-  var viewer = Viewer {
-    name,
-    followed,
-    began: Clock.monotonic(),
-    catch_up: CatchUp.new(deadline_ms),
-  }
+  var viewer = Viewer { name, followed, inbox: Inbox.new(), catch_up: CatchUp.new(deadline_ms) }
 
   // A viewer is silent at half-time. TCP keepalive drops a dead one.
   connection.idle_timeout = forever
@@ -89,15 +82,15 @@ pub fn run(
     invariant viewer.name == name and viewer.followed.id == followed.id
     invariant viewer.catch_up.shown.size >= first
 
-    now_ms = viewer.hear_all(edit connection)
-    for update in viewer.player.take_scores(now_ms) {
-      viewer.inbox.listen_during(edit viewer.player, edit connection, viewer.began, output => {
+    now_ms = viewer.hear(edit connection)
+    for update in viewer.inbox.player.take_scores(now_ms) {
+      viewer.inbox.listen_during(edit connection, output => {
         output.send(notices.for_score(update))
       })
     }
 
     viewer.refresh()
-    if viewer.has_turn() and viewer.player.wants_segment(now_ms) {
+    if viewer.has_turn() and viewer.inbox.player.wants_segment(now_ms) {
       viewer.send_turn(edit connection, now_ms)
     } else if viewer.is_finished(now_ms) {
       return connection.send("END\n")
@@ -107,22 +100,29 @@ pub fn run(
   }
 }
 
-fn Viewer.now_ms(self) -> Int { inbox.ms_since(@began) }
+// Hears all that the viewer has sent, and returns the time to go by. But their request is answered
+// before what was sent along with it.
+fn Viewer.hear(edit self, edit connection: listener.Connection) -> Int {
+  claim if succeeds and (old @catch_up).is_answered() { last Inbox.hear_all returned result }
 
-inline fn Viewer.hear_all(edit self, edit connection: listener.Connection) -> Int {
-  @inbox.hear_all(edit @player, edit connection, @began)
+  if not @catch_up.is_answered() {
+    now_ms = @inbox.now_ms()
+    if inbox.came_with_request(now_ms) { return now_ms }
+  }
+
+  @inbox.hear_all(edit connection)
 }
 
 fn Viewer.has_turn(self) -> Bool { @catch_up.has_turn(@followed.segment_count) }
 
 fn Viewer.is_finished(self, now_ms: Int) -> Bool {
-  @followed.status is :ended and not @has_turn() and @player.has_played_everything(now_ms)
+  @followed.status is :ended and not @has_turn() and @inbox.player.has_played_everything(now_ms)
 }
 
 // When the viewer is to be dropped, unless they confirm their download or end their pause.
 fn Viewer.stall_ms(self) -> Int? {
-  pause_limit_ms = @player.pause_limit_ms()
-  if @player.is_downloading() {
+  pause_limit_ms = @inbox.player.pause_limit_ms()
+  if @inbox.player.is_downloading() {
     min(pause_limit_ms else @give_up_ms, @give_up_ms)
   } else {
     pause_limit_ms
@@ -137,10 +137,10 @@ fn Viewer.refresh(edit self) {
 fn Viewer.resume(edit self, edit connection: listener.Connection, take told: History) {
   (score, joining) = @take_up(told)
   if score is some(update) { connection.send(notices.for_score(update)) }
-  @began = Clock.monotonic()  // so that checking a long history can't make them late
+  @inbox = Inbox.new()  // so that checking a long history can't make them late
 
   var notice = joining else return
-  @inbox.listen_during(edit @player, edit connection, @began, output => {
+  @inbox.listen_during(edit connection, output => {
     announce(edit output, @name, @followed.id, edit notice)
   })
 }
@@ -187,7 +187,7 @@ fn Viewer.send_turn(edit self, edit connection: listener.Connection, now_ms: Int
   claim before CatchUp.take_turn(_, given, pace, _) {
     last timelines.latest returned some(timeline)
       and given.segments == timeline.segments
-      and pace == (old @player).pace(now_ms)
+      and pace == (old @inbox.player).pace(now_ms)
   }
 
   // The segment that the turn chose is the one that's timed, and the one whose footage is read.
@@ -196,12 +196,12 @@ fn Viewer.send_turn(edit self, edit connection: listener.Connection, now_ms: Int
       and chosen.next == (index, tags)
       and last timelines.latest returned some(timeline)
       and timeline.segments.get(index) == tags
-      and last Inbox.hear_all returned at_ms
+      and last Viewer.hear returned at_ms
   }
 
   // Nothing is sent until the viewer has been heard since the turn was decided.
   claim before announce {
-    after Viewer.decide returned _ { Inbox.hear_all returned _ }
+    after Viewer.decide returned _ { Viewer.hear returned _ }
   }
 
   claim before send_footage(_, id, index, tags) {
@@ -217,19 +217,19 @@ fn Viewer.send_turn(edit self, edit connection: listener.Connection, now_ms: Int
   decision = @decide(now_ms)
 
   // A viewer who has paused meanwhile gets a new turn when they play.
-  sent_ms = @hear_all(edit connection)
-  if not @player.wants_segment(sent_ms) { return }
+  sent_ms = @hear(edit connection)
+  if not @inbox.player.wants_segment(sent_ms) { return }
   Decision { catch_up: moved_on, tags, notice, next } = take decision
   (@catch_up, @last_tags) = (moved_on, tags)
-  if next is some((index, playing)) { @player.begin_download(index, playing, sent_ms) }
+  if next is some((index, playing)) { @inbox.player.begin_download(index, playing, sent_ms) }
 
   var unsent = notice
-  @inbox.listen_during(edit @player, edit connection, @began, output => {
+  @inbox.listen_during(edit connection, output => {
     announce(edit output, @name, @followed.id, edit unsent)
     if next is some((index, playing)) { send_footage(edit output, @followed.id, index, playing) }
   })
 
-  @give_up_ms = @now_ms() + stall_timeout.ms()
+  @give_up_ms = @inbox.now_ms() + stall_timeout.ms()
 }
 
 // A turn's lines and the segment to play, and where they would leave the viewer.
@@ -303,7 +303,8 @@ fn Viewer.decide_from(self, timeline: Timeline, now_ms: Int) -> Decision {
   var after = copy @catch_up
 
   // allow(slow-guard): It checks the viewer's history once, and a turn goes through that anyway.
-  turn = after.take_turn(timeline, @player.pace(now_ms), is_growing: @followed.status is :live)
+  turn =
+    after.take_turn(timeline, @inbox.player.pace(now_ms), is_growing: @followed.status is :live)
   notice = notices.for_turn(after, timeline, turn)
   next = turn.play.map(index => (index, timeline.segments[index]))
   Decision { catch_up: after, tags: proof_only(timeline.segments), notice, next }
@@ -352,7 +353,7 @@ fn send_footage(edit connection: listener.Connection, id: MatchId, index: Size, 
 
 // Waits until the viewer sends something, their player moves on, or the match changes.
 fn Viewer.wait(edit self, edit connection: listener.Connection, now_ms: Int) {
-  var until_ms = @player.next_change_ms(now_ms)
+  var until_ms = @inbox.player.next_change_ms(now_ms)
   if @stall_ms() is some(stall_ms) {
     if now_ms >= stall_ms { fail Refusal.stalled }
     until_ms = min(until_ms else stall_ms, stall_ms)
@@ -361,14 +362,14 @@ fn Viewer.wait(edit self, edit connection: listener.Connection, now_ms: Int) {
   if @inbox.has_lines() { return @take_receipts() }
 
   news = database.watch(saved => saved.find(@name) != @followed)
-  timeout = until_ms.map(at_ms => Duration.from_ms(at_ms - @now_ms())) else forever
+  timeout = until_ms.map(at_ms => Duration.from_ms(at_ms - @inbox.now_ms())) else forever
   connection.mark_idle()
   outcome = @inbox.wait_for_input(() => {
     connection.wait_for_input_or(news.key, timeout, () => news.is_due())
   })
 
   if outcome is :input {
-    @inbox.hear_buffered(edit @player, edit connection, @began)
+    @inbox.hear_buffered(edit connection)
     @take_receipts()
   }
 }
@@ -377,6 +378,6 @@ fn Viewer.wait(edit self, edit connection: listener.Connection, now_ms: Int) {
 fn Viewer.take_receipts(edit self) {
   for line in @inbox.take_lines() {
     index = request.parse_receipt(line else fail Refusal.bad) else fail Refusal.bad
-    if not @player.finish_download(index, @now_ms()) { fail Refusal.bad }
+    if not @inbox.player.finish_download(index, @inbox.now_ms()) { fail Refusal.bad }
   }
 }
