@@ -10,13 +10,13 @@ pub const tick_ms = 10
 // What's known of when some input arrived.
 pub data Arrival {
   read_ms: Int,
-  age_ms: Int?,  // how long ago the connection's newest input came, which only Linux says
-  is_all: Bool,  // whether this input ends with that
+  age_ms: Size?,  // how long ago the connection's newest input came, which only Linux says
+  is_all: Bool,   // whether this input ends with that
 }
 
 pub type Earliest {
-  heard_ms: Int = 0,  // No PAUSE that's still to be heard counts from before this.
-  free_ms: Int = 0,   // how long since then the core was free to read input, and none came
+  pub readonly heard_ms: Int = 0,  // No PAUSE that's still to be heard counts from before this.
+  free_ms: Int = 0,  // how long since then the core was free to read input, and none came
 }
 
 pub fn Earliest.new() -> Earliest { Earliest {} }
@@ -26,6 +26,9 @@ pub fn Earliest.note_free_time(edit self, time: Duration) { @free_ms += time.ms(
 // Call this before the input's lines are heard. They would have been read while the core was free,
 // so they came at least that much later, though no later than the newest input did.
 pub fn Earliest.note_read(edit self, arrival: Arrival) {
+  require @heard_ms <= arrival.read_ms  // The clock never runs backward.
+  claim @heard_ms <= arrival.read_ms
+
   newest_ms = arrival.read_ms - (arrival.age_ms else 0)
   @move_to(max(@heard_ms, min(@heard_ms + @free_ms, newest_ms)))
 }
@@ -42,6 +45,8 @@ fn Earliest.move_to(edit self, at_ms: Int) { (@heard_ms, @free_ms) = (at_ms, 0) 
 // When a PAUSE in this input counts from. The system only times the newest input, so that helps
 // just if nothing came after the PAUSE.
 pub fn Earliest.pause_ms(self, arrival: Arrival, ends_input: Bool) -> Int {
+  claim if @heard_ms <= arrival.read_ms { result <= arrival.read_ms }
+
   if ends_input and arrival.is_all and arrival.age_ms is some(age_ms) {
     max(@heard_ms, arrival.read_ms - age_ms - tick_ms)
   } else {

@@ -111,6 +111,8 @@ fn Inbox.hear_socket(edit self, socket: net.ConnId, should_wait: Bool) -> Bool {
 
 // Times input that has just been read, and hears it. `has_more` is whether more is buffered.
 fn Inbox.take_in(edit self, input: [u8], socket: net.ConnId, has_more: Bool) {
+  claim before Inbox.hear(_, _, arrival) { last Inbox.now_ms returned arrival.read_ms }
+
   read_ms = @now_ms()
   age_ms = input_age_ms()
   is_all = not has_more and Net.peek(socket) is :quiet
@@ -119,13 +121,14 @@ fn Inbox.take_in(edit self, input: [u8], socket: net.ConnId, has_more: Bool) {
 
 // How long ago the viewer's newest input came. The runtime answers for the newest socket of this
 // task, or else of its nearest parent. That's the viewer's, so long as their task opens no other.
-fn input_age_ms() -> Int? { runtime.read(:since_received_ms) }
+fn input_age_ms() -> Size? { runtime.read(:since_received_ms).map(age_ms => Size(age_ms)) }
 
 // Presses the buttons in some input, and holds its other lines.
 fn Inbox.hear(edit self, input: [u8], arrival: Arrival) {
   // The picture only stops for a PAUSE, and only carries on for a PLAY, once that has been read.
-  claim before Player.pause(_, _, at_ms) {
-    last request.parse_button returned some(:pause) and at_ms == arrival.read_ms
+  // It stops no later than that, or a score could come early.
+  claim before Player.pause(_, since_ms, at_ms) {
+    last request.parse_button returned some(:pause) and since_ms <= at_ms == arrival.read_ms
   }
 
   claim before Player.play(_, at_ms) {

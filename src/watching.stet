@@ -59,6 +59,7 @@ pub fn run(
   claim never uses send_footage except [Viewer.send_turn]
   claim never uses Player.pause except [Inbox.hear]
   claim never uses Player.play except [Inbox.hear]
+  claim never uses Inbox.hear except [Inbox.take_in]
 
   // Scores and turns go by a time up to which the viewer has been heard.
   claim before Player.take_scores(_, at_ms) { last Viewer.hear returned at_ms }
