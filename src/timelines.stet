@@ -63,7 +63,8 @@ pub spec fn is_saved(name: MatchName, id: MatchId, tags: [Segment]) -> Bool {
 }
 
 // Returns all that has been published of a match, or none if it has been deleted. Don't hold it
-// across a wait, or slow viewers would each keep an old version alive.
+// while waiting in line or for a viewer, or they would each keep an old version alive. A long
+// match's turn does hold it while another thread works, but turn_queue.stet allows one at a time.
 pub fn latest(name: MatchName, id: MatchId) -> Frozen<Timeline>? {
   // It returns the saved tags, and caches nothing else.
   claim if cache_keeps(name, id) and result is some(whole) { is_saved(name, id, whole.segments) }
