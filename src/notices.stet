@@ -31,7 +31,7 @@ pub fn for_score(update: ScoreUpdate) -> Text {
   "SCORE {update.index} {update.score.home}-{update.score.away}\n"
 }
 
-// The piece of a PLAN line that has the run at `at`.
+// The stretch of a PLAN line that has the run at `at`.
 pub fn for_planned(plan: [Run], at: Size) -> Text {
   run = plan[at]
   before = if at == 0 { "PLAN " } else { "," }

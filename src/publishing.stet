@@ -1,4 +1,7 @@
 // Carries out a publisher's commands. Each gets its reply only once it's safely on disk.
+//
+// An upload arrives in spool.stet, waits for its match and for memory, and is checked whole by
+// footage.stet. state.stet then saves it as *chunks* of 64 KiB, in *batches* of 2 MiB.
 import runtime
 import tasks
 import server/listener
@@ -9,13 +12,13 @@ import ./footage
 import ./request { Command }
 import ./segment { FootageSize, Index }
 import ./spool
-import ./state { database, MatchId, MatchName, part_size, State }
+import ./state { batch_size, database, MatchId, MatchName, State }
 import ./timelines
 
 // Uploads that are being saved share an eighth of the memory limit, or this much if there's none.
 const default_upload_memory = 256 << 20
 
-// Saving a part takes about this many more copies of it.
+// Saving a batch takes about this many more copies of it.
 const copies_to_save = 5
 
 pub fn run(edit connection: listener.Connection, command: Command) {
@@ -75,23 +78,26 @@ fn sweep(id: MatchId) {
   while write((state, _) => state.sweep(id)) {}
 }
 
+// The last batch is left to `publish`, which writes whatever is missing as it adds the segment. So
+// an upload that fits in one batch takes just one change.
 fn save(name: MatchName, index: Index, upload: footage.Checked) {
-  for count in 0..upload.segment.size.ceil_div(part_size) - 1 {
-    write((state, _) => state.save_part(name, index, upload, count))
+  batch_count = upload.segment.size.ceil_div(batch_size)
+  for batch_number in 0..batch_count - 1 {
+    write((state, _) => state.save_batch(name, index, upload, batch_number))
   }
 
   write((state, _) => state.publish(name, index, upload))
 }
 
-// A match's uploads and deletions take turns. Otherwise one could undo the parts that an upload has
-// saved, which would then have to write them all again in one change.
+// A match's uploads and deletions take turns. Otherwise one could undo the batches that an upload
+// has saved, which would then have to write them all again in one change.
 fn alone_with<R, E>(name: MatchName, work: fn() -> R fails E) -> R fails E | listener.EndReason {
   slots.run_when_free("match {name}", () => 1, forever, work) else fail listener.EndReason.aborted
 }
 
 // Waits until there's memory to save an upload. It has all arrived, so its minute isn't running.
 fn with_memory_for<E>(size: FootageSize, work: fn() fails E) fails E | listener.EndReason {
-  needed = size + copies_to_save * min(size, part_size)
+  needed = size + copies_to_save * min(size, batch_size)
   available = runtime.read(:memory_limit).map(limit => limit / 8) else default_upload_memory
   slots.run_when_free_by_size("uploads", needed, available, forever, work)
     else fail listener.EndReason.aborted

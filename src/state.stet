@@ -13,9 +13,10 @@ const name_bytes = ascii_set("abcdefghijklmnopqrstuvwxyz0123456789-_")
 // Footage is saved in chunks, so that a slow viewer holds one chunk in memory and not a segment.
 const chunk_size = 64 << 10
 
-// A change takes several copies of what it writes, so footage is saved a part at a time.
-const chunks_per_part = 32
-pub const part_size = chunks_per_part * chunk_size
+// A change takes several copies of what it writes, so a large upload's chunks are saved in batches,
+// with one change for each.
+const chunks_per_batch = 32
+pub const batch_size = chunks_per_batch * chunk_size
 
 // A deleted match is removed about this many chunks at a time, so that uploads can go on meanwhile.
 const chunks_per_sweep = 256
@@ -119,22 +120,22 @@ inline fn State.match_to_add_to(self, name: MatchName, index: Index, tags: Segme
   found
 }
 
-// Saves the next part of an upload, given that many before it, so that `publish` has less to write.
-// It's refused as `publish` would be. If the segment is never published, its parts stay until
-// another takes its index or the match is deleted.
-pub fn State.save_part(
+// Saves one batch of an upload's chunks ahead, so that `publish` has less to write. Batches are
+// numbered from 0, and have to come in order. It's refused as `publish` would be. If the segment is
+// never published, its chunks stay until another takes its index or the match is deleted.
+pub fn State.save_batch(
   edit self,
   name: MatchName,
   index: Index,
   upload: footage.Checked,
-  parts_before: Size,
+  batch_number: Size,
 ) {
   // No viewer can tell.
   claim identical(@matches, old @matches) and identical(@segments, old @segments)
 
   found = @match_to_add_to(name, index, upload.segment) else return
-  first = parts_before * chunks_per_part
-  end = min(first + chunks_per_part, chunk_count(upload.segment))
+  first = batch_number * chunks_per_batch
+  end = min(first + chunks_per_batch, chunk_count(upload.segment))
   save_footage(edit @chunks, found.id, index, upload.bytes, first, end)
 }
 
@@ -183,7 +184,7 @@ pub fn State.publish(edit self, name: MatchName, index: Index, upload: footage.C
   save_footage(edit @chunks, found.id, index, upload.bytes, 0, count)
 }
 
-// The chunk is the piece of `bytes` that has this number.
+// The chunk holds the stretch of `bytes` that has this number.
 spec fn is_chunk(chunk: Chunk?, bytes: [u8], number: Int) -> Bool {
   start = number * chunk_size
   0 <= start < bytes.size
@@ -191,7 +192,9 @@ spec fn is_chunk(chunk: Chunk?, bytes: [u8], number: Int) -> Bool {
     and saved.bytes == bytes[start..min(start + chunk_size, bytes.size)]
 }
 
-// Saves the chunks from `first` up to `end`, apart from any that are there already.
+// Saves the chunks from `first` up to `end`. It reads each one first, since `publish` passes all of
+// a segment's chunks, and writing again those that were saved ahead would make that change too
+// large. It compares their bytes, since an unfinished upload may have left other footage there.
 fn save_footage(edit chunks: Chunks, id: MatchId, index: Int, bytes: [u8], first: Size, end: Size) {
   proved require end <= bytes.size.ceil_div(chunk_size)
   claim every key: ChunkKey {
@@ -203,9 +206,9 @@ fn save_footage(edit chunks: Chunks, id: MatchId, index: Int, bytes: [u8], first
   }
 
   for number in first..end {
-    piece = bytes[number * chunk_size..].first_items(chunk_size)
-    if chunks.get((id, index, number))?.bytes != piece {
-      chunks.put((id, index, number), Chunk { bytes: copy piece })
+    wanted = bytes[number * chunk_size..].first_items(chunk_size)
+    if chunks.get((id, index, number))?.bytes != wanted {
+      chunks.put((id, index, number), Chunk { bytes: copy wanted })
     }
   }
 }

@@ -163,13 +163,13 @@ test "footage is read back whole and swept away, on either side of a chunk's end
 
 fn upload_of(size: Size, byte: u8) -> footage.Checked { checked(clip(1), List.filled(size, byte)) }
 
-test "an unfinished upload's parts give way to the segment that's published, or go with the match" {
+test "an unfinished upload's chunks give way to the segment that's published, or go with the match" {
   set_time_limit(120s)
   var saved = State {}
   saved.add_clips("final", each(0, 1))
   index = saved.open("final")
-  saved.save_part("final", index, upload_of(part_size + 1, 'a'), 0)
-  expect saved.open("final") == index and saved.chunks.size() == index + chunks_per_part
+  saved.save_batch("final", index, upload_of(batch_size + 1, 'a'), 0)
+  expect saved.open("final") == index and saved.chunks.size() == index + chunks_per_batch
 
   if each(true, false) {
     other = upload_of(chunk_size + 1, 'b')
@@ -182,11 +182,11 @@ test "an unfinished upload's parts give way to the segment that's published, or 
   expect saved.sweep(1) and saved.chunks.size() == 0
 }
 
-test "no part is saved of a segment that's refused, or that has been published" {
+test "no batch is saved of a segment that's refused, or that has been published" {
   var saved = State {}
   saved.add_clips("final", 1)
   upload = upload_of(5, 'a')
-  expect saved.save_part("final", 0, upload, 0) fails :conflict
-  expect saved.save_part("final", 2, upload, 0) fails :gap
+  expect saved.save_batch("final", 0, upload, 0) fails :conflict
+  expect saved.save_batch("final", 2, upload, 0) fails :gap
   expect saved.chunks.size() == 1 and saved.chunk(1, 0, 0) == copy "video".bytes
 }

@@ -13,8 +13,8 @@ import ./request { max_line_size, max_resume_size, Request }
 import ./state { database }
 import ./watching
 
-const publisher_idle_timeout = 1h  // A publisher may be silent through half-time.
-const list_part_size = 16 << 10
+const publisher_idle_timeout = 1h   // A publisher may be silent through half-time.
+const matches_part_size = 16 << 10  // The reply to MATCHES is sent about this much at a time.
 
 // Who a port is for.
 pub type Clients = everyone | viewers | publishers
@@ -99,8 +99,8 @@ fn serve_requests(
   }
 }
 
-// A long RESUME is read a piece at a time. Otherwise the connection's buffer would grow to twice
-// its size, and keep whatever the client sent next for as long as they stayed.
+// A long RESUME is read `max_line_size` at a time. Otherwise the connection's buffer would grow to
+// twice its size, and keep whatever the client sent next for as long as they stayed.
 fn read_request(edit connection: listener.Connection) -> Request {
   var line = List<u8>()
   loop {
@@ -129,7 +129,7 @@ fn send_matches(edit connection: listener.Connection) {
   for row in matches.all() {
     found = row.value()
     part.add("{row.key()} {found.status.name} {found.segment_count} {found.length_ms}\n")
-    if part.size >= list_part_size {
+    if part.size >= matches_part_size {
       connection.send(part)
       part.clear()
     }

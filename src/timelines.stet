@@ -18,6 +18,11 @@ pub type Cache { by_match: lru.Lru<MatchId, Frozen<Timeline>> }
 
 // There has to be room for every match that the memory is meant to hold. If their fans need even
 // one more than fits, each turn rebuilds a timeline that the last has just pushed out.
+//
+// The cache gets a third of what `other_memory` leaves. The rest is for the other copies of the
+// same tags: the store's own, and the old version that a turn may still hold. A small limit leaves
+// little or nothing to share, so the cache never gets less than an eighth of the whole. That's the
+// larger of the two up to about 300 MiB. timelines.tests checks this against README.md's figures.
 pub fn Cache.new(memory_limit: Int?) -> Cache {
   max_weight =
     memory_limit.map(limit => max(limit / 8, (limit - other_memory) / 3)) else default_cache_size

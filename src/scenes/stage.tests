@@ -62,8 +62,8 @@ pub fn resume(deadline_ms: Int, watched: Str, last: Int) -> Text {
   "RESUME final {deadline_ms} {watched} {checksum(footage_of(last))}\n"
 }
 
-// Footage that's saved in two parts.
-pub fn large_footage(fill: Str) -> Text { fill.repeat(state.part_size + 1) }
+// Footage that's saved in two batches.
+pub fn large_footage(fill: Str) -> Text { fill.repeat(state.batch_size + 1) }
 
 pub fn send_large(connection: Str, video: Str) -> Text {
   write_bytes(connection, upload(0, "10000 1 - -", video), 10m).bytes().utf8_lossy()
