@@ -13,7 +13,7 @@ These commands build the server, start it, and play a made-up match to one fan. 
     python3 demo.py 9000 change-this-secret-token
     kill $!
 
-Here are some of the lines that it prints, which vary a little from run to run. A stalled download and a new goal make the fan half a second late, and they're told so. Each score waits until its goal has played.
+Here are some of the lines that it prints, which vary from run to run. In this one, a stalled download and a new goal make the fan half a second late, and they're told so. Each score waits until its goal has played.
 
       0.0s JOIN 10000
       0.0s PLAN 0,2,5,8,11,13-14,17,20,23,26,31,44,46-47,66
